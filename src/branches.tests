@@ -1,0 +1,26 @@
+import ./tree { Facts, top }
+
+fn listed(tree: Tree) -> List<Text> {
+  find(tree).branches.map(branch => "{branch.clicks} {tree.path(branch.root)}")
+}
+
+test "the surveyed folder is never listed" { expect listed(Tree()).is_empty() }
+
+test "whole branches are listed, with the most clicks first and ties in order" {
+  var tree = Tree()
+  _ = tree.add(top, "a")
+  wide = tree.add(top, "b")
+  _ = tree.add(tree.add(wide, "x"), "deep")
+  _ = tree.add(wide, "y")
+  _ = tree.add(top, "c")
+  expect listed(tree) == ["4 b", "1 a", "1 c"]
+}
+
+test "content or an unreadable part saves the folders above it, and no others" {
+  var tree = Tree()
+  outer = tree.add(top, "a")
+  facts = each(Facts { has_content: true }, Facts { is_unreadable: true })
+  _ = tree.add(tree.add(outer, "b"), "c", facts)
+  _ = tree.add(outer, "beside")
+  expect listed(tree) == ["1 a/beside"]
+}

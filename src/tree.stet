@@ -1,0 +1,53 @@
+// What a survey has learned about each folder. Files are only summed up, so memory grows with the
+// number of folders and not with the number of files.
+
+// A folder's position in `Tree.folders`.
+pub type Id = Size
+
+// The surveyed folder itself.
+pub const top: Id = 0
+
+// These facts are about the folder's own entries, and not those of its subfolders.
+pub data Facts { has_content: Bool = false, is_unreadable: Bool = false }
+
+// The top is its own parent, and has no name.
+pub data Folder { name: Text, parent: Id, facts: Facts }
+
+pub type Tree { pub readonly folders: List<Folder> }
+  claim @folders.size > 0 and @folders[top].parent == top
+  // Parents come first, so one pass can carry a fact down the tree, or in reverse up it.
+  claim every id in 1..@folders.size { @folders[id].parent < id }
+
+pub fn Tree.new() -> Tree {
+  Tree { folders: [Folder { name: "", parent: top, facts: Facts {} }] }
+}
+
+pub fn Tree.add(edit self, parent: Id, name: Str, facts: Facts = Facts {}) -> Id {
+  require parent < @folders.size
+
+  @folders.push(Folder { name, parent, facts })
+  @folders.size - 1
+}
+
+pub fn Tree.note(edit self, id: Id, change: fn(edit Facts)) {
+  var facts = @folders[id].facts
+  change(edit facts)
+  @folders[id].facts = facts
+}
+
+// Returns the folder's path from the top, such as a/b. The top's is empty.
+pub fn Tree.path(self, id: Id) -> Text {
+  var names = List<Str>(), at = id
+  while at != top {
+    names.push(@folders[at].name)
+    at = @folders[at].parent
+  }
+
+  names.reversed().join("/")
+}
+
+test "a path names each folder below the top" {
+  var tree = Tree()
+  inner = tree.add(tree.add(top, "a"), "b")
+  expect tree.path(inner) == "a/b" and tree.path(top) == ""
+}
