@@ -1,0 +1,55 @@
+// Words what a survey found.
+import io
+import system
+import ./branches { Branch }
+import ./survey { Problem }
+import ./tree { Id, Tree }
+
+// `top_name` is the surveyed folder as the user wrote it, so that each path works from where they
+// are.
+pub data Report { top_name: Str, tree: read Tree }
+
+pub fn Report.ranking(self, branches: [Branch]) -> Text {
+  surveyed = @tree.folders.size.with_noun("folder", "folders")
+  if branches.is_empty() { return "No hollow branches among {surveyed}.\n" }
+
+  var text = row("clicks", "branch")
+  for branch in branches {
+    text += row("{branch.clicks}", printable(@path(branch.root)))
+  }
+
+  found = branches.size.with_noun("hollow branch", "hollow branches")
+  clicks = branches.sum(branch => branch.clicks).with_noun("pointless click", "pointless clicks")
+  text + "\n{found} among {surveyed}, with {clicks}.\n"
+}
+
+fn row(clicks: Str, path: Str) -> Text { "{clicks.pad_start(6)}  {path}\n" }
+
+pub fn Report.warning(self, problem: Problem) -> Text {
+  "can't read {io.Error { path: @below_top(problem.path), reason: problem.reason }.unquoted()}"
+}
+
+fn Report.path(self, id: Id) -> Text { @below_top(@tree.path(id)) }
+
+fn Report.below_top(self, path: Str) -> Text {
+  if path.is_empty() or @top_name.ends_with("/") { @top_name + path } else { "{@top_name}/{path}" }
+}
+
+// Anyone can name a folder on a shared drive, so a name mustn't be able to forge a line of the
+// report or to steer the terminal.
+fn printable(path: Str) -> Text {
+  var text = ""
+  for char in path.chars {
+    if char.is_unsafe_to_print() or char == '\\' {
+      for byte in system.raw_name_bytes("{char}") { text += "\\x{byte.hex(2)}" }
+    } else {
+      text.push_char(char)
+    }
+  }
+
+  text
+}
+
+expect printable("Café 2019") == "Café 2019"
+expect printable("a\nb\\") == `a\x0ab\x5c`
+expect printable(system.decode_file_name([0xff])) == `\xff`
