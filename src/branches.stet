@@ -3,7 +3,7 @@ import ./staying { Reason }
 import ./tree { Id, Tree }
 
 // `clicks` is how many folders someone would open to learn that there's nothing in the branch.
-pub data Branch { root: Id, clicks: Int = 0 }
+pub data Branch { root: Id, clicks: Int, litter_count: Int }
 
 pub data Findings { branches: List<Branch>, reasons: List<Reason?> }
 
@@ -22,9 +22,16 @@ fn gather(tree: Tree, reasons: [Reason?]) -> List<Branch> {
 
 // Returns the branch that begins at each folder, whether it's hollow or not.
 fn measure(tree: Tree) -> List<Branch> {
-  var branches = List.filled_by(tree.folders.size, root => Branch { root, clicks: 1 })
+  var branches = List.filled_by(tree.folders.size, root => {
+    Branch { root, clicks: 1, litter_count: tree.folders[root].facts.litter_count }
+  })
+
   for id in reverse 1..branches.size {
-    branches[tree.folders[id].parent].clicks += branches[id].clicks
+    parent = tree.folders[id].parent
+    branches[parent].litter_count += branches[id].litter_count
+
+    // Nobody browses a cache, and some have a folder for each picture.
+    if not tree.folders[parent].facts.is_cache { branches[parent].clicks += branches[id].clicks }
   }
 
   branches

@@ -3,6 +3,7 @@ import cli
 import io
 import ./branches
 import ./report { Report }
+import ./rules
 import ./survey
 
 // Lists the branches of a folder that have nothing inside, with the most pointless clicks first.
@@ -29,7 +30,7 @@ fn main() -> u8 {
 }
 
 fn run(options: Options) -> Outcome {
-  surveyed = survey.run(options.folder.path())
+  surveyed = survey.run(options.folder.path(), rules.defaults())
   findings = branches.find(surveyed.tree)
   report = Report { top_name: options.folder.text(), tree: surveyed.tree }
 

@@ -14,18 +14,21 @@ fn set_mode(path: Str, mode: Int) {
 }
 
 test "hollow branches are ranked, and an empty file is content" with scenarios {
-  with_drive(["d/a/", "d/old/x/y/", "d/old/z/", "d/work/empty.txt", "d/work/misc/"], () => {
-    stdout = """
-      clicks  branch
-           4  d/old
-           1  d/a
-           1  d/work/misc
+  with_drive(
+    ["d/a/", "d/old/x/y/", "d/old/z/Thumbs.db", "d/work/empty.txt", "d/work/misc/"],
+    () => {
+      stdout = """
+        clicks  litter  branch
+             4       1  d/old
+             1       0  d/a
+             1       0  d/work/misc
 
-      3 hollow branches among 8 folders, with 6 pointless clicks.
+        3 hollow branches among 8 folders, with 6 pointless clicks.
 
-      """
-    expect run_command(each("d", "d/")) == CommandResult { stdout }
-  })
+        """
+      expect run_command(each("d", "d/")) == CommandResult { stdout }
+    },
+  )
 }
 
 test "an unreadable folder is reported, and the survey goes on" with scenarios {
@@ -35,6 +38,24 @@ test "an unreadable folder is reported, and the survey goes on" with scenarios {
     expect result.exit_code == 1
     expect result.stderr == "hollow: can't read d/a/locked: access is denied\n"
     expect result.stdout.contains("d/b\n") and not result.stdout.contains("d/a")
+  })
+}
+
+test "all that's in a cache is litter, and it's one click" with scenarios {
+  with_drive(["d/trip/@eaDir/a.jpg/small.jpg", "d/trip/@eaDir/b.jpg/small.jpg"], () => {
+    expect run_command("d").stdout.lines()[1] == "     2       2  d/trip"
+  })
+}
+
+test "litter that can't be read saves its branch" with scenarios {
+  with_drive(["d/a/Thumbs.db"], () => {
+    (path, mode) = each(("d/a/Thumbs.db", 0), ("d/a", 0o444))
+    set_mode(path, mode)
+    expect run_command("d") == CommandResult {
+      exit_code: 1,
+      stdout: "No hollow branches among 2 folders.\n",
+      stderr: "hollow: can't read d/a/Thumbs.db: access is denied\n",
+    }
   })
 }
 

@@ -13,9 +13,9 @@ pub fn Report.ranking(self, branches: [Branch]) -> Text {
   surveyed = @tree.folders.size.with_noun("folder", "folders")
   if branches.is_empty() { return "No hollow branches among {surveyed}.\n" }
 
-  var text = row("clicks", "branch")
+  var text = row("clicks", "litter", "branch")
   for branch in branches {
-    text += row("{branch.clicks}", printable(@path(branch.root)))
+    text += row("{branch.clicks}", "{branch.litter_count}", printable(@path(branch.root)))
   }
 
   found = branches.size.with_noun("hollow branch", "hollow branches")
@@ -23,7 +23,9 @@ pub fn Report.ranking(self, branches: [Branch]) -> Text {
   text + "\n{found} among {surveyed}, with {clicks}.\n"
 }
 
-fn row(clicks: Str, path: Str) -> Text { "{clicks.pad_start(6)}  {path}\n" }
+fn row(clicks: Str, litter: Str, path: Str) -> Text {
+  "{clicks.pad_start(6)}  {litter.pad_start(6)}  {path}\n"
+}
 
 pub fn Report.warning(self, problem: Problem) -> Text {
   "can't read {io.Error { path: @below_top(problem.path), reason: problem.reason }.unquoted()}"

@@ -8,7 +8,12 @@ pub type Id = Size
 pub const top: Id = 0
 
 // These facts are about the folder's own entries, and not those of its subfolders.
-pub data Facts { has_content: Bool = false, is_unreadable: Bool = false }
+pub data Facts {
+  has_content: Bool = false,
+  is_unreadable: Bool = false,
+  is_cache: Bool = false,  // A litter rule names it, or a folder above it.
+  litter_count: Int = 0,
+}
 
 // The top is its own parent, and has no name.
 pub data Folder { name: Text, parent: Id, facts: Facts }

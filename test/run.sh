@@ -11,8 +11,8 @@ expect_listed() {
 }
 
 mkdir -p plain/old/a/b plain/new plain/zero plain/pipe
-touch plain/zero/file
-mkfifo plain/pipe/queue
+touch plain/zero/file plain/old/a/.DS_Store
+mkfifo plain/pipe/Thumbs.db
 expect_listed plain plain/old plain/new
 
 # A name can hold any bytes.

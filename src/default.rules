@@ -1,0 +1,21 @@
+# The rules of hollow, one to a line. To change them, save this text as ~/.config/hollow/rules, or
+# pass it with --rules. Your file replaces all of these.
+#
+# A PATTERN matches a whole name, and ignores the case of ASCII letters. It may have *, ?, [a-z]
+# and {a,b}, and a backslash makes such a character literal. Spaces inside it count.
+
+# litter PATTERN     A file or a link of this name isn't content.
+# litter PATTERN/    Nor is any file or link in a folder of this name, at any depth.
+litter Thumbs.db
+litter ehthumbs.db
+litter ehthumbs_vista.db
+litter desktop.ini
+litter .DS_Store
+litter ._*
+litter .localized
+litter Icon[[:cntrl:]]
+litter .directory
+litter .thumbnails/
+litter @eaDir/
+litter .@__thumb/
+litter .AppleDouble/
