@@ -1,17 +1,21 @@
 // hollow [OPTIONS] FOLDER
 import cli
 import io
+import settings
 import ./branches
+import ./config
 import ./report { Report }
 import ./rules
 import ./survey
 
 // Lists the branches of a folder that have nothing inside, with the most pointless clicks first.
 data Options {
-  folder: cli.File,  // the folder to survey
+  folder: cli.File?,    // the folder to survey, by default the current one
+  rules: cli.File?,     // use this list of rules, and not ~/.config/hollow/rules
+  default_rules: Bool,  // print the built-in rules, to start your own list from
 }
 
-Options is cli.Cli { folder as "FOLDER" }
+Options is cli.Cli { folder as "FOLDER", rules as "--rules FILE" }
 
 table Outcome | exit_code: u8 {
   complete    | 0
@@ -22,7 +26,12 @@ table Outcome | exit_code: u8 {
 fn main() -> u8 {
   options = cli.read<Options>("hollow") catch e { return cli.report(e) }
   outcome = run(options) catch e {
-    warn(e.unquoted())
+    warn(match e {
+      io.Error(cause) => cause.unquoted()
+      settings.Invalid(cause) => "{cause}"
+      config.InvalidList(list) => "{list.path}:{list.rule.line_number}: {list.rule.message}"
+    })
+
     Outcome.failed
   }
 
@@ -30,13 +39,19 @@ fn main() -> u8 {
 }
 
 fn run(options: Options) -> Outcome {
-  surveyed = survey.run(options.folder.path(), rules.defaults())
+  if options.default_rules {
+    print(rules.default_text())
+    return :complete
+  }
+
+  surveyed = survey.run(options.folder?.path() else ".", config.load_rules(options.rules?.path()))
   findings = branches.find(surveyed.tree)
-  report = Report { top_name: options.folder.text(), tree: surveyed.tree }
+  report = Report { top_name: options.folder?.text() else ".", tree: surveyed.tree }
 
   for problem in surveyed.problems { warn(report.warning(problem)) }
-  io.with_stdout(add => add(report.ranking(findings.branches)))
+  print(report.ranking(findings.branches))
   if surveyed.problems.is_empty() { :complete } else { :incomplete }
 }
 
+fn print(output: [u8]) { io.with_stdout(add => add(output)) }
 fn warn(message: Str) { io.print_error("hollow: {message}") }

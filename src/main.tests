@@ -1,9 +1,9 @@
 // These tests run the real main on a simulated machine.
-import server/scenarios { CommandResult, main_host, run_command, start_command }
+import server/scenarios { CommandResult, main_host, run_command, start_command, write_file }
 import ./drives
 
 fn with_drive(entries: [Str], scene: fn()) {
-  scenarios.run(main, autostart: false, () => {
+  scenarios.run(main, autostart: false, settings: ["HOME=/home/ann"], () => {
     main_host().run_function(() => drives.build(entries) catch e { panic("{e}") })
     scene()
   })
@@ -11,6 +11,13 @@ fn with_drive(entries: [Str], scene: fn()) {
 
 fn set_mode(path: Str, mode: Int) {
   main_host().run_function(() => drives.set_mode(path, mode) catch e { panic("{e}") })
+}
+
+// Returns the paths in the ranking of a survey that has no problems.
+fn listed(arguments: Str) -> List<Text> {
+  result = run_command(arguments)
+  expect result.exit_code == 0 and result.stderr == ""
+  result.stdout.lines().filter(line => line.starts_with(" ")).map(line => Text(line[16..]))
 }
 
 test "hollow branches are ranked, and an empty file is content" with scenarios {
@@ -57,6 +64,35 @@ test "litter that can't be read saves its branch" with scenarios {
       stderr: "hollow: can't read d/a/Thumbs.db: access is denied\n",
     }
   })
+}
+
+test "the user's list replaces the defaults, and a named list replaces that" with scenarios {
+  with_drive(["d/a/Thumbs.db", "d/b/x.tmp", "d/c/x.bak"], () => {
+    write_file("/home/ann/.config/hollow/rules", "litter *.tmp")
+    write_file("named", "litter *.bak")
+    write_file("defaults", run_command("--default-rules").stdout)
+    expect listed("d") == ["d/b"]
+    expect listed("d --rules named") == ["d/c"]
+    expect listed("d --rules defaults") == ["d/a"]
+  })
+}
+
+test "a list that's wrong or can't be read stops the survey" with scenarios {
+  with_drive(["d/a/", "/home/ann/.config/hollow/rules"], () => {
+    set_mode("/home/ann/.config/hollow/rules", 0)
+    write_file("wrong", "litter a\nlitter")
+    (arguments, message) = each(
+      ("d --rules wrong", "wrong:2: the pattern is missing"),
+      ("d --rules gone", "gone: no such file or folder"),
+      ("d", "/home/ann/.config/hollow/rules: access is denied"),
+    )
+    expect run_command(arguments) == CommandResult { exit_code: 2, stderr: "hollow: {message}\n" }
+  })
+}
+
+test "with no folder, the current one is surveyed" with scenarios {
+  // The simulated machine always has a folder named data.
+  with_drive(["d/a/", "data/file"], () => { expect listed("") == ["./d"] })
 }
 
 test "a survey that can't start prints nothing, and exits with 2" with scenarios {

@@ -1,6 +1,7 @@
 #!/bin/sh
 # Surveys real folders with the built program, $PROGRAM. It runs in an empty folder.
 set -eu
+export XDG_CONFIG_HOME="$PWD/config"
 
 # Checks that a survey of the first argument succeeds, and lists just the others, in order.
 expect_listed() {
@@ -18,3 +19,7 @@ expect_listed plain plain/old plain/new
 # A name can hold any bytes.
 mkdir -p "odd/$(printf 'a\nb')" "odd/$(printf '\377')"
 expect_listed odd 'odd/a\x0ab' 'odd/\xff'
+
+mkdir -p config/hollow
+echo 'litter file' > config/hollow/rules
+expect_listed plain plain/new plain/old/a/b plain/zero
