@@ -19,3 +19,23 @@ litter .thumbnails/
 litter @eaDir/
 litter .@__thumb/
 litter .AppleDouble/
+
+# keep PATTERN       A file of this name is a keep marker. If its folder has no other content, that
+#                    folder is spared with all that's below it.
+# keep PATTERN/      A folder of this name is spared with all that's below it, whatever it holds.
+# A keep rule wins over a litter rule.
+keep .keep
+keep .keepme
+keep .keep_*
+keep .gitkeep
+keep .hgkeep
+keep .placeholder
+keep *.git/
+keep .hg/
+keep .svn/
+keep .stfolder/
+keep .snapshot/
+keep .snapshots/
+keep .Trash/
+keep .Trash-*/
+keep lost+found/

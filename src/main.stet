@@ -11,6 +11,7 @@ import ./survey
 // Lists the branches of a folder that have nothing inside, with the most pointless clicks first.
 data Options {
   folder: cli.File?,    // the folder to survey, by default the current one
+  spared: Bool,         // also list the folders that were spared, and why
   rules: cli.File?,     // use this list of rules, and not ~/.config/hollow/rules
   default_rules: Bool,  // print the built-in rules, to start your own list from
 }
@@ -50,6 +51,7 @@ fn run(options: Options) -> Outcome {
 
   for problem in surveyed.problems { warn(report.warning(problem)) }
   print(report.ranking(findings.branches))
+  if options.spared { print(report.spared(findings.reasons)) }
   if surveyed.problems.is_empty() { :complete } else { :incomplete }
 }
 

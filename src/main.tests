@@ -20,6 +20,12 @@ fn listed(arguments: Str) -> List<Text> {
   result.stdout.lines().filter(line => line.starts_with(" ")).map(line => Text(line[16..]))
 }
 
+fn spared(arguments: Str) -> List<Text> {
+  stdout = run_command("{arguments} --spared").stdout
+  (_, some(section)) = stdout.cut_text("\nSpared:\n") else return []
+  section.lines().map(line => Text(line.trim()))
+}
+
 test "hollow branches are ranked, and an empty file is content" with scenarios {
   with_drive(
     ["d/a/", "d/old/x/y/", "d/old/z/Thumbs.db", "d/work/empty.txt", "d/work/misc/"],
@@ -63,6 +69,34 @@ test "litter that can't be read saves its branch" with scenarios {
       stdout: "No hollow branches among 2 folders.\n",
       stderr: "hollow: can't read d/a/Thumbs.db: access is denied\n",
     }
+  })
+}
+
+test "a marker spares its folder's skeleton, and not the folders beside it" with scenarios {
+  with_drive(["d/a/template/.keep", "d/a/template/docs/", "d/a/other/"], () => {
+    expect listed("d") == ["d/a/other"]
+    expect spared("d") == ["d/a/template: it has a keep marker"]
+  })
+}
+
+test "a marker that's left in a filled folder hides nothing" with scenarios {
+  with_drive(["d/a/.gitkeep", "d/a/b/file", "d/a/old/"], () => {
+    expect listed("d") == ["d/a/old"]
+    expect run_command("d --spared").stdout.ends_with("\nNothing was spared.\n")
+  })
+}
+
+test "a repository's empty folders are spared, wherever the survey starts" with scenarios {
+  with_drive(["d/.git/HEAD", "d/.git/refs/tags/"], () => {
+    expect listed(each("d", "d/.git", "d/.git/refs")).is_empty()
+    expect spared("d") == ["d/.git: a keep rule covers it"]
+  })
+}
+
+test "a keep rule wins over a litter rule" with scenarios {
+  with_drive(["d/a/KEEP", "d/b/inbox/", "d/c/file"], () => {
+    write_file("rules", "litter *\nlitter */\nkeep keep\nkeep inbox/")
+    expect listed("d --rules rules") == ["d/c"]
   })
 }
 

@@ -2,6 +2,7 @@
 import io
 import system
 import ./branches { Branch }
+import ./staying { Reason }
 import ./survey { Problem }
 import ./tree { Id, Tree }
 
@@ -25,6 +26,26 @@ pub fn Report.ranking(self, branches: [Branch]) -> Text {
 
 fn row(clicks: Str, litter: Str, path: Str) -> Text {
   "{clicks.pad_start(6)}  {litter.pad_start(6)}  {path}\n"
+}
+
+// Lists the folders that something depends on, in the order of the walk.
+pub fn Report.spared(self, reasons: [Reason?]) -> Text {
+  var lines = ""
+  for id, reason in reasons {
+    why = explain(reason else continue) else continue
+    lines += "  {printable(@path(id))}: {printable(why)}\n"
+  }
+
+  if lines.is_empty() { "\nNothing was spared.\n" } else { "\nSpared:\n{lines}" }
+}
+
+// Returns none for a reason that's obvious, or that follows from another folder's.
+fn explain(reason: Reason) -> Text? {
+  match reason {
+    :keep_rule => "a keep rule covers it"
+    :keep_marker => "it has a keep marker"
+    :surveyed | :filled | :inside_spared | :above_staying => none
+  }
 }
 
 pub fn Report.warning(self, problem: Problem) -> Text {

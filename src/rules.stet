@@ -3,7 +3,12 @@ import glob { Pattern }
 
 const default_bytes: [u8] = embed "default.rules"
 
-pub type Rules { litter_files: List<Pattern> = [], litter_folders: List<Pattern> = [] }
+pub type Rules {
+  litter_files: List<Pattern> = [],
+  litter_folders: List<Pattern> = [],
+  markers: List<Pattern> = [],
+  kept_folders: List<Pattern> = [],
+}
 
 pub data InvalidRule { line_number: Int, message: Text }
 
@@ -28,6 +33,8 @@ pub fn parse(text: Str) -> Rules {
 
 pub fn Rules.is_litter(self, name: Str) -> Bool { any_matches(@litter_files, name) }
 pub fn Rules.is_cache(self, name: Str) -> Bool { any_matches(@litter_folders, name) }
+pub fn Rules.is_marker(self, name: Str) -> Bool { any_matches(@markers, name) }
+pub fn Rules.keeps_folder(self, name: Str) -> Bool { any_matches(@kept_folders, name) }
 
 fn any_matches(patterns: [Pattern], name: Str) -> Bool {
   patterns.any(pattern => pattern.matches(name))
@@ -41,7 +48,9 @@ fn Rules.add(edit self, line: Str) {
   match verb {
     "litter" if rest.ends_with("/") => @litter_folders.push(parse_pattern(rest))
     "litter" => @litter_files.push(parse_pattern(rest))
-    else => fail Mistake { message: "a rule begins with litter" }
+    "keep" if rest.ends_with("/") => @kept_folders.push(parse_pattern(rest))
+    "keep" => @markers.push(parse_pattern(rest))
+    else => fail Mistake { message: "a rule begins with litter or keep" }
   }
 }
 

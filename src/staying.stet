@@ -1,25 +1,50 @@
 // Decides which folders have to stay, and why. Every other folder is hollow.
-import ./tree { Id, Tree, top }
+import ./tree { Facts, Tree, top }
 
 pub type Reason =
   | surveyed  // It's the top, and what depends on that can't be seen from inside it.
-  | content
-  | unreadable
+  | filled    // It has content or an unreadable part, at any depth.
+  | keep_rule
+  | keep_marker
+  | inside_spared
   | above_staying
 
 // Returns each folder's reason to stay, or none if it's hollow.
 pub fn reasons(tree: Tree) -> List<Reason?> { spread(tree, own_reasons(tree)) }
 
 fn own_reasons(tree: Tree) -> List<Reason?> {
-  List.filled_by(tree.folders.size, id => own_reason(tree, id))
+  is_filled = find_filled(tree)
+  var found = List<Reason?>()
+  for id, folder in tree.folders {
+    is_inside_spared = id != top and spares_subfolders(found[folder.parent])
+    found.push(
+      if is_inside_spared { :inside_spared } else { own_reason(folder.facts, is_filled[id]) }
+    )
+  }
+
+  if found[top] is none { found[top] = :surveyed }
+  found
 }
 
-fn own_reason(tree: Tree, id: Id) -> Reason? {
-  facts = tree.folders[id].facts
-  if facts.is_unreadable { return :unreadable }
-  if facts.has_content { return :content }
-  if id == top { return :surveyed }
+fn own_reason(facts: Facts, is_filled: Bool) -> Reason? {
+  if facts.is_kept_by_rule { return :keep_rule }
+  if is_filled { return :filled }
+  if facts.has_marker { return :keep_marker }
   none
+}
+
+// A folder that's empty on purpose may have a skeleton of subfolders that's on purpose too.
+fn spares_subfolders(reason: Reason?) -> Bool {
+  reason is some(:keep_rule | :keep_marker | :inside_spared)
+}
+
+fn find_filled(tree: Tree) -> List<Bool> {
+  var is_filled = tree.folders.map(folder => folder.facts.has_content or folder.facts.is_unreadable)
+  for id in reverse 0..is_filled.size {
+    if is_filled[id] { is_filled[tree.folders[id].parent] = true }
+  }
+
+  is_filled
 }
 
 // Gives a reason to every folder that a staying folder depends on.

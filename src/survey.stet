@@ -14,6 +14,11 @@ pub data Survey { tree: Tree, problems: List<Problem> }
 pub fn run(path: Path, rules: Rules) -> Survey {
   folder = io.Folder.open_to_read(path)
   var walker = Walker { rules, tree: Tree() }
+
+  // A survey may start inside a folder that's kept whole, as in .git/refs.
+  is_kept = io.real_path(path).split('/').any(name => name != "" and rules.keeps_folder(name))
+  walker.tree.note(top, facts => facts.is_kept_by_rule = is_kept)
+
   file_trees.walk_in(folder, entry => {
     walker.visit(entry) catch e { walker.note_unreadable(entry, e.reason) }
     :enter
@@ -28,6 +33,9 @@ type Walker { rules: read Rules, tree: Tree, trail: List<Id> = [top], problems: 
 fn Walker.visit(edit self, entry: WalkEntry) {
   match entry.event {
     :found(:folder) => @add_folder(entry)
+    :found(_) if @rules.is_marker(name_of(entry)) => {
+      @tree.note(@holder_of(entry), facts => facts.has_marker = true)
+    }
     :found(:file) => @add_file(entry)
     :found(_) => @note_content(entry)  // A pipe, a socket or a device is never litter.
     :leaving(..) => {}
@@ -39,7 +47,11 @@ fn Walker.holder_of(self, entry: WalkEntry) -> Id { @trail[entry.depth - 1] }
 
 fn Walker.add_folder(edit self, entry: WalkEntry) {
   name = name_of(entry)
-  facts = Facts { is_cache: @is_in_cache(entry) or @rules.is_cache(name) }
+  facts = Facts {
+    is_kept_by_rule: @rules.keeps_folder(name),
+    is_cache: @is_in_cache(entry) or @rules.is_cache(name),
+  }
+
   id = @tree.add(@holder_of(entry), name, facts)
   @trail.truncate(entry.depth)
   @trail.push(id)

@@ -11,6 +11,8 @@ pub const top: Id = 0
 pub data Facts {
   has_content: Bool = false,
   is_unreadable: Bool = false,
+  has_marker: Bool = false,
+  is_kept_by_rule: Bool = false,
   is_cache: Bool = false,  // A litter rule names it, or a folder above it.
   litter_count: Int = 0,
 }
