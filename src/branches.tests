@@ -1,4 +1,4 @@
-import ./tree { Facts, top }
+import ./tree { Facts, Need, top }
 
 fn listed(tree: Tree) -> List<Text> {
   find(tree).branches.map(branch => "{branch.clicks} {tree.path(branch.root)}")
@@ -23,4 +23,18 @@ test "content or an unreadable part saves the folders above it, and no others" {
   _ = tree.add(tree.add(outer, "b"), "c", facts)
   _ = tree.add(outer, "beside")
   expect listed(tree) == ["1 a/beside"]
+}
+
+test "a link saves what it needs only if it survives, however long the chain" {
+  var tree = Tree()
+  outer = tree.add(top, "a")
+  last = tree.add(outer, "last")
+  middle = tree.add(top, "b")
+  is_filled = each(true, false)
+  first = tree.add(top, "c", Facts { has_content: is_filled })
+  _ = tree.add(last, "below")
+  tree.add_need(first, Need { link: "x", folder: middle })
+  tree.add_need(middle, Need { link: "x", folder: last })
+  tree.add_need(outer, Need { link: "x", folder: first })
+  expect listed(tree).join(", ") == if is_filled { "1 a/last/below" } else { "3 a, 1 b, 1 c" }
 }

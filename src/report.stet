@@ -32,7 +32,7 @@ fn row(clicks: Str, litter: Str, path: Str) -> Text {
 pub fn Report.spared(self, reasons: [Reason?]) -> Text {
   var lines = ""
   for id, reason in reasons {
-    why = explain(reason else continue) else continue
+    why = @explain(reason else continue) else continue
     lines += "  {printable(@path(id))}: {printable(why)}\n"
   }
 
@@ -40,10 +40,11 @@ pub fn Report.spared(self, reasons: [Reason?]) -> Text {
 }
 
 // Returns none for a reason that's obvious, or that follows from another folder's.
-fn explain(reason: Reason) -> Text? {
+fn Report.explain(self, reason: Reason) -> Text? {
   match reason {
     :keep_rule => "a keep rule covers it"
     :keep_marker => "it has a keep marker"
+    :linked(holder, link) => "the link {@below_top(@tree.path_in(holder, link))} needs it"
     :surveyed | :filled | :inside_spared | :above_staying => none
   }
 }

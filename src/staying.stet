@@ -1,5 +1,5 @@
 // Decides which folders have to stay, and why. Every other folder is hollow.
-import ./tree { Facts, Tree, top }
+import ./tree { Facts, Id, Tree, top }
 
 pub type Reason =
   | surveyed  // It's the top, and what depends on that can't be seen from inside it.
@@ -7,6 +7,7 @@ pub type Reason =
   | keep_rule
   | keep_marker
   | inside_spared
+  | linked(holder: Id, link: Text)
   | above_staying
 
 // Returns each folder's reason to stay, or none if it's hollow.
@@ -47,12 +48,27 @@ fn find_filled(tree: Tree) -> List<Bool> {
   is_filled
 }
 
-// Gives a reason to every folder that a staying folder depends on.
+// Gives a reason to every folder that a staying folder depends on. A link that's litter only counts
+// once its own folder has to stay, so sparing one folder can spare a chain of others.
 fn spread(tree: Tree, own: [Reason?]) -> List<Reason?> {
-  var found = copy own
-  for id in reverse 0..found.size {
-    parent = tree.folders[id].parent
-    if found[id] is not none and found[parent] is none { found[parent] = :above_staying }
+  var found = copy own, pending = List<Id>()
+  for id, reason in own {
+    if reason is not none { pending.push(id) }
+  }
+
+  while pending.pop() is some(id) {
+    folder = tree.folders[id]
+    if found[folder.parent] is none {
+      found[folder.parent] = :above_staying
+      pending.push(folder.parent)
+    }
+
+    for need in folder.needs {
+      if found[need.folder] is none {
+        found[need.folder] = :linked(holder: id, link: need.link)
+        pending.push(need.folder)
+      }
+    }
   }
 
   found

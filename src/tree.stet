@@ -17,13 +17,19 @@ pub data Facts {
   litter_count: Int = 0,
 }
 
-// The top is its own parent, and has no name.
-pub data Folder { name: Text, parent: Id, facts: Facts }
+// The link named `link` leads into `folder`, or through it.
+pub data Need { link: Text, folder: Id }
+
+// The top is its own parent, and has no name. `needs` are those of the links in this folder.
+pub data Folder { name: Text, parent: Id, facts: Facts, needs: List<Need> = [] }
 
 pub type Tree { pub readonly folders: List<Folder> }
   claim @folders.size > 0 and @folders[top].parent == top
   // Parents come first, so one pass can carry a fact down the tree, or in reverse up it.
   claim every id in 1..@folders.size { @folders[id].parent < id }
+  claim every folder in @folders {
+    every need in folder.needs { need.folder < @folders.size }
+  }
 
 pub fn Tree.new() -> Tree {
   Tree { folders: [Folder { name: "", parent: top, facts: Facts {} }] }
@@ -42,6 +48,12 @@ pub fn Tree.note(edit self, id: Id, change: fn(edit Facts)) {
   @folders[id].facts = facts
 }
 
+pub fn Tree.add_need(edit self, holder: Id, take need: Need) {
+  require need.folder < @folders.size
+
+  @folders[holder].needs.push(need)
+}
+
 // Returns the folder's path from the top, such as a/b. The top's is empty.
 pub fn Tree.path(self, id: Id) -> Text {
   var names = List<Str>(), at = id
@@ -51,6 +63,10 @@ pub fn Tree.path(self, id: Id) -> Text {
   }
 
   names.reversed().join("/")
+}
+
+pub fn Tree.path_in(self, folder: Id, name: Str) -> Text {
+  if folder == top { name } else { "{@path(folder)}/{name}" }
 }
 
 test "a path names each folder below the top" {
