@@ -1,5 +1,7 @@
 stet 55 sha384:26ddffcae810c9e652173bd82c143449b901fbec22662ef3d37be99e9c436ea6b13803723d2f2c6d0cbd96cded67af8a
 
-// All that this program may access. If its code needs more, stet check says what to add.
+// A link may lead anywhere on its way back into the tree. There's no `may edit` line, so the program
+// can't change any file.
 limits src/main.stet
-  may read args, $HOME/.config/hollow/rules, $XDG_CONFIG_HOME/hollow/rules, .
+  may read anything
+  only src/config, src/links, src/survey may use files

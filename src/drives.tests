@@ -3,12 +3,18 @@ import file_details
 import io
 import system
 
-// Makes each entry, and the folders above it: "a/b/" is a folder, and "a/b" an empty file.
+// Makes each entry, and the folders above it: "a/b/" is a folder, "a/b" an empty file, and
+// "a/b -> c" a link.
 pub fn build(entries: [Str]) {
   for entry in entries {
-    (folder, name) = entry.cut_last('/')
+    (path, link_target) = entry.cut_text(" -> ")
+    (folder, name) = path.cut_last('/')
     io.make_folders(system.any_path(folder), durable: false)
-    if name != "" { io.save(system.any_path(entry), "", durable: false) }
+    if link_target is some(target) {
+      file_details.make_symlink(system.any_path(target), system.any_path(path))
+    } else if name != "" {
+      io.save(system.any_path(path), "", durable: false)
+    }
   }
 }
 

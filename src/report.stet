@@ -50,7 +50,8 @@ fn Report.explain(self, reason: Reason) -> Text? {
 }
 
 pub fn Report.warning(self, problem: Problem) -> Text {
-  "can't read {io.Error { path: @below_top(problem.path), reason: problem.reason }.unquoted()}"
+  cause = io.Error { path: @below_top(problem.path), reason: problem.reason }
+  "can't {problem.attempt.name} {cause.unquoted()}"
 }
 
 fn Report.path(self, id: Id) -> Text { @below_top(@tree.path(id)) }

@@ -1,22 +1,28 @@
 // Walks a tree on disk, without following links, and notes what each folder holds.
+import file_details
 import file_trees { WalkEntry }
 import io
-import system { FsError }
+import system { FileKind, FsError }
+import ./links { Identity, Link, Tracer }
 import ./rules { Rules }
-import ./tree { Facts, Id, Tree, top }
+import ./tree { Facts, Id, Need, Tree, top }
 
-// Something that the survey couldn't read. `path` is relative to the top.
-pub data Problem { path: Text, reason: FsError }
+pub type Attempt = read | follow
+
+// Something that the survey couldn't do. `path` is relative to the top.
+pub data Problem { attempt: Attempt, path: Text, reason: FsError }
 
 pub data Survey { tree: Tree, problems: List<Problem> }
 
 // Fails only if the top itself can't be read.
 pub fn run(path: Path, rules: Rules) -> Survey {
   folder = io.Folder.open_to_read(path)
-  var walker = Walker { rules, tree: Tree() }
+  real_path = io.real_path(path)
+  identity = Identity.of(file_details.metadata_of(folder))
+  var walker = Walker { rules, tree: Tree(), identities: [identity] }
 
   // A survey may start inside a folder that's kept whole, as in .git/refs.
-  is_kept = io.real_path(path).split('/').any(name => name != "" and rules.keeps_folder(name))
+  is_kept = real_path.split('/').any(name => name != "" and rules.keeps_folder(name))
   walker.tree.note(top, facts => facts.is_kept_by_rule = is_kept)
 
   file_trees.walk_in(folder, entry => {
@@ -24,20 +30,24 @@ pub fn run(path: Path, rules: Rules) -> Survey {
     :enter
   })
 
+  walker.follow_links(folder, real_path)
   Survey { tree: walker.tree, problems: walker.problems }
 }
 
 // `trail` has the latest folder that was found at each depth.
-type Walker { rules: read Rules, tree: Tree, trail: List<Id> = [top], problems: List<Problem> = [] }
+type Walker {
+  rules: read Rules,
+  tree: Tree,
+  identities: List<Identity>,
+  trail: List<Id> = [top],
+  links: List<Link> = [],
+  problems: List<Problem> = [],
+}
 
 fn Walker.visit(edit self, entry: WalkEntry) {
   match entry.event {
     :found(:folder) => @add_folder(entry)
-    :found(_) if @rules.is_marker(name_of(entry)) => {
-      @tree.note(@holder_of(entry), facts => facts.has_marker = true)
-    }
-    :found(:file) => @add_file(entry)
-    :found(_) => @note_content(entry)  // A pipe, a socket or a device is never litter.
+    :found(kind) => @add_file(entry, kind)
     :leaving(..) => {}
     :failed(reason) => fail file_trees.error_at(entry, reason)
   }
@@ -46,36 +56,42 @@ fn Walker.visit(edit self, entry: WalkEntry) {
 fn Walker.holder_of(self, entry: WalkEntry) -> Id { @trail[entry.depth - 1] }
 
 fn Walker.add_folder(edit self, entry: WalkEntry) {
+  metadata = file_trees.metadata_of(entry) else panic("a walk keeps each folder's metadata")
   name = name_of(entry)
   facts = Facts {
     is_kept_by_rule: @rules.keeps_folder(name),
-    is_cache: @is_in_cache(entry) or @rules.is_cache(name),
+    is_cache: @tree.folders[@holder_of(entry)].facts.is_cache or @rules.is_cache(name),
   }
 
   id = @tree.add(@holder_of(entry), name, facts)
+  @identities.push(Identity.of(metadata))
   @trail.truncate(entry.depth)
   @trail.push(id)
 }
 
-fn Walker.add_file(edit self, entry: WalkEntry) {
-  if not @is_litter(entry) { return @note_content(entry) }
+// Takes any entry but a folder.
+fn Walker.add_file(edit self, entry: WalkEntry, kind: FileKind) {
+  holder = @holder_of(entry)
+  name = name_of(entry)
+  if kind is :link {
+    target = system.decode_file_name(file_trees.link_target_of(entry))
+    @links.push(Link { holder, name, target })
+  }
 
-  // Litter is opened because even that may be an unreadable part of a branch.
-  if file_trees.open_entry(entry) is not none {
-    @tree.note(@holder_of(entry), facts => facts.litter_count += 1)
+  if @rules.is_marker(name) {
+    @tree.note(holder, facts => facts.has_marker = true)
+  } else if @is_litter(holder, name, kind) {
+    // Litter is opened because even that may be an unreadable part of a branch.
+    if kind is :file { _ = file_trees.open_entry(entry) }
+    @tree.note(holder, facts => facts.litter_count += 1)
+  } else {
+    @tree.note(holder, facts => facts.has_content = true)
   }
 }
 
-fn Walker.is_litter(self, entry: WalkEntry) -> Bool {
-  @is_in_cache(entry) or @rules.is_litter(name_of(entry))
-}
-
-fn Walker.is_in_cache(self, entry: WalkEntry) -> Bool {
-  @tree.folders[@holder_of(entry)].facts.is_cache
-}
-
-fn Walker.note_content(edit self, entry: WalkEntry) {
-  @tree.note(@holder_of(entry), facts => facts.has_content = true)
+// A pipe, a socket or a device is never litter.
+fn Walker.is_litter(self, holder: Id, name: Str, kind: FileKind) -> Bool {
+  (kind is :file | :link) and (@tree.folders[holder].facts.is_cache or @rules.is_litter(name))
 }
 
 // Marks the entry itself if it's a folder of the tree, and otherwise the folder that holds it.
@@ -86,7 +102,30 @@ fn Walker.note_unreadable(edit self, entry: WalkEntry, reason: FsError) {
   }
 
   @tree.note(id, facts => facts.is_unreadable = true)
-  @problems.push(Problem { path: system.decode_file_name(entry.relative_path), reason })
+  @problems.push(Problem {
+    attempt: :read,
+    path: system.decode_file_name(entry.relative_path),
+    reason,
+  })
+}
+
+// This comes after the walk, when every folder that a link could need is known.
+fn Walker.follow_links(edit self, top_folder: io.Folder, real_path: Str) {
+  if @links.is_empty() { return }
+
+  tracer = Tracer(@tree, top_folder, real_path, @identities)
+  var first_links = Map<(Id, Id), Text>()  // One link from a folder to another is reason enough.
+  for link in @links {
+    tracer.follow(
+      link,
+      needed => _ = first_links.get_or_insert((link.holder, needed), link.name),
+    ) catch e {
+      path = @tree.path_in(link.holder, link.name)
+      @problems.push(Problem { attempt: :follow, path, reason: e.reason })
+    }
+  }
+
+  for (holder, folder), link in first_links { @tree.add_need(holder, Need { link, folder }) }
 }
 
 fn name_of(entry: WalkEntry) -> Text { system.decode_file_name(entry.name) }
