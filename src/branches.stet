@@ -1,4 +1,5 @@
 // Gathers the hollow folders into whole branches, and ranks them.
+import ./rules { Rules }
 import ./staying { Reason }
 import ./tree { Id, Tree }
 
@@ -7,8 +8,8 @@ pub data Branch { root: Id, clicks: Int, litter_count: Int }
 
 pub data Findings { branches: List<Branch>, reasons: List<Reason?> }
 
-pub fn find(tree: Tree) -> Findings {
-  reasons = staying.reasons(tree)
+pub fn find(tree: Tree, rules: Rules) -> Findings {
+  reasons = staying.reasons(tree, rules)
   var branches = gather(tree, reasons)
   branches.sort_by(branch => -branch.clicks)  // Ties stay in the order of the walk.
   Findings { branches, reasons }

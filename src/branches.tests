@@ -1,7 +1,7 @@
 import ./tree { Facts, Need, top }
 
 fn listed(tree: Tree) -> List<Text> {
-  find(tree).branches.map(branch => "{branch.clicks} {tree.path(branch.root)}")
+  find(tree, rules.defaults()).branches.map(branch => "{branch.clicks} {tree.path(branch.root)}")
 }
 
 test "the surveyed folder is never listed" { expect listed(Tree()).is_empty() }

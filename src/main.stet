@@ -45,8 +45,9 @@ fn run(options: Options) -> Outcome {
     return :complete
   }
 
-  surveyed = survey.run(options.folder?.path() else ".", config.load_rules(options.rules?.path()))
-  findings = branches.find(surveyed.tree)
+  chosen_rules = config.load_rules(options.rules?.path())
+  surveyed = survey.run(options.folder?.path() else ".", chosen_rules)
+  findings = branches.find(surveyed.tree, chosen_rules)
   report = Report { top_name: options.folder?.text() else ".", tree: surveyed.tree }
 
   for problem in surveyed.problems { warn(report.warning(problem)) }

@@ -100,6 +100,13 @@ test "a keep rule wins over a litter rule" with scenarios {
   })
 }
 
+test "next year's folder is spared with its months" with scenarios {
+  with_drive(["d/2026/12/bill.pdf", "d/2027/01/", "d/2027/02/.DS_Store", "d/drafts/1/"], () => {
+    expect listed("d") == ["d/drafts"]
+    expect spared("d") == ["d/2027: it belongs to a series that's in use"]
+  })
+}
+
 test "a link spares the folder that it leads into, by any route" with scenarios {
   target = each(
     "../old",

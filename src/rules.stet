@@ -1,5 +1,6 @@
 // The list that a user can edit. default.rules describes its format.
 import glob { Pattern }
+import unicode
 
 const default_bytes: [u8] = embed "default.rules"
 
@@ -8,7 +9,11 @@ pub type Rules {
   litter_folders: List<Pattern> = [],
   markers: List<Pattern> = [],
   kept_folders: List<Pattern> = [],
+  series_words: Map<Text, SeriesWord> = Map(),
+  series_count: Int = 0,
 }
+
+pub data SeriesWord { series: Int, position: Int }
 
 pub data InvalidRule { line_number: Int, message: Text }
 
@@ -36,6 +41,9 @@ pub fn Rules.is_cache(self, name: Str) -> Bool { any_matches(@litter_folders, na
 pub fn Rules.is_marker(self, name: Str) -> Bool { any_matches(@markers, name) }
 pub fn Rules.keeps_folder(self, name: Str) -> Bool { any_matches(@kept_folders, name) }
 
+// `key` is a word's `unicode.name_key`.
+pub fn Rules.series_word(self, key: Str) -> SeriesWord? { @series_words.get(key) }
+
 fn any_matches(patterns: [Pattern], name: Str) -> Bool {
   patterns.any(pattern => pattern.matches(name))
 }
@@ -50,8 +58,29 @@ fn Rules.add(edit self, line: Str) {
     "litter" => @litter_files.push(parse_pattern(rest))
     "keep" if rest.ends_with("/") => @kept_folders.push(parse_pattern(rest))
     "keep" => @markers.push(parse_pattern(rest))
-    else => fail Mistake { message: "a rule begins with litter or keep" }
+    "series" => @add_series(rest)
+    else => fail Mistake { message: "a rule begins with litter, keep or series" }
   }
+}
+
+fn Rules.add_series(edit self, members: Str) {
+  if members.words().count() < 2 { fail Mistake { message: "a series needs two words or more" } }
+
+  for position, spellings in members.words().list() {
+    word = SeriesWord { series: @series_count, position }
+    for spelling in spellings.split(',') {
+      key = unicode.name_key(spelling)
+      if key.is_empty() or not key.chars.all(char => unicode.is_letter(char)) {
+        fail Mistake { message: "a series has words of letters, with no space after a comma" }
+      }
+
+      if @series_words.get_or_insert(key, word) != word {
+        fail Mistake { message: "{key} already has a place in a series" }
+      }
+    }
+  }
+
+  @series_count += 1
 }
 
 fn parse_pattern(text: Str) -> Pattern {

@@ -21,3 +21,8 @@ test "a mistake is refused with its line" {
   line = each("Thumbs.db", "litter", "litter /", "litter a/b", "litter a//", `litter a\`)
   expect parse("# Ours\n{line}") fails InvalidRule { line_number: 2, .. }
 }
+
+test "a series that could never match, or is ambiguous, is refused" {
+  text = each("series a", "series a, b", "series q1 q2", "series a A", "series a b\nseries a c")
+  expect parse(text) fails InvalidRule { .. }
+}

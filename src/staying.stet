@@ -1,4 +1,6 @@
 // Decides which folders have to stay, and why. Every other folder is hollow.
+import ./rules { Rules }
+import ./series
 import ./tree { Facts, Id, Tree, top }
 
 pub type Reason =
@@ -6,20 +8,26 @@ pub type Reason =
   | filled    // It has content or an unreadable part, at any depth.
   | keep_rule
   | keep_marker
+  | in_series
   | inside_spared
   | linked(holder: Id, link: Text)
   | above_staying
 
 // Returns each folder's reason to stay, or none if it's hollow.
-pub fn reasons(tree: Tree) -> List<Reason?> { spread(tree, own_reasons(tree)) }
+pub fn reasons(tree: Tree, rules: Rules) -> List<Reason?> { spread(tree, own_reasons(tree, rules)) }
 
-fn own_reasons(tree: Tree) -> List<Reason?> {
+fn own_reasons(tree: Tree, rules: Rules) -> List<Reason?> {
   is_filled = find_filled(tree)
+  is_awaited = series.find_awaited(tree, is_filled, rules)
   var found = List<Reason?>()
   for id, folder in tree.folders {
     is_inside_spared = id != top and spares_subfolders(found[folder.parent])
     found.push(
-      if is_inside_spared { :inside_spared } else { own_reason(folder.facts, is_filled[id]) }
+      if is_inside_spared {
+        :inside_spared
+      } else {
+        own_reason(folder.facts, is_filled[id], is_awaited[id])
+      }
     )
   }
 
@@ -27,16 +35,17 @@ fn own_reasons(tree: Tree) -> List<Reason?> {
   found
 }
 
-fn own_reason(facts: Facts, is_filled: Bool) -> Reason? {
+fn own_reason(facts: Facts, is_filled: Bool, is_awaited: Bool) -> Reason? {
   if facts.is_kept_by_rule { return :keep_rule }
   if is_filled { return :filled }
   if facts.has_marker { return :keep_marker }
+  if is_awaited { return :in_series }
   none
 }
 
 // A folder that's empty on purpose may have a skeleton of subfolders that's on purpose too.
 fn spares_subfolders(reason: Reason?) -> Bool {
-  reason is some(:keep_rule | :keep_marker | :inside_spared)
+  reason is some(:keep_rule | :keep_marker | :in_series | :inside_spared)
 }
 
 fn find_filled(tree: Tree) -> List<Bool> {

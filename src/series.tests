@@ -1,0 +1,58 @@
+import ./tree { top }
+
+// Takes the names of sibling folders, with commas between them, and returns those that are spared.
+fn awaited(filled: Str, empty: Str, list: Rules = rules.defaults()) -> Text {
+  var tree = Tree(), is_filled: List<Bool> = [true]
+  for name in "{empty},{filled}".split(',') {
+    _ = tree.add(top, name)
+    is_filled.push(filled.split(',').has(name))
+  }
+
+  var names = List<Text>()
+  for id, is_awaited in find_awaited(tree, is_filled, list) {
+    if is_awaited { names.push(tree.path(id)) }
+  }
+
+  names.join(",")
+}
+
+test "a series that's at least half filled keeps all its members" {
+  expect awaited("2026-10,2026-12", "2026-11,2027-01,misc") == "2026-11,2027-01"
+  expect awaited("Week 9,week 10", "WEEK 1") == "WEEK 1"
+  expect awaited("January,Feb", "March") == "March"
+  expect awaited("01 Jan,02 Feb", "03 Mar") == "03 Mar"
+}
+
+test "a mostly empty series keeps only the member after its last filled one" {
+  expect awaited("Jan", "Apr,Feb,Mar") == "Feb"
+  expect awaited("9", "8,10,11") == "10"
+  expect awaited("1,3", "2,4,5") == "4"
+  expect awaited("12-2026", "11-2026,01-2027,02-2027") == "01-2027"
+  expect awaited("31 Jan 2027", "31 Dec 2026,1 Feb 2027,31 Mar 2027") == "1 Feb 2027"
+  expect awaited("2019", "2017,2018") == ""
+}
+
+test "members that tie for next are both spared" { expect awaited("1", "2,02,3") == "2,02" }
+
+test "a number may be of any length" {
+  huge = "9".repeat(40)
+  expect awaited(huge, "0,1{huge},2{huge}") == "1{huge}"
+}
+
+test "a series with nothing in it is hollow" { expect awaited("work", "1,2,3") == "" }
+
+test "names that differ in anything else aren't a series" {
+  expect awaited("scan 1,May,Monday", "scans 2,scan-2,2,Marketing,Maybe") == ""
+  expect awaited("Monday", "May") == ""
+}
+
+test "the user can add words of their own" {
+  german = rules.parse("series Januar Februar März April")
+  expect awaited("Februar", "Januar,MÄRZ,April", german) == "MÄRZ"
+}
+
+test "folders with different parents aren't a series" {
+  var tree = Tree()
+  _ = tree.add(tree.add(top, "1"), "2")
+  expect not find_awaited(tree, [true, true, false], rules.defaults()).has(true)
+}
