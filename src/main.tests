@@ -107,6 +107,14 @@ test "next year's folder is spared with its months" with scenarios {
   })
 }
 
+test "a mount point is spared, and surveyed" with scenarios {
+  with_drive(["d/media/usb/old/"], () => {
+    main_host().edit_disk(disk => disk.mount("d/media/usb"))
+    expect listed("d") == ["d/media/usb/old"]
+    expect spared("d") == ["d/media/usb: it's a mount point"]
+  })
+}
+
 test "a link spares the folder that it leads into, by any route" with scenarios {
   target = each(
     "../old",

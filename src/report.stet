@@ -45,6 +45,7 @@ fn Report.explain(self, reason: Reason) -> Text? {
     :keep_rule => "a keep rule covers it"
     :keep_marker => "it has a keep marker"
     :in_series => "it belongs to a series that's in use"
+    :mount_point => "it's a mount point"
     :linked(holder, link) => "the link {@below_top(@tree.path_in(holder, link))} needs it"
     :surveyed | :filled | :inside_spared | :above_staying => none
   }

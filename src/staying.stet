@@ -9,6 +9,7 @@ pub type Reason =
   | keep_rule
   | keep_marker
   | in_series
+  | mount_point
   | inside_spared
   | linked(holder: Id, link: Text)
   | above_staying
@@ -40,6 +41,7 @@ fn own_reason(facts: Facts, is_filled: Bool, is_awaited: Bool) -> Reason? {
   if is_filled { return :filled }
   if facts.has_marker { return :keep_marker }
   if is_awaited { return :in_series }
+  if facts.is_mount_point { return :mount_point }
   none
 }
 

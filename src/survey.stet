@@ -3,6 +3,7 @@ import file_details
 import file_trees { WalkEntry }
 import io
 import system { FileKind, FsError }
+import unix { FileInfo, Metadata }
 import ./links { Identity, Link, Tracer }
 import ./rules { Rules }
 import ./tree { Facts, Id, Need, Tree, top }
@@ -48,7 +49,7 @@ fn Walker.visit(edit self, entry: WalkEntry) {
   match entry.event {
     :found(:folder) => @add_folder(entry)
     :found(kind) => @add_file(entry, kind)
-    :leaving(..) => {}
+    :leaving(..) => @recheck(entry)
     :failed(reason) => fail file_trees.error_at(entry, reason)
   }
 }
@@ -56,17 +57,40 @@ fn Walker.visit(edit self, entry: WalkEntry) {
 fn Walker.holder_of(self, entry: WalkEntry) -> Id { @trail[entry.depth - 1] }
 
 fn Walker.add_folder(edit self, entry: WalkEntry) {
-  metadata = file_trees.metadata_of(entry) else panic("a walk keeps each folder's metadata")
+  holder = @holder_of(entry)
+  identity = Identity.of(metadata_when_found(entry))
   name = name_of(entry)
   facts = Facts {
     is_kept_by_rule: @rules.keeps_folder(name),
-    is_cache: @tree.folders[@holder_of(entry)].facts.is_cache or @rules.is_cache(name),
+    is_cache: @tree.folders[holder].facts.is_cache or @rules.is_cache(name),
+    is_mount_point: identity.device != @identities[holder].device,
   }
 
-  id = @tree.add(@holder_of(entry), name, facts)
-  @identities.push(Identity.of(metadata))
+  id = @tree.add(holder, name, facts)
+  @identities.push(identity)
   @trail.truncate(entry.depth)
   @trail.push(id)
+}
+
+// Takes a second look at a folder that may be hollow, once all that's in it has been visited.
+fn Walker.recheck(edit self, entry: WalkEntry) {
+  id = @trail[entry.depth]
+  if @tree.folders[id].facts.has_content { return }
+
+  // The walk misses a subfolder that's renamed after its parent was listed, with all its content.
+  opened = file_trees.open_entry(entry) else fail file_trees.error_at(entry, :changed)
+  if file_details.metadata_of(opened).changed != metadata_when_found(entry).changed {
+    fail file_trees.error_at(entry, :changed)
+  }
+
+  // A bind mount may have the same device as its parent.
+  match (FileInfo.id_of(opened.handle), FileInfo.id_of(entry.folder)) {
+    (:ok(own), :ok(above)) if own.mount != above.mount => {
+      @tree.note(id, facts => facts.is_mount_point = true)
+    }
+    (:failed(reason), _) | (_, :failed(reason)) => fail file_trees.error_at(entry, reason)
+    else => {}
+  }
 }
 
 // Takes any entry but a folder.
@@ -126,6 +150,10 @@ fn Walker.follow_links(edit self, top_folder: io.Folder, real_path: Str) {
   }
 
   for (holder, folder), link in first_links { @tree.add_need(holder, Need { link, folder }) }
+}
+
+fn metadata_when_found(folder: WalkEntry) -> Metadata {
+  file_trees.metadata_of(folder) else panic("a walk keeps each folder's metadata")
 }
 
 fn name_of(entry: WalkEntry) -> Text { system.decode_file_name(entry.name) }

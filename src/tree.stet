@@ -13,6 +13,7 @@ pub data Facts {
   is_unreadable: Bool = false,
   has_marker: Bool = false,
   is_kept_by_rule: Bool = false,
+  is_mount_point: Bool = false,
   is_cache: Bool = false,  // A litter rule names it, or a folder above it.
   litter_count: Int = 0,
 }
