@@ -1,0 +1,188 @@
+// Compares a survey of a generated drive with a slow model that shares none of its code, and then
+// removes the listed branches to see whether that does any harm.
+import file_details
+import io
+import system { FakeDisk }
+import ./branches
+import ./drives
+import ./rules
+import ./survey
+
+table FolderName | text: Str {
+  plain          | "a"
+  first          | "1"
+  second         | "2"
+  third          | "3"
+  cache          | "@eaDir"
+}
+
+table LinkName | text: Str {
+  content      | "link"
+  litter       | "._link"
+}
+
+type Part = down(FolderName) | up | through(LinkName)
+type Parts = List<Part> where 1 <= it.size <= 4
+type Names = List<FolderName> where it.size <= 3
+
+type Thing =
+  | nothing
+  | content
+  | litter
+  | unreadable
+  | marker
+  | link(LinkName, is_absolute: Bool, Parts)
+
+type Placement { names: Names, thing: Thing }
+
+// Paths are absolute. Each Set has the folders that hold such a thing themselves.
+type Model {
+  folders: Set<Text> = Set(),
+  filled: Set<Text> = Set(),
+  marked: Set<Text> = Set(),
+  links: Map<Text, Text> = Map(),
+}
+
+const top: Str = "/here/d"
+
+fn parent(path: Str) -> Text { path.cut_last('/').0 }
+fn is_within(path: Str, folder: Str) -> Bool { "{path}/".starts_with("{folder}/") }
+
+// Adds the thing both to the model and to the disk.
+fn Model.place(edit self, placement: Placement) {
+  var folder = Text(top)
+  for name in placement.names {
+    folder += "/{name.text}"
+    @folders.add(folder)
+  }
+
+  drives.build(["{folder}/"])
+  is_cached = folder.contains("@eaDir")
+  match placement.thing {
+    :nothing => {}
+    :litter => drives.build(["{folder}/Thumbs.db"])
+    :content => {
+      drives.build(["{folder}/file"])
+      if not is_cached { @filled.add(folder) }
+    }
+    :unreadable => {
+      io.remove(system.any_path("{folder}/desktop.ini"))
+      drives.build(["{folder}/desktop.ini"])
+      drives.set_mode("{folder}/desktop.ini", 0)
+      @filled.add(folder)
+    }
+    :marker => {
+      drives.build(["{folder}/.keep"])
+      @marked.add(folder)
+    }
+    :link(name, is_absolute, parts) => {
+      path = "{folder}/{name.text}"
+      if @links.has(path) { return }
+
+      relative = parts.map(part => part.text()).join("/")
+      @links[path] = if is_absolute { "{top}/{relative}" } else { relative }
+      drives.build(["{path} -> {@links[path]}"])
+      if name is :content and not is_cached { @filled.add(folder) }
+    }
+  }
+}
+
+fn Part.text(self) -> Text {
+  match self {
+    :down(name) => name.text
+    :up => ".."
+    :through(name) => name.text
+  }
+}
+
+fn Model.is_filled(self, folder: Str) -> Bool { @filled.any(path => is_within(path, folder)) }
+
+fn Model.is_empty_on_purpose(self, folder: Str) -> Bool {
+  if @is_filled(folder) { return false }
+  if @marked.has(folder) { return true }
+
+  members = [1, 2, 3].map(n => "{parent(folder)}/{n}").filter(path => @folders.has(path))
+  at = members.find(folder) else return false
+  last_filled = members.find_last_where(path => @is_filled(path)) else return false
+  at == last_filled + 1 or 2 * members.count(path => @is_filled(path)) >= members.size
+}
+
+// Returns the folder that the link leads to, if any, and adds those on its way to `entered`.
+fn Model.resolve(self, link: Str, edit entered: Set<Text>, edit budget: Int) -> Text? {
+  target = try @links.get(link)
+  if budget == 0 { return none }
+
+  budget -= 1
+  var at = if target.starts_with("/") { "" } else { parent(link) }
+  for name in target.trim_prefix("/").split('/') {
+    at = if name == ".." { parent(at) } else { "{at}/{name}" }
+    if not @folders.has(at) and not is_within(top, at) {
+      at = try @resolve(at, edit entered, edit budget)
+    }
+
+    entered.add(at)
+  }
+
+  at
+}
+
+fn Model.hollow_branches(self) -> List<Text> {
+  var needed = @filled.union(@marked)
+  needed.add(top)
+  for purposeful in (@folders.keys() + [top]).filter(folder => @is_empty_on_purpose(folder)) {
+    needed.extend(@folders.keys().filter(folder => is_within(folder, purposeful)))
+  }
+
+  for _ in 0..@links.size {
+    for link, _ in @links {
+      var budget = 40
+      if needed.any(path => is_within(path, parent(link))) {
+        _ = @resolve(link, edit needed, edit budget)
+      }
+    }
+  }
+
+  hollow = @folders.keys().filter(folder => not needed.any(path => is_within(path, folder)))
+  roots = hollow.filter(folder => not hollow.has(parent(folder)))
+  roots.sorted_by(root => (-@clicks(root), root[..])).map(root => "{@clicks(root)} {root}")
+}
+
+fn Model.clicks(self, root: Str) -> Int {
+  @folders.count(
+    folder => folder == root or (is_within(folder, root) and not folder.contains("@eaDir/"))
+  )
+}
+
+// Asks the disk where a link leads.
+fn destination(link: Str) -> Int? {
+  found = file_details.metadata(
+    system.any_path(link),
+    follow: true,
+  ) catch io.Error { reason: :invalid, .. } {
+    none
+  }
+
+  found?.inode
+}
+
+test "a survey matches the model, and removing what it lists breaks no link" (
+  placements: List<Placement>,
+) with Fs, Disk, FileInfo, FileControl = FakeDisk.new() {
+  var model = Model {}
+  drives.build(["{top}/"])
+  for placement in placements { model.place(placement) }
+
+  tree = survey.run("d", rules.defaults()).tree
+  found = branches.find(tree, rules.defaults()).branches
+  expect found.map(branch => "{branch.clicks} {top}/{tree.path(branch.root)}")
+    == model.hollow_branches()
+
+  destinations = model.links.map((link, _) => (Text(link), destination(link)))
+  for branch in found {
+    io.remove_tree(system.any_path("{top}/{tree.path(branch.root)}"))
+  }
+
+  for (link, before) in destinations {
+    if io.exists(system.any_path(parent(link))) { expect destination(link) == before }
+  }
+}
