@@ -1,21 +1,70 @@
 // Gathers the hollow folders into whole branches, and ranks them.
 import ./rules { Rules }
 import ./staying { Reason }
-import ./tree { Id, Tree }
+import ./tree { Id, Tree, top }
 
 // `clicks` is how many folders someone would open to learn that there's nothing in the branch.
 pub data Branch { root: Id, clicks: Int, litter_count: Int }
 
 pub data Findings { branches: List<Branch>, reasons: List<Reason?> }
 
+pub spec fn is_listed(tree: Tree, branches: [Branch], id: Int) -> Bool {
+  any branch in branches { tree.is_within(id, branch.root) }
+}
+
 pub fn find(tree: Tree, rules: Rules) -> Findings {
+  // A listed branch has no content, unreadable part, keep marker or mount point, at any depth.
+  claim every id, folder in tree.folders {
+    if is_listed(tree, result.branches, id) { id != top and not folder.facts.forbid_listing() }
+  }
+
+  // No link that survives needs any part of a listed branch.
+  claim every id, folder in tree.folders {
+    is_listed(tree, result.branches, id)
+      or every need in folder.needs { not is_listed(tree, result.branches, need.folder) }
+  }
+
+  // No branch lies inside another, or is listed twice.
+  claim every i, inner in result.branches {
+    every j, outer in result.branches { i == j or not tree.is_within(inner.root, outer.root) }
+  }
+
+  // Every folder with no reason to stay is in a listed branch.
+  claim result.reasons.size == tree.folders.size
+  claim every id, reason in result.reasons {
+    is_listed(tree, result.branches, id) == (reason is none)
+  }
+
+  // The most clicks come first.
+  claim every i in 1..result.branches.size {
+    result.branches[i - 1].clicks >= result.branches[i].clicks
+  }
+
   reasons = staying.reasons(tree, rules)
   var branches = gather(tree, reasons)
   branches.sort_by(branch => -branch.clicks)  // Ties stay in the order of the walk.
+  prove every id in 0..reasons.size { is_listed(tree, branches, id) == (reasons[id] is none) } by {
+    listed_means_hollow(tree, reasons, branches, id)
+  }
+
+  prove every inner in branches {
+    every outer in branches {
+      inner.root == outer.root or not tree.is_within(inner.root, outer.root)
+    }
+  } by {
+    prove not is_listed(tree, branches, tree.folders[inner.root].parent)
+  }
+
   Findings { branches, reasons }
 }
 
 fn gather(tree: Tree, reasons: [Reason?]) -> List<Branch> {
+  require reasons.size == tree.folders.size
+  claim lists_the_roots(tree, reasons, result)
+  claim every i, a in result {
+    every j, b in result { i == j or a.root != b.root }
+  }
+
   measure(tree).filter(branch => {
     reasons[branch.root] is none and reasons[tree.folders[branch.root].parent] is not none
   })
@@ -23,6 +72,9 @@ fn gather(tree: Tree, reasons: [Reason?]) -> List<Branch> {
 
 // Returns the branch that begins at each folder, whether it's hollow or not.
 fn measure(tree: Tree) -> List<Branch> {
+  claim result.size == tree.folders.size
+  claim every id, branch in result { branch.root == id }
+
   var branches = List.filled_by(tree.folders.size, root => {
     Branch { root, clicks: 1, litter_count: tree.folders[root].facts.litter_count }
   })
@@ -36,4 +88,35 @@ fn measure(tree: Tree) -> List<Branch> {
   }
 
   branches
+}
+
+spec fn is_root(tree: Tree, reasons: [Reason?], id: Int) -> Bool {
+  0 <= id < reasons.size
+    and reasons.size == tree.folders.size
+    and reasons[id] is none
+    and reasons[tree.folders[id].parent] is not none
+}
+
+spec fn lists_the_roots(tree: Tree, reasons: [Reason?], branches: [Branch]) -> Bool {
+  (every branch in branches { is_root(tree, reasons, branch.root) })
+    and every id in 0..reasons.size {
+      if is_root(tree, reasons, id) {
+        any branch in branches { branch.root == id }
+      }
+    }
+}
+
+proof fn listed_means_hollow(tree: Tree, reasons: [Reason?], branches: [Branch], id: Int) {
+  require 0 <= id < reasons.size, reasons.size == tree.folders.size, reasons[top] is not none
+  require every other in 0..reasons.size {
+    if reasons[other] is not none { staying.is_supported(tree, reasons, other) }
+  }
+
+  require lists_the_roots(tree, reasons, branches)
+  claim is_listed(tree, branches, id) == (reasons[id] is none)
+  decreases id
+
+  if id != top {
+    listed_means_hollow(tree, reasons, branches, tree.folders[id].parent)
+  }
 }

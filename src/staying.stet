@@ -15,9 +15,31 @@ pub type Reason =
   | above_staying
 
 // Returns each folder's reason to stay, or none if it's hollow.
-pub fn reasons(tree: Tree, rules: Rules) -> List<Reason?> { spread(tree, own_reasons(tree, rules)) }
+pub fn reasons(tree: Tree, rules: Rules) -> List<Reason?> {
+  claim result.size == tree.folders.size and result[top] is not none
+  claim every id, folder in tree.folders {
+    if folder.facts.forbid_listing() { result[id] is not none }
+  }
+
+  claim every id in 0..result.size {
+    if result[id] is not none { is_supported(tree, result, id) }
+  }
+
+  spread(tree, own_reasons(tree, rules))
+}
+
+// Whether the folder's parent stays, and so does all that its links need.
+pub spec fn is_supported(tree: Tree, found: [Reason?], id: Int) -> Bool {
+  folder = tree.folders[id]
+  found[folder.parent] is not none and every need in folder.needs { found[need.folder] is not none }
+}
 
 fn own_reasons(tree: Tree, rules: Rules) -> List<Reason?> {
+  claim result.size == tree.folders.size and result[top] is not none
+  claim every id, folder in tree.folders {
+    if folder.facts.forbid_listing() { result[id] is not none }
+  }
+
   is_filled = find_filled(tree)
   is_awaited = series.find_awaited(tree, is_filled, rules)
   var found = List<Reason?>()
@@ -51,6 +73,11 @@ fn spares_subfolders(reason: Reason?) -> Bool {
 }
 
 fn find_filled(tree: Tree) -> List<Bool> {
+  claim result.size == tree.folders.size
+  claim every id, folder in tree.folders {
+    if folder.facts.has_content or folder.facts.is_unreadable { result[id] }
+  }
+
   var is_filled = tree.folders.map(folder => folder.facts.has_content or folder.facts.is_unreadable)
   for id in reverse 0..is_filled.size {
     if is_filled[id] { is_filled[tree.folders[id].parent] = true }
@@ -62,25 +89,63 @@ fn find_filled(tree: Tree) -> List<Bool> {
 // Gives a reason to every folder that a staying folder depends on. A link that's litter only counts
 // once its own folder has to stay, so sparing one folder can spare a chain of others.
 fn spread(tree: Tree, own: [Reason?]) -> List<Reason?> {
+  require own.size == tree.folders.size
+  claim result.size == own.size
+  claim every id in 0..own.size {
+    if own[id] is not none { result[id] is not none }
+  }
+
+  claim every id in 0..result.size {
+    if result[id] is not none { is_supported(tree, result, id) }
+  }
+
   var found = copy own, pending = List<Id>()
   for id, reason in own {
     if reason is not none { pending.push(id) }
   }
 
   while pending.pop() is some(id) {
-    folder = tree.folders[id]
-    if found[folder.parent] is none {
-      found[folder.parent] = :above_staying
-      pending.push(folder.parent)
+    invariant found.size == own.size
+    invariant every other in pending { other < own.size }
+    invariant every other in 0..own.size {
+      if own[other] is not none { found[other] is not none }
     }
 
-    for need in folder.needs {
-      if found[need.folder] is none {
-        found[need.folder] = :linked(holder: id, link: need.link)
-        pending.push(need.folder)
-      }
+    invariant every other in 0..own.size {
+      if found[other] is not none { pending.has(other) or is_supported(tree, found, other) }
     }
+
+    support(tree, id, edit found, edit pending)
   }
 
   found
+}
+
+// Makes the folders that this one depends on stay, and adds those that are new to `pending`.
+fn support(tree: Tree, id: Id, edit found: List<Reason?>, edit pending: List<Id>) {
+  require id < found.size, found.size == tree.folders.size
+  claim found.size == (old found).size and is_supported(tree, found, id)
+  claim every other in 0..found.size {
+    if (old found)[other] is none {
+      found[other] is none or pending.has(other)
+    } else {
+      found[other] is not none
+    }
+  }
+
+  claim every other in old pending { pending.has(other) }
+  claim every other in pending { other < found.size or (old pending).has(other) }
+
+  folder = tree.folders[id]
+  if found[folder.parent] is none {
+    found[folder.parent] = :above_staying
+    pending.push(folder.parent)
+  }
+
+  for need in folder.needs {
+    if found[need.folder] is none {
+      found[need.folder] = :linked(holder: id, link: need.link)
+      pending.push(need.folder)
+    }
+  }
 }

@@ -18,6 +18,10 @@ pub data Facts {
   litter_count: Int = 0,
 }
 
+pub spec fn Facts.forbid_listing(self) -> Bool {
+  @has_content or @is_unreadable or @has_marker or @is_kept_by_rule or @is_mount_point
+}
+
 // The link named `link` leads into `folder`, or through it.
 pub data Need { link: Text, folder: Id }
 
@@ -53,6 +57,13 @@ pub fn Tree.add_need(edit self, holder: Id, take need: Need) {
   require need.folder < @folders.size
 
   @folders[holder].needs.push(need)
+}
+
+// Whether the folder is `root` or lies below it.
+pub spec fn Tree.is_within(self, id: Int, root: Int) -> Bool {
+  decreases max(id, 0)
+
+  id == root or (0 < id < @folders.size and @is_within(@folders[id].parent, root))
 }
 
 // Returns the folder's path from the top, such as a/b. The top's is empty.
