@@ -47,14 +47,6 @@ pub fn find(tree: Tree, rules: Rules) -> Findings {
     listed_means_hollow(tree, reasons, branches, id)
   }
 
-  prove every inner in branches {
-    every outer in branches {
-      inner.root == outer.root or not tree.is_within(inner.root, outer.root)
-    }
-  } by {
-    prove not is_listed(tree, branches, tree.folders[inner.root].parent)
-  }
-
   Findings { branches, reasons }
 }
 

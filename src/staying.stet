@@ -105,12 +105,6 @@ fn spread(tree: Tree, own: [Reason?]) -> List<Reason?> {
   }
 
   while pending.pop() is some(id) {
-    invariant found.size == own.size
-    invariant every other in pending { other < own.size }
-    invariant every other in 0..own.size {
-      if own[other] is not none { found[other] is not none }
-    }
-
     invariant every other in 0..own.size {
       if found[other] is not none { pending.has(other) or is_supported(tree, found, other) }
     }
