@@ -165,9 +165,7 @@ fn destination(link: Str) -> Int? {
   found?.inode
 }
 
-test "a survey matches the model, and removing what it lists breaks no link" (
-  placements: List<Placement>,
-) with Fs, Disk, FileInfo, FileControl = FakeDisk.new() {
+fn check_drive(placements: [Placement]) {
   var model = Model {}
   drives.build(["{top}/"])
   for placement in placements { model.place(placement) }
@@ -185,4 +183,28 @@ test "a survey matches the model, and removing what it lists breaks no link" (
   for (link, before) in destinations {
     if io.exists(system.any_path(parent(link))) { expect destination(link) == before }
   }
+}
+
+with Fs, Disk, FileInfo, FileControl = FakeDisk.new()
+
+test "a survey matches the model, and removing what it lists breaks no link" (
+  placements: List<Placement>,
+) {
+  check_drive(placements)
+}
+
+// Generated links mostly dangle at their first name, so this aims them at folders that exist.
+test "the same holds for every short route through a small drive" {
+  parts: List<Part> = [:down(:plain), :down(:first), :up, :through(:litter)]
+  check_drive([
+    Placement { names: [:plain, :plain, :first], thing: :nothing },
+    Placement { names: [:plain, :first], thing: :litter },
+    Placement { names: [:second], thing: :nothing },
+    Placement { names: [:first, :plain], thing: :nothing },
+    Placement { names: [:first], thing: :link(:litter, false, [:up, :down(:second)]) },
+    Placement {
+      names: [:plain],
+      thing: :link(:content, each(false, true), [each(parts), each(parts), each(parts)]),
+    },
+  ])
 }
