@@ -12,11 +12,14 @@ import ./survey
 data Options {
   folder: cli.File?,    // the folder to survey, by default the current one
   spared: Bool,         // also list the folders that were spared, and why
+  null: Bool,           // print only the exact paths, each ended by a zero byte
   rules: cli.File?,     // use this list of rules, and not ~/.config/hollow/rules
   default_rules: Bool,  // print the built-in rules, to start your own list from
-}
+} where not (null and spared), "--null can't be used with --spared"
 
-Options is cli.Cli { folder as "FOLDER", rules as "--rules FILE" }
+Options is cli.Cli {
+  folder as "FOLDER", null as "-0 --null", rules as "--rules FILE"
+}
 
 table Outcome | exit_code: u8 {
   complete    | 0
@@ -51,8 +54,13 @@ fn run(options: Options) -> Outcome {
   report = Report { top_name: options.folder?.text() else ".", tree: surveyed.tree }
 
   for problem in surveyed.problems { warn(report.warning(problem)) }
-  print(report.ranking(findings.branches))
-  if options.spared { print(report.spared(findings.reasons)) }
+  if options.null {
+    print(report.exact_paths(findings.branches))
+  } else {
+    print(report.ranking(findings.branches))
+    if options.spared { print(report.spared(findings.reasons)) }
+  }
+
   if surveyed.problems.is_empty() { :complete } else { :incomplete }
 }
 

@@ -216,6 +216,14 @@ test "a list that's wrong or can't be read stops the survey" with scenarios {
   })
 }
 
+test "--null prints the exact paths in rank, and nothing else" with scenarios {
+  with_drive(["d/a\nb/", "d/c/e/"], () => {
+    expect run_command("d -0") == CommandResult { stdout: "d/c\0d/a\nb\0" }
+    expect run_command("d/c/e -0") == CommandResult {}
+    expect run_command("d -0 --spared").exit_code == 2
+  })
+}
+
 test "with no folder, the current one is surveyed" with scenarios {
   // The simulated machine always has a folder named data.
   with_drive(["d/a/", "data/file"], () => { expect listed("") == ["./d"] })

@@ -28,6 +28,10 @@ fn row(clicks: Str, litter: Str, path: Str) -> Text {
   "{clicks.pad_start(6)}  {litter.pad_start(6)}  {path}\n"
 }
 
+pub fn Report.exact_paths(self, branches: [Branch]) -> List<u8> {
+  branches.flat_map(branch => system.raw_name_bytes(@path(branch.root)) + [0])
+}
+
 // Lists the folders that something depends on, in the order of the walk.
 pub fn Report.spared(self, reasons: [Reason?]) -> Text {
   var lines = ""

@@ -19,6 +19,8 @@ expect_listed plain plain/old plain/new
 # A name can hold any bytes.
 mkdir -p "odd/$(printf 'a\nb')" "odd/$(printf '\377')"
 expect_listed odd 'odd/a\x0ab' 'odd/\xff'
+"$PROGRAM" -0 odd | xargs -0 rmdir
+rmdir odd
 
 mkdir -p config/hollow
 echo 'litter file' > config/hollow/rules
