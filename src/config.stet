@@ -12,7 +12,7 @@ pub fn load_rules(named: Path?) -> Rules {
   own = settings.path("XDG_CONFIG_HOME/hollow/rules")
     else settings.path("HOME/.config/hollow/rules")
     else return rules.defaults()
-  read_rules(own) catch io.Error { reason: :missing, .. } { rules.defaults() }
+  read_rules(own) catch io.Error { reason: :missing | :not_folder, .. } { rules.defaults() }
 }
 
 fn read_rules(path: Path) -> Rules {

@@ -203,6 +203,10 @@ test "the user's list replaces the defaults, and a named list replaces that" wit
   })
 }
 
+test "an account whose home isn't a folder gets the defaults" with scenarios {
+  with_drive(["d/a/Thumbs.db", "/home/ann"], () => { expect listed("d") == ["d/a"] })
+}
+
 test "a list that's wrong or can't be read stops the survey" with scenarios {
   with_drive(["d/a/", "/home/ann/.config/hollow/rules"], () => {
     set_mode("/home/ann/.config/hollow/rules", 0)
