@@ -1,5 +1,15 @@
 # Notes
 
+## Open questions
+- **How full is an "otherwise filled" series?** Taken as at least half of its members. In an emptier
+  one the member after the last filled one is still spared, so that February is safe in January.
+- **Is a link content?** Taken as yes, even if it dangles, unless a litter rule covers it. A link
+  that's litter goes with its branch, so it spares nothing unless its own folder stays.
+- **Can the surveyed folder itself be listed?** Taken as no, since its siblings and the links to it
+  aren't surveyed. If it's all hollow, its subfolders are listed.
+- **Are shortcuts links?** Taken as no. Windows .lnk files, Mac aliases and .desktop files are
+  content, and where they point isn't read.
+
 ## Rules that must always hold
 1. **Nothing of mine is in a listed branch.** It holds only folders and litter. An empty file is
    content unless a litter rule matches it.
@@ -10,3 +20,21 @@
 5. **Each hollow branch is listed once, whole.** None lies inside another, none is missed, and the
    one with the most pointless clicks comes first.
 6. **The survey changes nothing** on the drive.
+
+## Other rules
+- A folder that's spared by a marker, a keep rule or a series is spared with all its subfolders. One
+  that's spared by a link or as a mount point isn't, so a hollow subfolder of it is listed.
+- A marker in a folder that has content at any depth spares nothing more.
+- In a series, a member with an unreadable part counts as filled, and one with only a marker as
+  empty. Members are ordered by year (19xx or 20xx), then by word, then by their other numbers from
+  the left, so 31-01-2027 comes after 01-02-2027.
+- A dangling link spares the folders up to its missing name, as its file may be yet to come.
+- A link through /proc/self can't be followed, and is reported so.
+- A pipe, a socket or a device is never litter.
+- A thumbnail cache beside real content is a hollow branch of its own.
+- A litter file that can't be opened is an unreadable part.
+- A folder with no content of its own that changes while it's walked counts as unreadable. Later
+  changes aren't seen, so on a busy drive, look again before removing anything.
+- Other file systems that are mounted in the tree are surveyed too.
+- Branches with equal clicks are in the order of a walk that takes names in byte order.
+- The report shows control characters, backslashes and bytes that aren't UTF-8 as `\xhh`.
