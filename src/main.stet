@@ -28,6 +28,16 @@ table Outcome | exit_code: u8 {
 }
 
 fn main() -> u8 {
+  // In any format, the exit code tells a script whether the survey was complete.
+  claim survey.run never failed or result == 2
+  claim every survey.run() returned surveyed {
+    result == 2 or result == if surveyed.problems.is_empty() { 0 } else { 1 }
+  }
+
+  // The survey changes nothing on the drive.
+  claim never uses files except [files.read]
+  claim never uses programs
+
   options = cli.read<Options>("hollow") catch e { return cli.report(e) }
   outcome = run(options) catch e {
     warn(match e {

@@ -228,6 +228,36 @@ test "--null prints the exact paths in rank, and nothing else" with scenarios {
   })
 }
 
+// The exit code is all that warns a script before it removes what's listed.
+test "in every format, a part that can't be read or followed exits with 1" with scenarios {
+  with_drive(["d/a/Thumbs.db", "d/b/", "d/link -> ../outside/x", "outside/x/"], () => {
+    (path, mode, warning) = each(
+      ("d/a", 0, "can't read d/a"),
+      ("d/a", 0o444, "can't read d/a/Thumbs.db"),
+      ("d/a/Thumbs.db", 0, "can't read d/a/Thumbs.db"),
+      ("outside", 0, "can't follow d/link"),
+    )
+    set_mode(path, mode)
+    stdout = if path == "outside" { "d/a\0d/b\0" } else { "d/b\0" }
+    stderr = "hollow: {warning}: access is denied\n"
+    expect run_command(each("d -0", "d --null")) == CommandResult { exit_code: 1, stdout, stderr }
+
+    report = run_command(each("d", "d --spared"))
+    expect report.exit_code == 1 and report.stderr == stderr
+  })
+}
+
+test "each problem is named, even if nothing is listed" with scenarios {
+  with_drive(["d/a/", "d/b/"], () => {
+    set_mode("d/a", 0)
+    set_mode("d/b", 0)
+    expect run_command("d -0") == CommandResult {
+      exit_code: 1,
+      stderr: "hollow: can't read d/a: access is denied\nhollow: can't read d/b: access is denied\n",
+    }
+  })
+}
+
 test "with no folder, the current one is surveyed" with scenarios {
   // The simulated machine always has a folder named data.
   with_drive(["d/a/", "data/file"], () => { expect listed("") == ["./d"] })
@@ -241,7 +271,8 @@ test "a survey that can't start prints nothing, and exits with 2" with scenarios
       ("d/file", "it isn't a folder"),
       ("d/locked", "access is denied"),
     )
-    expect run_command(path) == CommandResult { exit_code: 2, stderr: "hollow: {path}: {reason}\n" }
+    expect run_command(path + each("", " -0"))
+      == CommandResult { exit_code: 2, stderr: "hollow: {path}: {reason}\n" }
   })
 }
 

@@ -22,6 +22,15 @@ expect_listed odd 'odd/a\x0ab' 'odd/\xff'
 "$PROGRAM" -0 odd | xargs -0 rmdir
 rmdir odd
 
+# A link that can't be followed still gives the list, but with a warning and exit code 1.
+mkdir -p partial/old
+ln -s /proc/self/cwd partial/link
+code=0
+"$PROGRAM" -0 partial > out 2> warnings || code=$?
+test "$code" = 1
+printf 'partial/old\0' | cmp - out
+grep -q "^hollow: can't follow partial/link: " warnings
+
 mkdir -p config/hollow
 echo 'litter file' > config/hollow/rules
 expect_listed plain plain/new plain/old/a/b plain/zero
