@@ -3,8 +3,8 @@ import file_details
 import io
 import system
 
-// Makes each entry, and the folders above it: "a/b/" is a folder, "a/b" an empty file, and
-// "a/b -> c" a link.
+// Makes each entry, and the folders above it: "a/b/" is a folder, "a/b" an empty file, "a/b|" a
+// pipe, and "a/b -> c" a link.
 pub fn build(entries: [Str]) {
   for entry in entries {
     (path, link_target) = entry.cut_text(" -> ")
@@ -12,6 +12,8 @@ pub fn build(entries: [Str]) {
     io.make_folders(system.any_path(folder), durable: false)
     if link_target is some(target) {
       file_details.make_symlink(system.any_path(target), system.any_path(path))
+    } else if path.strip_suffix("|") is some(pipe) {
+      file_details.make_pipe(system.any_path(pipe), 0o644)
     } else if name != "" {
       io.save(system.any_path(path), "", durable: false)
     }

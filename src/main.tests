@@ -60,6 +60,17 @@ test "all that's in a cache is litter, and it's one click" with scenarios {
   })
 }
 
+test "a pipe is content, even with a litter name or inside a cache" with scenarios {
+  pipe = each("d/a/Thumbs.db|", "d/a/@eaDir/pipe|", "d/a/@eaDir/b/Thumbs.db|")
+  with_drive([pipe, "d/c/"], () => { expect listed("d") == ["d/c"] })
+}
+
+test "a folder with a litter file's name, or a file with a cache's, hides no content"
+    with scenarios {
+  file = each("d/a/Thumbs.db/file", "d/a/@eaDir", "d/a/.git", "d/a/.keep/file")
+  with_drive([file, "d/a/b/"], () => { expect listed("d") == ["d/a/b"] })
+}
+
 test "litter that can't be read saves its branch" with scenarios {
   with_drive(["d/a/Thumbs.db"], () => {
     (path, mode) = each(("d/a/Thumbs.db", 0), ("d/a", 0o444))

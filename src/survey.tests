@@ -19,6 +19,14 @@ test "a bind mount of the same disk is spared" {
   expect listed(run("d", rules.defaults()).tree) == ["b"]
 }
 
+test "only a file or a link can be litter, whatever its name and wherever it is" {
+  defaults = rules.defaults()
+  var walker = Walker { rules: defaults, tree: Tree(), identities: [] }
+  cache = walker.tree.add(top, "@eaDir", Facts { is_cache: true })
+  (holder, name) = each((top, "Thumbs.db"), (cache, "Thumbs.db"), (cache, "other"))
+  expect FileKind.all.filter(kind => walker.is_litter(holder, name, kind)) == [:file, :link]
+}
+
 test "content that's renamed during the survey doesn't leave its parent looking empty" {
   drives.build(["d/a/first/", "d/a/second/thesis.odt"])
   defaults = rules.defaults()

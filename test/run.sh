@@ -16,6 +16,13 @@ touch plain/zero/file plain/old/a/.DS_Store
 mkfifo plain/pipe/Thumbs.db
 expect_listed plain plain/old plain/new
 
+# A pipe or a socket is content inside a cache too.
+mkdir -p special/pipe/@eaDir special/socket/@eaDir/below special/file/@eaDir
+mkfifo special/pipe/@eaDir/a
+python3 -c 'import socket; socket.socket(socket.AF_UNIX).bind("special/socket/@eaDir/below/a")'
+touch special/file/@eaDir/a
+expect_listed special special/file
+
 # A name can hold any bytes.
 mkdir -p "odd/$(printf 'a\nb')" "odd/$(printf '\377')"
 expect_listed odd 'odd/a\x0ab' 'odd/\xff'
