@@ -2,11 +2,12 @@
 import cli
 import io
 import settings
-import ./branches
+import ./branches { Findings, is_listed }
 import ./config
 import ./report { Report }
-import ./rules
-import ./survey
+import ./entries
+import ./rules { Rules }
+import ./survey { Survey }
 
 // Lists the branches of a folder that have nothing inside, with the most pointless clicks first.
 data Options {
@@ -59,8 +60,7 @@ fn run(options: Options) -> Outcome {
   }
 
   chosen_rules = config.load_rules(options.rules?.path())
-  surveyed = survey.run(options.folder?.path() else ".", chosen_rules)
-  findings = branches.find(surveyed.tree, chosen_rules)
+  (surveyed, findings) = examine(options.folder?.path() else ".", chosen_rules)
   report = Report { top_name: options.folder?.text() else ".", tree: surveyed.tree }
 
   for problem in surveyed.problems { warn(report.warning(problem)) }
@@ -72,6 +72,41 @@ fn run(options: Options) -> Outcome {
   }
 
   if surveyed.problems.is_empty() { :complete } else { :incomplete }
+}
+
+fn examine(path: Path, chosen_rules: Rules) -> (Survey, Findings) {
+  // Nothing of mine is in a listed branch: each entry there but a folder is a file or a link that a
+  // litter rule covers, and none is a keep marker.
+  claim if succeeds {
+    (surveyed, findings) = result
+    every file in surveyed.files {
+      if is_listed(surveyed.tree, findings.branches, file.holder) {
+        is_covered = chosen_rules.is_litter(file.name)
+          or entries.is_in_cache(surveyed.tree, file.holder, chosen_rules)
+        is_covered and (file.kind is :file | :link) and not chosen_rules.is_marker(file.name)
+      }
+    }
+  }
+
+  // Nor is a folder that a keep rule names.
+  claim if succeeds {
+    (surveyed, findings) = result
+    every id, folder in surveyed.tree.folders {
+      if is_listed(surveyed.tree, findings.branches, id) {
+        not chosen_rules.keeps_folder(folder.name)
+      }
+    }
+  }
+
+  surveyed = survey.run(path, chosen_rules)
+  findings = branches.find(surveyed.tree, chosen_rules)
+  prove every id, folder in surveyed.tree.folders {
+    folder.facts.is_cache == entries.is_in_cache(surveyed.tree, id, chosen_rules)
+  } by {
+    entries.caches_are_noted(surveyed.tree, id, chosen_rules)
+  }
+
+  (surveyed, findings)
 }
 
 fn print(output: [u8]) { io.with_stdout(add => add(output)) }

@@ -4,6 +4,7 @@ import file_trees { WalkEntry }
 import io
 import system { FileKind, FsError }
 import unix { FileInfo, Metadata }
+import ./entries { File }
 import ./links { Identity, Link, Tracer }
 import ./rules { Rules }
 import ./tree { Facts, Id, Need, Tree, top }
@@ -13,10 +14,14 @@ pub type Attempt = read | follow
 // Something that the survey couldn't do. `path` is relative to the top.
 pub data Problem { attempt: Attempt, path: Text, reason: FsError }
 
-pub data Survey { tree: Tree, problems: List<Problem> }
+pub data Survey { tree: Tree, problems: List<Problem>, files: ProofOnly<List<File>> }
 
 // Fails only if the top itself can't be read.
 pub fn run(path: Path, rules: Rules) -> Survey {
+  claim if succeeds { entries.has_true_folder_notes(result.tree, rules) }
+  claim if succeeds { entries.notes_each_file(result.tree, result.files, rules) }
+  claim if succeeds { entries.notes_only_files(result.tree, result.files, rules) }
+
   folder = io.Folder.open_to_read(path)
   real_path = io.real_path(path)
   identity = Identity.of(file_details.metadata_of(folder))
@@ -32,7 +37,7 @@ pub fn run(path: Path, rules: Rules) -> Survey {
   })
 
   walker.follow_links(folder, real_path)
-  Survey { tree: walker.tree, problems: walker.problems }
+  Survey { tree: walker.tree, problems: walker.problems, files: walker.files }
 }
 
 // `trail` has the latest folder that was found at each depth.
@@ -43,9 +48,21 @@ type Walker {
   trail: List<Id> = [top],
   links: List<Link> = [],
   problems: List<Problem> = [],
+  files: ProofOnly<List<File>> = proof_only([]),
 }
+  claim entries.has_true_folder_notes(@tree, @rules)
+  claim entries.notes_each_file(@tree, @files, @rules)
+  claim entries.notes_only_files(@tree, @files, @rules)
 
 fn Walker.visit(edit self, entry: WalkEntry) {
+  // `files` gets each entry that isn't a folder, unless it can't be read, and nothing else.
+  claim if succeeds and entry.event is :found(kind) and kind is not :folder {
+    @files
+      == old @files + [File { holder: (old self).holder_of(entry), name: name_of(entry), kind }]
+  } else {
+    @files == old @files
+  }
+
   match entry.event {
     :found(:folder) => @add_folder(entry)
     :found(kind) => @add_file(entry, kind)
@@ -111,6 +128,8 @@ fn Walker.add_file(edit self, entry: WalkEntry, kind: FileKind) {
   } else {
     @tree.note(holder, facts => facts.has_content = true)
   }
+
+  @files = proof_only(@files + [File { holder, name, kind }])
 }
 
 // A pipe, a socket or a device is never litter.
