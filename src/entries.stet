@@ -58,6 +58,15 @@ pub spec fn notes_only_files(tree: Tree, files: [File], rules: Rules) -> Bool {
     }
 }
 
+// Whether each of these folders, or a subfolder of it, is noted as unreadable.
+pub spec fn notes_each_failure(tree: Tree, unread: [Id]) -> Bool {
+  every id in unread {
+    any inner, folder in tree.folders {
+      folder.facts.is_unreadable and (inner == id or folder.parent == id)
+    }
+  }
+}
+
 pub proof fn caches_are_noted(tree: Tree, id: Int, rules: Rules) {
   require has_true_folder_notes(tree, rules), 0 <= id < tree.folders.size
   claim tree.folders[id].facts.is_cache == is_in_cache(tree, id, rules)

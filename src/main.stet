@@ -98,6 +98,12 @@ fn examine(path: Path, chosen_rules: Rules) -> (Survey, Findings) {
     }
   }
 
+  // What couldn't be read is in no listed branch.
+  claim if succeeds {
+    (surveyed, findings) = result
+    every id in surveyed.unread { not is_listed(surveyed.tree, findings.branches, id) }
+  }
+
   surveyed = survey.run(path, chosen_rules)
   findings = branches.find(surveyed.tree, chosen_rules)
   prove every id, folder in surveyed.tree.folders {

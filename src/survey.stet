@@ -14,13 +14,29 @@ pub type Attempt = read | follow
 // Something that the survey couldn't do. `path` is relative to the top.
 pub data Problem { attempt: Attempt, path: Text, reason: FsError }
 
-pub data Survey { tree: Tree, problems: List<Problem>, files: ProofOnly<List<File>> }
+// `unread` has each folder that couldn't be read, or that holds an entry that couldn't.
+pub data Survey {
+  tree: Tree,
+  problems: List<Problem>,
+  files: ProofOnly<List<File>>,
+  unread: ProofOnly<List<Id>>,
+}
 
 // Fails only if the top itself can't be read.
 pub fn run(path: Path, rules: Rules) -> Survey {
   claim if succeeds { entries.has_true_folder_notes(result.tree, rules) }
   claim if succeeds { entries.notes_each_file(result.tree, result.files, rules) }
   claim if succeeds { entries.notes_only_files(result.tree, result.files, rules) }
+  claim if succeeds { entries.notes_each_failure(result.tree, result.unread) }
+
+  // There's a problem to report just if something couldn't be read or followed.
+  claim if succeeds {
+    result.problems.is_empty() == (Walker.visit never failed and Tracer.follow never failed)
+  }
+
+  claim if succeeds and result.problems.is_empty() {
+    every folder in result.tree.folders { not folder.facts.is_unreadable }
+  }
 
   folder = io.Folder.open_to_read(path)
   real_path = io.real_path(path)
@@ -32,12 +48,17 @@ pub fn run(path: Path, rules: Rules) -> Survey {
   walker.tree.note(top, facts => facts.is_kept_by_rule = is_kept)
 
   file_trees.walk_in(folder, entry => {
-    walker.visit(entry) catch e { walker.note_unreadable(entry, e.reason) }
+    walker.record(entry)
     :enter
   })
 
   walker.follow_links(folder, real_path)
-  Survey { tree: walker.tree, problems: walker.problems, files: walker.files }
+  Survey {
+    tree: walker.tree,
+    problems: walker.problems,
+    files: walker.files,
+    unread: walker.unread,
+  }
 }
 
 // `trail` has the latest folder that was found at each depth.
@@ -49,10 +70,27 @@ type Walker {
   links: List<Link> = [],
   problems: List<Problem> = [],
   files: ProofOnly<List<File>> = proof_only([]),
+  unread: ProofOnly<List<Id>> = proof_only([]),
 }
   claim entries.has_true_folder_notes(@tree, @rules)
   claim entries.notes_each_file(@tree, @files, @rules)
   claim entries.notes_only_files(@tree, @files, @rules)
+  claim entries.notes_each_failure(@tree, @unread)
+  claim every folder in @tree.folders { not folder.facts.is_unreadable or @problems.size > 0 }
+  claim every id in @trail { id < @tree.folders.size }
+  claim every depth in 1..@trail.size { @tree.folders[@trail[depth]].parent == @trail[depth - 1] }
+
+fn Walker.record(edit self, entry: WalkEntry) {
+  // `unread` gets the holder of an entry that fails, and the entry too if it's a folder.
+  claim if Walker.visit failed _ {
+    @unread.has(@holder_of(entry))
+      and (@folder_of(entry) is none or @unread.any(id => id == @folder_of(entry)))
+  }
+
+  claim (old @unread).is_prefix_of(@unread)
+
+  @visit(entry) catch e { @note_unreadable(entry, e.reason) }
+}
 
 fn Walker.visit(edit self, entry: WalkEntry) {
   // `files` gets each entry that isn't a folder, unless it can't be read, and nothing else.
@@ -63,6 +101,8 @@ fn Walker.visit(edit self, entry: WalkEntry) {
     @files == old @files
   }
 
+  claim if entry.event is :failed(_) { fails }
+
   match entry.event {
     :found(:folder) => @add_folder(entry)
     :found(kind) => @add_file(entry, kind)
@@ -72,6 +112,12 @@ fn Walker.visit(edit self, entry: WalkEntry) {
 }
 
 fn Walker.holder_of(self, entry: WalkEntry) -> Id { @trail[entry.depth - 1] }
+
+// Returns none unless the entry is a folder that's already in the tree.
+fn Walker.folder_of(self, entry: WalkEntry) -> Id? {
+  latest = try @trail.get(entry.depth)
+  if @tree.folders[latest].name == name_of(entry) { latest } else { none }
+}
 
 fn Walker.add_folder(edit self, entry: WalkEntry) {
   holder = @holder_of(entry)
@@ -139,12 +185,10 @@ fn Walker.is_litter(self, holder: Id, name: Str, kind: FileKind) -> Bool {
 
 // Marks the entry itself if it's a folder of the tree, and otherwise the folder that holds it.
 fn Walker.note_unreadable(edit self, entry: WalkEntry, reason: FsError) {
-  id = match @trail.get(entry.depth) {
-    some(latest) if @tree.folders[latest].name == name_of(entry) => latest
-    else => @holder_of(entry)
-  }
-
+  holder = @holder_of(entry)
+  id = @folder_of(entry) else holder
   @tree.note(id, facts => facts.is_unreadable = true)
+  @unread = proof_only(@unread + [holder, id])
   @problems.push(Problem {
     attempt: :read,
     path: system.decode_file_name(entry.relative_path),

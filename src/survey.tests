@@ -39,7 +39,7 @@ test "content that's renamed during the survey doesn't leave its parent looking 
       io.rename("d/a/second", "d/a/renamed")
     }
 
-    walker.visit(entry) catch e { walker.note_unreadable(entry, e.reason) }
+    walker.record(entry)
     :enter
   })
 
@@ -54,4 +54,22 @@ test "whichever call fails, no content is listed, and a wrong answer comes with 
   found = listed(surveyed.tree)
   expect found.all(path => path == "c" or path == "c/e" or path == "g")
   expect found == ["c"] or not surveyed.problems.is_empty()
+}
+
+test "a top that can't be listed fails the survey" {
+  drives.build(["d/a/"])
+  FileInfo.read_folder.answer_next(:failed(:other))
+  expect run("d", rules.defaults()) fails io.Error { reason: :other, .. }
+}
+
+test "a folder that may be a mount point, for all that can be learned, is unreadable" {
+  drives.build(["d/a/", "d/b/"])
+  if each(false, true) {
+    FileInfo.id_of.answer_next(:ok(FileIdentity { mount: 1, created: none }))
+  }
+
+  FileInfo.id_of.answer_next(:failed(:other))
+  surveyed = run("d", rules.defaults())
+  expect listed(surveyed.tree) == ["b"]
+  expect surveyed.problems == [Problem { attempt: :read, path: "a", reason: :other }]
 }
