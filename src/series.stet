@@ -5,19 +5,131 @@ import ./tree { Id, Tree }
 
 // Returns, for each folder, whether it's an empty member of an otherwise filled series.
 pub fn find_awaited(tree: Tree, is_filled: [Bool], rules: Rules) -> List<Bool> {
+  require is_filled.size == tree.folders.size
+  claim result.size == tree.folders.size
+  claim every id in 0..result.size { result[id] == is_awaited(tree, is_filled, id, rules) }
+
   var all_series = Map<(Id, Text), List<Member>>()
   for id, folder in tree.folders {
+    invariant every key: (Id, Text) {
+      (all_series.get(key) else []) == members_before(tree, is_filled, key, id, rules)
+    }
+
     Label { shape, position } = read_label(folder.name, rules) else continue
     member = Member { id, position, is_filled: is_filled[id] }
     all_series.get_or_insert((folder.parent, shape), []).push(member)
   }
 
-  var is_awaited = List.filled(tree.folders.size, false)
-  for _, members in all_series {
-    for id in awaited_members(members) { is_awaited[id] = true }
+  prove every id in 0..is_filled.size {
+    if key_of(tree, id, rules) is some(key) { all_series.has(key) }
   }
 
-  is_awaited
+  var found = List.filled(tree.folders.size, false)
+  for key, members in all_series {
+    invariant every id in 0..found.size {
+      if found[id] { is_awaited(tree, is_filled, id, rules) }
+    }
+
+    invariant every id in 0..found.size {
+      if is_awaited(tree, is_filled, id, rules) {
+        found[id] or (key_of(tree, id, rules) is some(own) and _rest.has(own))
+      }
+    }
+
+    prove members == members_before(tree, is_filled, key, tree.folders.size, rules)
+    awaited = awaited_members(members)
+    prove every id in awaited { is_awaited(tree, is_filled, id, rules) }
+    prove every id in 0..found.size {
+      if key_of(tree, id, rules) == key and is_awaited(tree, is_filled, id, rules) {
+        awaited.has(id)
+      }
+    }
+
+    spec before = found
+    for id in awaited { found[id] = true }
+    prove every id in 0..found.size { found[id] == (before[id] or awaited.has(id)) }
+  }
+
+  found
+}
+
+// Whether the folder is an empty member of a series that's at least half filled, or the next one.
+pub spec fn is_awaited(tree: Tree, is_filled: [Bool], id: Int, rules: Rules) -> Bool {
+  opaque
+
+  claim if result { key_of(tree, id, rules) is not none }
+
+  if not 0 <= id < tree.folders.size { return false }
+
+  folder = tree.folders[id]
+  label = read_label(folder.name, rules) else return false
+  members = members_before(tree, is_filled, (folder.parent, label.shape), tree.folders.size, rules)
+  is_filled.get(id) == false and (is_half_filled(members) or is_next(members, label.position))
+}
+
+// Returns the folders before `end` that have this parent, and a name of this shape.
+spec fn members_before(
+  tree: Tree,
+  is_filled: [Bool],
+  key: (Id, Text),
+  end: Int,
+  rules: Rules,
+) -> [Member] {
+  claim every member in result {
+    member.id < end and is_member(tree, is_filled, key, member, rules)
+  }
+
+  claim every id in 0..min(end, tree.folders.size) {
+    if end <= tree.folders.size and key_of(tree, id, rules) == key {
+      any member in result { member.id == id }
+    }
+  }
+
+  decreases max(end, 0)
+
+  if not 0 < end <= tree.folders.size { return [] }
+
+  id = end - 1
+  earlier = members_before(tree, is_filled, key, id, rules)
+  label = read_label(tree.folders[id].name, rules) else return earlier
+  if key != (tree.folders[id].parent, label.shape) { return earlier }
+  earlier + [Member { id, position: label.position, is_filled: is_filled.get(id) == true }]
+}
+
+spec fn key_of(tree: Tree, id: Int, rules: Rules) -> (Id, Text)? {
+  opaque
+  folder = try tree.folders.get(id)
+  label = try read_label(folder.name, rules)
+  (folder.parent, label.shape)
+}
+
+spec fn is_member(
+  tree: Tree,
+  is_filled: [Bool],
+  key: (Id, Text),
+  member: Member,
+  rules: Rules,
+) -> Bool {
+  key_of(tree, member.id, rules) == key
+    and read_label(tree.folders[member.id].name, rules)?.position == member.position
+    and member.is_filled == (is_filled.get(member.id) == true)
+}
+
+spec fn is_half_filled(members: [Member]) -> Bool {
+  2 * members.count(member => member.is_filled) >= members.size
+}
+
+// Whether the position is the first one after all the filled members.
+spec fn is_next(members: [Member], position: Position) -> Bool {
+  (any member in members { member.is_filled })
+    and is_after_filled(members, position)
+    and every member in members {
+      member.position >= position or not is_after_filled(members, member.position)
+    }
+}
+
+spec fn is_after_filled(members: [Member], position: Position) -> Bool {
+  every member in members { not member.is_filled or member.position < position }
 }
 
 type Member { id: Id, position: Position, is_filled: Bool }
@@ -25,14 +137,75 @@ type Member { id: Id, position: Position, is_filled: Bool }
 // A series that's mostly empty may be young, as a year's folders are in January, so the next member
 // is spared even there.
 fn awaited_members(members: [Member]) -> List<Id> {
+  claim every id: Id {
+    result.has(id) == any member in members {
+      member.id == id
+        and not member.is_filled
+        and (is_half_filled(members) or is_next(members, member.position))
+    }
+  }
+
   filled = members.filter(member => member.is_filled)
   empty = members.filter(member => not member.is_filled)
+  prove filled.size + empty.size == members.size
+  prove is_half_filled(members) == (filled.size >= empty.size)
   if filled.size >= empty.size { return empty.map(member => member.id) }
 
   latest = filled.map(member => member.position).max() else return []
+  prove is_latest(members, latest)
+  prove every member in members {
+    is_after_filled(members, member.position) == (member.position > latest)
+  } by {
+    after_latest(members, latest, member.position)
+  }
+
   next =
     empty.map(member => member.position).filter(position => position > latest).min() else return []
-  empty.filter(member => member.position == next).map(member => member.id)
+  prove any member in members { member.position == next and member.position > latest }
+  prove every member in members { member.position >= next or member.position <= latest }
+  prove every member in members {
+    is_next(members, member.position) == (member.position == next)
+  } by {
+    next_after_latest(members, latest, next, member.position)
+  }
+
+  tied = empty.filter(member => member.position == next)
+  prove every member in tied {
+    members.has(member) and not member.is_filled and is_next(members, member.position)
+  }
+
+  tied.map(member => member.id)
+}
+
+spec fn is_latest(members: [Member], latest: Position) -> Bool {
+  (any member in members { member.is_filled and member.position == latest })
+    and every member in members { not member.is_filled or member.position <= latest }
+}
+
+proof fn after_latest(members: [Member], latest: Position, position: Position) {
+  require is_latest(members, latest)
+  claim is_after_filled(members, position) == (position > latest)
+}
+
+proof fn next_after_latest(
+  members: [Member],
+  latest: Position,
+  next: Position,
+  position: Position,
+) {
+  require is_latest(members, latest),
+    next > latest,
+    any member in members { member.position == next }
+  require every member in members { member.position >= next or member.position <= latest }
+  claim is_next(members, position) == (latest < position <= next)
+
+  after_latest(members, latest, position)
+  after_latest(members, latest, next)
+  prove every member in members {
+    is_after_filled(members, member.position) == (member.position > latest)
+  } by {
+    after_latest(members, latest, member.position)
+  }
 }
 
 // A number of any length, as its count of digits and those digits, which compares as its value
