@@ -24,7 +24,8 @@
 ## Other rules
 - A folder that's spared by a marker, a keep rule or a series is spared with all its subfolders. One
   that's spared by a link or as a mount point isn't, so a hollow subfolder of it is listed.
-- A marker in a folder that has content at any depth spares nothing more.
+- A marker in a folder that has content at any depth spares nothing more. An unreadable part isn't
+  taken for content there, so the marker still spares the subfolders.
 - In a series, a member with an unreadable part counts as filled, and one with only a marker as
   empty. Members are ordered by year (19xx or 20xx), then by word, then by their other numbers from
   the left, so 31-01-2027 comes after 01-02-2027.

@@ -97,6 +97,15 @@ test "a marker that's left in a filled folder hides nothing" with scenarios {
   })
 }
 
+test "litter that can't be read doesn't cost a marked folder its skeleton" with scenarios {
+  with_drive(["d/template/.keep", "d/template/Thumbs.db", "d/template/docs/"], () => {
+    set_mode("d/template/Thumbs.db", 0)
+    result = run_command("d -0")
+    expect result.exit_code == 1 and result.stdout == ""
+    expect spared("d") == ["d/template: it has a keep marker"]
+  })
+}
+
 test "a repository's empty folders are spared, wherever the survey starts" with scenarios {
   with_drive(["d/.git/HEAD", "d/.git/refs/tags/"], () => {
     expect listed(each("d", "d/.git", "d/.git/refs")).is_empty()

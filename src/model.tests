@@ -38,7 +38,8 @@ type Placement { names: Names, thing: Thing }
 // Paths are absolute. Each Set has the folders that hold such a thing themselves.
 type Model {
   folders: Set<Text> = Set(),
-  filled: Set<Text> = Set(),
+  with_content: Set<Text> = Set(),
+  unreadable: Set<Text> = Set(),
   marked: Set<Text> = Set(),
   links: Map<Text, Text> = Map(),
 }
@@ -63,13 +64,13 @@ fn Model.place(edit self, placement: Placement) {
     :litter => drives.build(["{folder}/Thumbs.db"])
     :content => {
       drives.build(["{folder}/file"])
-      if not is_cached { @filled.add(folder) }
+      if not is_cached { @with_content.add(folder) }
     }
     :unreadable => {
       io.remove(system.any_path("{folder}/desktop.ini"))
       drives.build(["{folder}/desktop.ini"])
       drives.set_mode("{folder}/desktop.ini", 0)
-      @filled.add(folder)
+      @unreadable.add(folder)
     }
     :marker => {
       drives.build(["{folder}/.keep"])
@@ -82,7 +83,7 @@ fn Model.place(edit self, placement: Placement) {
       relative = parts.map(part => part.text()).join("/")
       @links[path] = if is_absolute { "{top}/{relative}" } else { relative }
       drives.build(["{path} -> {@links[path]}"])
-      if name is :content and not is_cached { @filled.add(folder) }
+      if name is :content and not is_cached { @with_content.add(folder) }
     }
   }
 }
@@ -95,11 +96,17 @@ fn Part.text(self) -> Text {
   }
 }
 
-fn Model.is_filled(self, folder: Str) -> Bool { @filled.any(path => is_within(path, folder)) }
+fn Model.has_content(self, folder: Str) -> Bool {
+  @with_content.any(path => is_within(path, folder))
+}
+
+fn Model.is_filled(self, folder: Str) -> Bool {
+  @has_content(folder) or @unreadable.any(path => is_within(path, folder))
+}
 
 fn Model.is_empty_on_purpose(self, folder: Str) -> Bool {
+  if @marked.has(folder) and not @has_content(folder) { return true }
   if @is_filled(folder) { return false }
-  if @marked.has(folder) { return true }
 
   members = [1, 2, 3].map(n => "{parent(folder)}/{n}").filter(path => @folders.has(path))
   at = members.find(folder) else return false
@@ -127,7 +134,7 @@ fn Model.resolve(self, link: Str, edit entered: Set<Text>, edit budget: Int) -> 
 }
 
 fn Model.hollow_branches(self) -> List<Text> {
-  var needed = @filled.union(@marked)
+  var needed = @with_content.union(@unreadable).union(@marked)
   needed.add(top)
   for purposeful in (@folders.keys() + [top]).filter(folder => @is_empty_on_purpose(folder)) {
     needed.extend(@folders.keys().filter(folder => is_within(folder, purposeful)))

@@ -40,16 +40,29 @@ fn own_reasons(tree: Tree, rules: Rules) -> List<Reason?> {
     if folder.facts.forbid_listing() { result[id] is not none }
   }
 
-  is_filled = find_filled(tree)
+  has_content = at_any_depth(tree, tree.folders.map(folder => folder.facts.has_content))
+  is_filled = at_any_depth(
+    tree,
+    tree.folders.map(folder => folder.facts.has_content or folder.facts.is_unreadable),
+  )
   is_awaited = series.find_awaited(tree, is_filled, rules)
+  prove every id, folder in tree.folders {
+    if folder.facts.has_content or folder.facts.is_unreadable { is_filled[id] }
+  }
+
   var found = List<Reason?>()
   for id, folder in tree.folders {
+    invariant found.size == id
+    invariant every other in 0..id {
+      if tree.folders[other].facts.forbid_listing() { found[other] is not none }
+    }
+
     is_inside_spared = id != top and spares_subfolders(found[folder.parent])
     found.push(
       if is_inside_spared {
         :inside_spared
       } else {
-        own_reason(folder.facts, is_filled[id], is_awaited[id])
+        own_reason(folder.facts, has_content[id], is_filled[id], is_awaited[id])
       }
     )
   }
@@ -58,10 +71,10 @@ fn own_reasons(tree: Tree, rules: Rules) -> List<Reason?> {
   found
 }
 
-fn own_reason(facts: Facts, is_filled: Bool, is_awaited: Bool) -> Reason? {
+fn own_reason(facts: Facts, has_content: Bool, is_filled: Bool, is_awaited: Bool) -> Reason? {
   if facts.is_kept_by_rule { return :keep_rule }
+  if facts.has_marker and not has_content { return :keep_marker }
   if is_filled { return :filled }
-  if facts.has_marker { return :keep_marker }
   if is_awaited { return :in_series }
   if facts.is_mount_point { return :mount_point }
   none
@@ -72,18 +85,19 @@ fn spares_subfolders(reason: Reason?) -> Bool {
   reason is some(:keep_rule | :keep_marker | :in_series | :inside_spared)
 }
 
-fn find_filled(tree: Tree) -> List<Bool> {
+// Returns, for each folder, whether it or any folder below it is set in `own`.
+fn at_any_depth(tree: Tree, take own: List<Bool>) -> List<Bool> {
+  require own.size == tree.folders.size
   claim result.size == tree.folders.size
-  claim every id, folder in tree.folders {
-    if folder.facts.has_content or folder.facts.is_unreadable { result[id] }
+  claim every id, is_set in old own {
+    if is_set { result[id] }
   }
 
-  var is_filled = tree.folders.map(folder => folder.facts.has_content or folder.facts.is_unreadable)
-  for id in reverse 0..is_filled.size {
-    if is_filled[id] { is_filled[tree.folders[id].parent] = true }
+  for id in reverse 0..own.size {
+    if own[id] { own[tree.folders[id].parent] = true }
   }
 
-  is_filled
+  own
 }
 
 // Gives a reason to every folder that a staying folder depends on. A link that's litter only counts
