@@ -1,4 +1,5 @@
 // Gathers the hollow folders into whole branches, and ranks them.
+import ./causes
 import ./rules { Rules }
 import ./staying { Reason }
 import ./tree { Id, Tree, top }
@@ -16,6 +17,12 @@ pub fn find(tree: Tree, rules: Rules) -> Findings {
   // A listed branch has no content, unreadable part, keep marker or mount point, at any depth.
   claim every id, folder in tree.folders {
     if is_listed(tree, result.branches, id) { id != top and not folder.facts.forbid_listing() }
+  }
+
+  // A folder that a keep rule, a marker or a series spares isn't listed, nor is any subfolder of
+  // it.
+  claim every id in 0..tree.folders.size {
+    if causes.is_on_purpose(tree, id, rules) { not is_listed(tree, result.branches, id) }
   }
 
   // No link that survives needs any part of a listed branch.

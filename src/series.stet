@@ -57,7 +57,9 @@ pub fn find_awaited(tree: Tree, is_filled: [Bool], rules: Rules) -> List<Bool> {
 pub spec fn is_awaited(tree: Tree, is_filled: [Bool], id: Int, rules: Rules) -> Bool {
   opaque
 
-  claim if result { key_of(tree, id, rules) is not none }
+  claim if result {
+    key_of(tree, id, rules) is not none and is_filled.get(id) == false
+  }
 
   if not 0 <= id < tree.folders.size { return false }
 

@@ -1,4 +1,5 @@
 // Decides which folders have to stay, and why. Every other folder is hollow.
+import ./causes
 import ./rules { Rules }
 import ./series
 import ./tree { Facts, Id, Tree, top }
@@ -22,6 +23,10 @@ pub fn reasons(tree: Tree, rules: Rules) -> List<Reason?> {
   }
 
   claim every id in 0..result.size {
+    if causes.is_on_purpose(tree, id, rules) { result[id] is not none }
+  }
+
+  claim every id in 0..result.size {
     if result[id] is not none { is_supported(tree, result, id) }
   }
 
@@ -36,39 +41,63 @@ pub spec fn is_supported(tree: Tree, found: [Reason?], id: Int) -> Bool {
 
 fn own_reasons(tree: Tree, rules: Rules) -> List<Reason?> {
   claim result.size == tree.folders.size and result[top] is not none
-  claim every id, folder in tree.folders {
-    if folder.facts.forbid_listing() { result[id] is not none }
-  }
+  claim every id in 1..result.size { (result[id] is not none) == has_own_cause(tree, id, rules) }
 
   has_content = at_any_depth(tree, tree.folders.map(folder => folder.facts.has_content))
   is_filled = at_any_depth(
     tree,
     tree.folders.map(folder => folder.facts.has_content or folder.facts.is_unreadable),
   )
-  is_awaited = series.find_awaited(tree, is_filled, rules)
-  prove every id, folder in tree.folders {
-    if folder.facts.has_content or folder.facts.is_unreadable { is_filled[id] }
+  prove every id in 0..tree.folders.size { has_content[id] == causes.has_content(tree, id) }
+  prove every id in 0..tree.folders.size {
+    is_filled[id] == (causes.has_content(tree, id) or causes.has_unreadable_part(tree, id))
   }
+
+  prove is_filled == causes.filled(tree)
+  is_awaited = series.find_awaited(tree, is_filled, rules)
+  prove every id in 0..tree.folders.size {
+    is_awaited[id] == series.is_awaited(tree, causes.filled(tree), id, rules)
+  }
+
+  prove every id in 0..tree.folders.size { not (is_awaited[id] and is_filled[id]) }
 
   var found = List<Reason?>()
   for id, folder in tree.folders {
     invariant found.size == id
     invariant every other in 0..id {
-      if tree.folders[other].facts.forbid_listing() { found[other] is not none }
+      spares_subfolders(found[other]) == causes.is_on_purpose(tree, other, rules)
+    }
+
+    invariant every other in 0..id {
+      (found[other] is not none) == has_own_cause(tree, other, rules)
     }
 
     is_inside_spared = id != top and spares_subfolders(found[folder.parent])
-    found.push(
-      if is_inside_spared {
-        :inside_spared
-      } else {
-        own_reason(folder.facts, has_content[id], is_filled[id], is_awaited[id])
-      }
-    )
+    reason: Reason? = if is_inside_spared {
+      :inside_spared
+    } else {
+      own_reason(folder.facts, has_content[id], is_filled[id], is_awaited[id])
+    }
+
+    prove causes.is_spared_whole(tree, id, rules)
+      == (folder.facts.is_kept_by_rule
+        or (folder.facts.has_marker and not has_content[id])
+        or is_awaited[id])
+    prove spares_subfolders(reason) == causes.is_on_purpose(tree, id, rules)
+    prove (reason is not none) == has_own_cause(tree, id, rules)
+    found.push(reason)
   }
 
   if found[top] is none { found[top] = :surveyed }
   found
+}
+
+spec fn has_own_cause(tree: Tree, id: Int, rules: Rules) -> Bool {
+  folder = tree.folders.get(id) else return false
+  folder.facts.forbid_listing()
+    or causes.has_content(tree, id)
+    or causes.has_unreadable_part(tree, id)
+    or causes.is_on_purpose(tree, id, rules)
 }
 
 fn own_reason(facts: Facts, has_content: Bool, is_filled: Bool, is_awaited: Bool) -> Reason? {
@@ -89,15 +118,56 @@ fn spares_subfolders(reason: Reason?) -> Bool {
 fn at_any_depth(tree: Tree, take own: List<Bool>) -> List<Bool> {
   require own.size == tree.folders.size
   claim result.size == tree.folders.size
-  claim every id, is_set in old own {
-    if is_set { result[id] }
+  claim every root in 0..result.size {
+    result[root] == any id in 0..result.size { (old own)[id] and tree.is_within(id, root) }
   }
 
   for id in reverse 0..own.size {
+    invariant own.size == tree.folders.size
+    invariant every other in 0..own.size { own[other] or not (old own)[other] }
+    invariant every other in id..own.size { own[tree.folders[other].parent] or not own[other] }
+    invariant every root in 0..own.size {
+      if own[root] {
+        any inner in 0..own.size { (old own)[inner] and tree.is_within(inner, root) }
+      }
+    }
+
+    prove every inner in 0..own.size {
+      if tree.is_within(inner, id) { tree.is_within(inner, tree.folders[id].parent) }
+    } by {
+      within_parent(tree, inner, id)
+    }
+
     if own[id] { own[tree.folders[id].parent] = true }
   }
 
+  prove every root in 0..own.size {
+    every id in 0..own.size {
+      if own[id] and tree.is_within(id, root) { own[root] }
+    }
+  } by {
+    reaches_up(tree, own, id, root)
+  }
+
   own
+}
+
+proof fn within_parent(tree: Tree, inner: Int, id: Int) {
+  require 0 <= id < tree.folders.size
+  claim if tree.is_within(inner, id) { tree.is_within(inner, tree.folders[id].parent) }
+  decreases max(inner, 0)
+
+  if 0 < inner < tree.folders.size { within_parent(tree, tree.folders[inner].parent, id) }
+}
+
+// What passes from each folder to its parent reaches every folder above it.
+proof fn reaches_up(tree: Tree, is_set: [Bool], id: Int, root: Int) {
+  require is_set.size == tree.folders.size, 0 <= id < is_set.size, 0 <= root < is_set.size
+  require every other in 0..is_set.size { is_set[tree.folders[other].parent] or not is_set[other] }
+  claim if is_set[id] and tree.is_within(id, root) { is_set[root] }
+  decreases id
+
+  if id != top { reaches_up(tree, is_set, tree.folders[id].parent, root) }
 }
 
 // Gives a reason to every folder that a staying folder depends on. A link that's litter only counts

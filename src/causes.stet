@@ -1,0 +1,35 @@
+// Says when a folder has cause to stay, as SPEC.md and NOTES.md do, for claims to use.
+import ./rules { Rules }
+import ./series
+import ./tree { Tree, top }
+
+pub spec fn has_content(tree: Tree, root: Int) -> Bool {
+  any id, folder in tree.folders { folder.facts.has_content and tree.is_within(id, root) }
+}
+
+pub spec fn has_unreadable_part(tree: Tree, root: Int) -> Bool {
+  any id, folder in tree.folders { folder.facts.is_unreadable and tree.is_within(id, root) }
+}
+
+// Returns, for each folder, whether it has content or an unreadable part at any depth.
+pub spec fn filled(tree: Tree) -> [Bool] {
+  range_list(0, tree.folders.size).map(id => has_content(tree, id) or has_unreadable_part(tree, id))
+}
+
+// Whether a keep rule, a marker or a series spares the folder with all its subfolders.
+pub spec fn is_spared_whole(tree: Tree, id: Int, rules: Rules) -> Bool {
+  opaque
+
+  folder = tree.folders.get(id) else return false
+  folder.facts.is_kept_by_rule
+    or (folder.facts.has_marker and not has_content(tree, id))
+    or series.is_awaited(tree, filled(tree), id, rules)
+}
+
+// Whether the folder, or one above it, is spared whole.
+pub spec fn is_on_purpose(tree: Tree, id: Int, rules: Rules) -> Bool {
+  decreases max(id, 0)
+
+  is_spared_whole(tree, id, rules)
+    or (0 < id < tree.folders.size and is_on_purpose(tree, tree.folders[id].parent, rules))
+}
