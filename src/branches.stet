@@ -36,6 +36,14 @@ pub fn find(tree: Tree, rules: Rules) -> Findings {
     every j, outer in result.branches { i == j or not tree.is_within(inner.root, outer.root) }
   }
 
+  // A folder stays only for a cause: every choice of folders that keeps the rules has to keep it.
+  // So links that would only need each other spare nothing.
+  claim every kept: List<Bool> {
+    if causes.is_enough(tree, kept, rules) {
+      every id in 0..kept.size { kept[id] or is_listed(tree, result.branches, id) }
+    }
+  }
+
   // Every folder with no reason to stay is in a listed branch.
   claim result.reasons.size == tree.folders.size
   claim every id, reason in result.reasons {

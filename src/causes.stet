@@ -33,3 +33,20 @@ pub spec fn is_on_purpose(tree: Tree, id: Int, rules: Rules) -> Bool {
   is_spared_whole(tree, id, rules)
     or (0 < id < tree.folders.size and is_on_purpose(tree, tree.folders[id].parent, rules))
 }
+
+// Whether keeping just these folders keeps the top, each folder that has a cause of its own, and
+// all that a kept folder depends on.
+pub spec fn is_enough(tree: Tree, kept: [Bool], rules: Rules) -> Bool {
+  is_closed(tree, kept) and kept[top] and every id, folder in tree.folders {
+    if folder.facts.forbid_listing() or is_on_purpose(tree, id, rules) { kept[id] }
+  }
+}
+
+// Whether each kept folder's parent is kept, and so is all that its links need.
+pub spec fn is_closed(tree: Tree, kept: [Bool]) -> Bool {
+  kept.size == tree.folders.size and every id, folder in tree.folders {
+    if kept[id] {
+      kept[folder.parent] and every need in folder.needs { kept[need.folder] }
+    }
+  }
+}

@@ -30,7 +30,37 @@ pub fn reasons(tree: Tree, rules: Rules) -> List<Reason?> {
     if result[id] is not none { is_supported(tree, result, id) }
   }
 
-  spread(tree, own_reasons(tree, rules))
+  claim every kept: List<Bool> {
+    if causes.is_enough(tree, kept, rules) { covers(kept, result) }
+  }
+
+  own = own_reasons(tree, rules)
+  prove every kept: List<Bool> {
+    if causes.is_enough(tree, kept, rules) { covers(kept, own) }
+  } by {
+    enough_covers_own(tree, kept, own, rules)
+  }
+
+  spread(tree, own)
+}
+
+// Whether each folder that has a reason is kept.
+pub spec fn covers(kept: [Bool], found: [Reason?]) -> Bool {
+  kept.size == found.size and every id in 0..found.size { kept[id] or found[id] is none }
+}
+
+proof fn enough_covers_own(tree: Tree, kept: [Bool], own: [Reason?], rules: Rules) {
+  require causes.is_enough(tree, kept, rules), own.size == tree.folders.size
+  require every id in 1..own.size { (own[id] is not none) == has_own_cause(tree, id, rules) }
+  claim covers(kept, own)
+
+  prove every root in 0..kept.size {
+    every id in 0..kept.size {
+      if kept[id] and tree.is_within(id, root) { kept[root] }
+    }
+  } by {
+    reaches_up(tree, kept, id, root)
+  }
 }
 
 // Whether the folder's parent stays, and so does all that its links need.
@@ -183,6 +213,10 @@ fn spread(tree: Tree, own: [Reason?]) -> List<Reason?> {
     if result[id] is not none { is_supported(tree, result, id) }
   }
 
+  claim every kept: List<Bool> {
+    if causes.is_closed(tree, kept) and covers(kept, own) { covers(kept, result) }
+  }
+
   var found = copy own, pending = List<Id>()
   for id, reason in own {
     if reason is not none { pending.push(id) }
@@ -191,6 +225,11 @@ fn spread(tree: Tree, own: [Reason?]) -> List<Reason?> {
   while pending.pop() is some(id) {
     invariant every other in 0..own.size {
       if found[other] is not none { pending.has(other) or is_supported(tree, found, other) }
+    }
+
+    invariant every other in pending { other < found.size and found[other] is not none }
+    invariant every kept: List<Bool> {
+      if causes.is_closed(tree, kept) and covers(kept, own) { covers(kept, found) }
     }
 
     support(tree, id, edit found, edit pending)
@@ -212,7 +251,15 @@ fn support(tree: Tree, id: Id, edit found: List<Reason?>, edit pending: List<Id>
   }
 
   claim every other in old pending { pending.has(other) }
-  claim every other in pending { other < found.size or (old pending).has(other) }
+  claim every other in pending {
+    (other < found.size and found[other] is not none) or (old pending).has(other)
+  }
+
+  claim every other in 0..found.size {
+    found[other] == (old found)[other]
+      or other == tree.folders[id].parent
+      or any need in tree.folders[id].needs { need.folder == other }
+  }
 
   folder = tree.folders[id]
   if found[folder.parent] is none {
