@@ -1,4 +1,6 @@
 // Gathers the hollow folders into whole branches, and ranks them.
+part proofs/branches
+
 import ./causes
 import ./rules { Rules }
 import ./staying { Reason }
@@ -11,6 +13,21 @@ pub data Findings { branches: List<Branch>, reasons: List<Reason?> }
 
 pub spec fn is_listed(tree: Tree, branches: [Branch], id: Int) -> Bool {
   any branch in branches { tree.is_within(id, branch.root) }
+}
+
+// Whether someone who browses the branch at `root` opens this folder. They open a cache, but go no
+// deeper.
+pub spec fn is_opened(tree: Tree, id: Int, root: Int) -> Bool {
+  decreases max(id, 0)
+
+  if id == root or not 0 < id < tree.folders.size { return id == root }
+
+  parent = tree.folders[id].parent
+  not tree.folders[parent].facts.is_cache and is_opened(tree, parent, root)
+}
+
+pub spec fn clicks_in(tree: Tree, root: Int) -> Int {
+  range_list(0, tree.folders.size).count(id => is_opened(tree, id, root))
 }
 
 pub fn find(tree: Tree, rules: Rules) -> Findings {
@@ -50,9 +67,13 @@ pub fn find(tree: Tree, rules: Rules) -> Findings {
     is_listed(tree, result.branches, id) == (reason is none)
   }
 
-  // The most clicks come first.
+  // A branch offers one click for each folder that someone would open.
+  claim every branch in result.branches { branch.clicks == clicks_in(tree, branch.root) }
+
+  // The most clicks come first, and ties are in the order of the walk.
   claim every i in 1..result.branches.size {
-    result.branches[i - 1].clicks >= result.branches[i].clicks
+    (first, second) = (result.branches[i - 1], result.branches[i])
+    first.clicks > second.clicks or (first.clicks == second.clicks and first.root < second.root)
   }
 
   reasons = staying.reasons(tree, rules)
@@ -68,8 +89,9 @@ pub fn find(tree: Tree, rules: Rules) -> Findings {
 fn gather(tree: Tree, reasons: [Reason?]) -> List<Branch> {
   require reasons.size == tree.folders.size
   claim lists_the_roots(tree, reasons, result)
+  claim every branch in result { branch.clicks == clicks_in(tree, branch.root) }
   claim every i, a in result {
-    every j, b in result { i == j or a.root != b.root }
+    every j, b in result { i >= j or a.root < b.root }
   }
 
   measure(tree).filter(branch => {
@@ -80,18 +102,41 @@ fn gather(tree: Tree, reasons: [Reason?]) -> List<Branch> {
 // Returns the branch that begins at each folder, whether it's hollow or not.
 fn measure(tree: Tree) -> List<Branch> {
   claim result.size == tree.folders.size
-  claim every id, branch in result { branch.root == id }
+  claim every id, branch in result { branch.root == id and branch.clicks == clicks_in(tree, id) }
 
   var branches = List.filled_by(tree.folders.size, root => {
     Branch { root, clicks: 1, litter_count: tree.folders[root].facts.litter_count }
   })
 
+  prove every root in 0..branches.size { clicks_so_far(tree, root, branches.size) == 1 } by {
+    one_click_at_first(tree, root)
+  }
+
   for id in reverse 1..branches.size {
+    invariant branches.size == tree.folders.size
+    invariant every root, branch in branches {
+      branch.root == root and branch.clicks == clicks_so_far(tree, root, id)
+    }
+
+    prove every root in 0..branches.size {
+      clicks_so_far(tree, root, id)
+        == clicks_so_far(tree, root, id + 1)
+          + if passes_clicks(tree, id, root) { clicks_so_far(tree, id, id + 1) } else { 0 }
+    } by {
+      clicks_pass_up(tree, id, root)
+    }
+
     parent = tree.folders[id].parent
     branches[parent].litter_count += branches[id].litter_count
 
     // Nobody browses a cache, and some have a folder for each picture.
     if not tree.folders[parent].facts.is_cache { branches[parent].clicks += branches[id].clicks }
+  }
+
+  prove every root in 0..branches.size {
+    clicks_so_far(tree, root, 1) == clicks_in(tree, root)
+  } by {
+    all_clicks_at_last(tree, root)
   }
 
   branches
@@ -111,19 +156,4 @@ spec fn lists_the_roots(tree: Tree, reasons: [Reason?], branches: [Branch]) -> B
         any branch in branches { branch.root == id }
       }
     }
-}
-
-proof fn listed_means_hollow(tree: Tree, reasons: [Reason?], branches: [Branch], id: Int) {
-  require 0 <= id < reasons.size, reasons.size == tree.folders.size, reasons[top] is not none
-  require every other in 0..reasons.size {
-    if reasons[other] is not none { staying.is_supported(tree, reasons, other) }
-  }
-
-  require lists_the_roots(tree, reasons, branches)
-  claim is_listed(tree, branches, id) == (reasons[id] is none)
-  decreases id
-
-  if id != top {
-    listed_means_hollow(tree, reasons, branches, tree.folders[id].parent)
-  }
 }
