@@ -1,16 +1,22 @@
 #!/usr/bin/env python3
 """Checks the built program, $PROGRAM, against a real kernel. It runs in an empty folder."""
+import collections
 import os
 import random
 import shutil
+import stat
 import subprocess
 
 os.environ["XDG_CONFIG_HOME"] = os.path.abspath("config")
 
 
+def hollow(*arguments):
+    command = [os.environ["PROGRAM"], *arguments]
+    return os.fsdecode(subprocess.run(command, stdout=subprocess.PIPE, check=True).stdout)
+
+
 def survey(top):
-    run = subprocess.run([os.environ["PROGRAM"], "-0", top], stdout=subprocess.PIPE, check=True)
-    return os.fsdecode(run.stdout).split("\0")[:-1]
+    return hollow("-0", top).split("\0")[:-1]
 
 
 def destination(link):
@@ -43,6 +49,172 @@ def removal_breaks_no_link(seed):
     for link in filter(os.path.lexists, links):
         assert destination(link) == before[link], link
     return len(branches)
+
+
+CACHES = ["@eaDir", ".thumbnails"]
+SERIES = ["1", "2", "3", "4"]
+LITTER = ["Thumbs.db", ".DS_Store", "._a"]
+MARKERS = [".keep", ".hgkeep"]
+FILES = [*LITTER, *LITTER, *MARKERS, "file", "Thumbs.db.bak", "@eaDir"]
+
+
+def within(path, folder):
+    return f"{path}/".startswith(f"{folder}/")
+
+
+def is_folder(path):
+    return os.path.isdir(path) and not os.path.islink(path)
+
+
+def entries_below(folder):
+    """Returns each path below the folder, in the order of a walk."""
+    paths = []
+    for name in sorted(os.listdir(folder)):
+        path = f"{folder}/{name}"
+        paths += [path, *entries_below(path)] if is_folder(path) else [path]
+    return paths
+
+
+def draw_drive(rng, top):
+    folders = [top]
+    for _ in range(rng.randint(5, 40)):
+        name = rng.choice([*"abab", *SERIES, *SERIES, *CACHES, ".git", "Thumbs.db"])
+        folders.append(f"{rng.choice([top, *folders[:8], *folders])}/{name}")
+        os.makedirs(folders[-1], exist_ok=True)
+
+    targets = list(folders)
+    for _ in range(rng.randint(0, 20)):
+        holder = rng.choice(folders)
+        path = f"{holder}/{rng.choice(FILES)}"
+        if os.path.lexists(path):
+            continue
+
+        kind = rng.choice(["empty", "empty", "empty", "text", "text", "link", "link", "special"])
+        if kind == "link":
+            target = rng.choice(targets) + rng.choice(["", "", "/..", "/missing"])
+            relative = os.path.relpath(top, holder) + target[len(top):]
+            os.symlink(rng.choice([target, relative]), path)
+        elif kind == "special":
+            os.mknod(path, 0o644 | rng.choice([stat.S_IFIFO, stat.S_IFSOCK]))
+        else:
+            with open(path, "w") as file:
+                file.write("words" if kind == "text" else "")
+        targets.append(path)
+
+
+def folders_entered(link):
+    """Returns the folders on the link's way. Drawn links lead to older ones, and never loop."""
+    target = os.readlink(link)
+    at = "" if target.startswith("/") else os.path.dirname(link)
+    entered = set()
+    for name in target.split("/"):
+        at = f"{at}/{name}"
+        if os.path.islink(at):
+            entered |= folders_entered(at)
+        if not os.path.isdir(at):
+            break
+        at = os.path.realpath(at)
+        entered.add(at)
+    return entered
+
+
+class Drive:
+    """What SPEC.md and NOTES.md say of a drawn drive, worked out slowly from the disk."""
+
+    def __init__(self, top):
+        self.top = top
+        paths = entries_below(top)
+        self.folders = [top, *filter(is_folder, paths)]
+        files = [path for path in paths if not is_folder(path)]
+        self.links = list(filter(os.path.islink, files))
+        self.markers = [path for path in files if os.path.basename(path) in MARKERS]
+        self.litter = [path for path in files if path not in self.markers and self.is_litter(path)]
+        self.content = [path for path in files if path not in self.markers + self.litter]
+        self.on_purpose = list(filter(self.purpose, self.folders))
+
+    def is_in_cache(self, path):
+        return any(name in CACHES for name in path[len(self.top):].split("/")[:-1])
+
+    def is_litter(self, path):
+        is_covered = os.path.basename(path) in LITTER or self.is_in_cache(path)
+        return is_covered and (os.path.islink(path) or os.path.isfile(path))
+
+    def folders_in(self, root):
+        return [path for path in self.folders if within(path, root)]
+
+    def is_filled(self, folder):
+        return any(within(path, folder) for path in self.content)
+
+    def purpose(self, folder):
+        parent, name = os.path.split(folder)
+        if name == ".git":
+            return "keep rule"
+        if self.is_filled(folder):
+            return None
+        if folder in map(os.path.dirname, self.markers):
+            return "marker"
+
+        members = list(filter(is_folder, (f"{parent}/{member}" for member in SERIES)))
+        filled = [at for at, member in enumerate(members) if self.is_filled(member)]
+        if folder in members and filled:
+            if 2 * len(filled) >= len(members) or members.index(folder) == filled[-1] + 1:
+                return "series"
+        return None
+
+    def precious(self):
+        """Returns the paths that have to survive, whatever the links do."""
+        skeletons = [path for root in self.on_purpose for path in self.folders_in(root)]
+        return [self.top, *self.content, *self.markers, *skeletons]
+
+    def ranking(self):
+        """Returns the clicks, the count of litter and the path of each hollow branch."""
+        needed = set(self.precious())
+        for _ in self.links:
+            for link in self.links:
+                if any(within(path, os.path.dirname(link)) for path in needed):
+                    needed |= folders_entered(link)
+
+        empty = [root for root in self.folders if not any(within(path, root) for path in needed)]
+        rows = []
+        for root in empty:
+            if os.path.dirname(root) not in empty:
+                clicks = 1 + sum(not self.is_in_cache(path) for path in self.folders_in(root)[1:])
+                rows.append((clicks, sum(within(path, root) for path in self.litter), root))
+        return sorted(rows, key=lambda row: -row[0])
+
+
+def snapshot(top):
+    stats = {path: os.lstat(path) for path in [top, *entries_below(top)]}
+    return {path: (found.st_ino, found.st_ctime_ns) for path, found in stats.items()}
+
+
+def removal_loses_only_litter(seed):
+    """Returns what the drawn drive put to the test."""
+    top = os.path.realpath(f"drive-{seed}")
+    draw_drive(random.Random(seed), top)
+    drive, before = Drive(top), snapshot(top)
+    expected, precious = drive.ranking(), drive.precious()
+    destinations = {link: destination(link) for link in drive.links}
+    purposes = list(map(drive.purpose, drive.on_purpose))
+
+    branches = survey(top)
+    rows = [line.split(None, 2) for line in hollow(top).splitlines() if line.startswith(" ")]
+    assert snapshot(top) == before, top
+    assert branches == [root for _, _, root in expected], top
+    assert [(int(clicks), int(litter), root) for clicks, litter, root in rows] == expected, top
+
+    for branch in branches:
+        shutil.rmtree(branch)
+
+    assert all(map(os.path.lexists, precious)), top
+    for link in filter(os.path.lexists, drive.links):
+        assert destination(link) == destinations[link], link
+
+    return [
+        *purposes,
+        *("removed litter" for path in drive.litter if not os.path.lexists(path)),
+        *("pipe or socket in a cache" for path in drive.content if drive.is_in_cache(path)),
+    ]
 
 
 def follows_as_many_links_as_the_kernel():
@@ -81,6 +253,8 @@ def ranks_a_wide_tree():
 
 
 assert sum(removal_breaks_no_link(seed) for seed in range(200)) >= 200
+tried = collections.Counter(case for seed in range(400) for case in removal_loses_only_litter(seed))
+assert len(tried) == 5 and min(tried.values()) >= 20, tried
 follows_as_many_links_as_the_kernel()
 goes_deeper_than_a_path_can()
 ranks_a_wide_tree()
