@@ -14,6 +14,7 @@ table FolderName | text: Str {
   second         | "2"
   third          | "3"
   cache          | "@eaDir"
+  repository     | ".git"
 }
 
 table LinkName | text: Str {
@@ -31,6 +32,7 @@ type Thing =
   | litter
   | unreadable
   | marker
+  | pipe
   | link(LinkName, is_absolute: Bool, Parts)
 
 type Placement { names: Names, thing: Thing }
@@ -42,6 +44,7 @@ type Model {
   unreadable: Set<Text> = Set(),
   marked: Set<Text> = Set(),
   links: Map<Text, Text> = Map(),
+  litter: Set<Text> = Set(),  // This one has the files and links themselves.
 }
 
 const top: Str = "/here/d"
@@ -61,10 +64,18 @@ fn Model.place(edit self, placement: Placement) {
   is_cached = folder.contains("@eaDir")
   match placement.thing {
     :nothing => {}
-    :litter => drives.build(["{folder}/Thumbs.db"])
+    :litter => {
+      drives.build(["{folder}/Thumbs.db"])
+      @litter.add("{folder}/Thumbs.db")
+    }
     :content => {
       drives.build(["{folder}/file"])
-      if not is_cached { @with_content.add(folder) }
+      if is_cached { @litter.add("{folder}/file") } else { @with_content.add(folder) }
+    }
+    :pipe => {
+      io.remove(system.any_path("{folder}/.DS_Store"))
+      drives.build(["{folder}/.DS_Store|"])
+      @with_content.add(folder)
     }
     :unreadable => {
       io.remove(system.any_path("{folder}/desktop.ini"))
@@ -83,7 +94,7 @@ fn Model.place(edit self, placement: Placement) {
       relative = parts.map(part => part.text()).join("/")
       @links[path] = if is_absolute { "{top}/{relative}" } else { relative }
       drives.build(["{path} -> {@links[path]}"])
-      if name is :content and not is_cached { @with_content.add(folder) }
+      if name is :content and not is_cached { @with_content.add(folder) } else { @litter.add(path) }
     }
   }
 }
@@ -105,6 +116,7 @@ fn Model.is_filled(self, folder: Str) -> Bool {
 }
 
 fn Model.is_empty_on_purpose(self, folder: Str) -> Bool {
+  if folder.ends_with("/.git") { return true }
   if @marked.has(folder) and not @has_content(folder) { return true }
   if @is_filled(folder) { return false }
 
@@ -151,7 +163,9 @@ fn Model.hollow_branches(self) -> List<Text> {
 
   hollow = @folders.keys().filter(folder => not needed.any(path => is_within(path, folder)))
   roots = hollow.filter(folder => not hollow.has(parent(folder)))
-  roots.sorted_by(root => (-@clicks(root), root[..])).map(root => "{@clicks(root)} {root}")
+  roots.sorted_by(root => (-@clicks(root), root[..])).map(root => {
+    "{@clicks(root)} {@litter.count(path => is_within(path, root))} {root}"
+  })
 }
 
 fn Model.clicks(self, root: Str) -> Int {
@@ -177,9 +191,13 @@ fn check_drive(placements: [Placement]) {
   drives.build(["{top}/"])
   for placement in placements { model.place(placement) }
 
-  tree = survey.run("d", rules.defaults()).tree
+  surveyed = survey.run("d", rules.defaults())
+  expect Set.of(surveyed.problems.map(problem => "{top}/{problem.path}"))
+    == Set.of(model.unreadable.map(folder => "{folder}/desktop.ini"))
+
+  tree = surveyed.tree
   found = branches.find(tree, rules.defaults()).branches
-  expect found.map(branch => "{branch.clicks} {top}/{tree.path(branch.root)}")
+  expect found.map(branch => "{branch.clicks} {branch.litter_count} {top}/{tree.path(branch.root)}")
     == model.hollow_branches()
 
   destinations = model.links.map((link, _) => (Text(link), destination(link)))
