@@ -83,6 +83,16 @@ test "litter that can't be read saves its branch" with scenarios {
   })
 }
 
+test "a file in a cache that can't be read saves its branch too" with scenarios {
+  with_drive(["d/a/@eaDir/small.jpg"], () => {
+    set_mode("d/a/@eaDir/small.jpg", 0)
+    expect run_command("d -0") == CommandResult {
+      exit_code: 1,
+      stderr: "hollow: can't read d/a/@eaDir/small.jpg: access is denied\n",
+    }
+  })
+}
+
 test "a marker spares its folder's skeleton, and not the folders beside it" with scenarios {
   with_drive(["d/a/template/.keep", "d/a/template/docs/", "d/a/other/"], () => {
     expect listed("d") == ["d/a/other"]
@@ -210,6 +220,18 @@ test "a link that can't be followed to its end is reported, and spares what it p
       stderr: "hollow: can't follow d/link: access is denied\n",
     }
   })
+}
+
+test "a link that can't be followed doesn't stop the later ones" with scenarios {
+  with_drive(["d/a/", "locked/x/", "d/first -> ../locked/x", "d/second -> a"], () => {
+    set_mode("locked", 0)
+    expect run_command("d -0")
+      == CommandResult { exit_code: 1, stderr: "hollow: can't follow d/first: access is denied\n" }
+  })
+}
+
+test "a link ends at a file, and spares nothing after it" with scenarios {
+  with_drive(["d/a/", "d/file", "d/link -> file/../a"], () => { expect listed("d") == ["d/a"] })
 }
 
 test "the user's list replaces the defaults, and a named list replaces that" with scenarios {

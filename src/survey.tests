@@ -27,24 +27,69 @@ test "only a file or a link can be litter, whatever its name and wherever it is"
   expect FileKind.all.filter(kind => walker.is_litter(holder, name, kind)) == [:file, :link]
 }
 
-test "content that's renamed during the survey doesn't leave its parent looking empty" {
-  drives.build(["d/a/first/", "d/a/second/thesis.odt"])
-  defaults = rules.defaults()
+// Walks d, and has someone else make a change just as the walk finds the entry named `first`.
+fn walk_during(rules: Rules, change: fn() fails io.Error) -> (List<Text>, List<Problem>) {
   folder = io.Folder.open_to_read("d")
   identity = Identity.of(file_details.metadata_of(folder))
-  var walker = Walker { rules: defaults, tree: Tree(), identities: [identity] }
+  var walker = Walker { rules, tree: Tree(), identities: [identity] }
   file_trees.walk_in(folder, entry => {
     if entry.event is :found(_) and name_of(entry) == "first" {
       _ = tasks.sleep(1s)
-      io.rename("d/a/second", "d/a/renamed")
+      change()
     }
 
     walker.record(entry)
     :enter
   })
 
-  expect listed(walker.tree) == ["a/first"]
-  expect walker.problems == [Problem { attempt: :read, path: "a", reason: :changed }]
+  (listed(walker.tree), walker.problems)
+}
+
+test "content that's renamed during the survey doesn't leave its parent looking empty" {
+  drives.build(["d/a/first/", "d/a/second/thesis.odt"])
+  if each(false, true) { drives.build(["d/a/Thumbs.db"]) }
+  expect walk_during(rules.defaults(), () => io.rename("d/a/second", "d/a/renamed"))
+    == (["a/first"], [Problem { attempt: :read, path: "a", reason: :changed }])
+}
+
+test "a marker that's added to a cache during the survey saves it" {
+  drives.build(["d/@eaDir/first"])
+  expect walk_during(rules.defaults(), () => io.save("d/@eaDir/.keep", ""))
+    == ([], [Problem { attempt: :read, path: "@eaDir", reason: :changed }])
+}
+
+test "a folder that's moved away or replaced while it's walked isn't called empty" {
+  drives.build(["d/a/first/"])
+  is_replaced = each(false, true)
+  (found, problems) = walk_during(rules.defaults(), () => {
+    io.rename("d/a", "d/moved")
+    if is_replaced { drives.build(["d/a/thesis.odt"]) }
+  })
+
+  expect not found.has("a")
+    and problems == [Problem { attempt: :read, path: "a", reason: :changed }]
+}
+
+test "work in a folder that has content is no cause for a warning" {
+  drives.build(["d/a/first/", "d/a/thesis.odt"])
+  expect walk_during(rules.defaults(), () => io.save("d/a/notes.odt", "")) == (["a/first"], [])
+}
+
+test "the root folder can be surveyed, with its absolute links" {
+  drives.build(["d/a/", "d/b/", "d/link -> /here/d/a"])
+  found = listed(run("/", rules.defaults()).tree)
+  expect found.filter(path => path.starts_with("here")) == ["here/d/b"]
+}
+
+test "a link needs each folder that's the same one as it enters, as with a bind mount" {
+  drives.build(["d/a/", "d/b/", "d/c/"])
+  tree = run("d", rules.defaults()).tree
+  identities = [0, 1, 2, 1].map(inode => Identity { device: 0, inode })
+  folder = io.Folder.open_to_read("d")
+  var needed = List<Text>()
+  link = Link { holder: top, name: "link", target: each("a", "c") }
+  Tracer(tree, folder, "/here/d", identities).follow(link, id => needed.push(tree.path(id)))
+  expect needed == ["a", "c"]
 }
 
 test "whichever call fails, no content is listed, and a wrong answer comes with a warning" {

@@ -237,12 +237,25 @@ def goes_deeper_than_a_path_can():
 
     os.mkdir("needed")
     os.mkdir("hollow")
+    os.mkdir("passed")
+    os.mkdir("reached")
     os.symlink("needed/file", "link")
+    os.symlink("../reached", "passed/._onward")
+    os.symlink("passed/._onward", "chain")
     os.chdir(start)
     try:
         assert survey("deeper") == ["deeper/" * depth + "hollow"]
     finally:
         subprocess.run(["rm", "-r", "deeper"], check=True)
+
+
+def follows_names_that_are_not_utf8():
+    for folder in [b"near\xfe", b"far\xff", b"unused\xfd"]:
+        os.makedirs(b"bytes/top/" + folder)
+    os.symlink(b"near\xfe", "bytes/top/direct")
+    os.symlink(b"top/far\xff", "bytes/outside")
+    os.symlink("../outside", "bytes/top/indirect")
+    assert survey("bytes/top") == [os.fsdecode(b"bytes/top/unused\xfd")]
 
 
 def ranks_a_wide_tree():
@@ -257,4 +270,5 @@ tried = collections.Counter(case for seed in range(400) for case in removal_lose
 assert len(tried) == 5 and min(tried.values()) >= 20, tried
 follows_as_many_links_as_the_kernel()
 goes_deeper_than_a_path_can()
+follows_names_that_are_not_utf8()
 ranks_a_wide_tree()
