@@ -38,4 +38,5 @@
   changes aren't seen, so on a busy drive, look again before removing anything.
 - Other file systems that are mounted in the tree are surveyed too.
 - Branches with equal clicks are in the order of a walk that takes names in byte order.
-- The report shows control characters, backslashes and bytes that aren't UTF-8 as `\xhh`.
+- The report shows control characters, backslashes and bytes that aren't UTF-8 as `\xhh`. A
+  warning shows a control character as `\u{h}`.

@@ -104,6 +104,12 @@ fn examine(path: Path, chosen_rules: Rules) -> (Survey, Findings) {
     every id in surveyed.unread { not is_listed(surveyed.tree, findings.branches, id) }
   }
 
+  // These are the findings for the user's own rules, so all that `branches.find` claims holds of
+  // them.
+  claim if succeeds {
+    identical(result.1, branches.find(result.0.tree, chosen_rules))
+  }
+
   surveyed = survey.run(path, chosen_rules)
   findings = branches.find(surveyed.tree, chosen_rules)
   prove every id, folder in surveyed.tree.folders {

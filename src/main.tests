@@ -245,6 +245,25 @@ test "the user's list replaces the defaults, and a named list replaces that" wit
   })
 }
 
+test "the user's own words make a series" with scenarios {
+  with_drive(["d/Januar/bill.pdf", "d/Februar/"], () => {
+    write_file("german", "series Januar Februar")
+    expect listed("d") == ["d/Februar"]
+    expect listed("d --rules german").is_empty()
+  })
+}
+
+// The defaults would lack the user's keep rules.
+test "a list of the user's that isn't a text file stops the survey" with scenarios {
+  with_drive(["d/a/"], () => {
+    path = "/home/ann/.config/hollow/rules"
+    write_file(path + each("", "/inner"), [0xff])
+    result = run_command("d -0")
+    expect result.exit_code == 2 and result.stdout == ""
+    expect result.stderr.starts_with("hollow: {path}: ")
+  })
+}
+
 test "an account whose home isn't a folder gets the defaults" with scenarios {
   with_drive(["d/a/Thumbs.db", "/home/ann"], () => { expect listed("d") == ["d/a"] })
 }
@@ -267,6 +286,21 @@ test "--null prints the exact paths in rank, and nothing else" with scenarios {
     expect run_command("d -0") == CommandResult { stdout: "d/c\0d/a\nb\0" }
     expect run_command("d/c/e -0") == CommandResult {}
     expect run_command("d -0 --spared").exit_code == 2
+  })
+}
+
+// A script that's given "d/work" for "d/work " would remove the wrong folder.
+test "spaces around a name count, in what's matched and in what's printed" with scenarios {
+  with_drive(["d/work/Thumbs.db ", "d/work /", "d/ work/"], () => {
+    expect run_command("d -0") == CommandResult { stdout: "d/ work\0d/work \0" }
+  })
+}
+
+test "a name can't forge a line of the spared folders, or of the warnings" with scenarios {
+  with_drive(["d/a\nb/", "d/x\ny -> a\nb", "d/c\nd/"], () => {
+    set_mode("d/c\nd", 0)
+    expect spared("d") == [`d/a\x0ab: the link d/x\x0ay needs it`]
+    expect run_command("d").stderr.lines() == [`hollow: can't read d/c\u{a}d: access is denied`]
   })
 }
 

@@ -32,6 +32,20 @@ test "a mostly empty series keeps only the member after its last filled one" {
   expect awaited("2019", "2017,2018") == ""
 }
 
+test "the year counts first, and only a number from 1900 to 2099 is one" {
+  expect awaited("12-1999", "11-1999,01-2000,02-2000") == "01-2000"
+  expect awaited("Dec 2026", "Nov 2026,Jan 2027,Feb 2027") == "Jan 2027"
+  number = each("20", "200", "1899", "2100", "20270")
+  expect awaited("1-{number}", "0-{number},2-{number},3-{number},2-7") == "2-7"
+}
+
+test "each month is followed by the next" {
+  months = "Jan,Feb,Mar,Apr,May,Jun,Jul,Aug,Sep,Oct,Nov,Dec".split(',').list()
+  at = each(0..11)
+  expect awaited(months[at], months.filter(month => month != months[at]).join(","))
+    == months[at + 1]
+}
+
 test "members that tie for next are both spared" { expect awaited("1", "2,02,3") == "2,02" }
 
 test "a number may be of any length" {

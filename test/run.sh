@@ -38,6 +38,15 @@ test "$code" = 1
 printf 'partial/old\0' | cmp - out
 grep -q "^hollow: can't follow partial/link: " warnings
 
+# A list that couldn't be written isn't a success.
+code=0
+"$PROGRAM" -0 plain > /dev/full 2> warnings || code=$?
+test "$code" = 2
+
+# With no home folder, the built-in rules apply.
+env -i "$PROGRAM" -0 plain > out
+printf 'plain/old\0plain/new\0' | cmp - out
+
 mkdir -p config/hollow
 echo 'litter file' > config/hollow/rules
 expect_listed plain plain/new plain/old/a/b plain/zero
