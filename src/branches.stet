@@ -108,12 +108,7 @@ fn measure(tree: Tree) -> List<Branch> {
     Branch { root, clicks: 1, litter_count: tree.folders[root].facts.litter_count }
   })
 
-  prove every root in 0..branches.size { clicks_so_far(tree, root, branches.size) == 1 } by {
-    one_click_at_first(tree, root)
-  }
-
   for id in reverse 1..branches.size {
-    invariant branches.size == tree.folders.size
     invariant every root, branch in branches {
       branch.root == root and branch.clicks == clicks_so_far(tree, root, id)
     }

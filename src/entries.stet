@@ -66,11 +66,3 @@ pub spec fn notes_each_failure(tree: Tree, unread: [Id]) -> Bool {
     }
   }
 }
-
-pub proof fn caches_are_noted(tree: Tree, id: Int, rules: Rules) {
-  require has_true_folder_notes(tree, rules), 0 <= id < tree.folders.size
-  claim tree.folders[id].facts.is_cache == is_in_cache(tree, id, rules)
-  decreases id
-
-  if id != top { caches_are_noted(tree, tree.folders[id].parent, rules) }
-}

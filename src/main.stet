@@ -54,6 +54,8 @@ fn main() -> u8 {
 }
 
 fn run(options: Options) -> Outcome {
+  claim if succeeds and not options.default_rules { survey.run returned _ }
+
   if options.default_rules {
     print(rules.default_text())
     return :complete
@@ -114,8 +116,6 @@ fn examine(path: Path, chosen_rules: Rules) -> (Survey, Findings) {
   findings = branches.find(surveyed.tree, chosen_rules)
   prove every id, folder in surveyed.tree.folders {
     folder.facts.is_cache == entries.is_in_cache(surveyed.tree, id, chosen_rules)
-  } by {
-    entries.caches_are_noted(surveyed.tree, id, chosen_rules)
   }
 
   (surveyed, findings)

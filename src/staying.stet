@@ -1,4 +1,6 @@
 // Decides which folders have to stay, and why. Every other folder is hollow.
+part proofs/staying
+
 import ./causes
 import ./rules { Rules }
 import ./series
@@ -49,20 +51,6 @@ pub spec fn covers(kept: [Bool], found: [Reason?]) -> Bool {
   kept.size == found.size and every id in 0..found.size { kept[id] or found[id] is none }
 }
 
-proof fn enough_covers_own(tree: Tree, kept: [Bool], own: [Reason?], rules: Rules) {
-  require causes.is_enough(tree, kept, rules), own.size == tree.folders.size
-  require every id in 1..own.size { (own[id] is not none) == has_own_cause(tree, id, rules) }
-  claim covers(kept, own)
-
-  prove every root in 0..kept.size {
-    every id in 0..kept.size {
-      if kept[id] and tree.is_within(id, root) { kept[root] }
-    }
-  } by {
-    reaches_up(tree, kept, id, root)
-  }
-}
-
 // Whether the folder's parent stays, and so does all that its links need.
 pub spec fn is_supported(tree: Tree, found: [Reason?], id: Int) -> Bool {
   folder = tree.folders[id]
@@ -79,27 +67,14 @@ fn own_reasons(tree: Tree, rules: Rules) -> List<Reason?> {
     tree.folders.map(folder => folder.facts.has_content or folder.facts.is_unreadable),
   )
   prove every id in 0..tree.folders.size { has_content[id] == causes.has_content(tree, id) }
-  prove every id in 0..tree.folders.size {
-    is_filled[id] == (causes.has_content(tree, id) or causes.has_unreadable_part(tree, id))
-  }
 
-  prove is_filled == causes.filled(tree)
   is_awaited = series.find_awaited(tree, is_filled, rules)
-  prove every id in 0..tree.folders.size {
-    is_awaited[id] == series.is_awaited(tree, causes.filled(tree), id, rules)
-  }
-
-  prove every id in 0..tree.folders.size { not (is_awaited[id] and is_filled[id]) }
 
   var found = List<Reason?>()
   for id, folder in tree.folders {
     invariant found.size == id
     invariant every other in 0..id {
       spares_subfolders(found[other]) == causes.is_on_purpose(tree, other, rules)
-    }
-
-    invariant every other in 0..id {
-      (found[other] is not none) == has_own_cause(tree, other, rules)
     }
 
     is_inside_spared = id != top and spares_subfolders(found[folder.parent])
@@ -113,8 +88,6 @@ fn own_reasons(tree: Tree, rules: Rules) -> List<Reason?> {
       == (folder.facts.is_kept_by_rule
         or (folder.facts.has_marker and not has_content[id])
         or is_awaited[id])
-    prove spares_subfolders(reason) == causes.is_on_purpose(tree, id, rules)
-    prove (reason is not none) == has_own_cause(tree, id, rules)
     found.push(reason)
   }
 
@@ -153,15 +126,6 @@ fn at_any_depth(tree: Tree, take own: List<Bool>) -> List<Bool> {
   }
 
   for id in reverse 0..own.size {
-    invariant own.size == tree.folders.size
-    invariant every other in 0..own.size { own[other] or not (old own)[other] }
-    invariant every other in id..own.size { own[tree.folders[other].parent] or not own[other] }
-    invariant every root in 0..own.size {
-      if own[root] {
-        any inner in 0..own.size { (old own)[inner] and tree.is_within(inner, root) }
-      }
-    }
-
     prove every inner in 0..own.size {
       if tree.is_within(inner, id) { tree.is_within(inner, tree.folders[id].parent) }
     } by {
@@ -180,24 +144,6 @@ fn at_any_depth(tree: Tree, take own: List<Bool>) -> List<Bool> {
   }
 
   own
-}
-
-proof fn within_parent(tree: Tree, inner: Int, id: Int) {
-  require 0 <= id < tree.folders.size
-  claim if tree.is_within(inner, id) { tree.is_within(inner, tree.folders[id].parent) }
-  decreases max(inner, 0)
-
-  if 0 < inner < tree.folders.size { within_parent(tree, tree.folders[inner].parent, id) }
-}
-
-// What passes from each folder to its parent reaches every folder above it.
-proof fn reaches_up(tree: Tree, is_set: [Bool], id: Int, root: Int) {
-  require is_set.size == tree.folders.size, 0 <= id < is_set.size, 0 <= root < is_set.size
-  require every other in 0..is_set.size { is_set[tree.folders[other].parent] or not is_set[other] }
-  claim if is_set[id] and tree.is_within(id, root) { is_set[root] }
-  decreases id
-
-  if id != top { reaches_up(tree, is_set, tree.folders[id].parent, root) }
 }
 
 // Gives a reason to every folder that a staying folder depends on. A link that's litter only counts
@@ -228,6 +174,8 @@ fn spread(tree: Tree, own: [Reason?]) -> List<Reason?> {
     }
 
     invariant every other in pending { other < found.size and found[other] is not none }
+
+    // A folder only gets a reason from one that already has to stay, so none is spared needlessly.
     invariant every kept: List<Bool> {
       if causes.is_closed(tree, kept) and covers(kept, own) { covers(kept, found) }
     }

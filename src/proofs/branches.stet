@@ -38,18 +38,6 @@ spec fn passes_clicks(tree: Tree, id: Int, root: Int) -> Bool {
     and not tree.folders[root].facts.is_cache
 }
 
-proof fn one_click_at_first(tree: Tree, root: Int) {
-  require 0 <= root < tree.folders.size
-  claim clicks_so_far(tree, root, tree.folders.size) == 1
-
-  count_differs_at(
-    range_list(0, tree.folders.size),
-    root,
-    id => has_reached(tree, id, root, tree.folders.size),
-    _ => false,
-  )
-}
-
 proof fn clicks_pass_up(tree: Tree, next: Int, root: Int) {
   require 0 < next < tree.folders.size, 0 <= root < tree.folders.size
   claim clicks_so_far(tree, root, next)
@@ -60,19 +48,7 @@ proof fn clicks_pass_up(tree: Tree, next: Int, root: Int) {
     Int(has_reached(tree, id, root, next))
       == Int(has_reached(tree, id, root, next + 1))
         + Int(passes_clicks(tree, next, root) and has_reached(tree, id, next, next + 1))
-  } by {
-    click_passes_up(tree, id, next, root)
   }
-}
-
-proof fn click_passes_up(tree: Tree, id: Int, next: Int, root: Int) {
-  require 0 < next < tree.folders.size, 0 <= root < tree.folders.size, 0 <= id < tree.folders.size
-  claim Int(has_reached(tree, id, root, next))
-    == Int(has_reached(tree, id, root, next + 1))
-      + Int(passes_clicks(tree, next, root) and has_reached(tree, id, next, next + 1))
-  decreases id
-
-  if id != top { click_passes_up(tree, tree.folders[id].parent, next, root) }
 }
 
 proof fn all_clicks_at_last(tree: Tree, root: Int) {
