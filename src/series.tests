@@ -34,6 +34,7 @@ test "a mostly empty series keeps only the member after its last filled one" {
 
 test "the year counts first, and only a number from 1900 to 2099 is one" {
   expect awaited("12-1999", "11-1999,01-2000,02-2000") == "01-2000"
+  expect awaited("12-1998", "11-1998,01-1999,02-1999") == "01-1999"
   expect awaited("Dec 2026", "Nov 2026,Jan 2027,Feb 2027") == "Jan 2027"
   number = each("20", "200", "1899", "2100", "20270")
   expect awaited("1-{number}", "0-{number},2-{number},3-{number},2-7") == "2-7"
