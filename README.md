@@ -47,17 +47,40 @@ Litter, keep markers and the words of a series come from [one list](src/default.
 `$XDG_CONFIG_HOME` stands in for ~/.config if it's set, and `--rules FILE` picks a list for one run.
 
 ## What's proved and what's tested
-Given what the walk noted about each folder and each link, these are proved (src/branches.stet):
+These are proved of the files that the walk takes note of, for any list of rules (`examine` and
+`main` in src/main.stet):
+- Each entry in a listed branch is a folder, or a file or a link that a litter rule covers. None is a
+  keep marker or a folder that a keep rule names.
+- No folder in a listed branch holds an entry that the walk failed to read.
+- After a survey, in any format, the exit code is 0 only if there was no problem to report. Each
+  entry that failed to be read, and each link that failed to be followed, is such a problem.
+- A folder is noted as having content or a marker only if the walk met one in it (src/survey.stet).
+
+These are proved given the notes about each folder, and the folders that each link was found to need
+(`find` in src/branches.stet, in the terms of src/causes.stet):
 - No listed branch has content, an unreadable part, a keep marker, a folder that a keep rule names
   or a mount point, at any depth.
+- No folder is listed that's spared whole, or that's inside one. That's a folder that a keep rule
+  names, one with a marker and no content, or an empty member of a series as described above.
 - No link outside the listed branches needs any folder inside one.
-- No branch lies inside another or is listed twice, and they're in order of their counted clicks.
-- Every folder that wasn't given a reason to stay is in a listed branch.
+- Every other folder is in a listed branch, unless it's the top or lies above one that has to stay.
+  So litter links that only need each other's folders spare nothing.
+- No branch lies inside another or is listed twice.
+- A branch's clicks are the number of its folders, without those inside a cache. The most clicks
+  come first, and ties are in the order of the walk.
 
-The rest is only tested: reading the disk, matching rules, following links, recognizing series,
-sparing the subfolders of a spared folder, sparing nothing without cause, counting clicks and
-printing. Generated drives are compared with a slow model, and test/kernel.py removes the listed
-branches from real trees to see that no link breaks. Unreadable parts, mounts and disks that ignore
-case are tested on a simulated disk.
+The proofs stop at these jobs, which are only tested:
+- Walking the disk and passing on every entry, knowing which folder holds it, and noticing mount
+  points, changes during the walk and a top that's inside a kept folder.
+- Reading the rules, and whether a pattern matches a name. Each built-in rule has a test.
+- Reading a series' shape and a member's position from a folder's name.
+- Finding the links, and the folders that each one needs.
+- Counting litter, choosing the reason that `--spared` gives, and printing paths and warnings.
 
-The runtime enforces that no file is changed, since package.stet grants only reading.
+Generated drives are compared with slow models, on a simulated disk (src/model.tests) and a real one
+(test/kernel.py). Both then remove the listed branches and see that no link breaks, and the second
+that only litter is lost. Unreadable parts, mounts, changes during the walk and disks that ignore
+case are tested only on the simulated disk, and devices only by their kind.
+
+The compiler checks that the program only reads files and runs no other program. The runtime
+enforces that too, since package.stet grants only reading.
