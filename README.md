@@ -49,8 +49,8 @@ Litter, keep markers and the words of a series come from [one list](src/default.
 ## What's proved and what's tested
 These are proved of the files that the walk takes note of, for any list of rules (`examine` and
 `main` in src/main.stet):
-- Each entry in a listed branch is a folder, or a file or a link that a litter rule covers. None is a
-  keep marker or a folder that a keep rule names.
+- Each entry in a listed branch is a folder, or a file or a link that a litter rule covers. None is
+  a keep marker or a folder that a keep rule names.
 - No folder in a listed branch holds an entry that the walk failed to read.
 - After a survey, in any format, the exit code is 0 only if there was no problem to report. Each
   entry that failed to be read, and each link that failed to be followed, is such a problem.

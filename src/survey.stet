@@ -101,7 +101,11 @@ fn Walker.visit(edit self, entry: WalkEntry) {
     @files == old @files
   }
 
+  // No failure to read is swallowed.
   claim if entry.event is :failed(_) { fails }
+  claim if succeeds {
+    file_trees.open_entry never failed and file_trees.link_target_of never failed
+  }
 
   match entry.event {
     :found(:folder) => @add_folder(entry)
