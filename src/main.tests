@@ -137,6 +137,23 @@ test "next year's folder is spared with its months" with scenarios {
   })
 }
 
+test "litter that can't be read doesn't cost next year's folder its months" with scenarios {
+  with_drive(["d/2026/12/bill.pdf", "d/2027/01/", "d/2027/Thumbs.db"], () => {
+    set_mode("d/2027/Thumbs.db", 0)
+    result = run_command("d -0")
+    expect result.exit_code == 1 and result.stdout == ""
+    expect spared("d") == ["d/2027: it belongs to a series that's in use"]
+  })
+}
+
+test "a later month that can't be read doesn't get next month listed" with scenarios {
+  with_drive(["d/Jan/bill.pdf", "d/Feb/", "d/Mar/", "d/Apr/", "d/May/", "d/Jun/"], () => {
+    set_mode("d/Apr", 0)
+    result = run_command("d -0")
+    expect result.exit_code == 1 and result.stdout == "d/Jun\0d/Mar\0"
+  })
+}
+
 test "a mount point is spared, and surveyed" with scenarios {
   with_drive(["d/media/usb/old/"], () => {
     main_host().edit_disk(disk => disk.mount("d/media/usb"))
