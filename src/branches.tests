@@ -38,3 +38,37 @@ test "a link saves what it needs only if it survives, however long the chain" {
   tree.add_need(outer, Need { link: "x", folder: first })
   expect listed(tree).join(", ") == if is_filled { "1 a/last/below" } else { "3 a, 1 b, 1 c" }
 }
+
+type Member = empty | filled | unreadable
+
+// Returns the members of a series whose subfolder is listed, alone or as part of a larger branch.
+fn exposed(members: [Member]) -> List<Text> {
+  var tree = Tree()
+  names: List<Text> = ["1", "2", "02", "3", "4", "5"].first_items(members.size).map(n => Text(n))
+  for at, member in members {
+    facts = Facts { has_content: member is :filled, is_unreadable: member is :unreadable }
+    _ = tree.add(tree.add(top, names[at], facts), "sub")
+  }
+
+  found = listed(tree)
+  names.filter(name => found.has("2 {name}") or found.has("1 {name}/sub"))
+}
+
+// Returns the same if it's so whether each unreadable member turns out to be empty or filled.
+fn exposed_either_way(members: [Member]) -> List<Text> {
+  at = members.find(:unreadable) else return exposed(members)
+  var guess = copy members
+  guess[at] = :empty
+  if_empty = exposed_either_way(guess)
+  guess[at] = :filled
+  exposed_either_way(guess).filter(name => if_empty.has(name))
+}
+
+test "a folder in a series is listed just if it would be whatever the unreadable parts hold" {
+  for size in 1..=6 {
+    for choice in 0..3.pow(size) {
+      members = List.filled_by(size, at => Member.all[choice / 3.pow(at) % 3])
+      expect (members, exposed(members)) == (members, exposed_either_way(members))
+    }
+  }
+}

@@ -111,19 +111,27 @@ fn Model.has_content(self, folder: Str) -> Bool {
   @with_content.any(path => is_within(path, folder))
 }
 
-fn Model.is_filled(self, folder: Str) -> Bool {
-  @has_content(folder) or @unreadable.any(path => is_within(path, folder))
-}
-
 fn Model.is_empty_on_purpose(self, folder: Str) -> Bool {
   if folder.ends_with("/.git") { return true }
-  if @marked.has(folder) and not @has_content(folder) { return true }
-  if @is_filled(folder) { return false }
+  if @has_content(folder) { return false }
+  if @marked.has(folder) { return true }
 
   members = [1, 2, 3].map(n => "{parent(folder)}/{n}").filter(path => @folders.has(path))
   at = members.find(folder) else return false
-  last_filled = members.find_last_where(path => @is_filled(path)) else return false
-  at == last_filled + 1 or 2 * members.count(path => @is_filled(path)) >= members.size
+
+  // Each bit of a guess says whether that member's unreadable parts, if any, hide content.
+  for guess in 0..8 {
+    is_filled = List.filled_by(members.size, i => {
+      @has_content(members[i])
+        or ((guess >> i) % 2 == 1 and @unreadable.any(path => is_within(path, members[i])))
+    })
+
+    last_filled = is_filled.find_last_where(is_so => is_so) else continue
+    is_half_filled = 2 * is_filled.count(is_so => is_so) >= members.size
+    if not is_filled[at] and (is_half_filled or at == last_filled + 1) { return true }
+  }
+
+  false
 }
 
 // Returns the folder that the link leads to, if any, and adds those on its way to `entered`.
