@@ -26,9 +26,10 @@
   that's spared by a link or as a mount point isn't, so a hollow subfolder of it is listed.
 - A marker in a folder that has content at any depth spares nothing more. An unreadable part isn't
   taken for content there, so the marker still spares the subfolders.
-- In a series, a member with an unreadable part counts as filled, and one with only a marker as
-  empty. Members are ordered by year (19xx or 20xx), then by word, then by their other numbers from
-  the left, so 31-01-2027 comes after 01-02-2027.
+- In a series, a member with only a marker counts as empty. One with an unreadable part and no
+  content in sight may be empty or filled, so a folder is spared if either would spare it.
+- Members of a series are ordered by year (19xx or 20xx), then by word, then by their other numbers
+  from the left, so 31-01-2027 comes after 01-02-2027.
 - A dangling link spares the folders up to its missing name, as its file may be yet to come.
 - A link through /proc/self can't be followed, and is reported so.
 - A pipe, a socket or a device is never litter.

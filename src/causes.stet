@@ -1,6 +1,6 @@
 // Says when a folder has cause to stay, as SPEC.md and NOTES.md do, for claims to use.
 import ./rules { Rules }
-import ./series
+import ./series { Fill }
 import ./tree { Tree, top }
 
 pub spec fn has_content(tree: Tree, root: Int) -> Bool {
@@ -11,9 +11,16 @@ pub spec fn has_unreadable_part(tree: Tree, root: Int) -> Bool {
   any id, folder in tree.folders { folder.facts.is_unreadable and tree.is_within(id, root) }
 }
 
-// Returns, for each folder, whether it has content or an unreadable part at any depth.
-pub spec fn filled(tree: Tree) -> [Bool] {
-  range_list(0, tree.folders.size).map(id => has_content(tree, id) or has_unreadable_part(tree, id))
+pub spec fn fills(tree: Tree) -> [Fill] {
+  range_list(0, tree.folders.size).map(id => {
+    if has_content(tree, id) {
+      Fill.filled
+    } else if has_unreadable_part(tree, id) {
+      Fill.unknown
+    } else {
+      Fill.empty
+    }
+  })
 }
 
 // Whether a keep rule, a marker or a series spares the folder with all its subfolders.
@@ -23,7 +30,7 @@ pub spec fn is_spared_whole(tree: Tree, id: Int, rules: Rules) -> Bool {
   folder = tree.folders.get(id) else return false
   folder.facts.is_kept_by_rule
     or (folder.facts.has_marker and not has_content(tree, id))
-    or series.is_awaited(tree, filled(tree), id, rules)
+    or series.is_awaited(tree, fills(tree), id, rules)
 }
 
 // Whether the folder, or one above it, is spared whole.

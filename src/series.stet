@@ -5,46 +5,48 @@ import unicode
 import ./rules { Rules }
 import ./tree { Id, Tree }
 
-// Returns, for each folder, whether it's an empty member of an otherwise filled series.
-pub fn find_awaited(tree: Tree, is_filled: [Bool], rules: Rules) -> List<Bool> {
-  require is_filled.size == tree.folders.size
+// Whether a folder has content at any depth. It's unknown if none was found, but a part of the
+// folder couldn't be read.
+pub type Fill = empty | unknown | filled
+
+// Returns, for each folder, whether it may be an empty member of an otherwise filled series.
+pub fn find_awaited(tree: Tree, fills: [Fill], rules: Rules) -> List<Bool> {
+  require fills.size == tree.folders.size
   claim result.size == tree.folders.size
-  claim every id in 0..result.size { result[id] == is_awaited(tree, is_filled, id, rules) }
+  claim every id in 0..result.size { result[id] == is_awaited(tree, fills, id, rules) }
 
   var all_series = Map<(Id, Text), List<Member>>()
   for id, folder in tree.folders {
     invariant every key: (Id, Text) {
-      (all_series.get(key) else []) == members_before(tree, is_filled, key, id, rules)
+      (all_series.get(key) else []) == members_before(tree, fills, key, id, rules)
     }
 
     Label { shape, position } = read_label(folder.name, rules) else continue
-    member = Member { id, position, is_filled: is_filled[id] }
+    member = Member { id, position, fill: fills[id] }
     all_series.get_or_insert((folder.parent, shape), []).push(member)
   }
 
-  prove every id in 0..is_filled.size {
+  prove every id in 0..fills.size {
     if key_of(tree, id, rules) is some(key) { all_series.has(key) }
   }
 
   var found = List.filled(tree.folders.size, false)
   for key, members in all_series {
     invariant every id in 0..found.size {
-      if found[id] { is_awaited(tree, is_filled, id, rules) }
+      if found[id] { is_awaited(tree, fills, id, rules) }
     }
 
     invariant every id in 0..found.size {
-      if is_awaited(tree, is_filled, id, rules) {
+      if is_awaited(tree, fills, id, rules) {
         found[id] or (key_of(tree, id, rules) is some(own) and _rest.has(own))
       }
     }
 
-    prove members == members_before(tree, is_filled, key, tree.folders.size, rules)
+    prove members == members_before(tree, fills, key, tree.folders.size, rules)
     awaited = awaited_members(members)
-    prove every id in awaited { is_awaited(tree, is_filled, id, rules) }
+    prove every id in awaited { is_awaited(tree, fills, id, rules) }
     prove every id in 0..found.size {
-      if key_of(tree, id, rules) == key and is_awaited(tree, is_filled, id, rules) {
-        awaited.has(id)
-      }
+      if key_of(tree, id, rules) == key and is_awaited(tree, fills, id, rules) { awaited.has(id) }
     }
 
     spec before = found
@@ -55,32 +57,35 @@ pub fn find_awaited(tree: Tree, is_filled: [Bool], rules: Rules) -> List<Bool> {
   found
 }
 
-// Whether the folder is an empty member of a series that's at least half filled, or the next one.
-pub spec fn is_awaited(tree: Tree, is_filled: [Bool], id: Int, rules: Rules) -> Bool {
+// Whether the folder is an empty member of a series that's at least half filled, or the next one,
+// for some guess at what's unknown.
+pub spec fn is_awaited(tree: Tree, fills: [Fill], id: Int, rules: Rules) -> Bool {
   opaque
 
-  claim if result {
-    key_of(tree, id, rules) is not none and is_filled.get(id) == false
-  }
+  claim if result { key_of(tree, id, rules) is not none }
 
   if not 0 <= id < tree.folders.size { return false }
 
   folder = tree.folders[id]
   label = read_label(folder.name, rules) else return false
-  members = members_before(tree, is_filled, (folder.parent, label.shape), tree.folders.size, rules)
-  is_filled.get(id) == false and (is_half_filled(members) or is_next(members, label.position))
+  members = members_before(tree, fills, (folder.parent, label.shape), tree.folders.size, rules)
+  is_awaited_among(members, Member {
+    id,
+    position: label.position,
+    fill: fills.get(id) else :empty,
+  })
 }
 
 // Returns the folders before `end` that have this parent, and a name of this shape.
 spec fn members_before(
   tree: Tree,
-  is_filled: [Bool],
+  fills: [Fill],
   key: (Id, Text),
   end: Int,
   rules: Rules,
 ) -> [Member] {
   claim every member in result {
-    member.id < end and is_member(tree, is_filled, key, member, rules)
+    member.id < end and is_member(tree, fills, key, member, rules)
   }
 
   claim every id in 0..min(end, tree.folders.size) {
@@ -94,72 +99,124 @@ spec fn members_before(
   if not 0 < end <= tree.folders.size { return [] }
 
   id = end - 1
-  earlier = members_before(tree, is_filled, key, id, rules)
+  earlier = members_before(tree, fills, key, id, rules)
   label = read_label(tree.folders[id].name, rules) else return earlier
   if key != (tree.folders[id].parent, label.shape) { return earlier }
-  earlier + [Member { id, position: label.position, is_filled: is_filled.get(id) == true }]
+  earlier + [Member { id, position: label.position, fill: fills.get(id) else :empty }]
 }
 
-spec fn is_half_filled(members: [Member]) -> Bool {
-  2 * members.count(member => member.is_filled) >= members.size
+spec fn is_awaited_among(members: [Member], member: Member) -> Bool {
+  member.fill is not :filled
+    and (may_be_half_filled(members, member) or may_be_next(members, member.position))
 }
 
-// Whether the position is the first one after all the filled members.
-spec fn is_next(members: [Member], position: Position) -> Bool {
-  (any member in members { member.is_filled })
-    and is_after_filled(members, position)
-    and every member in members {
-      member.position >= position or not is_after_filled(members, member.position)
-    }
+// Whether half of the series may be filled while this member is empty.
+spec fn may_be_half_filled(members: [Member], member: Member) -> Bool {
+  2 * (members.count(other => other.fill is not :empty) - Int(member.fill is not :empty))
+    >= members.size
+}
+
+// Whether the position is after all the filled members, and right after one that may be filled.
+spec fn may_be_next(members: [Member], position: Position) -> Bool {
+  is_after_filled(members, position) and any member in members {
+    member.fill is not :empty and follows(members, member.position, position)
+  }
 }
 
 spec fn is_after_filled(members: [Member], position: Position) -> Bool {
-  every member in members { not member.is_filled or member.position < position }
+  every member in members { member.fill is not :filled or member.position < position }
 }
 
-type Member { id: Id, position: Position, is_filled: Bool }
+spec fn follows(members: [Member], earlier: Position, later: Position) -> Bool {
+  earlier < later
+    and every member in members { member.position <= earlier or member.position >= later }
+}
+
+type Member { id: Id, position: Position, fill: Fill }
 
 // A series that's mostly empty may be young, as a year's folders are in January, so the next member
 // is spared even there.
 fn awaited_members(members: [Member]) -> List<Id> {
   claim every id: Id {
-    result.has(id) == any member in members {
-      member.id == id
-        and not member.is_filled
-        and (is_half_filled(members) or is_next(members, member.position))
+    result.has(id)
+      == any member in members { member.id == id and is_awaited_among(members, member) }
+  }
+
+  most_filled = members.count(member => member.fill is not :empty)
+  next = next_positions(members)
+  members
+    .filter(member => {
+      is_half_filled = 2 * (most_filled - Int(member.fill is not :empty)) >= members.size
+      member.fill is not :filled and (is_half_filled or next.has(member.position))
+    })
+    .map(member => member.id)
+}
+
+// Returns each position that may be the first after the last filled member.
+fn next_positions(members: [Member]) -> Set<Position> {
+  claim every member in members {
+    result.has(member.position) == may_be_next(members, member.position)
+  }
+
+  latest = members.filter(member => member.fill is :filled).map(member => member.position).max()
+  prove every member in members {
+    is_after_filled(members, member.position)
+      == (latest is not some(last) or last < member.position)
+  }
+
+  positions = sorted_positions(members)
+
+  var found = Set<Position>()
+  for at, earlier in members {
+    invariant every member in members {
+      found.has(member.position)
+        == (is_after_filled(members, member.position) and any i in 0..at {
+          members[i].fill is not :empty and follows(members, members[i].position, member.position)
+        })
+    }
+
+    if earlier.fill is :empty { continue }
+    next = first_after(positions, earlier.position)
+    prove if next is some(first) {
+      earlier.position < first and any member in members { member.position == first }
+    }
+
+    prove every member in members {
+      member.position <= earlier.position or (next is some(first) and first <= member.position)
+    }
+
+    prove every member in members {
+      follows(members, earlier.position, member.position) == (next == member.position)
+    } by {
+      follows_if_first(members, earlier.position, next, member)
+    }
+
+    if next is some(position) and (latest is not some(last) or last < position) {
+      found.add(position)
     }
   }
 
-  filled = members.filter(member => member.is_filled)
-  empty = members.filter(member => not member.is_filled)
-  prove filled.size + empty.size == members.size
-  prove is_half_filled(members) == (filled.size >= empty.size)
-  if filled.size >= empty.size { return empty.map(member => member.id) }
+  found
+}
 
-  latest = filled.map(member => member.position).max() else return []
-  prove is_latest(members, latest)
-  prove every member in members {
-    is_after_filled(members, member.position) == (member.position > latest)
-  } by {
-    after_latest(members, latest, member.position)
+fn sorted_positions(members: [Member]) -> List<Position> {
+  claim is_ascending(result)
+  claim every member in members { result.has(member.position) }
+  claim every position in result {
+    any member in members { member.position == position }
   }
 
-  next =
-    empty.map(member => member.position).filter(position => position > latest).min() else return []
-  prove any member in members { member.position == next and member.position > latest }
-  prove every member in members { member.position >= next or member.position <= latest }
-  prove every member in members {
-    is_next(members, member.position) == (member.position == next)
-  } by {
-    next_after_latest(members, latest, next, member.position)
+  members.map(member => member.position).sorted()
+}
+
+fn first_after(positions: [Position], earlier: Position) -> Position? {
+  proved require is_ascending(positions)
+  claim if result is some(next) { positions.has(next) and earlier < next }
+  claim every position in positions {
+    position <= earlier or (result is some(next) and next <= position)
   }
 
-  tied = empty.filter(member => member.position == next)
-  prove every member in tied {
-    members.has(member) and not member.is_filled and is_next(members, member.position)
-  }
-
-  tied.map(member => member.id)
+  positions.get(positions.partition_point(position => position <= earlier))
 }
 
 // A number of any length, as its count of digits and those digits, which compares as its value

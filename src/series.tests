@@ -2,14 +2,14 @@ import ./tree { top }
 
 // Takes the names of sibling folders, with commas between them, and returns those that are spared.
 fn awaited(filled: Str, empty: Str, list: Rules = rules.defaults()) -> Text {
-  var tree = Tree(), is_filled: List<Bool> = [true]
+  var tree = Tree(), fills: List<Fill> = [:filled]
   for name in "{empty},{filled}".split(',') {
     _ = tree.add(top, name)
-    is_filled.push(filled.split(',').has(name))
+    fills.push(if filled.split(',').has(name) { :filled } else { :empty })
   }
 
   var names = List<Text>()
-  for id, is_awaited in find_awaited(tree, is_filled, list) {
+  for id, is_awaited in find_awaited(tree, fills, list) {
     if is_awaited { names.push(tree.path(id)) }
   }
 
@@ -69,5 +69,5 @@ test "the user can add words of their own" {
 test "folders with different parents aren't a series" {
   var tree = Tree()
   _ = tree.add(tree.add(top, "1"), "2")
-  expect not find_awaited(tree, [true, true, false], rules.defaults()).has(true)
+  expect not find_awaited(tree, [:filled, :filled, :empty], rules.defaults()).has(true)
 }

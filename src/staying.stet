@@ -3,7 +3,7 @@ part proofs/staying
 
 import ./causes
 import ./rules { Rules }
-import ./series
+import ./series { Fill }
 import ./tree { Facts, Id, Tree, top }
 
 pub type Reason =
@@ -62,13 +62,20 @@ fn own_reasons(tree: Tree, rules: Rules) -> List<Reason?> {
   claim every id in 1..result.size { (result[id] is not none) == has_own_cause(tree, id, rules) }
 
   has_content = at_any_depth(tree, tree.folders.map(folder => folder.facts.has_content))
-  is_filled = at_any_depth(
-    tree,
-    tree.folders.map(folder => folder.facts.has_content or folder.facts.is_unreadable),
-  )
+  has_unreadable_part = at_any_depth(tree, tree.folders.map(folder => folder.facts.is_unreadable))
   prove every id in 0..tree.folders.size { has_content[id] == causes.has_content(tree, id) }
 
-  is_awaited = series.find_awaited(tree, is_filled, rules)
+  fills = List.filled_by(tree.folders.size, id => {
+    if has_content[id] {
+      Fill.filled
+    } else if has_unreadable_part[id] {
+      Fill.unknown
+    } else {
+      Fill.empty
+    }
+  })
+
+  is_awaited = series.find_awaited(tree, fills, rules)
 
   var found = List<Reason?>()
   for id, folder in tree.folders {
@@ -81,7 +88,7 @@ fn own_reasons(tree: Tree, rules: Rules) -> List<Reason?> {
     reason: Reason? = if is_inside_spared {
       :inside_spared
     } else {
-      own_reason(folder.facts, has_content[id], is_filled[id], is_awaited[id])
+      own_reason(folder.facts, fills[id], is_awaited[id])
     }
 
     prove causes.is_spared_whole(tree, id, rules)
@@ -103,11 +110,11 @@ spec fn has_own_cause(tree: Tree, id: Int, rules: Rules) -> Bool {
     or causes.is_on_purpose(tree, id, rules)
 }
 
-fn own_reason(facts: Facts, has_content: Bool, is_filled: Bool, is_awaited: Bool) -> Reason? {
+fn own_reason(facts: Facts, fill: Fill, is_awaited: Bool) -> Reason? {
   if facts.is_kept_by_rule { return :keep_rule }
-  if facts.has_marker and not has_content { return :keep_marker }
-  if is_filled { return :filled }
+  if facts.has_marker and fill is not :filled { return :keep_marker }
   if is_awaited { return :in_series }
+  if fill is not :empty { return :filled }
   if facts.is_mount_point { return :mount_point }
   none
 }

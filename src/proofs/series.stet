@@ -9,37 +9,37 @@ spec fn key_of(tree: Tree, id: Int, rules: Rules) -> (Id, Text)? {
 
 spec fn is_member(
   tree: Tree,
-  is_filled: [Bool],
+  fills: [Fill],
   key: (Id, Text),
   member: Member,
   rules: Rules,
 ) -> Bool {
   key_of(tree, member.id, rules) == key
     and read_label(tree.folders[member.id].name, rules)?.position == member.position
-    and member.is_filled == (is_filled.get(member.id) == true)
+    and member.fill == (fills.get(member.id) else :empty)
 }
 
-spec fn is_latest(members: [Member], latest: Position) -> Bool {
-  (any member in members { member.is_filled and member.position == latest })
-    and every member in members { not member.is_filled or member.position <= latest }
+spec fn is_ascending(positions: [Position]) -> Bool {
+  every i in 0..positions.size {
+    every j in 0..i { positions[j] <= positions[i] }
+  }
 }
 
-proof fn after_latest(members: [Member], latest: Position, position: Position) {
-  require is_latest(members, latest)
-  claim is_after_filled(members, position) == (position > latest)
-}
+proof fn follows_if_first(members: [Member], earlier: Position, next: Position?, later: Member) {
+  require members.has(later)
+  require if next is some(first) {
+    earlier < first and any member in members { member.position == first }
+  }
 
-proof fn next_after_latest(
-  members: [Member],
-  latest: Position,
-  next: Position,
-  position: Position,
-) {
-  require is_latest(members, latest),
-    next > latest,
-    any member in members { member.position == next }
-  require every member in members { member.position >= next or member.position <= latest }
-  claim is_next(members, position) == (latest < position <= next)
+  require every member in members {
+    member.position <= earlier or (next is some(first) and first <= member.position)
+  }
 
-  after_latest(members, latest, position)
+  claim follows(members, earlier, later.position) == (next == later.position)
+
+  if next is some(first) and follows(members, earlier, later.position) {
+    prove first <= later.position
+    prove first >= later.position
+    prove first == later.position
+  }
 }
