@@ -75,6 +75,12 @@ test "work in a folder that has content is no cause for a warning" {
   expect walk_during(rules.defaults(), () => io.save("d/a/notes.odt", "")) == (["a/first"], [])
 }
 
+test "a link in a subfolder that's renamed beside content isn't missed without a warning" {
+  drives.build(["d/a/first/", "d/a/second/link -> ../../scans", "d/a/thesis.odt", "d/scans/"])
+  (_, problems) = walk_during(rules.defaults(), () => io.rename("d/a/second", "d/a/renamed"))
+  expect problems == [Problem { attempt: :read, path: "a", reason: :changed }]
+}
+
 test "the root folder can be surveyed, with its absolute links" {
   drives.build(["d/a/", "d/b/", "d/link -> /here/d/a"])
   found = listed(run("/", rules.defaults()).tree)
