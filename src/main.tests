@@ -1,4 +1,7 @@
 // These tests run the real main on a simulated machine.
+import io
+import sim
+import system
 import server/scenarios { CommandResult, main_host, run_command, start_command, write_file }
 import ./drives
 
@@ -249,6 +252,32 @@ test "a link that can't be followed doesn't stop the later ones" with scenarios 
 
 test "a link ends at a file, and spares nothing after it" with scenarios {
   with_drive(["d/a/", "d/file", "d/link -> file/../a"], () => { expect listed("d") == ["d/a"] })
+}
+
+test "whenever a subfolder is renamed, what depends on it is spared or there's a warning"
+    with scenarios {
+  holder = each("d", "d/a")
+  beside = each("Thumbs.db", "thesis.odt")
+  new_name = each("0", "3")  // The second takes the place of a folder that may have been walked.
+  entries: List<Text> = ["{beside}", "3/", "4/link -> ../scans", "5/", "scans/"]
+  with_drive(entries.map(entry => "{holder}/{entry}").map(entry => entry[..]), () => {
+    operation = each(1..=90)
+    (result, renamed) = sim.pause_at_file_operation(
+      operation,
+      1m,
+      () => run_command("d -0"),
+      _ => {
+        main_host().run_function(() => {
+          io.rename(system.any_path("{holder}/4"), system.any_path("{holder}/{new_name}")) catch e {
+            panic("{e}")
+          }
+        })
+      },
+    )
+
+    if operation == 90 { expect renamed is none }  // So no moment was left out.
+    expect result.exit_code == 1 or (result.exit_code == 0 and not result.stdout.contains("scans"))
+  })
 }
 
 test "the user's list replaces the defaults, and a named list replaces that" with scenarios {
