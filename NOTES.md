@@ -35,8 +35,10 @@
 - A pipe, a socket or a device is never litter.
 - A thumbnail cache beside real content is a hollow branch of its own.
 - A litter file that can't be opened is an unreadable part.
-- A folder with no content of its own that changes while it's walked counts as unreadable. Later
-  changes aren't seen, so on a busy drive, look again before removing anything.
+- A folder with no content of its own that changes while it's walked counts as unreadable. So does
+  one that's moved then, or that ends up with a subfolder that the walk never saw. The top does only
+  for such a subfolder. Later changes aren't seen, so on a busy drive, look again before removing
+  anything.
 - Other file systems that are mounted in the tree are surveyed too.
 - Branches with equal clicks are in the order of a walk that takes names in byte order.
 - The report shows control characters, backslashes and bytes that aren't UTF-8 as `\xhh`. A

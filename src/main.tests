@@ -280,6 +280,21 @@ test "whenever a subfolder is renamed, what depends on it is spared or there's a
   })
 }
 
+// The shell does that in `hollow | tee report`.
+test "a file that's saved in the top during the survey is no cause for a warning" with scenarios {
+  with_drive(["d/a/"], () => {
+    operation = each(1..=30)
+    (result, saved) = sim.pause_at_file_operation(
+      operation,
+      1m,
+      () => run_command("d -0"),
+      _ => write_file("d/report", ""),
+    )
+    if operation == 30 { expect saved is none }
+    expect result == CommandResult { stdout: "d/a\0" }
+  })
+}
+
 test "the user's list replaces the defaults, and a named list replaces that" with scenarios {
   with_drive(["d/a/Thumbs.db", "d/b/x.tmp", "d/c/x.bak"], () => {
     write_file("/home/ann/.config/hollow/rules", "litter *.tmp")

@@ -31,7 +31,10 @@ pub fn run(path: Path, rules: Rules) -> Survey {
 
   // There's a problem to report just if something couldn't be read or followed.
   claim if succeeds {
-    result.problems.is_empty() == (Walker.visit never failed and Tracer.follow never failed)
+    result.problems.is_empty()
+      == (Walker.visit never failed
+        and Walker.recheck_top never failed
+        and Tracer.follow never failed)
   }
 
   claim if succeeds and result.problems.is_empty() {
@@ -40,8 +43,13 @@ pub fn run(path: Path, rules: Rules) -> Survey {
 
   folder = io.Folder.open_to_read(path)
   real_path = io.real_path(path)
-  identity = Identity.of(file_details.metadata_of(folder))
-  var walker = Walker { rules, tree: Tree(), identities: [identity] }
+  metadata = file_details.metadata_of(folder)
+  var walker = Walker {
+    rules,
+    top_folder: folder,
+    tree: Tree(),
+    identities: [Identity.of(metadata)],
+  }
 
   // A survey may start inside a folder that's kept whole, as in .git/refs.
   is_kept = real_path.split('/').any(name => name != "" and rules.keeps_folder(name))
@@ -52,7 +60,12 @@ pub fn run(path: Path, rules: Rules) -> Survey {
     :enter
   })
 
-  walker.follow_links(folder, real_path)
+  prove walker.problems.is_empty() == (Walker.visit never failed)
+  walker.recheck_top(metadata) catch e {
+    walker.problems.push(Problem { attempt: :read, path: "", reason: e.reason })
+  }
+
+  walker.follow_links(real_path)
   Survey {
     tree: walker.tree,
     problems: walker.problems,
@@ -64,6 +77,7 @@ pub fn run(path: Path, rules: Rules) -> Survey {
 // `trail` has the latest folder that was found at each depth.
 type Walker {
   rules: read Rules,
+  top_folder: read io.Folder,
   tree: Tree,
   identities: List<Identity>,
   trail: List<Id> = [top],
@@ -139,16 +153,18 @@ fn Walker.add_folder(edit self, entry: WalkEntry) {
   @trail.push(id)
 }
 
-// Takes a second look at a folder that may be hollow, once all that's in it has been visited.
+// Takes a second look at a folder, once all that's in it has been visited. Only one that may be
+// hollow has to be quite unchanged, since people go on working in the others.
 fn Walker.recheck(edit self, entry: WalkEntry) {
   id = @trail[entry.depth]
-  if @tree.folders[id].facts.has_content { return }
-
-  // The walk misses a subfolder that's renamed after its parent was listed, with all its content.
   opened = file_trees.open_entry(entry) else fail file_trees.error_at(entry, :changed)
-  if file_details.metadata_of(opened).changed != metadata_when_found(entry).changed {
-    fail file_trees.error_at(entry, :changed)
+  has_changed = file_details.metadata_of(opened).changed != metadata_when_found(entry).changed
+  if @tree.folders[id].facts.has_content {
+    if has_changed { @check_subfolders(id) }
+    return
   }
+
+  if has_changed { fail file_trees.error_at(entry, :changed) }
 
   // A bind mount may have the same device as its parent.
   match (FileInfo.id_of(opened.handle), FileInfo.id_of(entry.folder)) {
@@ -157,6 +173,27 @@ fn Walker.recheck(edit self, entry: WalkEntry) {
     }
     (:failed(reason), _) | (_, :failed(reason)) => fail file_trees.error_at(entry, reason)
     else => {}
+  }
+}
+
+fn Walker.recheck_top(self, before: Metadata) {
+  if file_details.metadata_of(@top_folder).changed != before.changed { @check_subfolders(top) }
+}
+
+// Fails if the folder has a subfolder that the walk never saw. It misses one that's renamed after
+// its parent was listed, with all its content and links.
+fn Walker.check_subfolders(self, id: Id) {
+  var seen = Set<Identity>()
+  for inner in id + 1..@tree.folders.size {
+    if @tree.folders[inner].parent == id { seen.add(@identities[inner]) }
+  }
+
+  path = @tree.path(id)
+  for entry in @top_folder.list(path) {
+    identity = Identity { device: entry.stat.device, inode: entry.stat.inode }
+    if entry.stat.kind is :folder and not seen.has(identity) {
+      fail @top_folder.error(path, :changed)
+    }
   }
 }
 
@@ -201,10 +238,12 @@ fn Walker.note_unreadable(edit self, entry: WalkEntry, reason: FsError) {
 }
 
 // This comes after the walk, when every folder that a link could need is known.
-fn Walker.follow_links(edit self, top_folder: io.Folder, real_path: Str) {
+fn Walker.follow_links(edit self, real_path: Str) {
+  claim @problems.is_empty() == ((old @problems).is_empty() and Tracer.follow never failed)
+
   if @links.is_empty() { return }
 
-  tracer = Tracer(@tree, top_folder, real_path, @identities)
+  tracer = Tracer(@tree, @top_folder, real_path, @identities)
   var first_links = Map<(Id, Id), Text>()  // One link from a folder to another is reason enough.
   for link in @links {
     tracer.follow(
