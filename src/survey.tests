@@ -71,6 +71,12 @@ test "a folder that's moved away or replaced while it's walked isn't called empt
     and problems == [Problem { attempt: :read, path: "a", reason: :changed }]
 }
 
+test "a folder that's moved away just before it's entered isn't called empty" {
+  drives.build(["d/first/thesis.odt"])
+  expect walk_during(rules.defaults(), () => io.rename("d/first", "aside"))
+    == ([], [Problem { attempt: :read, path: "first", reason: :changed }])
+}
+
 test "work in a folder that has content is no cause for a warning" {
   drives.build(["d/a/first/", "d/a/thesis.odt"])
   expect walk_during(rules.defaults(), () => io.save("d/a/notes.odt", "")) == (["a/first"], [])
