@@ -16,6 +16,12 @@ fn set_mode(path: Str, mode: Int) {
   main_host().run_function(() => drives.set_mode(path, mode) catch e { panic("{e}") })
 }
 
+fn rename(from: Str, to: Str) {
+  main_host().run_function(() => io.rename(system.any_path(from), system.any_path(to)) catch e {
+    panic("{e}")
+  })
+}
+
 // Returns the paths in the ranking of a survey that has no problems.
 fn listed(arguments: Str) -> List<Text> {
   result = run_command(arguments)
@@ -266,17 +272,30 @@ test "whenever a subfolder is renamed, what depends on it is spared or there's a
       operation,
       1m,
       () => run_command("d -0"),
-      _ => {
-        main_host().run_function(() => {
-          io.rename(system.any_path("{holder}/4"), system.any_path("{holder}/{new_name}")) catch e {
-            panic("{e}")
-          }
-        })
-      },
+      _ => rename("{holder}/4", "{holder}/{new_name}"),
     )
 
     if operation == 90 { expect renamed is none }  // So no moment was left out.
     expect result.exit_code == 1 or (result.exit_code == 0 and not result.stdout.contains("scans"))
+  })
+}
+
+// Once the folder is moved back, its name is that of content again.
+test "whenever a folder with content is moved aside, it isn't listed" with scenarios {
+  with_drive(["d/a/b/c/thesis.odt", "d/e/"], () => {
+    operation = each(1..=60)
+    folder = each("d/a", "d/a/b", "d/a/b/c")
+    (result, moved) = sim.pause_at_file_operation(
+      operation,
+      1m,
+      () => run_command("d -0"),
+      _ => rename(folder, "aside"),
+    )
+    if operation == 60 { expect moved is none }
+
+    // What's above the folder is truly hollow if the walk came too late to meet it.
+    expect result.exit_code <= 1
+      and not result.stdout.split('\0').any(path => path.starts_with(folder))
   })
 }
 
