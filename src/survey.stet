@@ -33,6 +33,7 @@ pub fn run(path: Path, rules: Rules) -> Survey {
   claim if succeeds {
     result.problems.is_empty()
       == (Walker.visit never failed
+        and Walker.note_abandoned never called
         and Walker.recheck_top never failed
         and Tracer.follow never failed)
   }
@@ -61,6 +62,7 @@ pub fn run(path: Path, rules: Rules) -> Survey {
   })
 
   prove walker.problems.is_empty() == (Walker.visit never failed)
+  walker.note_unfinished()
   walker.recheck_top(metadata) catch e {
     walker.problems.push(Problem { attempt: :read, path: "", reason: e.reason })
   }
@@ -74,13 +76,15 @@ pub fn run(path: Path, rules: Rules) -> Survey {
   }
 }
 
-// `trail` has the latest folder that was found at each depth.
+// `trail` has the latest folder that was found at each depth. `unfinished` has those that the walk
+// has neither left nor failed in.
 type Walker {
   rules: read Rules,
   top_folder: read io.Folder,
   tree: Tree,
   identities: List<Identity>,
   trail: List<Id> = [top],
+  unfinished: Set<Id> = Set(),
   links: List<Link> = [],
   problems: List<Problem> = [],
   files: ProofOnly<List<File>> = proof_only([]),
@@ -151,12 +155,14 @@ fn Walker.add_folder(edit self, entry: WalkEntry) {
   @identities.push(identity)
   @trail.truncate(entry.depth)
   @trail.push(id)
+  @unfinished.add(id)
 }
 
 // Takes a second look at a folder, once all that's in it has been visited. Only one that may be
 // hollow has to be quite unchanged, since people go on working in the others.
 fn Walker.recheck(edit self, entry: WalkEntry) {
   id = @trail[entry.depth]
+  _ = @unfinished.swap_remove(id)
   opened = file_trees.open_entry(entry) else fail file_trees.error_at(entry, :changed)
   has_changed = file_details.metadata_of(opened).changed != metadata_when_found(entry).changed
   if @tree.folders[id].facts.has_content {
@@ -228,6 +234,7 @@ fn Walker.is_litter(self, holder: Id, name: Str, kind: FileKind) -> Bool {
 fn Walker.note_unreadable(edit self, entry: WalkEntry, reason: FsError) {
   holder = @holder_of(entry)
   id = @folder_of(entry) else holder
+  if id != holder { _ = @unfinished.swap_remove(id) }
   @tree.note(id, facts => facts.is_unreadable = true)
   @unread = proof_only(@unread + [holder, id])
   @problems.push(Problem {
@@ -235,6 +242,19 @@ fn Walker.note_unreadable(edit self, entry: WalkEntry, reason: FsError) {
     path: system.decode_file_name(entry.relative_path),
     reason,
   })
+}
+
+// The walk gives up without a word on a folder that's moved away before it's opened or reopened.
+fn Walker.note_unfinished(edit self) {
+  claim @problems.is_empty() == ((old @problems).is_empty() and Walker.note_abandoned never called)
+
+  for id in @unfinished.keys().sorted() { @note_abandoned(id) }
+}
+
+fn Walker.note_abandoned(edit self, id: Id) {
+  @tree.note(id, facts => facts.is_unreadable = true)
+  @unread = proof_only(@unread + [id])
+  @problems.push(Problem { attempt: :read, path: @tree.path(id), reason: :changed })
 }
 
 // This comes after the walk, when every folder that a link could need is known.

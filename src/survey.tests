@@ -43,6 +43,7 @@ fn walk_during(rules: Rules, change: fn() fails io.Error) -> (List<Text>, List<P
     :enter
   })
 
+  walker.note_unfinished()
   (listed(walker.tree), walker.problems)
 }
 
