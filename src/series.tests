@@ -40,6 +40,16 @@ test "the year counts first, and only a number from 1900 to 2099 is one" {
   expect awaited("1-{number}", "0-{number},2-{number},3-{number},2-7") == "2-7"
 }
 
+test "a weekday doesn't outrank the date or the week beside it" {
+  expect awaited("2027-01-04 Mon", "2027-01-03 Sun,2027-01-05 Tue,2027-01-11 Mon")
+    == "2027-01-05 Tue"
+  expect awaited("Week 2 Mon", "Week 1 Tue,Week 2 Tue,Week 3 Mon") == "Week 2 Tue"
+}
+
+test "a time in the evening isn't a year" {
+  expect awaited("2027-01-08 0900", "2027-01-08 1930,2027-01-09 0900") == "2027-01-08 1930"
+}
+
 test "each month is followed by the next" {
   months = "Jan,Feb,Mar,Apr,May,Jun,Jul,Aug,Sep,Oct,Nov,Dec".split(',').list()
   at = each(0..11)
