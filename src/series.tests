@@ -1,3 +1,4 @@
+import time
 import ./tree { top }
 
 // Takes the names of sibling folders, with commas between them, and returns those that are spared.
@@ -48,6 +49,42 @@ test "a weekday doesn't outrank the date or the week beside it" {
 
 test "a time in the evening isn't a year" {
   expect awaited("2027-01-08 0900", "2027-01-08 1930,2027-01-09 0900") == "2027-01-08 1930"
+}
+
+// Returns names for a moment, in ways that can be read in only one order.
+fn dated_names(date: time.Date, clock: Str) -> List<Text> {
+  (year, month, day) = (date.year, date.month.zero_pad(2), date.day.zero_pad(2))
+  month_name = "JanFebMarAprMayJunJulAugSepOctNovDec"[3 * date.month - 3..3 * date.month]
+  weekday = "MonTueWedThuFriSatSun"[3 * date.weekday() - 3..3 * date.weekday()]
+  (week_year, week) = date.iso_week()
+  [
+    "{year}-{month}-{day} {clock}",
+    "{year}{month}{day}_{clock}",
+    "{year}{month} {day} {clock}",
+    "{year}-{month}-{day} {weekday} {clock}",
+    "{weekday} {year}-{month}-{day} {clock}",
+    "{weekday} {date.day} {month_name} {year} {clock}",
+    "{month_name} {date.day}, {year} {clock}",
+    "{week_year} week {week} {weekday} {clock}",
+  ]
+}
+
+test "dated names form a series in the order of the calendar" {
+  list = rules.defaults()
+  first = time.Date.of(2026, 12, 1) else panic("it's a date")
+  var previous = List<Label>()
+  for date in first.through(first.plus_days(460) else panic("it's a date")) {
+    for clock in ["0900", "1930", "2015", "2200"] {
+      names = dated_names(date, clock)
+      labels = names.filter_map(name => read_label(name, list))
+      for at, before in previous {
+        is_later = labels[at].shape == before.shape and labels[at].position > before.position
+        expect (names[at], is_later) == (names[at], true)
+      }
+
+      previous = labels
+    }
+  }
 }
 
 test "each month is followed by the next" {
