@@ -3,6 +3,10 @@
 ## Open questions
 - **How full is an "otherwise filled" series?** Taken as at least half of its members. In an emptier
   one the member after the last filled one is still spared, so that February is safe in January.
+- **Which date is 01-02-2027, or Dec 26?** Not guessed at. Numbers count from the left and a year
+  needs four digits, so 31-01-2027 comes after 01-02-2027, Dec 26 after Jan 27, and nothing after Dec.
+  In a mostly empty series of such names, the true next folder can be listed. The alternative is
+  to spare the next one by each reading.
 - **Is a link content?** Taken as yes, even if it dangles, unless a litter rule covers it. A link
   that's litter goes with its branch, so it spares nothing unless its own folder stays.
 - **Can the surveyed folder itself be listed?** Taken as no, since its siblings and the links to it
@@ -28,8 +32,9 @@
   taken for content there, so the marker still spares the subfolders.
 - In a series, a member with only a marker counts as empty. One with an unreadable part and no
   content in sight may be empty or filled, so a folder is spared if either would spare it.
-- Members of a series are ordered by year (19xx or 20xx), then by word, then by their other numbers
-  from the left, so 31-01-2027 comes after 01-02-2027.
+- Members of a series are ordered by year (the first 19xx or 20xx, unless a date such as 20270108
+  comes before it), then by word, then by their other numbers from the left. A weekday counts as one
+  of those numbers, but last if it begins a name that has a year or a word, as in Fri 8 Jan.
 - A dangling link spares the folders up to its missing name, as its file may be yet to come.
 - A link through /proc/self can't be followed, and is reported so.
 - A pipe, a socket or a device is never litter.

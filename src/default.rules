@@ -42,5 +42,6 @@ keep lost+found/
 
 # series WORD...     Sibling folders form a series if their names differ only in numbers, or in the
 #                    words of one of these lines. List them in order, with commas between spellings.
+#                    A line of seven is taken for the days of the week.
 series jan,january feb,february mar,march apr,april may jun,june jul,july aug,august sep,sept,september oct,october nov,november dec,december
 series mon,monday tue,tuesday wed,wednesday thu,thursday fri,friday sat,saturday sun,sunday

@@ -13,7 +13,7 @@ pub type Rules {
   series_count: Int = 0,
 }
 
-pub data SeriesWord { series: Int, position: Int }
+pub data SeriesWord { series: Int, position: Int, is_weekday: Bool }
 
 pub data InvalidRule { line_number: Int, message: Text }
 
@@ -64,10 +64,11 @@ fn Rules.add(edit self, line: Str) {
 }
 
 fn Rules.add_series(edit self, members: Str) {
-  if members.words().count() < 2 { fail Mistake { message: "a series needs two words or more" } }
+  size = members.words().count()
+  if size < 2 { fail Mistake { message: "a series needs two words or more" } }
 
   for position, spellings in members.words().list() {
-    word = SeriesWord { series: @series_count, position }
+    word = SeriesWord { series: @series_count, position, is_weekday: size == 7 }
     for spelling in spellings.split(',') {
       key = unicode.name_key(spelling)
       if key.is_empty() or not key.chars.all(char => unicode.is_letter(char)) {

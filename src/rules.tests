@@ -95,11 +95,12 @@ test "a built-in rule matches a whole name, and not a part of one" {
 test "the built-in series are the months and the weekdays, in order" {
   months = "january february march april may june july august september october november december"
   weekdays = "monday tuesday wednesday thursday friday saturday sunday"
-  var expected = Map.of_pairs([(Text("sept"), SeriesWord { series: 0, position: 8 })])
+  var expected =
+    Map.of_pairs([(Text("sept"), SeriesWord { series: 0, position: 8, is_weekday: false })])
   for series, words in [months, weekdays] {
     for position, word in words.words().list() {
-      expected[word] = SeriesWord { series, position }
-      expected[word.first_bytes(3)] = SeriesWord { series, position }
+      expected[word] = SeriesWord { series, position, is_weekday: words == weekdays }
+      expected[word.first_bytes(3)] = SeriesWord { series, position, is_weekday: words == weekdays }
     }
   }
 

@@ -235,17 +235,24 @@ type Label { shape: Text, position: Position }
 
 // Returns none if nothing in the name counts.
 fn read_label(name: Str, rules: Rules) -> Label? {
-  var shape = "", counters = List<Counter>()
+  var shape = "", counters = List<Counter>(), has_year = false
   for token in tokens(name) {
     if token[0].is_digit() {
       shape += "//"
-      counters.push(Counter {
-        unit: if is_year(token) { :year } else { :other },
-        value: number(token),
-      })
+      is_year = not has_year and token.size == 4 and begins_with_year(token)
+      counters.push(Counter { unit: if is_year { :year } else { :other }, value: number(token) })
+      has_year = has_year or begins_with_year(token)  // After 20270108, 1930 is a time.
     } else if rules.series_word(token) is some(word) {
       shape += "/{word.series}/"
-      counters.push(Counter { unit: :word, value: number("{word.position}") })
+      unit: Unit = if not word.is_weekday {
+        :word
+      } else if counters.is_empty() {
+        :leading_weekday
+      } else {
+        :other
+      }
+
+      counters.push(Counter { unit, value: number("{word.position}") })
     } else {
       shape += token
     }
@@ -253,16 +260,21 @@ fn read_label(name: Str, rules: Rules) -> Label? {
 
   if counters.is_empty() { return none }
 
-  counters.sort_by(counter => Int(counter.unit))
+  // A weekday counts last before a date, as in "Fri 8 Jan", but not in "Fri 0900".
+  if counters.any(counter => counter.unit is :year | :word) {
+    counters.sort_by(counter => Int(counter.unit))
+  }
+
   Label { shape, position: counters.map(counter => counter.value) }
 }
 
 // The largest unit comes first, so that "31 Dec 2026" is before "1 Jan 2027".
-type Unit = year | word | other
+type Unit = year | word | other | leading_weekday
 type Counter { unit: Unit, value: Number }
 
-fn is_year(digits: Str) -> Bool {
-  digits.size == 4 and (digits.starts_with("19") or digits.starts_with("20"))
+// Whether the digits may be a year, by itself or with its month or its whole date.
+fn begins_with_year(digits: Str) -> Bool {
+  (digits.size is 4 | 6 | 8) and (digits.starts_with("19") or digits.starts_with("20"))
 }
 
 type CharKind = digit | letter | other

@@ -47,6 +47,10 @@ test "a weekday doesn't outrank the date or the week beside it" {
   expect awaited("Week 2 Mon", "Week 1 Tue,Week 2 Tue,Week 3 Mon") == "Week 2 Tue"
 }
 
+test "a timetable's weekday outranks its times" {
+  expect awaited("Mon 0900", "Mon 1400,Tue 0900,Tue 1400") == "Mon 1400"
+}
+
 test "a time in the evening isn't a year" {
   expect awaited("2027-01-08 0900", "2027-01-08 1930,2027-01-09 0900") == "2027-01-08 1930"
 }
