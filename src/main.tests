@@ -344,6 +344,13 @@ test "a list of the user's that isn't a text file stops the survey" with scenari
   })
 }
 
+test "a list of the user's that's behind a broken link stops the survey" with scenarios {
+  with_drive(["d/inbox/", "/home/ann/.config/hollow/rules -> /share/rules"], () => {
+    result = run_command("d -0")
+    expect result.exit_code == 2 and result.stdout == ""
+  })
+}
+
 test "an account whose home isn't a folder gets the defaults" with scenarios {
   with_drive(["d/a/Thumbs.db", "/home/ann"], () => { expect listed("d") == ["d/a"] })
 }
