@@ -351,6 +351,32 @@ test "a list of the user's that's behind a broken link stops the survey" with sc
   })
 }
 
+test "wherever a link is on the way to the list, the defaults apply only if there's surely none"
+    with scenarios {
+  (link, rest) = each(
+    ("/home/ann", "/.config/hollow/rules"),
+    ("/home/ann/.config", "/hollow/rules"),
+    ("/home/ann/.config/hollow", "/rules"),
+    ("/home/ann/.config/hollow/rules", ""),
+  )
+  with_drive(["d/a/", "d/inbox/", "{link} -> /share/ann"], () => {
+    if each(false, true) { write_file("/share", "") }
+    expect run_command("d -0") == CommandResult {
+      exit_code: 2,
+      stderr: "hollow: can't look for your rules, since the link {link} is broken\n",
+    }
+
+    main_host().run_function(() => io.remove("/share") catch e { panic("{e}") })
+    if rest != "" {
+      write_file("/share/ann/other", "")
+      expect listed("d") == ["d/a", "d/inbox"]
+    }
+
+    write_file("/share/ann{rest}", "keep inbox/")
+    expect listed("d") == ["d/a"]
+  })
+}
+
 test "an account whose home isn't a folder gets the defaults" with scenarios {
   with_drive(["d/a/Thumbs.db", "/home/ann"], () => { expect listed("d") == ["d/a"] })
 }
