@@ -4,6 +4,7 @@ import settings
 import ./rules { InvalidRule, Rules }
 
 pub data InvalidList { path: Text, rule: InvalidRule }
+pub data BrokenLink { path: Text }
 
 // Reads the list that was named, or else the user's own, or else the defaults.
 pub fn load_rules(named: Path?) -> Rules {
@@ -12,7 +13,18 @@ pub fn load_rules(named: Path?) -> Rules {
   own = settings.path("XDG_CONFIG_HOME/hollow/rules")
     else settings.path("HOME/.config/hollow/rules")
     else return rules.defaults()
-  read_rules(own) catch io.Error { reason: :missing | :not_folder, .. } { rules.defaults() }
+  read_rules(own) catch io.Error { reason: :missing | :not_folder, .. } {
+    refuse_broken_link(own)
+    rules.defaults()
+  }
+}
+
+// The user's list may be behind such a link, as on a share that isn't mounted, and the defaults
+// would lack its keep rules.
+fn refuse_broken_link(missing: Path) {
+  var path = missing
+  while not io.exists(path) { path = path.parent() else return }
+  if io.stat(path) is none { fail BrokenLink { path: path.display() } }
 }
 
 fn read_rules(path: Path) -> Rules {

@@ -44,6 +44,7 @@ fn main() -> u8 {
     warn(match e {
       io.Error(cause) => cause.unquoted()
       settings.Invalid(cause) => "{cause}"
+      config.BrokenLink(link) => "can't look for your rules, since the link {link.path} is broken"
       config.InvalidList(list) => "{list.path}:{list.rule.line_number}: {list.rule.message}"
     })
 
