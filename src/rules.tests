@@ -106,3 +106,15 @@ test "the built-in series are the months and the weekdays, in order" {
 
   expect defaults().series_words == expected
 }
+
+// A Mac may write ü as a u and a separate accent. The two spellings look the same.
+test "a rule matches a name however either spells its accents" {
+  pattern = each("Entw\u{fc}rfe", "Entwu\u{308}rfe", "Entw?rfe", "*[a\u{308}u\u{308}]rfe")
+  rules = parse("litter {pattern}\nlitter {pattern}/\nkeep {pattern}\nkeep {pattern}/")
+  name = each("Entw\u{fc}rfe", "Entwu\u{308}rfe")
+  expect roles(rules, name) == ["litter", "cache", "marker", "kept"]
+}
+
+test "an accent still makes another name" {
+  expect roles(parse("litter u*\nlitter a\u{308}"), each("\u{fc}", "u\u{308}", "a")).is_empty()
+}
