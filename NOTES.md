@@ -44,6 +44,7 @@
   one that's moved then, or that ends up with a subfolder that the walk never saw. The top does only
   for such a subfolder. Later changes aren't seen, so on a busy drive, look again before removing
   anything.
+- An accented letter matches whether it's stored as one character or two, but only in its own case.
 - A broken link on the way to ~/.config/hollow/rules stops the survey, as an unreadable list does.
 - Other file systems that are mounted in the tree are surveyed too.
 - Branches with equal clicks are in the order of a walk that takes names in byte order.

@@ -44,8 +44,10 @@ pub fn Rules.keeps_folder(self, name: Str) -> Bool { any_matches(@kept_folders, 
 // `key` is a word's `unicode.name_key`.
 pub fn Rules.series_word(self, key: Str) -> SeriesWord? { @series_words.get(key) }
 
+// Names and patterns are both composed, since a Mac may write ü as a u and a separate accent.
 fn any_matches(patterns: [Pattern], name: Str) -> Bool {
-  patterns.any(pattern => pattern.matches(name))
+  composed = unicode.nfc(name)
+  patterns.any(pattern => pattern.matches(composed))
 }
 
 type Mistake { message: Text }
@@ -91,7 +93,7 @@ fn parse_pattern(text: Str) -> Pattern {
     fail Mistake { message: "a pattern matches one name, and not a path" }
   }
 
-  Pattern.read(name, glob.Options { ignore_case: true }) catch e {
+  Pattern.read(unicode.nfc(name), glob.Options { ignore_case: true }) catch e {
     fail Mistake { message: e.kind.message }
   }
 }
