@@ -122,3 +122,9 @@ test "folders with different parents aren't a series" {
   _ = tree.add(tree.add(top, "1"), "2")
   expect not find_awaited(tree, [:filled, :filled, :empty], rules.defaults()).has(true)
 }
+
+test "a word of a series may have vowel signs" {
+  (first, second, third) = each(("जनवरी", "फ़रवरी", "मार्च"), ("มกราคม", "กุมภาพันธ์", "มีนาคม"))
+  list = rules.parse("series {first} {second} {third}")
+  expect awaited("{first} 2027", "{third} 2027,{second} 2027", list) == "{second} 2027"
+}
