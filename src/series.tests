@@ -128,3 +128,12 @@ test "a word of a series may have vowel signs" {
   list = rules.parse("series {first} {second} {third}")
   expect awaited("{first} 2027", "{third} 2027,{second} 2027", list) == "{second} 2027"
 }
+
+test "any letter or mark may be part of a word of a series" {
+  for code in 0x80..0x2000 {
+    char = Char.of(u32(code)) else continue
+    if unicode.category(char).label[0] is not 'L' | 'M' { continue }
+    list = rules.parse("series a x{char}y c")
+    expect awaited("a", "c,x{char}y", list) == "x{char}y"
+  }
+}
