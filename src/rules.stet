@@ -44,6 +44,12 @@ pub fn Rules.keeps_folder(self, name: Str) -> Bool { any_matches(@kept_folders, 
 // `key` is a word's `unicode.name_key`.
 pub fn Rules.series_word(self, key: Str) -> SeriesWord? { @series_words.get(key) }
 
+// The vowel signs of Hindi and Thai, among others, are marks and not letters.
+pub fn continues_word(char: Char) -> Bool {
+  unicode.is_letter(char)
+    or unicode.category(char) is :nonspacing_mark | :spacing_mark | :enclosing_mark
+}
+
 // Names and patterns are both composed, since a Mac may write ü as a u and a separate accent.
 fn any_matches(patterns: [Pattern], name: Str) -> Bool {
   composed = unicode.nfc(name)
@@ -73,7 +79,7 @@ fn Rules.add_series(edit self, members: Str) {
     word = SeriesWord { series: @series_count, position, is_weekday: size == 7 }
     for spelling in spellings.split(',') {
       key = unicode.name_key(spelling)
-      if key.is_empty() or not key.chars.all(char => unicode.is_letter(char)) {
+      if not is_word(key) {
         fail Mistake { message: "a series has words of letters, with no space after a comma" }
       }
 
@@ -84,6 +90,11 @@ fn Rules.add_series(edit self, members: Str) {
   }
 
   @series_count += 1
+}
+
+fn is_word(text: Str) -> Bool {
+  [first, ..] = text.char_list() else return false
+  unicode.is_letter(first) and text.chars.all(char => continues_word(char))
 }
 
 fn parse_pattern(text: Str) -> Pattern {

@@ -2,7 +2,7 @@
 part proofs/series
 
 import unicode
-import ./rules { Rules }
+import ./rules { Rules, continues_word }
 import ./tree { Id, Tree }
 
 // Whether a folder has content at any depth. It's unknown if none was found, but a part of the
@@ -287,9 +287,15 @@ fn kind_of(char: Char) -> CharKind {
 fn tokens(name: Str) -> List<Text> {
   var found = List<Text>(), previous: CharKind? = none
   for char in unicode.name_key(name).chars {
-    if previous != kind_of(char) { found.push("") }
+    kind = if previous == :letter and continues_word(char) {
+      CharKind.letter
+    } else {
+      kind_of(char)
+    }
+
+    if previous != kind { found.push("") }
     found[found.size - 1].push_char(char)
-    previous = kind_of(char)
+    previous = kind
   }
 
   found

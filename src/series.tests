@@ -137,3 +137,7 @@ test "any letter or mark may be part of a word of a series" {
     expect awaited("a", "c,x{char}y", list) == "x{char}y"
   }
 }
+
+test "an emoji's mark isn't part of the word after it" {
+  expect awaited("\u{1f5d3}\u{fe0f}Jan", "\u{1f5d3}\u{fe0f}Feb") == "\u{1f5d3}\u{fe0f}Feb"
+}
