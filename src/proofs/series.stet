@@ -36,10 +36,4 @@ proof fn follows_if_first(members: [Member], earlier: Position, next: Position?,
   }
 
   claim follows(members, earlier, later.position) == (next == later.position)
-
-  if next is some(first) and follows(members, earlier, later.position) {
-    prove first <= later.position
-    prove first >= later.position
-    prove first == later.position
-  }
 }
