@@ -4,9 +4,21 @@
 - **How full is an "otherwise filled" series?** Taken as at least half of its members. In an emptier
   one the member after the last filled one is still spared, so that February is safe in January.
 - **Which date is 01-02-2027, or Dec 26?** Not guessed at. Numbers count from the left and a year
-  needs four digits, so 31-01-2027 comes after 01-02-2027, Dec 26 after Jan 27, and nothing after Dec.
-  In a mostly empty series of such names, the true next folder can be listed. The alternative is
-  to spare the next one by each reading.
+  needs four digits, so 31-01-2027 comes after 01-02-2027, Dec 26 after Jan 27, and with no year,
+  nothing after Dec. In a mostly empty series of such names, the true next folder can be listed.
+  The alternative is to spare the next one by each reading.
+- **What makes a series?** Taken as siblings whose names differ only in numbers or listed words. So
+  "New folder (3)" is spared beside a filled "New folder (2)", and "3rd Quarter" is listed beside a
+  filled "2nd Quarter". If 2027 holds only a file and empty months, 2027/01 is listed.
+- **May anything be listed when a link may have been missed?** Taken as yes, with a warning and exit
+  code 1, though a link in an unreadable folder may need a listed branch. A pipe into `xargs`
+  ignores that code. The alternative is for `-0` to print nothing then.
+- **Is everything in a thumbnail cache litter?** Taken as yes, even a document that was saved there.
+  So is any file whose name begins with `._`. Neither is looked into.
+- **Should a program's folders be known by their layout?** Taken as no, only by name. So a Maildir's
+  empty new and tmp are listed, and so is refs in a bare repository that isn't named *.git.
+- **Does what's above the surveyed folder count?** Only a keep rule does. A marker or a series up
+  there spares nothing, and a survey that starts at or in a cache takes its files for content.
 - **Is a link content?** Taken as yes, even if it dangles, unless a litter rule covers it. A link
   that's litter goes with its branch, so it spares nothing unless its own folder stays.
 - **Can the surveyed folder itself be listed?** Taken as no, since its siblings and the links to it

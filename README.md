@@ -34,7 +34,8 @@ follow might need one.
 - A folder with a keep marker, such as `.keep`, or that a keep rule names, such as `.git`.
 - Every folder that a surviving symbolic link leads into or passes through.
 - The empty members of a series of sibling folders, such as `2027-01`, `Week 9` or `March`, if at
-  least half of the series is filled. If less is, only the member after the last filled one.
+  least half of the series is filled. If less is, only the member after the last filled one. A
+  member that can't be read may be empty or filled, so both are allowed for.
 - A mount point, and anything with a part that can't be read.
 
 ## Your own rules
@@ -82,5 +83,4 @@ Generated drives are compared with slow models, on a simulated disk (src/model.t
 that only litter is lost. Unreadable parts, mounts, changes during the walk and disks that ignore
 case are tested only on the simulated disk, and devices only by their kind.
 
-The compiler checks that the program only reads files and runs no other program. The runtime
-enforces that too, since package.stet grants only reading.
+The compiler checks that the program only reads files and runs no other program.
