@@ -447,6 +447,15 @@ test "each problem is named, even if nothing is listed" with scenarios {
   })
 }
 
+// `hollow d -0 | xargs -0 rm -r` ignores the exit code.
+test "a pipe doesn't get a folder that a link in an unreadable one needs" with scenarios {
+  with_drive(["d/private/latest -> ../scans", "d/scans/"], () => {
+    set_mode("d/private", 0)
+    result = run_command("d -0")
+    expect result.exit_code == 1 and result.stdout == ""
+  })
+}
+
 test "with no folder, the current one is surveyed" with scenarios {
   // The simulated machine always has a folder named data.
   with_drive(["d/a/", "data/file"], () => { expect listed("") == ["./d"] })
