@@ -57,6 +57,15 @@ fn main() -> u8 {
 fn run(options: Options) -> Outcome {
   claim if succeeds and not options.default_rules { survey.run returned _ }
 
+  // A pipe ignores the exit code, so it gets nothing until a survey is known to be complete.
+  claim before io.with_stdout(_) {
+    options.default_rules
+      or not options.null
+      or any survey.run() returned surveyed { surveyed.problems.is_empty() }
+  }
+
+  claim never uses Stdout except [io.with_stdout]
+
   if options.default_rules {
     print(rules.default_text())
     return :complete
