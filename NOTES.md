@@ -10,9 +10,6 @@
 - **What makes a series?** Taken as siblings whose names differ only in numbers or listed words. So
   "New folder (3)" is spared beside a filled "New folder (2)", and "3rd Quarter" is listed beside a
   filled "2nd Quarter". If 2027 holds only a file and empty months, 2027/01 is listed.
-- **May anything be listed when a link may have been missed?** Taken as yes, with a warning and exit
-  code 1, though a link in an unreadable folder may need a listed branch. A pipe into `xargs`
-  ignores that code. The alternative is for `-0` to print nothing then.
 - **Is everything in a thumbnail cache litter?** Taken as yes, even a document that was saved there.
   So is any file whose name begins with `._`. Neither is looked into.
 - **Should a program's folders be known by their layout?** Taken as no, only by name. So a Maildir's
@@ -36,6 +33,7 @@
 5. **Each hollow branch is listed once, whole.** None lies inside another, none is missed, and the
    one with the most pointless clicks comes first.
 6. **The survey changes nothing** on the drive.
+7. **Unless I say `--anyway`, `-0` gives me no path from an incomplete survey.**
 
 ## Other rules
 - A folder that's spared by a marker, a keep rule or a series is spared with all its subfolders. One
@@ -48,6 +46,7 @@
   comes before it), then by word, then by their other numbers from the left. A weekday counts as one
   of those numbers, but last if it begins a name that has a year or a word, as in Fri 8 Jan.
 - A dangling link spares the folders up to its missing name, as its file may be yet to come.
+- After an incomplete survey, `-0` says that the paths were held back even if there were none.
 - A link through /proc/self can't be followed, and is reported so.
 - A pipe, a socket or a device is never litter.
 - A thumbnail cache beside real content is a hollow branch of its own.

@@ -28,7 +28,8 @@ A branch offers one click for each of its folders, and a whole thumbnail cache c
 It exits with 0 after a complete survey, whatever it found, and with 2 if it couldn't make or print
 one. It exits with 1 if some part couldn't be read or some link couldn't be followed, and names each
 on standard error. The listed branches are still hollow then, but a link that it couldn't see or
-follow might need one.
+follow might need one. A pipe ignores the exit code, so `-0` then holds back the paths and says so,
+unless you add `--anyway`.
 
 ## What's spared
 - A folder with a keep marker, such as `.keep`, or that a keep rule names, such as `.git`.
@@ -55,6 +56,7 @@ These are proved of the files that the walk takes note of, for any list of rules
 - No folder in a listed branch holds an entry that the walk failed to read.
 - After a survey, in any format, the exit code is 0 only if there was no problem to report. Each
   entry that failed to be read, and each link that failed to be followed, is such a problem.
+- If there was a problem, `-0` prints nothing on standard output without `--anyway` (`run`).
 - A folder is noted as having content or a marker only if the walk met one in it (src/survey.stet).
 
 These are proved given the notes about each folder, and the folders that each link was found to need

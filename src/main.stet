@@ -14,9 +14,12 @@ data Options {
   folder: cli.File?,    // the folder to survey, by default the current one
   spared: Bool,         // also list the folders that were spared, and why
   null: Bool,           // print only the exact paths, each ended by a zero byte
+  anyway: Bool,         // with --null, print the paths even if the survey is incomplete
   rules: cli.File?,     // use this list of rules, and not ~/.config/hollow/rules
   default_rules: Bool,  // print the built-in rules, to start your own list from
-} where not (null and spared), "--null can't be used with --spared"
+}
+  where not (null and spared), "--null can't be used with --spared",
+    null or not anyway, "--anyway can only be used with --null"
 
 Options is cli.Cli {
   folder as "FOLDER", null as "-0 --null", rules as "--rules FILE"
@@ -57,10 +60,12 @@ fn main() -> u8 {
 fn run(options: Options) -> Outcome {
   claim if succeeds and not options.default_rules { survey.run returned _ }
 
-  // A pipe ignores the exit code, so it gets nothing until a survey is known to be complete.
+  // A pipe ignores the exit code, so it gets nothing until a survey is known to be complete, unless
+  // the user says so.
   claim before io.with_stdout(_) {
     options.default_rules
       or not options.null
+      or options.anyway
       or any survey.run() returned surveyed { surveyed.problems.is_empty() }
   }
 
@@ -76,14 +81,17 @@ fn run(options: Options) -> Outcome {
   report = Report { top_name: options.folder?.text() else ".", tree: surveyed.tree }
 
   for problem in surveyed.problems { warn(report.warning(problem)) }
-  if options.null {
-    print(report.exact_paths(findings.branches))
-  } else {
+  is_complete = surveyed.problems.is_empty()
+  if not options.null {
     print(report.ranking(findings.branches))
     if options.spared { print(report.spared(findings.reasons)) }
+  } else if is_complete or options.anyway {
+    print(report.exact_paths(findings.branches))
+  } else {
+    warn("the paths were held back, since the survey is incomplete; --anyway prints them")
   }
 
-  if surveyed.problems.is_empty() { :complete } else { :incomplete }
+  if is_complete { :complete } else { :incomplete }
 }
 
 fn examine(path: Path, chosen_rules: Rules) -> (Survey, Findings) {

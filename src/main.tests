@@ -5,6 +5,9 @@ import system
 import server/scenarios { CommandResult, main_host, run_command, start_command, write_file }
 import ./drives
 
+const held_back: Str =
+  "hollow: the paths were held back, since the survey is incomplete; --anyway prints them\n"
+
 fn with_drive(entries: [Str], scene: fn()) {
   scenarios.run(main, autostart: false, settings: ["HOME=/home/ann"], () => {
     main_host().run_function(() => drives.build(entries) catch e { panic("{e}") })
@@ -95,7 +98,7 @@ test "litter that can't be read saves its branch" with scenarios {
 test "a file in a cache that can't be read saves its branch too" with scenarios {
   with_drive(["d/a/@eaDir/small.jpg"], () => {
     set_mode("d/a/@eaDir/small.jpg", 0)
-    expect run_command("d -0") == CommandResult {
+    expect run_command("d -0 --anyway") == CommandResult {
       exit_code: 1,
       stderr: "hollow: can't read d/a/@eaDir/small.jpg: access is denied\n",
     }
@@ -119,7 +122,7 @@ test "a marker that's left in a filled folder hides nothing" with scenarios {
 test "litter that can't be read doesn't cost a marked folder its skeleton" with scenarios {
   with_drive(["d/template/.keep", "d/template/Thumbs.db", "d/template/docs/"], () => {
     set_mode("d/template/Thumbs.db", 0)
-    result = run_command("d -0")
+    result = run_command("d -0 --anyway")
     expect result.exit_code == 1 and result.stdout == ""
     expect spared("d") == ["d/template: it has a keep marker"]
   })
@@ -149,7 +152,7 @@ test "next year's folder is spared with its months" with scenarios {
 test "litter that can't be read doesn't cost next year's folder its months" with scenarios {
   with_drive(["d/2026/12/bill.pdf", "d/2027/01/", "d/2027/Thumbs.db"], () => {
     set_mode("d/2027/Thumbs.db", 0)
-    result = run_command("d -0")
+    result = run_command("d -0 --anyway")
     expect result.exit_code == 1 and result.stdout == ""
     expect spared("d") == ["d/2027: it belongs to a series that's in use"]
   })
@@ -158,7 +161,7 @@ test "litter that can't be read doesn't cost next year's folder its months" with
 test "a later month that can't be read doesn't get next month listed" with scenarios {
   with_drive(["d/Jan/bill.pdf", "d/Feb/", "d/Mar/", "d/Apr/", "d/May/", "d/Jun/"], () => {
     set_mode("d/Apr", 0)
-    result = run_command("d -0")
+    result = run_command("d -0 --anyway")
     expect result.exit_code == 1 and result.stdout == "d/Jun\0d/Mar\0"
   })
 }
@@ -251,7 +254,7 @@ test "a link that can't be followed to its end is reported, and spares what it p
 test "a link that can't be followed doesn't stop the later ones" with scenarios {
   with_drive(["d/a/", "locked/x/", "d/first -> ../locked/x", "d/second -> a"], () => {
     set_mode("locked", 0)
-    expect run_command("d -0")
+    expect run_command("d -0 --anyway")
       == CommandResult { exit_code: 1, stderr: "hollow: can't follow d/first: access is denied\n" }
   })
 }
@@ -260,8 +263,7 @@ test "a link ends at a file, and spares nothing after it" with scenarios {
   with_drive(["d/a/", "d/file", "d/link -> file/../a"], () => { expect listed("d") == ["d/a"] })
 }
 
-test "whenever a subfolder is renamed, what depends on it is spared or there's a warning"
-    with scenarios {
+test "whenever a subfolder is renamed, a pipe doesn't get what depends on it" with scenarios {
   holder = each("d", "d/a")
   beside = each("Thumbs.db", "thesis.odt")
   new_name = each("0", "3")  // The second takes the place of a folder that may have been walked.
@@ -276,7 +278,7 @@ test "whenever a subfolder is renamed, what depends on it is spared or there's a
     )
 
     if operation == 90 { expect renamed is none }  // So no moment was left out.
-    expect result.exit_code == 1 or (result.exit_code == 0 and not result.stdout.contains("scans"))
+    expect result.exit_code <= 1 and not result.stdout.contains("scans")
   })
 }
 
@@ -288,7 +290,7 @@ test "whenever a folder with content is moved aside, it isn't listed" with scena
     (result, moved) = sim.pause_at_file_operation(
       operation,
       1m,
-      () => run_command("d -0"),
+      () => run_command("d -0 --anyway"),
       _ => rename(folder, "aside"),
     )
     if operation == 60 { expect moved is none }
@@ -417,7 +419,6 @@ test "a name can't forge a line of the spared folders, or of the warnings" with 
   })
 }
 
-// The exit code is all that warns a script before it removes what's listed.
 test "in every format, a part that can't be read or followed exits with 1" with scenarios {
   with_drive(["d/a/Thumbs.db", "d/b/", "d/link -> ../outside/x", "outside/x/"], () => {
     (path, mode, warning) = each(
@@ -429,7 +430,9 @@ test "in every format, a part that can't be read or followed exits with 1" with 
     set_mode(path, mode)
     stdout = if path == "outside" { "d/a\0d/b\0" } else { "d/b\0" }
     stderr = "hollow: {warning}: access is denied\n"
-    expect run_command(each("d -0", "d --null")) == CommandResult { exit_code: 1, stdout, stderr }
+    null = each("d -0", "d --null")
+    expect run_command(null) == CommandResult { exit_code: 1, stderr: stderr + held_back }
+    expect run_command("{null} --anyway") == CommandResult { exit_code: 1, stdout, stderr }
 
     report = run_command(each("d", "d --spared"))
     expect report.exit_code == 1 and report.stderr == stderr
@@ -440,10 +443,8 @@ test "each problem is named, even if nothing is listed" with scenarios {
   with_drive(["d/a/", "d/b/"], () => {
     set_mode("d/a", 0)
     set_mode("d/b", 0)
-    expect run_command("d -0") == CommandResult {
-      exit_code: 1,
-      stderr: "hollow: can't read d/a: access is denied\nhollow: can't read d/b: access is denied\n",
-    }
+    stderr = "hollow: can't read d/a: access is denied\nhollow: can't read d/b: access is denied\n"
+    expect run_command("d -0") == CommandResult { exit_code: 1, stderr: stderr + held_back }
   })
 }
 
@@ -453,6 +454,20 @@ test "a pipe doesn't get a folder that a link in an unreadable one needs" with s
     set_mode("d/private", 0)
     result = run_command("d -0")
     expect result.exit_code == 1 and result.stdout == ""
+  })
+}
+
+test "--anyway changes nothing after a complete survey" with scenarios {
+  with_drive(["d/work/a.pdf", "d/old/2009/.DS_Store", "d/temp/.DS_Store"], () => {
+    expect run_command(each("d -0", "d -0 --anyway")) == CommandResult { stdout: "d/old\0d/temp\0" }
+  })
+}
+
+test "--anyway is refused without --null" with scenarios {
+  with_drive(["d/a/"], () => {
+    result = run_command(each("d", "d --spared", "--default-rules") + " --anyway")
+    expect result.exit_code == 2 and result.stdout == ""
+    expect result.stderr.contains("--anyway can only be used with --null")
   })
 }
 

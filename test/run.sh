@@ -29,11 +29,16 @@ expect_listed odd 'odd/a\x0ab' 'odd/\xff'
 "$PROGRAM" -0 odd | xargs -0 rmdir
 rmdir odd
 
-# A link that can't be followed still gives the list, but with a warning and exit code 1.
+# A link that can't be followed gives a warning and exit code 1, and the paths only with --anyway.
 mkdir -p partial/old
 ln -s /proc/self/cwd partial/link
 code=0
 "$PROGRAM" -0 partial > out 2> warnings || code=$?
+test "$code" = 1
+test ! -s out
+tail -n 1 warnings | grep -q 'held back.*--anyway'
+code=0
+"$PROGRAM" -0 --anyway partial > out 2> warnings || code=$?
 test "$code" = 1
 printf 'partial/old\0' | cmp - out
 grep -q "^hollow: can't follow partial/link: " warnings
