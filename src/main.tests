@@ -135,6 +135,53 @@ test "a repository's empty folders are spared, wherever the survey starts" with 
   })
 }
 
+test "a mailbox and a bare repository are known by what they hold" with scenarios {
+  entries: List<Str> = [
+    "d/Maildir/cur/a.pdf", "d/Maildir/new/.DS_Store", "d/Maildir/tmp/.DS_Store",
+    "d/notes/a.pdf", "d/notes/new/.DS_Store", "d/notes/tmp/.DS_Store",
+    "d/repo/HEAD", "d/repo/branches/.DS_Store", "d/repo/objects/pack/.DS_Store",
+    "d/repo/refs/heads/.DS_Store",
+  ]
+  with_drive(entries, () => {
+    stdout = """
+      clicks  litter  branch
+           1       1  d/notes/new
+           1       1  d/notes/tmp
+
+      2 hollow branches among 14 folders, with 2 pointless clicks.
+
+      Spared:
+        d/Maildir: a keep rule covers it
+        d/repo: a keep rule covers it
+
+      """
+    expect run_command("d --spared") == CommandResult { stdout }
+  })
+}
+
+test "a keep-with rule needs a match of the right kind for every pattern" with scenarios {
+  entries: List<Str> = [
+    "d/a/Inbox/.DS_Store", "d/a/night.job", "d/a/spare/.DS_Store",
+    "d/b/inbox/.DS_Store", "d/b/x.job/.DS_Store",
+    "d/c/day.job", "d/c/inbox", "d/c/out/.DS_Store",
+  ]
+  with_drive(entries, () => {
+    write_file("my.rules", "litter .DS_Store\nkeep-with *.job inbox/\n")
+    stdout = """
+      clicks  litter  branch
+           3       2  d/b
+           1       1  d/c/out
+
+      2 hollow branches among 9 folders, with 4 pointless clicks.
+
+      Spared:
+        d/a: a keep rule covers it
+
+      """
+    expect run_command("d --spared --rules my.rules") == CommandResult { stdout }
+  })
+}
+
 test "a keep rule wins over a litter rule" with scenarios {
   with_drive(["d/a/KEEP", "d/b/inbox/", "d/c/file"], () => {
     write_file("rules", "litter *\nlitter */\nkeep keep\nkeep inbox/")
