@@ -115,6 +115,13 @@ test "whichever call fails, no content is listed, and a wrong answer comes with 
   expect found == ["c"] or not surveyed.problems.is_empty()
 }
 
+test "whichever call fails, no part of a mailbox or a repository is listed" {
+  drives.build(["d/a/cur/", "d/a/new/", "d/a/tmp/", "d/b/HEAD", "d/b/objects/", "d/b/refs/tags/"])
+  Fs.failing_calls = [each(0..100)]
+  surveyed = run("d", rules.defaults()) catch _ { return }
+  expect listed(surveyed.tree) == []
+}
+
 test "a top that can't be listed fails the survey" {
   drives.build(["d/a/"])
   FileInfo.read_folder.answer_next(:failed(:other))

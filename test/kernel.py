@@ -56,6 +56,7 @@ SERIES = ["1", "2", "3", "4"]
 LITTER = ["Thumbs.db", ".DS_Store", "._a"]
 MARKERS = [".keep", ".hgkeep"]
 FILES = [*LITTER, *LITTER, *MARKERS, "file", "Thumbs.db.bak", "@eaDir"]
+LAYOUTS = [["cur/", "new/", "tmp/"], ["HEAD", "objects/", "refs/"]]
 
 
 def within(path, folder):
@@ -81,6 +82,24 @@ def draw_drive(rng, top):
         name = rng.choice([*"abab", *SERIES, *SERIES, *CACHES, ".git", "Thumbs.db"])
         folders.append(f"{rng.choice([top, *folders[:8], *folders])}/{name}")
         os.makedirs(folders[-1], exist_ok=True)
+
+    # Some layouts lack a part, or have one of the wrong kind or a level too deep.
+    for _ in range(rng.randint(0, 2)):
+        holder = rng.choice(folders)
+        for part in rng.choice(LAYOUTS):
+            name = rng.choice([str.lower, str.upper])(part.rstrip("/"))
+            path = rng.choice([*[f"{holder}/{name}"] * 9, f"{holder}/a/{name}"])
+            if os.path.lexists(path) or rng.random() < 0.1:
+                continue
+
+            os.makedirs(os.path.dirname(path), exist_ok=True)
+            if part.endswith("/") == (rng.random() < 0.9):
+                os.mkdir(path)
+                folders.append(path)
+            elif rng.random() < 0.3:
+                os.symlink(".", path)
+            else:
+                open(path, "w").close()
 
     targets = list(folders)
     for _ in range(rng.randint(0, 20)):
@@ -149,6 +168,10 @@ class Drive:
         parent, name = os.path.split(folder)
         if name == ".git":
             return "keep rule"
+
+        held = [entry.lower() + "/" * is_folder(f"{folder}/{entry}") for entry in os.listdir(folder)]
+        if any(all(part.lower() in held for part in layout) for layout in LAYOUTS):
+            return "layout"
         if self.is_filled(folder):
             return None
         if folder in map(os.path.dirname, self.markers):
@@ -267,7 +290,7 @@ def ranks_a_wide_tree():
 
 assert sum(removal_breaks_no_link(seed) for seed in range(200)) >= 200
 tried = collections.Counter(case for seed in range(400) for case in removal_loses_only_litter(seed))
-assert len(tried) == 5 and min(tried.values()) >= 20, tried
+assert len(tried) == 6 and min(tried.values()) >= 20, tried
 follows_as_many_links_as_the_kernel()
 goes_deeper_than_a_path_can()
 follows_names_that_are_not_utf8()
