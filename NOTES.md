@@ -12,8 +12,6 @@
   filled "2nd Quarter". If 2027 holds only a file and empty months, 2027/01 is listed.
 - **Is everything in a thumbnail cache litter?** Taken as yes, even a document that was saved there.
   So is any file whose name begins with `._`. Neither is looked into.
-- **Should a program's folders be known by their layout?** Taken as no, only by name. So a Maildir's
-  empty new and tmp are listed, and so is refs in a bare repository that isn't named *.git.
 - **Does what's above the surveyed folder count?** Only a keep rule does. A marker or a series up
   there spares nothing, and a survey that starts at or in a cache takes its files for content.
 - **Is a link content?** Taken as yes, even if it dangles, unless a litter rule covers it. A link
@@ -34,10 +32,14 @@
    one with the most pointless clicks comes first.
 6. **The survey changes nothing** on the drive.
 7. **Unless I say `--anyway`, `-0` gives me no path from an incomplete survey.**
+8. **Nothing in or below a folder that a `keep-with` rule covers is listed,** nor is any folder
+   above it.
 
 ## Other rules
 - A folder that's spared by a marker, a keep rule or a series is spared with all its subfolders. One
   that's spared by a link or as a mount point isn't, so a hollow subfolder of it is listed.
+- For `keep-with`, litter and markers count like other files, a link is never a folder, and one entry
+  may match several patterns. An entry whose kind can't be read counts as either kind.
 - A marker in a folder that has content at any depth spares nothing more. An unreadable part isn't
   taken for content there, so the marker still spares the subfolders.
 - In a series, a member with only a marker counts as empty. One with an unreadable part and no

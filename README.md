@@ -33,6 +33,8 @@ unless you add `--anyway`.
 
 ## What's spared
 - A folder with a keep marker, such as `.keep`, or that a keep rule names, such as `.git`.
+- A folder that directly holds all that a `keep-with` rule lists, such as a Maildir, with its `cur/`,
+  `new/` and `tmp/`, or a bare repository, with its `HEAD`, `objects/` and `refs/`.
 - Every folder that a surviving symbolic link leads into or passes through.
 - The empty members of a series of sibling folders, such as `2027-01`, `Week 9` or `March`, if at
   least half of the series is filled. If less is, only the member after the last filled one. A
@@ -40,19 +42,22 @@ unless you add `--anyway`.
 - A mount point, and anything with a part that can't be read.
 
 ## Your own rules
-Litter, keep markers and the words of a series come from [one list](src/default.rules). To edit it:
+Litter, keep rules and the words of a series come from [one list](src/default.rules). To edit it:
 
     mkdir -p ~/.config/hollow
     hollow --default-rules > ~/.config/hollow/rules
     echo 'litter *.tmp' >> ~/.config/hollow/rules
 
 `$XDG_CONFIG_HOME` stands in for ~/.config if it's set, and `--rules FILE` picks a list for one run.
+Your list replaces the built-in one, so it gets the `keep-with` rules only if you copy them in.
 
 ## What's proved and what's tested
 These are proved of the files that the walk takes note of, for any list of rules (`examine` and
 `main` in src/main.stet):
 - Each entry in a listed branch is a folder, or a file or a link that a litter rule covers. None is
   a keep marker or a folder that a keep rule names.
+- If the entries that the walk met in a folder match a `keep-with` rule, that folder isn't listed,
+  nor is any folder below or above it.
 - No folder in a listed branch holds an entry that the walk failed to read.
 - After a survey, in any format, the exit code is 0 only if there was no problem to report. Each
   entry that failed to be read, and each link that failed to be followed, is such a problem.
@@ -61,10 +66,10 @@ These are proved of the files that the walk takes note of, for any list of rules
 
 These are proved given the notes about each folder, and the folders that each link was found to need
 (`find` in src/branches.stet, in the terms of src/causes.stet):
-- No listed branch has content, an unreadable part, a keep marker, a folder that a keep rule names
-  or a mount point, at any depth.
-- No folder is listed that's spared whole, or that's inside one. That's a folder that a keep rule
-  names, one with a marker and no content, or an empty member of a series as described above.
+- No listed branch has content, an unreadable part, a keep marker, a folder that a keep or
+  `keep-with` rule covers or a mount point, at any depth.
+- No folder is listed that's spared whole, or that's inside one. That's a folder that such a rule
+  covers, one with a marker and no content, or an empty member of a series as described above.
 - No link outside the listed branches needs any folder inside one.
 - Every other folder is in a listed branch, unless it's the top or lies above one that has to stay.
   So litter links that only need each other's folders spare nothing.

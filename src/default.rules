@@ -40,6 +40,13 @@ keep .Trash/
 keep .Trash-*/
 keep lost+found/
 
+# keep-with PATTERN...
+#                    A folder that directly holds a match for every pattern is spared as if a keep
+#                    rule named it. A pattern that ends in a slash matches a folder, and any other
+#                    matches anything else. Spaces part the patterns, so write ? for one in a name.
+keep-with cur/ new/ tmp/
+keep-with HEAD objects/ refs/
+
 # series WORD...     Sibling folders form a series if their names differ only in numbers, or in the
 #                    words of one of these lines. List them in order, with commas between spellings.
 #                    A line of seven is taken for the days of the week.

@@ -1,6 +1,7 @@
 // Says what the facts in a Tree have to mean, in terms of the entries that a walk met. Only proofs
 // keep those entries, so they take no memory.
 import system { FileKind }
+import ./layouts { Entry }
 import ./rules { Rules }
 import ./tree { Id, Tree, top }
 
@@ -22,13 +23,18 @@ pub spec fn is_in_cache(tree: Tree, id: Int, rules: Rules) -> Bool {
 }
 
 // Whether just those folders are noted as caches, or as kept, that the rules say are.
-pub spec fn has_true_folder_notes(tree: Tree, rules: Rules) -> Bool {
-  not tree.folders[top].facts.is_cache and every id in 1..tree.folders.size {
-    folder = tree.folders[id]
-    is_below_cache = tree.folders[folder.parent].facts.is_cache
-    folder.facts.is_cache == (is_below_cache or rules.is_cache(folder.name))
-      and folder.facts.is_kept_by_rule == rules.keeps_folder(folder.name)
-  }
+// The top may also be kept for the name of a folder above it.
+pub spec fn has_true_folder_notes(tree: Tree, met: [Entry], rules: Rules) -> Bool {
+  top_facts = tree.folders[top].facts
+  not top_facts.is_cache
+    and (top_facts.is_kept_by_rule or not layouts.is_covered(rules.layouts, met, top))
+    and every id in 1..tree.folders.size {
+      folder = tree.folders[id]
+      is_below_cache = tree.folders[folder.parent].facts.is_cache
+      is_kept = rules.keeps_folder(folder.name) or layouts.is_covered(rules.layouts, met, id)
+      folder.facts.is_cache == (is_below_cache or rules.is_cache(folder.name))
+        and folder.facts.is_kept_by_rule == is_kept
+    }
 }
 
 // Whether all content and every marker is noted in the folder that holds it.

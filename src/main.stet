@@ -1,13 +1,18 @@
 // hollow [OPTIONS] FOLDER
+part proofs/main
+
 import cli
 import io
 import settings
 import ./branches { Findings, is_listed }
+import ./causes
 import ./config
 import ./report { Report }
 import ./entries
+import ./layouts
 import ./rules { Rules }
 import ./survey { Survey }
+import ./tree { Tree }
 
 // Lists the branches of a folder that have nothing inside, with the most pointless clicks first.
 data Options {
@@ -118,6 +123,20 @@ fn examine(path: Path, chosen_rules: Rules) -> (Survey, Findings) {
     }
   }
 
+  // Nothing in or below a folder that a keep-with rule covers is listed, nor is any folder above
+  // it.
+  claim if succeeds {
+    (surveyed, findings) = result
+    every kept in 0..surveyed.tree.folders.size {
+      every id in 0..surveyed.tree.folders.size {
+        if layouts.is_covered(chosen_rules.layouts, surveyed.met, kept)
+            and (surveyed.tree.is_within(id, kept) or surveyed.tree.is_within(kept, id)) {
+          not is_listed(surveyed.tree, findings.branches, id)
+        }
+      }
+    }
+  }
+
   // What couldn't be read is in no listed branch.
   claim if succeeds {
     (surveyed, findings) = result
@@ -134,6 +153,18 @@ fn examine(path: Path, chosen_rules: Rules) -> (Survey, Findings) {
   findings = branches.find(surveyed.tree, chosen_rules)
   prove every id, folder in surveyed.tree.folders {
     folder.facts.is_cache == entries.is_in_cache(surveyed.tree, id, chosen_rules)
+  }
+
+  prove every kept, folder in surveyed.tree.folders {
+    every id in 0..surveyed.tree.folders.size {
+      if folder.facts.is_kept_by_rule
+          and (surveyed.tree.is_within(id, kept) or surveyed.tree.is_within(kept, id)) {
+        not is_listed(surveyed.tree, findings.branches, id)
+      }
+    }
+  } by {
+    kept_whole(surveyed.tree, id, kept, chosen_rules)
+    within_outer(surveyed.tree, kept, id)
   }
 
   (surveyed, findings)

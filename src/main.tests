@@ -182,6 +182,33 @@ test "a keep-with rule needs a match of the right kind for every pattern" with s
   })
 }
 
+test "a keep-with rule covers the surveyed folder, but none above it" with scenarios {
+  with_drive(["d/cur/", "d/new/", "d/tmp/old/", "d/other/"], () => {
+    expect listed("d").is_empty() and spared("d") == ["d: a keep rule covers it"]
+    expect listed("d/tmp") == ["d/tmp/old"]
+  })
+}
+
+test "a keep-with rule takes litter, a marker, a pipe or a link to a folder for a file"
+    with scenarios {
+  part = each("d/a/b/Thumbs.db", "d/a/b/.keep", "d/a/b/x.y|", "d/a/b/x.y -> in")
+  with_drive([part, "d/a/b/in/", "d/a/b/out/", "d/a/c/"], () => {
+    write_file("rules", "litter Thumbs.db\nkeep .keep\nkeep-with *.*  in/\t?n/")
+    expect listed("d --rules rules") == ["d/a/c"]
+    expect spared("d --rules rules") == ["d/a/b: a keep rule covers it"]
+  })
+}
+
+test "a part that can't be read still counts for a keep-with rule" with scenarios {
+  with_drive(["d/a/Thumbs.db", "d/a/in/", "d/a/out/", "d/b/HEAD/", "d/b/in/"], () => {
+    write_file("rules", "litter Thumbs.db\nkeep-with Thumbs.db in/\nkeep-with HEAD in/")
+    set_mode(each("d/a/Thumbs.db", "d/a/in"), 0)
+    set_mode("d/b/HEAD", 0)  // It's still known to be a folder.
+    result = run_command("d -0 --anyway --rules rules")
+    expect result.exit_code == 1 and result.stdout == "d/b/in\0"
+  })
+}
+
 test "a keep rule wins over a litter rule" with scenarios {
   with_drive(["d/a/KEEP", "d/b/inbox/", "d/c/file"], () => {
     write_file("rules", "litter *\nlitter */\nkeep keep\nkeep inbox/")

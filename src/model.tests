@@ -26,6 +26,8 @@ type Part = down(FolderName) | up | through(LinkName)
 type Parts = List<Part> where 1 <= it.size <= 4
 type Names = List<FolderName> where it.size <= 3
 
+type Mail = without_tmp | whole
+
 type Thing =
   | nothing
   | content
@@ -33,6 +35,7 @@ type Thing =
   | unreadable
   | marker
   | pipe
+  | mail(Mail)
   | link(LinkName, is_absolute: Bool, Parts)
 
 type Placement { names: Names, thing: Thing }
@@ -87,6 +90,11 @@ fn Model.place(edit self, placement: Placement) {
       drives.build(["{folder}/.keep"])
       @marked.add(folder)
     }
+    :mail(mail) => for name in ["cur", "new", "tmp"] {
+      if name == "tmp" and mail is :without_tmp { continue }
+      drives.build(["{folder}/{name}/"])
+      @folders.add("{folder}/{name}")
+    }
     :link(name, is_absolute, parts) => {
       path = "{folder}/{name.text}"
       if @links.has(path) { return }
@@ -113,6 +121,7 @@ fn Model.has_content(self, folder: Str) -> Bool {
 
 fn Model.is_empty_on_purpose(self, folder: Str) -> Bool {
   if folder.ends_with("/.git") { return true }
+  if ["cur", "new", "tmp"].all(name => @folders.has("{folder}/{name}")) { return true }
   if @has_content(folder) { return false }
   if @marked.has(folder) { return true }
 

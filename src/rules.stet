@@ -9,9 +9,14 @@ pub type Rules {
   litter_folders: List<Pattern> = [],
   markers: List<Pattern> = [],
   kept_folders: List<Pattern> = [],
+  pub readonly layouts: List<Layout> = [],
   series_words: Map<Text, SeriesWord> = Map(),
   series_count: Int = 0,
 }
+
+// The patterns of one keep-with rule.
+pub type Layout = List<Part> where it.size > 0
+pub type Part { pattern: Pattern, is_folder: Bool }
 
 pub data SeriesWord { series: Int, position: Int, is_weekday: Bool }
 
@@ -41,6 +46,10 @@ pub fn Rules.is_cache(self, name: Str) -> Bool { any_matches(@litter_folders, na
 pub fn Rules.is_marker(self, name: Str) -> Bool { any_matches(@markers, name) }
 pub fn Rules.keeps_folder(self, name: Str) -> Bool { any_matches(@kept_folders, name) }
 
+pub fn Part.matches(self, name: Str, is_folder: Bool) -> Bool {
+  is_folder == @is_folder and @pattern.matches(unicode.nfc(name))
+}
+
 // `key` is a word's `unicode.name_key`.
 pub fn Rules.series_word(self, key: Str) -> SeriesWord? { @series_words.get(key) }
 
@@ -66,8 +75,9 @@ fn Rules.add(edit self, line: Str) {
     "litter" => @litter_files.push(parse_pattern(rest))
     "keep" if rest.ends_with("/") => @kept_folders.push(parse_pattern(rest))
     "keep" => @markers.push(parse_pattern(rest))
+    "keep-with" => @layouts.push(parse_layout(rest))
     "series" => @add_series(rest)
-    else => fail Mistake { message: "a rule begins with litter, keep or series" }
+    else => fail Mistake { message: "a rule begins with litter, keep, keep-with or series" }
   }
 }
 
@@ -95,6 +105,15 @@ fn Rules.add_series(edit self, members: Str) {
 fn is_word(text: Str) -> Bool {
   [first, ..] = text.char_list() else return false
   unicode.is_letter(first) and text.chars.all(char => continues_word(char))
+}
+
+fn parse_layout(patterns: Str) -> Layout {
+  var parts = List<Part>()
+  for text in patterns.words() {
+    parts.push(Part { pattern: parse_pattern(text), is_folder: text.ends_with("/") })
+  }
+
+  Layout.of(parts) else fail Mistake { message: "the pattern is missing" }
 }
 
 fn parse_pattern(text: Str) -> Pattern {

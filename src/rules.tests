@@ -22,6 +22,11 @@ test "a mistake is refused with its line" {
   expect parse("# Ours\n{line}") fails InvalidRule { line_number: 2, .. }
 }
 
+test "a keep-with rule is refused unless it has patterns, and each is valid" {
+  patterns = each("", " \t", " /", " a b/c", " a// b", ` a\ b`)
+  expect parse("# Ours\nkeep-with{patterns}") fails InvalidRule { line_number: 2, .. }
+}
+
 test "a series that could never match, or is ambiguous, is refused" {
   text = each("series a", "series a, b", "series q1 q2", "series a A", "series a b\nseries a c")
   expect parse(text) fails InvalidRule { .. }
@@ -81,6 +86,7 @@ test "there are no other built-in litter rules" {
 test "there are no other built-in keep rules" {
   rules = defaults()
   expect rules.markers.size == marker_names.size and rules.kept_folders.size == kept_names.size
+  expect rules.layouts.size == 2
 }
 
 test "a built-in rule matches a whole name, and not a part of one" {
@@ -113,6 +119,7 @@ test "a rule matches a name however either spells its accents" {
   rules = parse("litter {pattern}\nlitter {pattern}/\nkeep {pattern}\nkeep {pattern}/")
   name = each("Entw\u{fc}rfe", "Entwu\u{308}rfe")
   expect roles(rules, name) == ["litter", "cache", "marker", "kept"]
+  expect parse("keep-with {pattern}").layouts[0][0].matches(name, is_folder: false)
 }
 
 test "an accent still makes another name" {

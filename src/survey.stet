@@ -5,6 +5,7 @@ import io
 import system { FileKind, FsError }
 import unix { FileInfo, Metadata }
 import ./entries { File }
+import ./layouts { Entry, Finder }
 import ./links { Identity, Link, Tracer }
 import ./rules { Rules }
 import ./tree { Facts, Id, Need, Tree, top }
@@ -14,17 +15,22 @@ pub type Attempt = read | follow
 // Something that the survey couldn't do. `path` is relative to the top.
 pub data Problem { attempt: Attempt, path: Text, reason: FsError }
 
-// `unread` has each folder that couldn't be read, or that holds an entry that couldn't.
+// `unread` has each folder that couldn't be read, or that holds an entry that couldn't. `met` has
+// every entry, whether it could be read or not.
 pub data Survey {
   tree: Tree,
   problems: List<Problem>,
   files: ProofOnly<List<File>>,
+  met: ProofOnly<List<Entry>>,
   unread: ProofOnly<List<Id>>,
 }
 
 // Fails only if the top itself can't be read.
 pub fn run(path: Path, rules: Rules) -> Survey {
-  claim if succeeds { entries.has_true_folder_notes(result.tree, rules) }
+  claim if succeeds {
+    entries.has_true_folder_notes(result.tree, result.met, rules)
+  }
+
   claim if succeeds { entries.notes_each_file(result.tree, result.files, rules) }
   claim if succeeds { entries.notes_only_files(result.tree, result.files, rules) }
   claim if succeeds { entries.notes_each_failure(result.tree, result.unread) }
@@ -50,6 +56,7 @@ pub fn run(path: Path, rules: Rules) -> Survey {
     top_folder: folder,
     tree: Tree(),
     identities: [Identity.of(metadata)],
+    finder: Finder(rules.layouts),
   }
 
   // A survey may start inside a folder that's kept whole, as in .git/refs.
@@ -72,6 +79,7 @@ pub fn run(path: Path, rules: Rules) -> Survey {
     tree: walker.tree,
     problems: walker.problems,
     files: walker.files,
+    met: walker.finder.met,
     unread: walker.unread,
   }
 }
@@ -83,6 +91,7 @@ type Walker {
   top_folder: read io.Folder,
   tree: Tree,
   identities: List<Identity>,
+  finder: Finder,
   trail: List<Id> = [top],
   unfinished: Set<Id> = Set(),
   links: List<Link> = [],
@@ -90,7 +99,9 @@ type Walker {
   files: ProofOnly<List<File>> = proof_only([]),
   unread: ProofOnly<List<Id>> = proof_only([]),
 }
-  claim entries.has_true_folder_notes(@tree, @rules)
+  claim identical(@finder.layouts, @rules.layouts)
+  claim every entry in @finder.met { entry.holder < @tree.folders.size }
+  claim entries.has_true_folder_notes(@tree, @finder.met, @rules)
   claim entries.notes_each_file(@tree, @files, @rules)
   claim entries.notes_only_files(@tree, @files, @rules)
   claim entries.notes_each_failure(@tree, @unread)
@@ -107,7 +118,35 @@ fn Walker.record(edit self, entry: WalkEntry) {
 
   claim (old @unread).is_prefix_of(@unread)
 
+  // `met` gets each entry that's found, even if it then can't be read.
+  claim (old @finder.met).is_prefix_of(@finder.met)
+  claim if entry.event is :found(kind) {
+    @finder.met
+      == old @finder.met + [
+        Entry {
+          holder: (old self).holder_of(entry),
+          name: name_of(entry),
+          is_folder: kind is :folder,
+        },
+      ]
+  }
+
+  if entry.event is :found(kind) {
+    @meet(entry, is_folder: kind is :folder)
+  } else if entry.event is :failed(_) and @folder_of(entry) is none {
+    // Its kind isn't known, and a keep-with rule may need either.
+    @meet(entry, is_folder: true)
+    @meet(entry, is_folder: false)
+  }
+
   @visit(entry) catch e { @note_unreadable(entry, e.reason) }
+}
+
+fn Walker.meet(edit self, entry: WalkEntry, is_folder: Bool) {
+  holder = @holder_of(entry)
+  if @finder.add(Entry { holder, name: name_of(entry), is_folder }) {
+    @tree.note(holder, facts => facts.is_kept_by_rule = true)
+  }
 }
 
 fn Walker.visit(edit self, entry: WalkEntry) {
@@ -151,6 +190,7 @@ fn Walker.add_folder(edit self, entry: WalkEntry) {
     is_mount_point: identity.device != @identities[holder].device,
   }
 
+  prove not layouts.is_covered(@rules.layouts, @finder.met, @tree.folders.size)
   id = @tree.add(holder, name, facts)
   @identities.push(identity)
   @trail.truncate(entry.depth)

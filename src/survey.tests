@@ -22,7 +22,8 @@ test "a bind mount of the same disk is spared" {
 test "only a file or a link can be litter, whatever its name and wherever it is" {
   defaults = rules.defaults()
   top_folder = io.Folder.open_to_read(".")
-  var walker = Walker { rules: defaults, top_folder, tree: Tree(), identities: [] }
+  finder = Finder(defaults.layouts)
+  var walker = Walker { rules: defaults, top_folder, tree: Tree(), identities: [], finder }
   cache = walker.tree.add(top, "@eaDir", Facts { is_cache: true })
   (holder, name) = each((top, "Thumbs.db"), (cache, "Thumbs.db"), (cache, "other"))
   expect FileKind.all.filter(kind => walker.is_litter(holder, name, kind)) == [:file, :link]
@@ -32,7 +33,8 @@ test "only a file or a link can be litter, whatever its name and wherever it is"
 fn walk_during(rules: Rules, change: fn() fails io.Error) -> (List<Text>, List<Problem>) {
   folder = io.Folder.open_to_read("d")
   identity = Identity.of(file_details.metadata_of(folder))
-  var walker = Walker { rules, top_folder: folder, tree: Tree(), identities: [identity] }
+  finder = Finder(rules.layouts)
+  var walker = Walker { rules, top_folder: folder, tree: Tree(), identities: [identity], finder }
   file_trees.walk_in(folder, entry => {
     if entry.event is :found(_) and name_of(entry) == "first" {
       _ = tasks.sleep(1s)
