@@ -98,6 +98,18 @@ test "each month is followed by the next" {
     == months[at + 1]
 }
 
+test "the next member from right to left is spared too" {
+  expect awaited("31-01-2027", "01-02-2027,02-02-2027,03-02-2027") == "01-02-2027"
+  expect awaited("Dec-26", "Nov-26,Jan-27,Feb-27") == "Jan-27"
+  expect awaited("01-02-2027,2026-03", "01-03-2027,02-02-2027,03-03-2027,2026-04,2027-03")
+    == "01-03-2027,02-02-2027,2026-04"
+}
+
+test "words go round, and numbers don't" {
+  expect awaited("Sep,Oct,Nov,Dec", "Jan,Feb,Mar,Apr,May,Jun,Jul,Aug") == "Jan"
+  expect awaited("Nov,Dec,Jan,2011", "Feb,Mar,Apr,May,2009,2010") == "Feb"
+}
+
 test "members that tie for next are both spared" { expect awaited("1", "2,02,3") == "2,02" }
 
 test "a number may be of any length" {
