@@ -42,9 +42,8 @@ test "a link saves what it needs only if it survives, however long the chain" {
 type Member = empty | filled | unreadable
 
 // Returns the members of a series whose subfolder is listed, alone or as part of a larger branch.
-fn exposed(members: [Member]) -> List<Text> {
+fn exposed(names: [Text], members: [Member]) -> List<Text> {
   var tree = Tree()
-  names: List<Text> = ["1", "2", "02", "3", "4", "5"].first_items(members.size).map(n => Text(n))
   for at, member in members {
     facts = Facts { has_content: member is :filled, is_unreadable: member is :unreadable }
     _ = tree.add(tree.add(top, names[at], facts), "sub")
@@ -55,20 +54,22 @@ fn exposed(members: [Member]) -> List<Text> {
 }
 
 // Returns the same if it's so whether each unreadable member turns out to be empty or filled.
-fn exposed_either_way(members: [Member]) -> List<Text> {
-  at = members.find(:unreadable) else return exposed(members)
+fn exposed_either_way(names: [Text], members: [Member]) -> List<Text> {
+  at = members.find(:unreadable) else return exposed(names, members)
   var guess = copy members
   guess[at] = :empty
-  if_empty = exposed_either_way(guess)
+  if_empty = exposed_either_way(names, guess)
   guess[at] = :filled
-  exposed_either_way(guess).filter(name => if_empty.has(name))
+  exposed_either_way(names, guess).filter(name => if_empty.has(name))
 }
 
 test "a folder in a series is listed just if it would be whatever the unreadable parts hold" {
+  series = each("1 2 02 3 4 5", "Dec December Jan Feb January Mar", "1-1 2-1 1-2 01-2 2-2 2027-1")
   for size in 1..=6 {
+    names = series.words().list().first_items(size).map(name => Text(name))
     for choice in 0..3.pow(size) {
       members = List.filled_by(size, at => Member.all[choice / 3.pow(at) % 3])
-      expect (members, exposed(members)) == (members, exposed_either_way(members))
+      expect (members, exposed(names, members)) == (members, exposed_either_way(names, members))
     }
   }
 }

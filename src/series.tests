@@ -91,6 +91,52 @@ test "dated names form a series in the order of the calendar" {
   }
 }
 
+// Returns names for a day, in ways that only their user can be sure of.
+fn unclear_names(date: time.Date) -> List<Text> {
+  (year, month, day) = (date.year, date.month.zero_pad(2), date.day.zero_pad(2))
+  month_name = "JanFebMarAprMayJunJulAugSepOctNovDec"[3 * date.month - 3..3 * date.month]
+  weekday = "MonTueWedThuFriSatSun"[3 * date.weekday() - 3..3 * date.weekday()]
+  [
+    "{day}-{month}-{year}",
+    "{month}-{day}-{year}",
+    "{date.day}.{date.month}.{year % 100}",
+    "{year % 100}-{month}-{day}",
+    "{date.day} {month_name} {year % 100}",
+    "{weekday} {day}.{month}.{year}",
+  ]
+}
+
+test "on any day, tomorrow's folder is spared, whichever way its date runs" {
+  list = rules.defaults()
+  first = time.Date.of(2026, 12, 1) else panic("it's a date")
+  days =
+    first.through(first.plus_days(100) else panic("it's a date")).map(day => unclear_names(day))
+  for form in 0..days[0].size {
+    names = days.map(day => day[form])
+    for today in 1..names.size - 1 {
+      spared = awaited(
+        names[today - 1..today + 1].join(","),
+        names.filter(name => not names[today - 1..today + 1].has(name)).join(","),
+        list,
+      )
+      expect (names[today], spared.split(',').has(names[today + 1])) == (names[today], true)
+    }
+  }
+}
+
+test "wherever a year or a week begins, its next folder is spared, and no other" {
+  words = each("Jan Feb Mar Apr May Jun Jul Aug Sep Oct Nov Dec", "Mon Tue Wed Thu Fri Sat Sun")
+    .words()
+    .list()
+  list = rules.defaults()
+  for start in 0..words.size {
+    names = List.filled_by(words.size, at => "class {words[(start + at) % words.size]}")
+    for done in 1..words.size.ceil_div(2) {
+      expect awaited(names[..done].join(","), names[done..].join(","), list) == names[done]
+    }
+  }
+}
+
 test "each month is followed by the next" {
   months = "Jan,Feb,Mar,Apr,May,Jun,Jul,Aug,Sep,Oct,Nov,Dec".split(',').list()
   at = each(0..11)
