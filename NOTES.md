@@ -3,10 +3,6 @@
 ## Open questions
 - **How full is an "otherwise filled" series?** Taken as at least half of its members. In an emptier
   one the member after the last filled one is still spared, so that February is safe in January.
-- **Which date is 01-02-2027, or Dec 26?** Not guessed at. Numbers count from the left and a year
-  needs four digits, so 31-01-2027 comes after 01-02-2027, Dec 26 after Jan 27, and with no year,
-  nothing after Dec. In a mostly empty series of such names, the true next folder can be listed.
-  The alternative is to spare the next one by each reading.
 - **What makes a series?** Taken as siblings whose names differ only in numbers or listed words. So
   "New folder (3)" is spared beside a filled "New folder (2)", and "3rd Quarter" is listed beside a
   filled "2nd Quarter". If 2027 holds only a file and empty months, 2027/01 is listed.
@@ -34,6 +30,7 @@
 7. **Unless I say `--anyway`, `-0` gives me no path from an incomplete survey.**
 8. **Nothing in or below a folder that a `keep-with` rule covers is listed,** nor is any folder
    above it.
+9. **The second order and going round only spare more:** no folder is newly listed because of them.
 
 ## Other rules
 - A folder that's spared by a marker, a keep rule or a series is spared with all its subfolders. One
@@ -44,9 +41,12 @@
   taken for content there, so the marker still spares the subfolders.
 - In a series, a member with only a marker counts as empty. One with an unreadable part and no
   content in sight may be empty or filled, so a folder is spared if either would spare it.
-- Members of a series are ordered by year (the first 19xx or 20xx, unless a date such as 20270108
-  comes before it), then by word, then by their other numbers from the left. A weekday counts as one
+- The usual order of a series is by year (the first 19xx or 20xx, unless a date such as 20270108
+  comes before it), then by word, then by the other numbers from the left. A weekday counts as one
   of those numbers, but last if it begins a name that has a year or a word, as in Fri 8 Jan.
+- The second order compares a name's numbers and listed words from right to left. A name whose first
+  number has four digits or more, counting leading zeros, has its usual place in both orders.
+- Members that tie for next are all spared.
 - A dangling link spares the folders up to its missing name, as its file may be yet to come.
 - After an incomplete survey, `-0` says that the paths were held back even if there were none.
 - A link through /proc/self can't be followed, and is reported so.

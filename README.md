@@ -37,8 +37,11 @@ unless you add `--anyway`.
   `new/` and `tmp/`, or a bare repository, with its `HEAD`, `objects/` and `refs/`.
 - Every folder that a surviving symbolic link leads into or passes through.
 - The empty members of a series of sibling folders, such as `2027-01`, `Week 9` or `March`, if at
-  least half of the series is filled. If less is, only the member after the last filled one. A
-  member that can't be read may be empty or filled, so both are allowed for.
+  least half of the series is filled. If less is, only the next member after the last filled one,
+  by each of two orders: the usual one, and one that reads a name from right to left, as
+  `31-01-2027` and `Dec-26` need. Where one listed word is all that counts, the order goes round, so
+  if nothing follows a filled `Dec`, the earliest empty month is spared. A member that can't be read
+  may be empty or filled, so both are allowed for.
 - A mount point, and anything with a part that can't be read.
 
 ## Your own rules
@@ -70,6 +73,8 @@ These are proved given the notes about each folder, and the folders that each li
   `keep-with` rule covers or a mount point, at any depth.
 - No folder is listed that's spared whole, or that's inside one. That's a folder that such a rule
   covers, one with a marker and no content, or an empty member of a series as described above.
+- In a series, the second order and going round spare each member that would be spared without them
+  (src/series.stet).
 - No link outside the listed branches needs any folder inside one.
 - Every other folder is in a listed branch, unless it's the top or lies above one that has to stay.
   So litter links that only need each other's folders spare nothing.
@@ -81,7 +86,8 @@ The proofs stop at these jobs, which are only tested:
 - Walking the disk and passing on every entry, knowing which folder holds it, and noticing mount
   points, changes during the walk and a top that's inside a kept folder.
 - Reading the rules, and whether a pattern matches a name. Each built-in rule has a test.
-- Reading a series' shape and a member's position from a folder's name.
+- Reading a series' shape and a member's place in each order from a folder's name, and whether it
+  goes round.
 - Finding the links, and the folders that each one needs.
 - Counting litter, choosing the reason that `--spared` gives, and printing paths and warnings.
 

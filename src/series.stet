@@ -21,8 +21,8 @@ pub fn find_awaited(tree: Tree, fills: [Fill], rules: Rules) -> List<Bool> {
       (all_series.get(key) else []) == members_before(tree, fills, key, id, rules)
     }
 
-    Label { shape, position } = read_label(folder.name, rules) else continue
-    member = Member { id, position, fill: fills[id] }
+    Label { shape, place } = read_label(folder.name, rules) else continue
+    member = Member { id, place, fill: fills[id] }
     all_series.get_or_insert((folder.parent, shape), []).push(member)
   }
 
@@ -69,11 +69,7 @@ pub spec fn is_awaited(tree: Tree, fills: [Fill], id: Int, rules: Rules) -> Bool
   folder = tree.folders[id]
   label = read_label(folder.name, rules) else return false
   members = members_before(tree, fills, (folder.parent, label.shape), tree.folders.size, rules)
-  is_awaited_among(members, Member {
-    id,
-    position: label.position,
-    fill: fills.get(id) else :empty,
-  })
+  is_awaited_among(members, Member { id, place: label.place, fill: fills.get(id) else :empty })
 }
 
 // Returns the folders before `end` that have this parent, and a name of this shape.
@@ -102,12 +98,15 @@ spec fn members_before(
   earlier = members_before(tree, fills, key, id, rules)
   label = read_label(tree.folders[id].name, rules) else return earlier
   if key != (tree.folders[id].parent, label.shape) { return earlier }
-  earlier + [Member { id, position: label.position, fill: fills.get(id) else :empty }]
+  earlier + [Member { id, place: label.place, fill: fills.get(id) else :empty }]
 }
 
 spec fn is_awaited_among(members: [Member], member: Member) -> Bool {
   member.fill is not :filled
-    and (may_be_half_filled(members, member) or may_be_next(members, member.position))
+    and (may_be_half_filled(members, member)
+      or may_be_next(members, :usual, member.position(:usual))
+      or may_be_next(members, :from_right, member.position(:from_right))
+      or may_come_round(members, member))
 }
 
 // Whether half of the series may be filled while this member is empty.
@@ -117,78 +116,157 @@ spec fn may_be_half_filled(members: [Member], member: Member) -> Bool {
 }
 
 // Whether the position is after all the filled members, and right after one that may be filled.
-spec fn may_be_next(members: [Member], position: Position) -> Bool {
-  is_after_filled(members, position) and any member in members {
-    member.fill is not :empty and follows(members, member.position, position)
+spec fn may_be_next(members: [Member], order: Order, position: Position) -> Bool {
+  is_after_filled(members, order, position) and any member in members {
+    member.fill is not :empty and follows(members, order, member.position(order), position)
   }
 }
 
-spec fn is_after_filled(members: [Member], position: Position) -> Bool {
-  every member in members { member.fill is not :filled or member.position < position }
+spec fn is_after_filled(members: [Member], order: Order, position: Position) -> Bool {
+  every member in members {
+    member.fill is not :filled or member.position(order) < position
+  }
 }
 
-spec fn follows(members: [Member], earlier: Position, later: Position) -> Bool {
-  earlier < later
-    and every member in members { member.position <= earlier or member.position >= later }
+spec fn follows(members: [Member], order: Order, earlier: Position, later: Position) -> Bool {
+  earlier < later and every member in members {
+    member.position(order) <= earlier or member.position(order) >= later
+  }
 }
 
-type Member { id: Id, position: Position, fill: Fill }
+// Whether this may be the earliest empty member, while another is filled that none comes after.
+spec fn may_come_round(members: [Member], member: Member) -> Bool {
+  member.place.goes_round
+    and has_no_empty_before(members, member)
+    and any last in members { last.id != member.id and is_filled_end(members, last) }
+}
+
+spec fn has_no_empty_before(members: [Member], member: Member) -> Bool {
+  every other in members {
+    other.fill is not :empty or member.place.usual <= other.place.usual
+  }
+}
+
+spec fn is_filled_end(members: [Member], last: Member) -> Bool {
+  last.fill is not :empty and every other in members { other.place.usual <= last.place.usual }
+}
+
+type Member { id: Id, place: Place, fill: Fill }
+
+fn Member.position(self, order: Order) -> Position {
+  match order {
+    :usual => @place.usual
+    :from_right => @place.from_right
+  }
+}
 
 // A series that's mostly empty may be young, as a year's folders are in January, so the next member
-// is spared even there.
+// is spared even there. Names can't settle which that is, so each way to find it spares one.
 fn awaited_members(members: [Member]) -> List<Id> {
   claim every id: Id {
     result.has(id)
       == any member in members { member.id == id and is_awaited_among(members, member) }
   }
 
+  // The second order and going round only spare more.
+  claim every member in members {
+    if member.fill is not :filled
+        and (may_be_half_filled(members, member)
+          or may_be_next(members, :usual, member.place.usual)) {
+      result.has(member.id)
+    }
+  }
+
   most_filled = members.count(member => member.fill is not :empty)
-  next = next_positions(members)
+  next = next_positions(members, :usual)
+  next_from_right = next_positions(members, :from_right)
+  ends = filled_ends(members)
+  start = first_empty(members)
+  prove every member in members {
+    comes_round(member, ends, start) == may_come_round(members, member)
+  } by {
+    earliest_if_first(members, start, member)
+  }
+
   members
     .filter(member => {
       is_half_filled = 2 * (most_filled - Int(member.fill is not :empty)) >= members.size
-      member.fill is not :filled and (is_half_filled or next.has(member.position))
+      is_next = next.has(member.place.usual)
+        or next_from_right.has(member.place.from_right)
+        or comes_round(member, ends, start)
+      member.fill is not :filled and (is_half_filled or is_next)
     })
     .map(member => member.id)
 }
 
-// Returns each position that may be the first after the last filled member.
-fn next_positions(members: [Member]) -> Set<Position> {
+fn comes_round(member: Member, ends: [Member], start: Position?) -> Bool {
+  member.place.goes_round
+    and (start is not some(first) or member.place.usual <= first)
+    and ends.any(last => last.id != member.id)
+}
+
+// Returns the members that may be filled, and that none comes after.
+fn filled_ends(members: [Member]) -> List<Member> {
+  claim every last in result { members.has(last) and is_filled_end(members, last) }
+  claim every last in members { result.has(last) or not is_filled_end(members, last) }
+
+  end = members.map(member => member.place.usual).max()
+  members.filter(member => member.fill is not :empty and member.place.usual == end)
+}
+
+fn first_empty(members: [Member]) -> Position? {
+  claim if result is some(first) {
+    any member in members { member.fill is :empty and member.place.usual == first }
+  }
+
   claim every member in members {
-    result.has(member.position) == may_be_next(members, member.position)
+    member.fill is not :empty or (result is some(first) and first <= member.place.usual)
   }
 
-  latest = members.filter(member => member.fill is :filled).map(member => member.position).max()
+  members.filter(member => member.fill is :empty).map(member => member.place.usual).min()
+}
+
+// Returns each position that may be the first after the last filled member.
+fn next_positions(members: [Member], order: Order) -> Set<Position> {
+  claim every member in members {
+    result.has(member.position(order)) == may_be_next(members, order, member.position(order))
+  }
+
+  latest =
+    members.filter(member => member.fill is :filled).map(member => member.position(order)).max()
   prove every member in members {
-    is_after_filled(members, member.position)
-      == (latest is not some(last) or last < member.position)
+    is_after_filled(members, order, member.position(order))
+      == (latest is not some(last) or last < member.position(order))
   }
 
-  positions = sorted_positions(members)
+  positions = sorted_positions(members, order)
 
   var found = Set<Position>()
   for at, earlier in members {
     invariant every member in members {
-      found.has(member.position)
-        == (is_after_filled(members, member.position) and any i in 0..at {
-          members[i].fill is not :empty and follows(members, members[i].position, member.position)
+      found.has(member.position(order))
+        == (is_after_filled(members, order, member.position(order)) and any i in 0..at {
+          members[i].fill is not :empty
+            and follows(members, order, members[i].position(order), member.position(order))
         })
     }
 
     if earlier.fill is :empty { continue }
-    next = first_after(positions, earlier.position)
+    next = first_after(positions, earlier.position(order))
     prove if next is some(first) {
-      earlier.position < first and any member in members { member.position == first }
+      earlier.position(order) < first and any member in members { member.position(order) == first }
     }
 
     prove every member in members {
-      member.position <= earlier.position or (next is some(first) and first <= member.position)
+      member.position(order) <= earlier.position(order)
+        or (next is some(first) and first <= member.position(order))
     }
 
     prove every member in members {
-      follows(members, earlier.position, member.position) == (next == member.position)
+      follows(members, order, earlier.position(order), member.position(order))
+        == (next == member.position(order))
     } by {
-      follows_if_first(members, earlier.position, next, member)
+      follows_if_first(members, order, earlier.position(order), next, member)
     }
 
     if next is some(position) and (latest is not some(last) or last < position) {
@@ -199,14 +277,14 @@ fn next_positions(members: [Member]) -> Set<Position> {
   found
 }
 
-fn sorted_positions(members: [Member]) -> List<Position> {
+fn sorted_positions(members: [Member], order: Order) -> List<Position> {
   claim is_ascending(result)
-  claim every member in members { result.has(member.position) }
+  claim every member in members { result.has(member.position(order)) }
   claim every position in result {
-    any member in members { member.position == position }
+    any member in members { member.position(order) == position }
   }
 
-  members.map(member => member.position).sorted()
+  members.map(member => member.position(order)).sorted()
 }
 
 fn first_after(positions: [Position], earlier: Position) -> Position? {
@@ -229,16 +307,23 @@ fn number(digits: Str) -> Number {
   (significant.size, significant)
 }
 
+type Order = usual | from_right
+
+// A name's position in each order, and whether the start of its series comes after the end.
+type Place { usual: Position, from_right: Position, goes_round: Bool }
+
 // `shape` is the name with a slot for each part that counts. Slots are marked by slashes, which no
 // name has.
-type Label { shape: Text, position: Position }
+type Label { shape: Text, place: Place }
 
 // Returns none if nothing in the name counts.
 fn read_label(name: Str, rules: Rules) -> Label? {
   var shape = "", counters = List<Counter>(), has_year = false
+  var first_digits: Int? = none
   for token in tokens(name) {
     if token[0].is_digit() {
       shape += "//"
+      first_digits = first_digits else token.size
       is_year = not has_year and token.size == 4 and begins_with_year(token)
       counters.push(Counter { unit: if is_year { :year } else { :other }, value: number(token) })
       has_year = has_year or begins_with_year(token)  // After 20270108, 1930 is a time.
@@ -260,12 +345,17 @@ fn read_label(name: Str, rules: Rules) -> Label? {
 
   if counters.is_empty() { return none }
 
+  reversed = counters.reversed().map(counter => counter.value)
+
   // A weekday counts last before a date, as in "Fri 8 Jan", but not in "Fri 0900".
   if counters.any(counter => counter.unit is :year | :word) {
     counters.sort_by(counter => Int(counter.unit))
   }
 
-  Label { shape, position: counters.map(counter => counter.value) }
+  usual = counters.map(counter => counter.value)
+  from_right = if first_digits is some(size) and size >= 4 { usual } else { reversed }
+  goes_round = counters.size == 1 and first_digits is none
+  Label { shape, place: Place { usual, from_right, goes_round } }
 }
 
 // The largest unit comes first, so that "31 Dec 2026" is before "1 Jan 2027".

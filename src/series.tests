@@ -38,13 +38,16 @@ test "the year counts first, and only a number from 1900 to 2099 is one" {
   expect awaited("12-1998", "11-1998,01-1999,02-1999") == "01-1999"
   expect awaited("Dec 2026", "Nov 2026,Jan 2027,Feb 2027") == "Jan 2027"
   number = each("20", "200", "1899", "2100", "20270")
-  expect awaited("1-{number}", "0-{number},2-{number},3-{number},2-7") == "2-7"
+  expect awaited("1-{number}", "0-{number},2-{number},3-{number},2-7") == "2-{number},2-7"
+  year = each(1900, 1999, 2000, 2099)
+  expect awaited("1-{year}", "0-{year},2-{year},3-{year},2-7") == "2-{year}"
 }
 
 test "a weekday doesn't outrank the date or the week beside it" {
   expect awaited("2027-01-04 Mon", "2027-01-03 Sun,2027-01-05 Tue,2027-01-11 Mon")
     == "2027-01-05 Tue"
-  expect awaited("Week 2 Mon", "Week 1 Tue,Week 2 Tue,Week 3 Mon") == "Week 2 Tue"
+  expect awaited("Week 2 Mon", "Week 1 Tue,Week 2 Tue,Week 3 Mon")
+    == "Week 2 Tue,Week 3 Mon"  // The second is next from right to left.
 }
 
 test "a timetable's weekday outranks its times" {
@@ -82,7 +85,7 @@ test "dated names form a series in the order of the calendar" {
       names = dated_names(date, clock)
       labels = names.filter_map(name => read_label(name, list))
       for at, before in previous {
-        is_later = labels[at].shape == before.shape and labels[at].position > before.position
+        is_later = labels[at].shape == before.shape and labels[at].place.usual > before.place.usual
         expect (names[at], is_later) == (names[at], true)
       }
 
@@ -156,7 +159,81 @@ test "words go round, and numbers don't" {
   expect awaited("Nov,Dec,Jan,2011", "Feb,Mar,Apr,May,2009,2010") == "Feb"
 }
 
-test "members that tie for next are both spared" { expect awaited("1", "2,02,3") == "2,02" }
+test "only a lone word goes round, and it may be the user's" {
+  expect awaited("Dec 1", "Jan 1,Feb 1") == "" and awaited("Sun Dec", "Mon Jan,Mon Feb") == ""
+  seasons = rules.parse("series spring summer autumn winter")
+  expect awaited("winter", "autumn,spring,summer", seasons) == "spring"
+}
+
+test "a first number of four digits or more keeps a name in the usual order" {
+  expect awaited("100-1", "100-2,101-1,101-2") == "100-2,101-1"
+  start = each("010", "310", "3100")
+  expect awaited("v{start}0-1", "v{start}0-2,v{start}1-1,v{start}1-2") == "v{start}0-2"
+  expect awaited("Jan 2027", "Feb 2027,Jan 2028,Feb 2028") == "Feb 2027"
+}
+
+test "members that tie for next are all spared" {
+  expect awaited("1", "2,02,3") == "2,02"
+  expect awaited("31-1", "1-2,01-02,2-2") == "1-2,01-02"
+  expect awaited("Dec", "Jan,January,Feb") == "Jan,January"
+}
+
+// A name, and its rank in each order, worked out by hand.
+type Ranked { name: Text, ranks: [Int; 2], is_filled: Bool }
+
+// What README.md says of one series.
+fn model(members: [Ranked], is_one_word: Bool) -> List<Text> {
+  (filled, empty) = (members.filter(m => m.is_filled), members.filter(m => not m.is_filled))
+  var spared = Set<Text>()
+  for order in 0..2 {
+    last = filled.map(m => m.ranks[order]).max() else return []
+    later = empty.filter(m => m.ranks[order] > last)
+    waiting = if later.is_empty() and is_one_word { empty } else { later }
+    next = waiting.map(m => m.ranks[order]).min()
+    spared.extend(waiting.filter(m => m.ranks[order] == next).map(m => m.name))
+  }
+
+  empty.map(m => m.name).filter(name => 2 * filled.size >= members.size or spared.has(name))
+}
+
+test "a series matches the model, whichever members are there and whichever are filled" {
+  (names, usual, from_right, is_one_word) = each(
+    (
+      "Mar Dec Jan December Feb January Nov",
+      [3, 12, 1, 12, 2, 1, 11],
+      [3, 12, 1, 12, 2, 1, 11],
+      true,
+    ),
+    ("3 12 1 012 2 01 11", [3, 12, 1, 12, 2, 1, 11], [3, 12, 1, 12, 2, 1, 11], false),
+    (
+      "Dec-26 Jan-27 Jan-26 Feb-27 Dec-27 January-27 Feb-2027",
+      [4, 2, 1, 3, 5, 2, 6],
+      [2, 3, 1, 4, 5, 3, 6],
+      false,
+    ),
+    (
+      "31-1-2027 1-2-2027 2-2-2027 1-1-2028 2027-2-1 2027-1-2 2-1-27",
+      [5, 2, 4, 6, 3, 2, 1],
+      [3, 4, 5, 6, 4, 2, 1],
+      false,
+    ),
+  )
+  list = rules.defaults()
+  for choice in 0..3.pow(7) {
+    var members = List<Ranked>()
+    for at, name in names.words().list() {
+      state = choice / 3.pow(at) % 3
+      if state > 0 {
+        members.push(Ranked { name, ranks: [usual[at], from_right[at]], is_filled: state == 2 })
+      }
+    }
+
+    filled = members.filter(m => m.is_filled).map(m => m.name).join(",")
+    empty = members.filter(m => not m.is_filled).map(m => m.name).join(",")
+    expect (filled, empty, awaited(filled, empty, list))
+      == (filled, empty, model(members, is_one_word).join(","))
+  }
+}
 
 test "a number may be of any length" {
   huge = "9".repeat(40)

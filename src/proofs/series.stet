@@ -15,7 +15,7 @@ spec fn is_member(
   rules: Rules,
 ) -> Bool {
   key_of(tree, member.id, rules) == key
-    and read_label(tree.folders[member.id].name, rules)?.position == member.position
+    and read_label(tree.folders[member.id].name, rules)?.place == member.place
     and member.fill == (fills.get(member.id) else :empty)
 }
 
@@ -25,15 +25,34 @@ spec fn is_ascending(positions: [Position]) -> Bool {
   }
 }
 
-proof fn follows_if_first(members: [Member], earlier: Position, next: Position?, later: Member) {
+proof fn follows_if_first(
+  members: [Member],
+  order: Order,
+  earlier: Position,
+  next: Position?,
+  later: Member,
+) {
   require members.has(later)
   require if next is some(first) {
-    earlier < first and any member in members { member.position == first }
+    earlier < first and any member in members { member.position(order) == first }
   }
 
   require every member in members {
-    member.position <= earlier or (next is some(first) and first <= member.position)
+    member.position(order) <= earlier or (next is some(first) and first <= member.position(order))
   }
 
-  claim follows(members, earlier, later.position) == (next == later.position)
+  claim follows(members, order, earlier, later.position(order)) == (next == later.position(order))
+}
+
+proof fn earliest_if_first(members: [Member], start: Position?, member: Member) {
+  require if start is some(first) {
+    any other in members { other.fill is :empty and other.place.usual == first }
+  }
+
+  require every other in members {
+    other.fill is not :empty or (start is some(first) and first <= other.place.usual)
+  }
+
+  claim (start is not some(first) or member.place.usual <= first)
+    == has_no_empty_before(members, member)
 }
