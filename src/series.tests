@@ -235,6 +235,11 @@ test "a series matches the model, whichever members are there and whichever are 
   }
 }
 
+test "ordinals make a series" {
+  expect awaited("1st Quarter,2nd Quarter", "3rd Quarter,4TH Quarter,5ths Quarter")
+    == "3rd Quarter,4TH Quarter"
+}
+
 test "a number may be of any length" {
   huge = "9".repeat(40)
   expect awaited(huge, "0,1{huge},2{huge}") == "1{huge}"
