@@ -240,6 +240,27 @@ test "ordinals make a series" {
     == "3rd Quarter,4TH Quarter"
 }
 
+test "an ordinal is read just as its number is, wherever it stands" {
+  list = rules.defaults()
+  for ending in ["st", "nd", "rd", "th", "ST", "Nd", "rD", "TH"] {
+    for before in ["", "Q", "Jan ", "Fri 8-"] {
+      for after in ["", " Quarter", "_Jan 27", ".2027", " th"] {
+        for digits in ["1", "02", "113", "2027"] {
+          name = "{before}{digits}{ending}{after}"
+          expect (name, read_label(name, list))
+            == (name, read_label("{before}{digits}{after}", list))
+        }
+      }
+    }
+  }
+}
+
+test "an ordinal's ending follows its number directly, and ends a word" {
+  expect awaited("1", "2 nd,2-nd,2nds,2ndé,2nd\u{303},2n,2ndnd,nd2") == ""
+  expect awaited("Jan", "Febst,Feb st") == ""
+  expect awaited("1st9", "1st8,2nd1,20,3rd1") == "2nd1"
+}
+
 test "a number may be of any length" {
   huge = "9".repeat(40)
   expect awaited(huge, "0,1{huge},2{huge}") == "1{huge}"
