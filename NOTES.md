@@ -4,8 +4,8 @@
 - **How full is an "otherwise filled" series?** Taken as at least half of its members. In an emptier
   one the member after the last filled one is still spared, so that February is safe in January.
 - **What makes a series?** Taken as siblings whose names differ only in numbers or listed words. So
-  "New folder (3)" is spared beside a filled "New folder (2)", and "3rd Quarter" is listed beside a
-  filled "2nd Quarter". If 2027 holds only a file and empty months, 2027/01 is listed.
+  "New folder (3)" is spared beside a filled "New folder (2)".
+  If 2027 holds only a file and empty months, 2027/01 is listed.
 - **Is everything in a thumbnail cache litter?** Taken as yes, even a document that was saved there.
   So is any file whose name begins with `._`. Neither is looked into.
 - **Does what's above the surveyed folder count?** Only a keep rule does. A marker or a series up
@@ -46,6 +46,8 @@
   of those numbers, but last if it begins a name that has a year or a word, as in Fri 8 Jan.
 - The second order compares a name's numbers and listed words from right to left. A name whose first
   number has four digits or more, counting leading zeros, has its usual place in both orders.
+- A number that's followed directly by st, nd, rd or th, in either case and with no further letter,
+  counts as that number alone, even if a `series` line lists those letters.
 - Members that tie for next are all spared.
 - A dangling link spares the folders up to its missing name, as its file may be yet to come.
 - After an incomplete survey, `-0` says that the paths were held back even if there were none.

@@ -36,9 +36,9 @@ unless you add `--anyway`.
 - A folder that directly holds all that a `keep-with` rule lists, such as a Maildir, with its `cur/`,
   `new/` and `tmp/`, or a bare repository, with its `HEAD`, `objects/` and `refs/`.
 - Every folder that a surviving symbolic link leads into or passes through.
-- The empty members of a series of sibling folders, such as `2027-01`, `Week 9` or `March`, if at
-  least half of the series is filled. If less is, only the next member after the last filled one,
-  by each of two orders: the usual one, and one that reads a name from right to left, as
+- The empty members of a series of sibling folders, such as `2027-01`, `Week 9`, `3rd Quarter` or
+  `March`, if at least half of the series is filled. If less is, only the next member after the last
+  filled one, by each of two orders: the usual one, and one that reads a name from right to left, as
   `31-01-2027` and `Dec-26` need. Where one listed word is all that counts, the order goes round, so
   if nothing follows a filled `Dec`, the earliest empty month is spared. A member that can't be read
   may be empty or filled, so both are allowed for.

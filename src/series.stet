@@ -320,7 +320,9 @@ type Label { shape: Text, place: Place }
 fn read_label(name: Str, rules: Rules) -> Label? {
   var shape = "", counters = List<Counter>(), has_year = false
   var first_digits: Int? = none
-  for token in tokens(name) {
+  pieces = tokens(name)
+  for at, token in pieces {
+    if at > 0 and pieces[at - 1][0].is_digit() and is_ordinal_ending(token) { continue }
     if token[0].is_digit() {
       shape += "//"
       first_digits = first_digits else token.size
@@ -366,6 +368,8 @@ type Counter { unit: Unit, value: Number }
 fn begins_with_year(digits: Str) -> Bool {
   (digits.size is 4 | 6 | 8) and (digits.starts_with("19") or digits.starts_with("20"))
 }
+
+fn is_ordinal_ending(letters: Str) -> Bool { letters is "st" | "nd" | "rd" | "th" }
 
 type CharKind = digit | letter | other
 
