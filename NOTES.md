@@ -1,21 +1,7 @@
 # Notes
 
 ## Open questions
-- **How full is an "otherwise filled" series?** Taken as at least half of its members. In an emptier
-  one the member after the last filled one is still spared, so that February is safe in January.
-- **What makes a series?** Taken as siblings whose names differ only in numbers or listed words. So
-  "New folder (3)" is spared beside a filled "New folder (2)".
-  If 2027 holds only a file and empty months, 2027/01 is listed.
-- **Is everything in a thumbnail cache litter?** Taken as yes, even a document that was saved there.
-  So is any file whose name begins with `._`. Neither is looked into.
-- **Does what's above the surveyed folder count?** Only a keep rule does. A marker or a series up
-  there spares nothing, and a survey that starts at or in a cache takes its files for content.
-- **Is a link content?** Taken as yes, even if it dangles, unless a litter rule covers it. A link
-  that's litter goes with its branch, so it spares nothing unless its own folder stays.
-- **Can the surveyed folder itself be listed?** Taken as no, since its siblings and the links to it
-  aren't surveyed. If it's all hollow, its subfolders are listed.
-- **Are shortcuts links?** Taken as no. Windows .lnk files, Mac aliases and .desktop files are
-  content, and where they point isn't read.
+None.
 
 ## Rules that must always hold
 1. **Nothing of mine is in a listed branch.** It holds only folders and litter. An empty file is
@@ -33,12 +19,28 @@
 9. **The second order and going round only spare more:** no folder is newly listed because of them.
 
 ## Other rules
+- The surveyed folder itself is never listed, since its siblings and the links to it aren't
+  surveyed. If it's all hollow, its subfolders are listed.
+- Above the surveyed folder, only a name that a keep rule matches counts. A marker, a series or a
+  `keep-with` rule spares nothing from up there, and a survey that starts at or in a cache takes its
+  files for content.
+- Every file or link in a thumbnail cache is litter, even a document that was saved there. So is any
+  file whose name begins with `._`. Neither is looked into.
+- A link is content, even if it dangles, unless a litter rule covers it. A link that's litter goes
+  with its branch, so it spares nothing unless its own folder stays.
+- Shortcuts aren't links. Windows .lnk files, Mac aliases and .desktop files are content, and where
+  they point isn't read.
 - A folder that's spared by a marker, a keep rule or a series is spared with all its subfolders. One
   that's spared by a link or as a mount point isn't, so a hollow subfolder of it is listed.
-- For `keep-with`, litter and markers count like other files, a link is never a folder, and one entry
-  may match several patterns. An entry whose kind can't be read counts as either kind.
+- For `keep-with`, litter and markers count like other files, a link is never a folder, and one
+  entry may match several patterns. An entry whose kind can't be read counts as either kind.
 - A marker in a folder that has content at any depth spares nothing more. An unreadable part isn't
   taken for content there, so the marker still spares the subfolders.
+- A series is siblings whose names differ only in numbers or listed words. So "New folder (3)" is
+  spared beside a filled "New folder (2)". If 2027 holds only a file and empty months, 2027/01 is
+  listed.
+- A series is "otherwise filled" if at least half of its members are. In an emptier one the next
+  member is still spared, so that February is safe in January.
 - In a series, a member with only a marker counts as empty. One with an unreadable part and no
   content in sight may be empty or filled, so a folder is spared if either would spare it.
 - The usual order of a series is by year (the first 19xx or 20xx, unless a date such as 20270108

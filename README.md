@@ -33,8 +33,8 @@ unless you add `--anyway`.
 
 ## What's spared
 - A folder with a keep marker, such as `.keep`, or that a keep rule names, such as `.git`.
-- A folder that directly holds all that a `keep-with` rule lists, such as a Maildir, with its `cur/`,
-  `new/` and `tmp/`, or a bare repository, with its `HEAD`, `objects/` and `refs/`.
+- A folder that directly holds all that a `keep-with` rule lists, such as a Maildir, with its
+  `cur/`, `new/` and `tmp/`, or a bare repository, with its `HEAD`, `objects/` and `refs/`.
 - Every folder that a surviving symbolic link leads into or passes through.
 - The empty members of a series of sibling folders, such as `2027-01`, `Week 9`, `3rd Quarter` or
   `March`, if at least half of the series is filled. If less is, only the next member after the last
@@ -43,6 +43,20 @@ unless you add `--anyway`.
   if nothing follows a filled `Dec`, the earliest empty month is spared. A member that can't be read
   may be empty or filled, so both are allowed for.
 - A mount point, and anything with a part that can't be read.
+
+## Limits
+- A young series, which is one that's less than half filled, spares only its next member by each
+  order. With only `Jan` filled, `Mar` to `Dec` are listed.
+- Both orders get some dates wrong, and then even the next member of a young series can be listed:
+  - the month, the day and a two-digit year, once the series spans two years, as in `12-31-26`
+  - the day first, with a time or a weekday after the date, as in `31-01-2027 0900`
+  - digits that run together and don't begin with the year, as in `31012027`
+  - no year, across New Year, as in `31 Dec`, `12` or `Week 52`, since numbers never go round.
+- Anything that's saved in a thumbnail cache, such as `@eaDir`, is litter, even a document. Only a
+  keep rule or marker saves it.
+- Little above the surveyed folder counts: just a folder's name that a keep rule matches. Markers,
+  series, links and `keep-with` rules aren't looked for there, so survey a whole mailbox or
+  repository, and not a folder inside one.
 
 ## Your own rules
 Litter, keep rules and the words of a series come from [one list](src/default.rules). To edit it:
@@ -73,8 +87,8 @@ These are proved given the notes about each folder, and the folders that each li
   `keep-with` rule covers or a mount point, at any depth.
 - No folder is listed that's spared whole, or that's inside one. That's a folder that such a rule
   covers, one with a marker and no content, or an empty member of a series as described above.
-- In a series, the second order and going round spare each member that would be spared without them
-  (src/series.stet).
+- A member of a series that's spared without the second order and going round is still spared with
+  them (src/series.stet).
 - No link outside the listed branches needs any folder inside one.
 - Every other folder is in a listed branch, unless it's the top or lies above one that has to stay.
   So litter links that only need each other's folders spare nothing.
