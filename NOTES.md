@@ -1,7 +1,11 @@
 # Notes
 
 ## Open questions
-None.
+1. A link outside .hollow may lead through it and back into the tree. The ticket says that nothing in
+   .hollow spares anything, but rule 3 says that no surviving link breaks. Rule 3 is kept, so such a
+   link is followed. If it can't be followed in there, it ends, and the survey is still complete.
+2. Some drives, such as exFAT and many SMB mounts, can't give a batch to its maker alone. Should
+   `--clear` go ahead there? For now it moves nothing, and exits with 2.
 
 ## Rules that must always hold
 1. **Nothing of mine is in a listed branch.** It holds only folders and litter. An empty file is
@@ -12,11 +16,15 @@ None.
    otherwise filled series.
 5. **Each hollow branch is listed once, whole.** None lies inside another, none is missed, and the
    one with the most pointless clicks comes first.
-6. **The survey changes nothing** on the drive.
-7. **Unless I say `--anyway`, `-0` gives me no path from an incomplete survey.**
+6. **Without `--clear`, `--undo` or `--restore`, nothing on the drive changes.**
+7. **Unless I say `--anyway`, an incomplete survey gives `-0` no path, and `--clear` moves nothing.**
 8. **Nothing in or below a folder that a `keep-with` rule covers is listed,** nor is any folder
    above it.
 9. **The second order and going round only spare more:** no folder is newly listed because of them.
+10. **Clearing loses nothing.** Nothing of mine is deleted or overwritten, and even if a run is
+    killed or two run at once, each branch is whole, in its place or held where I can put it back.
+11. **Only listed branches are cleared, and nothing outside FOLDER changes,** whatever someone has
+    planted in .hollow.
 
 ## Other rules
 - The surveyed folder itself is never listed, since its siblings and the links to it aren't
@@ -67,3 +75,23 @@ None.
 - Branches with equal clicks are in the order of a walk that takes names in byte order.
 - The report shows control characters, backslashes and bytes that aren't UTF-8 as `\xhh`. A
   warning shows a control character as `\u{h}`.
+- Only the exact name .hollow is special. A survey that starts at or in one counts one folder.
+- A new .hollow gets FOLDER's group and permissions, so that whoever may change FOLDER may clear too.
+- A batch's name is a number from 1 up, of any length, with no leading zero. Anything in .hollow with
+  such a name counts toward the next number, but only a real folder is a batch.
+- Another user's batch is passed over with a note on standard error, even by root, since it may have
+  been planted. That doesn't change the exit code, and `--undo` takes my own newest batch.
+- A batch of mine that can't be read is named on standard error, and the exit code is 1. `--undo`
+  stops at it, and `--held` and `--restore` go on.
+- A batch that a killed run left with no branch is passed over, and `--undo` and `--restore` remove
+  it. A batch or a .hollow with anything else in it is never removed.
+- All four options exit with 2, before any survey, if .hollow isn't a real folder. So does `--clear`
+  if it can't make a batch.
+- A branch is also left if it has gained a folder that a keep or `keep-with` rule covers, or another
+  disk. One that has only gained plain folders or litter is cleared.
+- A left branch's links are those that the survey saw there, and those that it has when it's left.
+- If a branch can't be put straight back, it stays held and is named, but doesn't count as cleared.
+- A run that clears or puts back waits for any other such run on the same FOLDER.
+- `--restore` follows the links in PATH, but stops at one that stands where a held branch was, or
+  above or below there, if PATH then names a held branch.
+- `--held`, `--undo` and `--restore` read no rules, and ignore `--rules`.
