@@ -4,6 +4,7 @@ import file_details
 import io
 import system
 import unix { Metadata }
+import ./rules { holding_name }
 import ./tree { Id, Tree, top }
 
 // Linux gives up on a path after following this many links.
@@ -50,7 +51,8 @@ type Place = surveyed(Id) | elsewhere(Text)
 type Step = folder(Place, Identity) | link(target: Text) | end
 
 // Calls `visit` with each surveyed folder that the link enters, even if it dangles or loops. Fails
-// if the link goes where this user can't look, after visiting the folders up to there.
+// if the link goes where this user can't look, after visiting the folders up to there. Inside a
+// .hollow, whose batches are private, it just ends instead.
 pub fn Tracer.follow(self, link: Link, visit: fn(Id)) {
   var place = Place.surveyed(link.holder), step = Step.link(link.target)
   var names_left = List<Text>(), links_followed = 0
@@ -74,7 +76,17 @@ pub fn Tracer.follow(self, link: Link, visit: fn(Id)) {
     }
 
     name = names_left.pop() else return
-    step = @look_up(place, name)
+    step = @look_up(place, name) catch e {
+      if not @is_in_holding(place) { fail e }
+      Step.end
+    }
+  }
+}
+
+fn Tracer.is_in_holding(self, place: Place) -> Bool {
+  match place {
+    :surveyed(id) => @tree.folders[id].name == holding_name
+    :elsewhere(path) => path.split('/').has(holding_name)
   }
 }
 

@@ -4,6 +4,9 @@ import unicode
 
 const default_bytes: [u8] = embed "default.rules"
 
+// Cleared branches are held in a folder of this name, which every list of rules keeps.
+pub const holding_name: Str = ".hollow"
+
 pub type Rules {
   litter_files: List<Pattern> = [],
   litter_folders: List<Pattern> = [],
@@ -44,7 +47,10 @@ pub fn parse(text: Str) -> Rules {
 pub fn Rules.is_litter(self, name: Str) -> Bool { any_matches(@litter_files, name) }
 pub fn Rules.is_cache(self, name: Str) -> Bool { any_matches(@litter_folders, name) }
 pub fn Rules.is_marker(self, name: Str) -> Bool { any_matches(@markers, name) }
-pub fn Rules.keeps_folder(self, name: Str) -> Bool { any_matches(@kept_folders, name) }
+
+pub fn Rules.keeps_folder(self, name: Str) -> Bool {
+  name == holding_name or any_matches(@kept_folders, name)
+}
 
 pub fn Part.matches(self, name: Str, is_folder: Bool) -> Bool {
   is_folder == @is_folder and @pattern.matches(unicode.nfc(name))

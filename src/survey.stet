@@ -7,7 +7,7 @@ import unix { FileInfo, Metadata }
 import ./entries { File }
 import ./layouts { Entry, Finder }
 import ./links { Identity, Link, Tracer }
-import ./rules { Rules }
+import ./rules { Rules, holding_name }
 import ./tree { Facts, Id, Need, Tree, top }
 
 pub type Attempt = read | follow
@@ -63,15 +63,17 @@ pub fn run(path: Path, rules: Rules) -> Survey {
   is_kept = real_path.split('/').any(name => name != "" and rules.keeps_folder(name))
   walker.tree.note(top, facts => facts.is_kept_by_rule = is_kept)
 
-  file_trees.walk_in(folder, entry => {
-    walker.record(entry)
-    :enter
-  })
+  if not real_path.split('/').has(holding_name) {
+    file_trees.walk_in(folder, entry => {
+      walker.record(entry)
+      if entry.name == holding_name.bytes { :skip } else { :enter }
+    })
 
-  prove walker.problems.is_empty() == (Walker.visit never failed)
-  walker.note_unfinished()
-  walker.recheck_top(metadata) catch e {
-    walker.problems.push(Problem { attempt: :read, path: "", reason: e.reason })
+    prove walker.problems.is_empty() == (Walker.visit never failed)
+    walker.note_unfinished()
+    walker.recheck_top(metadata) catch e {
+      walker.problems.push(Problem { attempt: :read, path: "", reason: e.reason })
+    }
   }
 
   walker.follow_links(real_path)
@@ -195,7 +197,7 @@ fn Walker.add_folder(edit self, entry: WalkEntry) {
   @identities.push(identity)
   @trail.truncate(entry.depth)
   @trail.push(id)
-  @unfinished.add(id)
+  if name != holding_name { @unfinished.add(id) }  // The walk doesn't enter that one.
 }
 
 // Takes a second look at a folder, once all that's in it has been visited. Only one that may be
