@@ -1,0 +1,143 @@
+// Keeps cleared branches in FOLDER/.hollow. A batch is a private folder there:
+//
+//     .hollow/7/old-paths.json   where each branch came from, in the order of the table
+//     .hollow/7/branches/0       the first of those branches, while it's held
+//
+// The paths are saved before any branch moves, and never change. A branch is held just if its slot
+// in branches/ is taken. So one rename clears it or puts it back, and a kill needs no repair.
+import file_details
+import io
+import json { Json }
+import unix { Metadata, Process }
+import ./rules { holding_name }
+
+const index_name: Str = "old-paths.json"
+const slots_name: Str = "branches"
+
+// A batch's name. It stays in digits, since anyone may have planted one that no Int can hold.
+pub type Number = Text where is_number(it)
+
+// A path below FOLDER that a survey could list.
+pub type OldPath = Text where is_listable(it)
+
+// A branch's position in its batch.
+pub type Slot = Size
+
+data Index { paths: List<OldPath> }
+Index is Json { is_saved = true }
+
+pub data NotPrivate {}
+
+pub type Batch { pub readonly number: Number, pub readonly paths: List<OldPath>, slots: io.Folder }
+
+// Whether there's a .hollow. Fails if something other than a real folder has its name.
+pub fn exists(top: io.Folder) -> Bool {
+  found = top.stat(holding_name) else return false
+  if found.kind is not :folder { fail top.error(holding_name, :not_folder) }
+  true
+}
+
+// Returns the numbers that are taken, with the highest first.
+pub fn numbers(top: io.Folder) -> List<Number> {
+  if not exists(top) { return [] }
+
+  taken = top.list_names(holding_name).filter_map(name => Number.of(name))
+  taken.sorted_by(number => (number.size, number[..])).reversed()
+}
+
+// Makes the next batch, with an empty slot for each path.
+pub fn create(top: io.Folder, paths: [OldPath]) -> Batch {
+  number = after(numbers(top).first())
+  fill(top, number, paths) catch e {
+    tidy(top, number) catch _ {}  // The first failure is the one to report.
+    fail e
+  }
+}
+
+fn fill(top: io.Folder, number: Number, paths: [OldPath]) -> Batch {
+  if not exists(top) { make_holding(top) }
+
+  top.make_folders(path_of(number), mode: 0o700)
+  folder = top.subfolder(path_of(number))
+  metadata = file_details.metadata_of(folder)
+  if not is_mine(metadata) or (metadata.mode & 0o077) != 0 { fail NotPrivate {} }
+
+  folder.make_folders(slots_name, mode: 0o700)
+  slots = folder.subfolder(slots_name)
+  index = folder.create_new(index_name, replacing: none, mode: 0o600)
+  index.add(json.encode(Index { paths }))
+  index.sync()
+  folder.sync()
+  Batch { number, paths, slots }
+}
+
+// Whoever may change FOLDER may add a batch of their own, whatever this user's umask is.
+fn make_holding(top: io.Folder) {
+  top.make_folders(holding_name)
+  made = top.subfolder(holding_name)
+
+  // Someone may have just renamed a private folder to this name.
+  if made.list_names().is_empty() and file_details.copy_permissions(top, made) {
+    file_details.set_metadata(made, mode: file_details.metadata_of(top).mode | 0o700)
+  }
+}
+
+pub fn Batch.take_in(self, top: io.Folder, slot: Slot) {
+  top.rename_new(@paths[slot], "{slot}", durable: false, into: @slots)
+}
+
+pub fn Batch.put_back(self, top: io.Folder, slot: Slot) {
+  @slots.rename_new("{slot}", @paths[slot], durable: false, into: top)
+}
+
+pub fn Batch.holds(self, slot: Slot) -> Bool { @slots.exists("{slot}") }
+pub fn Batch.open_branch(self, slot: Slot) -> io.Folder { @slots.subfolder("{slot}") }
+
+// Makes the moves of these branches durable, in either direction.
+pub fn Batch.sync(self, top: io.Folder, moved: [Slot]) {
+  top.sync_all(Set.of(moved.map(slot => parent_of(@paths[slot]))).keys())
+  @slots.sync()
+}
+
+// Removes the batch if it's mine and is emptied, and then .hollow if that's empty.
+pub fn tidy(top: io.Folder, number: Number) {
+  found = file_details.metadata_in(top, path_of(number))
+  if found is some(metadata) and metadata.kind is :folder and is_mine(metadata) {
+    remove_index_if_unused(top.subfolder(path_of(number)))
+    _ = top.remove_folder_if_empty(path_of(number))
+  }
+
+  _ = top.remove_folder_if_empty(holding_name)
+}
+
+// No branch can arrive once branches/ is gone, even from another machine that the lock misses. A
+// new batch gets branches/ before its index, so the index has to be seen first here.
+fn remove_index_if_unused(batch: io.Folder) {
+  names = batch.list_names()
+  if names.any(name => name != index_name and name != slots_name) { return }
+
+  _ = batch.remove_folder_if_empty(slots_name)
+  if names.has(index_name) and not batch.exists(slots_name) { batch.remove(index_name) }
+}
+
+fn is_mine(metadata: Metadata) -> Bool { metadata.user == Process.user() }
+fn path_of(number: Number) -> Text { "{holding_name}/{number}" }
+
+fn parent_of(path: Str) -> Text {
+  (parent, name) = path.cut_last('/')
+  if name is none { "" } else { parent }
+}
+
+fn is_number(name: Str) -> Bool {
+  not name.is_empty() and not name.starts_with("0") and name.bytes.all(byte => byte.is_digit())
+}
+
+fn is_listable(path: Str) -> Bool {
+  path.split('/').all(name => name != "" and name != "." and name != ".." and name != holding_name)
+}
+
+fn after(highest: Number?) -> Number {
+  digits = highest else return "1"
+  at = digits.bytes.find_last_where(digit => digit != '9') else return "1" + "0".repeat(digits.size)
+  "{digits[..at]}{Char(digits[at] + 1)}" + "0".repeat(digits.size - at - 1)
+}
