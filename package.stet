@@ -4,4 +4,4 @@ stet 55 sha384:26ddffcae810c9e652173bd82c143449b901fbec22662ef3d37be99e9c436ea6b
 // can't change any file.
 limits src/main.stet
   may read anything
-  only src/config, src/holding, src/links, src/survey may use files
+  only src/config, src/holding, src/links, src/recheck, src/survey may use files

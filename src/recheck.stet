@@ -1,0 +1,59 @@
+// Takes a last look at a listed branch, since people go on working after a survey.
+import file_details
+import file_trees { WalkEntry }
+import io
+import system { FileKind, FsError }
+import ./layouts { Entry, Finder }
+import ./rules { Rules }
+import ./tree { Id }
+
+// Why a branch can't be cleared. Each path is relative to the branch.
+pub type Obstacle =
+  | content(path: Text)
+  | kept(path: Text)    // A keep rule names this folder, or it's on another disk.
+  | layout(path: Text)  // This entry completes what a keep-with rule lists.
+  | unreadable(path: Text, reason: FsError)
+
+// One of the folders that the walk is in.
+data Level { id: Id, is_cache: Bool }
+
+// Fails with an Obstacle unless the branch holds only folders and litter. `is_cache` says whether
+// it's a cache or is inside one.
+pub fn check(branch: io.Folder, is_cache: Bool, rules: Rules) {
+  device = file_details.metadata_of(branch).device
+  var finder = Finder(rules.layouts), trail: List<Level> = [Level { id: 0, is_cache }], last_id = 0
+  file_trees.walk_in(branch, entry => {
+    if entry.event is :failed(reason) { fail Obstacle.unreadable(path_of(entry), reason) }
+    :found(kind) = entry.event else return :enter
+
+    name = system.decode_file_name(entry.name)
+    trail.truncate(entry.depth)
+    holder = trail[entry.depth - 1]
+    if finder.add(Entry { holder: holder.id, name, is_folder: kind is :folder }) {
+      fail Obstacle.layout(path_of(entry))
+    }
+
+    if kind is :folder {
+      if rules.keeps_folder(name) or file_trees.metadata_of(entry)?.device != device {
+        fail Obstacle.kept(path_of(entry))
+      }
+
+      last_id += 1
+      trail.push(Level { id: last_id, is_cache: holder.is_cache or rules.is_cache(name) })
+    } else if not is_litter(name, kind, holder.is_cache, rules) {
+      fail Obstacle.content(path_of(entry))
+    } else if kind is :file {
+      _ = file_trees.open_entry(entry) catch e {
+        fail Obstacle.unreadable(path_of(entry), e.reason)
+      }
+    }
+
+    :enter
+  })
+}
+
+fn is_litter(name: Str, kind: FileKind, is_cached: Bool, rules: Rules) -> Bool {
+  (kind is :file | :link) and (is_cached or rules.is_litter(name)) and not rules.is_marker(name)
+}
+
+fn path_of(entry: WalkEntry) -> Text { system.decode_file_name(entry.relative_path) }
