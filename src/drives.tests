@@ -21,3 +21,8 @@ pub fn build(entries: [Str]) {
 }
 
 pub fn set_mode(path: Str, mode: Int) { file_details.chmod(system.any_path(path), mode) }
+
+// Returns the path from the folder to everything below it.
+pub fn paths_in(folder: Str) -> List<Text> {
+  io.Folder.open_to_read(system.any_path(folder)).walk(enter: _ => true).map(entry => entry.name)
+}

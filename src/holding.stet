@@ -30,6 +30,14 @@ pub data NotPrivate {}
 
 pub type Batch { pub readonly number: Number, pub readonly paths: List<OldPath>, slots: io.Folder }
 
+// Opens FOLDER to change it, once any other run that's changing it has ended.
+pub fn lock(path: Path) -> (io.Folder, io.Lock) {
+  top = io.Folder.open_to_edit(path)
+  turn = top.lock()
+  _ = exists(top)
+  (top, turn)
+}
+
 // Whether there's a .hollow. Fails if something other than a real folder has its name.
 pub fn exists(top: io.Folder) -> Bool {
   found = top.stat(holding_name) else return false
@@ -93,10 +101,11 @@ pub fn Batch.put_back(self, top: io.Folder, slot: Slot) {
 pub fn Batch.holds(self, slot: Slot) -> Bool { @slots.exists("{slot}") }
 pub fn Batch.open_branch(self, slot: Slot) -> io.Folder { @slots.subfolder("{slot}") }
 
-// Makes the moves of these branches durable, in either direction.
-pub fn Batch.sync(self, top: io.Folder, moved: [Slot]) {
+// Makes the moves of these branches durable, in either direction, and then tidies up.
+pub fn Batch.finish(self, top: io.Folder, moved: [Slot]) {
   top.sync_all(Set.of(moved.map(slot => parent_of(@paths[slot]))).keys())
   @slots.sync()
+  tidy(top, @number)
 }
 
 // Removes the batch if it's mine and is emptied, and then .hollow if that's empty.

@@ -6,9 +6,11 @@ import io
 import settings
 import ./branches { Findings, is_listed }
 import ./causes
+import ./clearing
 import ./config
 import ./report { Report }
 import ./entries
+import ./holding
 import ./layouts
 import ./rules { Rules }
 import ./survey { Survey }
@@ -19,12 +21,15 @@ data Options {
   folder: cli.File?,    // the folder to survey, by default the current one
   spared: Bool,         // also list the folders that were spared, and why
   null: Bool,           // print only the exact paths, each ended by a zero byte
-  anyway: Bool,         // with --null, print the paths even if the survey is incomplete
+  clear: Bool,          // move the listed branches into a new batch in FOLDER/.hollow
+  anyway: Bool,         // with --null or --clear, go ahead even if the survey is incomplete
   rules: cli.File?,     // use this list of rules, and not ~/.config/hollow/rules
   default_rules: Bool,  // print the built-in rules, to start your own list from
 }
   where not (null and spared), "--null can't be used with --spared",
-    null or not anyway, "--anyway can only be used with --null"
+    null or clear or not anyway, "--anyway can only be used with --null or --clear",
+    not clear or not (null or spared or default_rules),
+    "--clear can't be used with --null, --spared or --default-rules"
 
 Options is cli.Cli {
   folder as "FOLDER", null as "-0 --null", rules as "--rules FILE"
@@ -39,12 +44,17 @@ table Outcome | exit_code: u8 {
 fn main() -> u8 {
   // In any format, the exit code tells a script whether the survey was complete.
   claim survey.run never failed or result == 2
-  claim every survey.run() returned surveyed {
+  claim every survey.run() returned surveyed { surveyed.problems.is_empty() or result is 1 | 2 }
+  claim clearing.run called or every survey.run() returned surveyed {
     result == 2 or result == if surveyed.problems.is_empty() { 0 } else { 1 }
   }
 
-  // The survey changes nothing on the drive.
-  claim never uses files except [files.read]
+  // Without --clear, nothing on the drive changes.
+  claim never uses files except [files.read, clear]
+  claim before clear(_, _, _, _) {
+    any cli.read<Options>(_, _, _, _, _) returned options { options.clear }
+  }
+
   claim never uses programs
 
   options = cli.read<Options>("hollow") catch e { return cli.report(e) }
@@ -54,6 +64,7 @@ fn main() -> u8 {
       settings.Invalid(cause) => "{cause}"
       config.BrokenLink(link) => "can't look for your rules, since the link {link.path} is broken"
       config.InvalidList(list) => "{list.path}:{list.rule.line_number}: {list.rule.message}"
+      holding.NotPrivate(_) => "nothing was cleared, since this drive can't keep a batch private"
     })
 
     Outcome.failed
@@ -81,9 +92,13 @@ fn run(options: Options) -> Outcome {
     return :complete
   }
 
+  path = options.folder?.path() else "."
+  top_name = options.folder?.text() else "."
   chosen_rules = config.load_rules(options.rules?.path())
-  (surveyed, findings) = examine(options.folder?.path() else ".", chosen_rules)
-  report = Report { top_name: options.folder?.text() else ".", tree: surveyed.tree }
+  if options.clear { return clear(path, top_name, chosen_rules, options.anyway) }
+
+  (surveyed, findings) = examine(path, chosen_rules)
+  report = Report { top_name, tree: surveyed.tree }
 
   for problem in surveyed.problems { warn(report.warning(problem)) }
   is_complete = surveyed.problems.is_empty()
@@ -97,6 +112,30 @@ fn run(options: Options) -> Outcome {
   }
 
   if is_complete { :complete } else { :incomplete }
+}
+
+fn clear(path: Path, top_name: Str, chosen_rules: Rules, anyway: Bool) -> Outcome {
+  (top, _lock) = holding.lock(path)
+  (surveyed, findings) = examine(path, chosen_rules)
+  report = Report { top_name, tree: surveyed.tree }
+
+  for problem in surveyed.problems { warn(report.warning(problem)) }
+  print(report.ranking(findings.branches))
+  is_complete = surveyed.problems.is_empty()
+  if not is_complete and not anyway {
+    warn("nothing was cleared, since the survey is incomplete; --anyway clears what's listed")
+    return :incomplete
+  }
+
+  if findings.branches.is_empty() {
+    return if is_complete { :complete } else { :incomplete }
+  }
+
+  done = clearing.run(top, surveyed, findings.branches, chosen_rules)
+  warnings = report.clearing_warnings(done)
+  for warning in warnings { warn(warning) }
+  if done.count > 0 { print(report.cleared(done)) }
+  if is_complete and warnings.is_empty() { :complete } else { :incomplete }
 }
 
 fn examine(path: Path, chosen_rules: Rules) -> (Survey, Findings) {

@@ -537,7 +537,7 @@ test "--anyway changes nothing after a complete survey" with scenarios {
   })
 }
 
-test "--anyway is refused without --null" with scenarios {
+test "--anyway is refused without --null or --clear" with scenarios {
   with_drive(["d/a/"], () => {
     result = run_command(each("d", "d --spared", "--default-rules") + " --anyway")
     expect result.exit_code == 2 and result.stdout == ""
@@ -606,5 +606,84 @@ test "a link that leads through a .hollow and out again still spares its folder"
   link = "d/link -> " + each(".hollow/../a", ".hollow/1/../../a", ".hollow/1/back")
   with_drive(["d/.hollow/1/back -> ../../a", "d/a/", "d/b/", link], () => {
     expect listed("d") == ["d/b"]
+  })
+}
+
+fn build(entries: [Str]) {
+  main_host().run_function(() => drives.build(entries) catch e { panic("{e}") })
+}
+
+// Returns the path of everything below the folder.
+fn paths_in(folder: Str) -> List<Text> {
+  main_host().run_function(() => drives.paths_in(folder) catch e { panic("{e}") })
+}
+
+fn is_there(path: Str) -> Bool {
+  main_host().run_function(() => io.exists(system.any_path(path)) catch e { panic("{e}") })
+}
+
+test "--clear prints the table, and moves each branch whole into the next batch" with scenarios {
+  with_drive(["d/a/b/Thumbs.db", "d/c/@eaDir/small.jpg", "d/c/file"], () => {
+    stdout = run_command("d").stdout + "Cleared 2 branches into batch 1.\n"
+    expect run_command("d --clear") == CommandResult { stdout }
+    expect paths_in("d").filter(path => not path.starts_with(".hollow")) == ["c", "c/file"]
+    expect paths_in("d/.hollow/1/branches") == ["0", "0/b", "0/b/Thumbs.db", "1", "1/small.jpg"]
+
+    build(["d/a/"])
+    expect run_command("d --clear").stdout.ends_with(".\nCleared 1 branch into batch 2.\n")
+  })
+}
+
+test "with nothing to clear, there's no batch" with scenarios {
+  with_drive(["d/file"], () => {
+    expect run_command("d --clear")
+      == CommandResult { stdout: "No hollow branches among 1 folder.\n" }
+    expect paths_in("d") == ["file"]
+  })
+}
+
+test "after an incomplete survey, only --anyway clears, and both exit with 1" with scenarios {
+  with_drive(["d/a/", "d/locked/"], () => {
+    set_mode("d/locked", 0)
+    surveyed = run_command("d")
+    refusal = "nothing was cleared, since the survey is incomplete; --anyway clears what's listed"
+    expect run_command("d --clear")
+      == CommandResult { ..surveyed, stderr: "{surveyed.stderr}hollow: {refusal}\n" }
+    expect is_there("d/a") and not is_there("d/.hollow")
+
+    expect run_command("d --clear --anyway")
+      == CommandResult { ..surveyed, stdout: "{surveyed.stdout}Cleared 1 branch into batch 1.\n" }
+    expect surveyed.exit_code == 1 and not is_there("d/a")
+  })
+}
+
+test "if .hollow isn't a real folder, nothing moves" with scenarios {
+  planted = each("d/.hollow", "d/.hollow -> ../outside", "d/.hollow -> gone")
+  with_drive([each("d/a/", "d/a/file"), "outside/", planted], () => {
+    expect run_command("d --clear")
+      == CommandResult { exit_code: 2, stderr: "hollow: d/.hollow: it isn't a folder\n" }
+    expect is_there("d/a") and paths_in("outside").is_empty()
+  })
+}
+
+test "a branch on another disk is left, and if that's all there's no batch" with scenarios {
+  with_drive(["d/usb/old/"], () => {
+    main_host().edit_disk(disk => disk.mount("d/usb"))
+    stdout = run_command("d").stdout
+    result = run_command("d --clear")
+    expect result.exit_code == 1 and result.stdout == stdout
+    expect result.stderr.starts_with("hollow: left d/usb/old in place, since it can't be moved: ")
+    expect paths_in("d") == ["usb", "usb/old"]
+
+    build(["d/z/"])
+    again = run_command("d --clear")
+    expect again.exit_code == 1 and again.stdout.ends_with("Cleared 1 branch into batch 1.\n")
+  })
+}
+
+test "FOLDER may be a link to anywhere, or be left out" with scenarios {
+  with_drive(["/share/a/", "./alias -> /share", "b/", "data/file"], () => {
+    expect run_command("alias --clear").exit_code == 0 and not is_there("/share/a")
+    expect run_command("--clear").exit_code == 0 and not is_there("b")
   })
 }

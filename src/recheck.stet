@@ -7,12 +7,9 @@ import ./layouts { Entry, Finder }
 import ./rules { Rules }
 import ./tree { Id }
 
-// Why a branch can't be cleared. Each path is relative to the branch.
-pub type Obstacle =
-  | content(path: Text)
-  | kept(path: Text)    // A keep rule names this folder, or it's on another disk.
-  | layout(path: Text)  // This entry completes what a keep-with rule lists.
-  | unreadable(path: Text, reason: FsError)
+// Why a branch can't be cleared. A survey would have kept the branch for an `entry`, such as a
+// document, a marker or another disk. Each path is relative to the branch.
+pub type Obstacle = entry(path: Text) | unreadable(path: Text, reason: FsError)
 
 // One of the folders that the walk is in.
 data Level { id: Id, is_cache: Bool }
@@ -30,18 +27,18 @@ pub fn check(branch: io.Folder, is_cache: Bool, rules: Rules) {
     trail.truncate(entry.depth)
     holder = trail[entry.depth - 1]
     if finder.add(Entry { holder: holder.id, name, is_folder: kind is :folder }) {
-      fail Obstacle.layout(path_of(entry))
+      fail Obstacle.entry(path_of(entry))
     }
 
     if kind is :folder {
       if rules.keeps_folder(name) or file_trees.metadata_of(entry)?.device != device {
-        fail Obstacle.kept(path_of(entry))
+        fail Obstacle.entry(path_of(entry))
       }
 
       last_id += 1
       trail.push(Level { id: last_id, is_cache: holder.is_cache or rules.is_cache(name) })
     } else if not is_litter(name, kind, holder.is_cache, rules) {
-      fail Obstacle.content(path_of(entry))
+      fail Obstacle.entry(path_of(entry))
     } else if kind is :file {
       _ = file_trees.open_entry(entry) catch e {
         fail Obstacle.unreadable(path_of(entry), e.reason)

@@ -25,7 +25,7 @@ test "any other file is one, even just after a cache" {
     ("b/@eaDir/pipe|", "@eaDir/pipe"),
   )
   drives.build(["b/@eaDir/c/", entry])
-  expect obstacle() == :content(path)
+  expect obstacle() == :entry(path)
 }
 
 test "a branch may be a cache itself" {
@@ -35,19 +35,15 @@ test "a branch may be a cache itself" {
 
 test "a folder that a survey would keep is an obstacle" {
   drives.build(["b/a/cur/", "b/a/new/x/", "b/c/"])
-  (entry, expected) = each(
-    ("b/a/.git/", Obstacle.kept("a/.git")),
-    ("b/.hollow/", Obstacle.kept(".hollow")),
-    ("b/a/tmp/", Obstacle.layout("a/tmp")),
-  )
-  drives.build([entry])
-  expect obstacle() == expected
+  path = each("a/.git", ".hollow", "a/tmp")
+  drives.build(["b/{path}/"])
+  expect obstacle() == :entry(path)
 }
 
 test "so is another disk" {
   drives.build(["b/a/"])
   Fs.mount("b/a")
-  expect obstacle() == :kept("a")
+  expect obstacle() == :entry("a")
 }
 
 test "so is a part that can't be read" {

@@ -1,7 +1,8 @@
-// Words what a survey found.
+// Words what a survey found, and what a clearing did.
 import io
-import system
+import system { FsError }
 import ./branches { Branch }
+import ./clearing { Clearing, Left }
 import ./staying { Reason }
 import ./survey { Problem }
 import ./tree { Id, Tree }
@@ -58,6 +59,38 @@ fn Report.explain(self, reason: Reason) -> Text? {
 pub fn Report.warning(self, problem: Problem) -> Text {
   cause = io.Error { path: @below_top(problem.path), reason: problem.reason }
   "can't {problem.attempt.name} {cause.unquoted()}"
+}
+
+pub fn Report.cleared(self, done: Clearing) -> Text {
+  "Cleared {done.count.with_noun("branch", "branches")} into batch {done.batch}.\n"
+}
+
+pub fn Report.clearing_warnings(self, done: Clearing) -> List<Text> {
+  var warnings = done.left.map(left => {
+    branch = printable(@below_top(left.path))
+    stuck = left.stuck else return "left {branch} in place, since {@cause(left)}"
+    "{branch} is held in batch {done.batch}, though {@cause(left)}, "
+      + "since it can't be put back: {words_for(stuck)}"
+  })
+
+  if done.unfinished is some(cause) { warnings.push("can't finish with {cause.unquoted()}") }
+  warnings
+}
+
+fn Report.cause(self, left: Left) -> Text {
+  match left.cause {
+    :obstacle(:entry(path)) => "it now holds {printable(path)}"
+    :obstacle(:unreadable("", reason)) => "it can't be read: {words_for(reason)}"
+    :obstacle(:unreadable(path, reason)) => {
+      "{printable(path)} in it can't be read: {words_for(reason)}"
+    }
+    :unmovable(reason) => "it can't be moved: {words_for(reason)}"
+  }
+}
+
+// io only words a reason together with a path.
+fn words_for(reason: FsError) -> Text {
+  io.Error { path: "x", reason }.unquoted().trim_prefix("x: ")
 }
 
 fn Report.path(self, id: Id) -> Text { @below_top(@tree.path(id)) }
