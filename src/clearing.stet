@@ -3,12 +3,14 @@ import io
 import system { FsError }
 import ./branches { Branch }
 import ./holding { Batch, Number, OldPath, Slot }
+import ./links { Tracer }
 import ./recheck { Obstacle }
 import ./rules { Rules }
 import ./survey { Survey }
-import ./tree { Tree }
+import ./tree { Id, Tree }
 
-pub type Cause = obstacle(Obstacle) | unmovable(FsError)
+// `link` is the path from FOLDER to a link in another branch that's left.
+pub type Cause = obstacle(Obstacle) | unmovable(FsError) | needed(link: Text)
 
 // `stuck` says why the branch couldn't be put straight back, if it's still held.
 pub data Left { path: OldPath, cause: Cause, stuck: FsError? }
@@ -24,11 +26,17 @@ pub fn run(top: io.Folder, surveyed: Survey, branches: [Branch], rules: Rules) -
     tree: surveyed.tree,
     branches,
     rules,
+    members: Members.of(surveyed.tree, branches),
     batch: holding.create(top, paths),
   }
 
+  tracer = Tracer(surveyed.tree, top, surveyed.real_path, surveyed.identities)
   for slot in 0..branches.size {
-    clearer.clear(slot) catch cause { clearer.leave(slot, cause) }
+    if not clearer.left.has(slot) {
+      clearer.clear(slot) catch cause { clearer.leave(slot, cause) }
+    }
+
+    while clearer.untraced.pop() is some(left) { clearer.leave_needs_of(left, tracer) }
   }
 
   var unfinished: io.Error? = none
@@ -41,15 +49,34 @@ pub fn run(top: io.Folder, surveyed: Survey, branches: [Branch], rules: Rules) -
   }
 }
 
+// The listed branch that each folder is in, and the folders of each branch.
+data Members { slots: List<Slot?>, folders: List<List<Id>> }
+
+fn Members.of(tree: Tree, branches: [Branch]) -> Members {
+  var slots = List<Slot?>.filled(tree.folders.size, none)
+  var folders = List.filled(branches.size, List<Id>())
+  for slot, branch in branches { slots[branch.root] = slot }
+  for id, folder in tree.folders {
+    slot = slots[id] else slots[folder.parent] else continue
+    slots[id] = slot
+    folders[slot].push(id)
+  }
+
+  Members { slots, folders }
+}
+
 // `moved` has each branch whose move was tried, since even one that fails may have been made.
+// `untraced` has the left branches whose links are yet to be followed.
 type Clearer {
   top: read io.Folder,
   tree: read Tree,
   branches: [Branch],
   rules: read Rules,
+  members: Members,
   batch: Batch,
   moved: Set<Slot> = Set(),
   left: Map<Slot, Left> = Map(),
+  untraced: List<Slot> = [],
 }
 
 // The look after the move is the one that counts, since nobody else can reach the branch by its
@@ -78,4 +105,24 @@ fn Clearer.leave(edit self, slot: Slot, cause: Cause) {
   }
 
   @left[slot] = Left { path: @batch.paths[slot], cause, stuck }
+  @untraced.push(slot)
+}
+
+// The survey's links stand in for those that can't be read or followed now. A needed branch is put
+// back as soon as a link enters it, so the link can go on through the links that are in there.
+fn Clearer.leave_needs_of(edit self, slot: Slot, tracer: Tracer) {
+  for holder in copy @members.folders[slot] {
+    for need in @tree.folders[holder].needs { @leave_needed(need.folder, holder, need.link) }
+  }
+
+  root = @branches[slot].root
+  present = recheck.links_in(@top.subfolder(@batch.paths[slot]), root) catch _ { return }
+  for link in present {
+    tracer.follow(link, needed => @leave_needed(needed, root, link.name)) catch _ {}
+  }
+}
+
+fn Clearer.leave_needed(edit self, needed: Id, holder: Id, link: Str) {
+  slot = @members.slots[needed] else return
+  if not @left.has(slot) { @leave(slot, :needed(@tree.path_in(holder, link))) }
 }

@@ -138,8 +138,17 @@ fn Tracer.step_to(
 
 fn Tracer.enter(self, id: Id) -> Step { :folder(:surveyed(id), @identities[id]) }
 
+// A surveyed folder is known by its name even after a clearing has moved it.
 fn Tracer.place_at(self, absolute: Str) -> Place {
-  if absolute == @top_path { :surveyed(top) } else { :elsewhere(absolute) }
+  if absolute == @top_path { return :surveyed(top) }
+
+  below = absolute.strip_prefix("{@top_path}/") else return :elsewhere(absolute)
+  var id = top
+  for name in below.split('/') {
+    id = @by_name.get((id, Text(name))) else return :elsewhere(absolute)
+  }
+
+  :surveyed(id)
 }
 
 fn parent_of(absolute: Str) -> Str { absolute.cut_last('/').0 }

@@ -687,3 +687,29 @@ test "FOLDER may be a link to anywhere, or be left out" with scenarios {
     expect run_command("--clear").exit_code == 0 and not is_there("b")
   })
 }
+
+// Has someone else make a change just before one of the command's file operations, and tries each.
+// Returns the command's result, and whether the change came before its end.
+fn run_during(arguments: Str, operations: Int, change: concurrent fn()) -> (CommandResult, Bool) {
+  operation = each(1..=operations)
+  (result, changed) =
+    sim.pause_at_file_operation(operation, 1m, () => run_command(arguments), _ => change())
+  if operation == operations { expect changed is none }  // So no moment was left out.
+  (result, changed is not none)
+}
+
+test "whenever a file is saved in a branch, it stays there with what its neighbor links to"
+    with scenarios {
+  with_drive(["d/a/", "d/b/._link -> ../a", "d/c/"], () => {
+    (result, _) = run_during("d --clear", 170, () => if is_there("d/b") { build(["d/b/thesis"]) })
+    expect not paths_in("d").any(path => path.starts_with(".hollow") and path.ends_with("thesis"))
+    expect is_there("d/a") == is_there("d/b/thesis")
+    if result.stdout.contains("  d/b\n") and is_there("d/b") {
+      expect result.exit_code == 1 and not is_there("d/c")
+      expect result.stderr.lines() == [
+        "hollow: left d/a in place, since the link d/b/._link needs it",
+        "hollow: left d/b in place, since it now holds thesis",
+      ]
+    }
+  })
+}

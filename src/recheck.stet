@@ -4,7 +4,8 @@ import file_trees { WalkEntry }
 import io
 import system { FileKind, FsError }
 import ./layouts { Entry, Finder }
-import ./rules { Rules }
+import ./links { Link }
+import ./rules { Rules, holding_name }
 import ./tree { Id }
 
 // Why a branch can't be cleared. A survey would have kept the branch for an `entry`, such as a
@@ -23,7 +24,7 @@ pub fn check(branch: io.Folder, is_cache: Bool, rules: Rules) {
     if entry.event is :failed(reason) { fail Obstacle.unreadable(path_of(entry), reason) }
     :found(kind) = entry.event else return :enter
 
-    name = system.decode_file_name(entry.name)
+    name = name_of(entry)
     trail.truncate(entry.depth)
     holder = trail[entry.depth - 1]
     if finder.add(Entry { holder: holder.id, name, is_folder: kind is :folder }) {
@@ -49,8 +50,27 @@ pub fn check(branch: io.Folder, is_cache: Bool, rules: Rules) {
   })
 }
 
+// Returns the links that can be found in the branch at `root` now, each as if it were in `root`
+// itself.
+pub fn links_in(branch: io.Folder, root: Id) -> List<Link> {
+  var found = List<Link>()
+  file_trees.walk_in(branch, entry => {
+    if entry.event is :found(:link) {
+      target = system.decode_file_name(file_trees.link_target_of(entry) catch _ { return :enter })
+      name = path_of(entry)
+      start = if target.starts_with("/") { "" } else { name[..name.size - name_of(entry).size] }
+      found.push(Link { holder: root, name, target: start + target })
+    }
+
+    if entry.name == holding_name.bytes { :skip } else { :enter }
+  })
+
+  found
+}
+
 fn is_litter(name: Str, kind: FileKind, is_cached: Bool, rules: Rules) -> Bool {
   (kind is :file | :link) and (is_cached or rules.is_litter(name)) and not rules.is_marker(name)
 }
 
+fn name_of(entry: WalkEntry) -> Text { system.decode_file_name(entry.name) }
 fn path_of(entry: WalkEntry) -> Text { system.decode_file_name(entry.relative_path) }

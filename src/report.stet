@@ -84,6 +84,7 @@ fn Report.cause(self, left: Left) -> Text {
     :obstacle(:unreadable(path, reason)) => {
       "{printable(path)} in it can't be read: {words_for(reason)}"
     }
+    :needed(link) => "the link {printable(@below_top(link))} needs it"
     :unmovable(reason) => "it can't be moved: {words_for(reason)}"
   }
 }

@@ -16,9 +16,12 @@ pub type Attempt = read | follow
 pub data Problem { attempt: Attempt, path: Text, reason: FsError }
 
 // `unread` has each folder that couldn't be read, or that holds an entry that couldn't. `met` has
-// every entry, whether it could be read or not.
+// every entry, whether it could be read or not. `real_path` and `identities` are as a Tracer takes
+// them.
 pub data Survey {
   tree: Tree,
+  real_path: Text,
+  identities: List<Identity>,
   problems: List<Problem>,
   files: ProofOnly<List<File>>,
   met: ProofOnly<List<Entry>>,
@@ -79,6 +82,8 @@ pub fn run(path: Path, rules: Rules) -> Survey {
   walker.follow_links(real_path)
   Survey {
     tree: walker.tree,
+    real_path,
+    identities: walker.identities,
     problems: walker.problems,
     files: walker.files,
     met: walker.finder.met,
