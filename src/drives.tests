@@ -21,6 +21,7 @@ pub fn build(entries: [Str]) {
 }
 
 pub fn set_mode(path: Str, mode: Int) { file_details.chmod(system.any_path(path), mode) }
+pub fn give_away(path: Str) { file_details.chown(system.any_path(path), 1000, none) }
 
 // Returns the path from the folder to everything below it.
 pub fn paths_in(folder: Str) -> List<Text> {

@@ -8,6 +8,7 @@
 import file_details
 import io
 import json { Json }
+import system { FsError }
 import unix { Metadata, Process }
 import ./rules { holding_name }
 
@@ -28,7 +29,12 @@ Index is Json { is_saved = true }
 
 pub data NotPrivate {}
 
+// Why a batch can't be used. A `damaged` one has a branch whose old path isn't known.
+pub type Refusal = not_mine | damaged | unreadable(FsError)
+
 pub type Batch { pub readonly number: Number, pub readonly paths: List<OldPath>, slots: io.Folder }
+
+pub fn view(path: Path) -> io.Folder { io.Folder.open_to_read(path) }
 
 // Opens FOLDER to change it, once any other run that's changing it has ended.
 pub fn lock(path: Path) -> (io.Folder, io.Lock) {
@@ -51,6 +57,40 @@ pub fn numbers(top: io.Folder) -> List<Number> {
 
   taken = top.list_names(holding_name).filter_map(name => Number.of(name))
   taken.sorted_by(number => (number.size, number[..])).reversed()
+}
+
+// Returns the batch and its taken slots, in order, or none if it holds no branch.
+pub fn open(top: io.Folder, number: Number) -> (Batch, List<Slot>)? {
+  read_batch(top, number) catch e {
+    match e {
+      io.Error { reason: :missing, .. } => none
+      io.Error(cause) => fail Refusal.unreadable(cause.reason)
+      json.Error(_) => fail Refusal.damaged
+      Refusal(why) => fail why
+    }
+  }
+}
+
+fn read_batch(top: io.Folder, number: Number) -> (Batch, List<Slot>)? {
+  found = try file_details.metadata_in(top, path_of(number))
+  if found.kind is not :folder { return none }
+  if not is_mine(found) { fail Refusal.not_mine }
+
+  folder = top.subfolder(path_of(number))
+  if not is_mine(file_details.metadata_of(folder)) { fail Refusal.not_mine }  // It was swapped.
+
+  slots = folder.subfolder(slots_name)
+  taken = slots.list_names().filter_map(name => slot_named(name)).sorted()
+  last = try taken.last()
+  saved = folder.read(index_name) catch io.Error { reason: :missing, .. } {
+    // Another run may have just emptied the batch.
+    if not slots.exists("{last}") { return none }
+    fail Refusal.damaged
+  }
+
+  paths = json.decode_saved<Index>(saved).paths
+  if last >= paths.size { fail Refusal.damaged }
+  (Batch { number, paths, slots }, taken)
 }
 
 // Makes the next batch, with an empty slot for each path.
@@ -139,6 +179,10 @@ fn parent_of(path: Str) -> Text {
 
 fn is_number(name: Str) -> Bool {
   not name.is_empty() and not name.starts_with("0") and name.bytes.all(byte => byte.is_digit())
+}
+
+fn slot_named(name: Str) -> Slot? {
+  if name == "0" or is_number(name) { Size.of(try name.to_int()) } else { none }
 }
 
 fn is_listable(path: Str) -> Bool {

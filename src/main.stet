@@ -12,6 +12,7 @@ import ./report { Report }
 import ./entries
 import ./holding
 import ./layouts
+import ./restoring
 import ./rules { Rules }
 import ./survey { Survey }
 import ./tree { Tree }
@@ -22,14 +23,15 @@ data Options {
   spared: Bool,         // also list the folders that were spared, and why
   null: Bool,           // print only the exact paths, each ended by a zero byte
   clear: Bool,          // move the listed branches into a new batch in FOLDER/.hollow
+  held: Bool,           // list the cleared branches that can be put back
   anyway: Bool,         // with --null or --clear, go ahead even if the survey is incomplete
   rules: cli.File?,     // use this list of rules, and not ~/.config/hollow/rules
   default_rules: Bool,  // print the built-in rules, to start your own list from
 }
   where not (null and spared), "--null can't be used with --spared",
     null or clear or not anyway, "--anyway can only be used with --null or --clear",
-    not clear or not (null or spared or default_rules),
-    "--clear can't be used with --null, --spared or --default-rules"
+    [clear, held, null or spared or default_rules].count(is_given => is_given) <= 1,
+    "--clear and --held can't be used with each other, --null, --spared or --default-rules"
 
 Options is cli.Cli {
   folder as "FOLDER", null as "-0 --null", rules as "--rules FILE"
@@ -74,7 +76,7 @@ fn main() -> u8 {
 }
 
 fn run(options: Options) -> Outcome {
-  claim if succeeds and not options.default_rules { survey.run returned _ }
+  claim if succeeds and not (options.default_rules or options.held) { survey.run returned _ }
 
   // A pipe ignores the exit code, so it gets nothing until a survey is known to be complete, unless
   // the user says so.
@@ -94,6 +96,8 @@ fn run(options: Options) -> Outcome {
 
   path = options.folder?.path() else "."
   top_name = options.folder?.text() else "."
+  if options.held { return show_held(path, top_name) }
+
   chosen_rules = config.load_rules(options.rules?.path())
   if options.clear { return clear(path, top_name, chosen_rules, options.anyway) }
 
@@ -136,6 +140,13 @@ fn clear(path: Path, top_name: Str, chosen_rules: Rules, anyway: Bool) -> Outcom
   for warning in warnings { warn(warning) }
   if done.count > 0 { print(report.cleared(done)) }
   if is_complete and warnings.is_empty() { :complete } else { :incomplete }
+}
+
+fn show_held(path: Path, top_name: Str) -> Outcome {
+  listing = restoring.list(holding.view(path))
+  for skipped in listing.skipped { warn(report.skipped(top_name, skipped)) }
+  print(report.held(top_name, listing))
+  if listing.skipped.any(restoring.is_failure) { :incomplete } else { :complete }
 }
 
 fn examine(path: Path, chosen_rules: Rules) -> (Survey, Findings) {

@@ -713,3 +713,56 @@ test "whenever a file is saved in a branch, it stays there with what its neighbo
     }
   })
 }
+
+// Clears each group of new entries into a batch of its own.
+fn clear_in_turn(groups: [List<Str>]) {
+  for entries in groups {
+    build(entries)
+    expect run_command("d --clear").exit_code == 0
+  }
+}
+
+test "--held lists the newest batch first, and each in its table's order" with scenarios {
+  with_drive(["d/file"], () => {
+    expect run_command("d --held") == CommandResult { stdout: "Nothing is held.\n" }
+    build(["d/.hollow/8"])
+    clear_in_turn([["d/a\nb/", "d/z/y/"], ["d/z/"]])
+    write_file("/home/ann/.config/hollow/rules", "no rule")
+    expect run_command(each("d", "d/") + " --held")
+      == CommandResult { stdout: "10  d/z\n9  d/z\n9  d/a\\x0ab\n" }
+  })
+}
+
+test "another user's batch is passed over" with scenarios {
+  with_drive([], () => {
+    clear_in_turn([["d/a/"], ["d/b/"]])
+    main_host().run_function(() => drives.give_away("d/.hollow/2") catch e { panic("{e}") })
+    stderr = "hollow: passed over d/.hollow/2, which is another user's\n"
+    expect run_command("d --held") == CommandResult { stdout: "1  d/a\n", stderr }
+  })
+}
+
+test "a batch whose old paths are damaged or forged is named, and isn't used" with scenarios {
+  with_drive(["outside/"], () => {
+    clear_in_turn([["d/a/"]])
+    index = "d/.hollow/1/old-paths.json"
+    paths = each(none, "", `[]`, `["../outside/a"]`, `["/here/outside/a"]`, `[".hollow/2"]`)
+    if paths is some(text) {
+      write_file(index, "\{\"paths\":{text}}")
+    } else {
+      rename(index, "aside")
+    }
+
+    stderr = "hollow: can't read d/.hollow/1: its list of old paths is missing or damaged\n"
+    expect run_command("d --held") == CommandResult { exit_code: 1, stderr }
+  })
+}
+
+test "a link that's planted as a batch isn't followed" with scenarios {
+  with_drive([], () => {
+    clear_in_turn([["d/a/"]])
+    rename("d/.hollow/1", "outside")
+    build(["d/.hollow/1 -> ../../outside"])
+    expect run_command("d --held") == CommandResult { stdout: "Nothing is held.\n" }
+  })
+}

@@ -1,8 +1,10 @@
-// Words what a survey found, and what a clearing did.
+// Words what a survey found, what was cleared, and what's held.
 import io
 import system { FsError }
 import ./branches { Branch }
 import ./clearing { Clearing, Left }
+import ./restoring { Listing, Skipped }
+import ./rules { holding_name }
 import ./staying { Reason }
 import ./survey { Problem }
 import ./tree { Id, Tree }
@@ -96,8 +98,26 @@ fn words_for(reason: FsError) -> Text {
 
 fn Report.path(self, id: Id) -> Text { @below_top(@tree.path(id)) }
 
-fn Report.below_top(self, path: Str) -> Text {
-  if path.is_empty() or @top_name.ends_with("/") { @top_name + path } else { "{@top_name}/{path}" }
+fn Report.below_top(self, path: Str) -> Text { joined(@top_name, path) }
+
+pub fn held(top_name: Str, listing: Listing) -> Text {
+  is_known = not listing.skipped.any(restoring.is_failure)
+  if listing.held.is_empty() and is_known { return "Nothing is held.\n" }
+
+  listing.held.map(each => "{each.batch}  {printable(joined(top_name, each.path))}\n").join("")
+}
+
+pub fn skipped(top_name: Str, each: Skipped) -> Text {
+  batch = printable(joined(top_name, "{holding_name}/{each.batch}"))
+  match each.why {
+    :not_mine => "passed over {batch}, which is another user's"
+    :damaged => "can't read {batch}: its list of old paths is missing or damaged"
+    :unreadable(reason) => "can't read {batch}: {words_for(reason)}"
+  }
+}
+
+fn joined(top_name: Str, path: Str) -> Text {
+  if path.is_empty() or top_name.ends_with("/") { top_name + path } else { "{top_name}/{path}" }
 }
 
 // Anyone can name a folder on a shared drive, so a name mustn't be able to forge a line of the
