@@ -156,7 +156,12 @@ pub fn tidy(top: io.Folder, number: Number) {
     _ = top.remove_folder_if_empty(path_of(number))
   }
 
-  _ = top.remove_folder_if_empty(holding_name)
+  remove_if_empty(top)
+}
+
+// Another user's .hollow may be denied to this one, even before it's found not to be empty.
+pub fn remove_if_empty(top: io.Folder) {
+  _ = top.remove_folder_if_empty(holding_name) catch io.Error { reason: :denied, .. } { false }
 }
 
 // No branch can arrive once branches/ is gone, even from another machine that the lock misses. A

@@ -12,7 +12,7 @@ import ./report { Report }
 import ./entries
 import ./holding
 import ./layouts
-import ./restoring
+import ./restoring { Restoration }
 import ./rules { Rules }
 import ./survey { Survey }
 import ./tree { Tree }
@@ -24,14 +24,15 @@ data Options {
   null: Bool,           // print only the exact paths, each ended by a zero byte
   clear: Bool,          // move the listed branches into a new batch in FOLDER/.hollow
   held: Bool,           // list the cleared branches that can be put back
+  undo: Bool,           // put back the newest batch
   anyway: Bool,         // with --null or --clear, go ahead even if the survey is incomplete
   rules: cli.File?,     // use this list of rules, and not ~/.config/hollow/rules
   default_rules: Bool,  // print the built-in rules, to start your own list from
 }
   where not (null and spared), "--null can't be used with --spared",
     null or clear or not anyway, "--anyway can only be used with --null or --clear",
-    [clear, held, null or spared or default_rules].count(is_given => is_given) <= 1,
-    "--clear and --held can't be used with each other, --null, --spared or --default-rules"
+    [clear, held, undo, null or spared or default_rules].count(is_given => is_given) <= 1,
+    "--clear, --held and --undo can't be used with each other, --null, --spared or --default-rules"
 
 Options is cli.Cli {
   folder as "FOLDER", null as "-0 --null", rules as "--rules FILE"
@@ -51,8 +52,12 @@ fn main() -> u8 {
     result == 2 or result == if surveyed.problems.is_empty() { 0 } else { 1 }
   }
 
-  // Without --clear, nothing on the drive changes.
-  claim never uses files except [files.read, clear]
+  // Without --clear or --undo, nothing on the drive changes.
+  claim never uses files except [files.read, clear, undo]
+  claim before undo(_, _) {
+    any cli.read<Options>(_, _, _, _, _) returned options { options.undo }
+  }
+
   claim before clear(_, _, _, _) {
     any cli.read<Options>(_, _, _, _, _) returned options { options.clear }
   }
@@ -76,7 +81,9 @@ fn main() -> u8 {
 }
 
 fn run(options: Options) -> Outcome {
-  claim if succeeds and not (options.default_rules or options.held) { survey.run returned _ }
+  claim if succeeds and not (options.default_rules or options.held or options.undo) {
+    survey.run returned _
+  }
 
   // A pipe ignores the exit code, so it gets nothing until a survey is known to be complete, unless
   // the user says so.
@@ -97,6 +104,7 @@ fn run(options: Options) -> Outcome {
   path = options.folder?.path() else "."
   top_name = options.folder?.text() else "."
   if options.held { return show_held(path, top_name) }
+  if options.undo { return undo(path, top_name) }
 
   chosen_rules = config.load_rules(options.rules?.path())
   if options.clear { return clear(path, top_name, chosen_rules, options.anyway) }
@@ -147,6 +155,22 @@ fn show_held(path: Path, top_name: Str) -> Outcome {
   for skipped in listing.skipped { warn(report.skipped(top_name, skipped)) }
   print(report.held(top_name, listing))
   if listing.skipped.any(restoring.is_failure) { :incomplete } else { :complete }
+}
+
+fn undo(path: Path, top_name: Str) -> Outcome {
+  (top, _lock) = holding.lock(path)
+  show_restoration(top_name, restoring.undo(top))
+}
+
+fn show_restoration(top_name: Str, done: Restoration) -> Outcome {
+  for warning in report.restoring_warnings(top_name, done) { warn(warning) }
+  if not done.has_found_any() {
+    warn("there's nothing to put back")
+    return :failed
+  }
+
+  print(report.returned(top_name, done))
+  if done.is_complete() { :complete } else { :incomplete }
 }
 
 fn examine(path: Path, chosen_rules: Rules) -> (Survey, Findings) {

@@ -660,7 +660,7 @@ test "after an incomplete survey, only --anyway clears, and both exit with 1" wi
 test "if .hollow isn't a real folder, nothing moves" with scenarios {
   planted = each("d/.hollow", "d/.hollow -> ../outside", "d/.hollow -> gone")
   with_drive([each("d/a/", "d/a/file"), "outside/", planted], () => {
-    expect run_command("d --clear")
+    expect run_command(each("d --clear", "d --held", "d --undo"))
       == CommandResult { exit_code: 2, stderr: "hollow: d/.hollow: it isn't a folder\n" }
     expect is_there("d/a") and paths_in("outside").is_empty()
   })
@@ -689,19 +689,18 @@ test "FOLDER may be a link to anywhere, or be left out" with scenarios {
 }
 
 // Has someone else make a change just before one of the command's file operations, and tries each.
-// Returns the command's result, and whether the change came before its end.
-fn run_during(arguments: Str, operations: Int, change: concurrent fn()) -> (CommandResult, Bool) {
+fn run_during(arguments: Str, operations: Int, change: concurrent fn()) -> CommandResult {
   operation = each(1..=operations)
   (result, changed) =
     sim.pause_at_file_operation(operation, 1m, () => run_command(arguments), _ => change())
   if operation == operations { expect changed is none }  // So no moment was left out.
-  (result, changed is not none)
+  result
 }
 
 test "whenever a file is saved in a branch, it stays there with what its neighbor links to"
     with scenarios {
   with_drive(["d/a/", "d/b/._link -> ../a", "d/c/"], () => {
-    (result, _) = run_during("d --clear", 170, () => if is_there("d/b") { build(["d/b/thesis"]) })
+    result = run_during("d --clear", 170, () => if is_there("d/b") { build(["d/b/thesis"]) })
     expect not paths_in("d").any(path => path.starts_with(".hollow") and path.ends_with("thesis"))
     expect is_there("d/a") == is_there("d/b/thesis")
     if result.stdout.contains("  d/b\n") and is_there("d/b") {
@@ -739,6 +738,8 @@ test "another user's batch is passed over" with scenarios {
     main_host().run_function(() => drives.give_away("d/.hollow/2") catch e { panic("{e}") })
     stderr = "hollow: passed over d/.hollow/2, which is another user's\n"
     expect run_command("d --held") == CommandResult { stdout: "1  d/a\n", stderr }
+    expect run_command("d --undo") == CommandResult { stdout: "Put back d/a\n", stderr }
+    expect run_command("d --undo").exit_code == 2 and is_there("d/.hollow/2/branches/0")
   })
 }
 
@@ -754,7 +755,9 @@ test "a batch whose old paths are damaged or forged is named, and isn't used" wi
     }
 
     stderr = "hollow: can't read d/.hollow/1: its list of old paths is missing or damaged\n"
-    expect run_command("d --held") == CommandResult { exit_code: 1, stderr }
+    before = paths_in(".")
+    expect run_command(each("d --held", "d --undo")) == CommandResult { exit_code: 1, stderr }
+    expect paths_in(".") == before
   })
 }
 
@@ -763,6 +766,63 @@ test "a link that's planted as a batch isn't followed" with scenarios {
     clear_in_turn([["d/a/"]])
     rename("d/.hollow/1", "outside")
     build(["d/.hollow/1 -> ../../outside"])
+    before = paths_in(".")
     expect run_command("d --held") == CommandResult { stdout: "Nothing is held.\n" }
+    expect run_command("d --undo").exit_code == 2 and paths_in(".") == before
+  })
+}
+
+test "--undo puts back a batch at a time, even after FOLDER is renamed, and leaves no trace"
+    with scenarios {
+  with_drive(["d/work/file"], () => {
+    clear_in_turn([["d/a/", "d/work/b/c/Thumbs.db"], ["d/e\nf/"]])
+    rename("d", "new")
+    expect run_command("new --undo") == CommandResult { stdout: "Put back new/e\\x0af\n" }
+    expect not is_there("new/.hollow/2")
+    expect run_command("new --undo")
+      == CommandResult { stdout: "Put back new/work/b\nPut back new/a\n" }
+    expect paths_in("new")
+      == ["a", "e\nf", "work", "work/b", "work/b/c", "work/b/c/Thumbs.db", "work/file"]
+    expect run_command("new --undo")
+      == CommandResult { exit_code: 2, stderr: "hollow: there's nothing to put back\n" }
+  })
+}
+
+test "a branch whose place is taken or gone stays held, and the rest go on" with scenarios {
+  with_drive(["d/a/b/file", "outside/b/"], () => {
+    clear_in_turn([["d/a/b/old/", "d/z/"]])
+    (moved, planted, why) = each(
+      ("d/a/b", "d/a/b/old/", "something else is there now"),
+      ("d/a/b", "d/a/b/old", "something else is there now"),
+      ("d/a/b", "d/a/b/old -> gone", "something else is there now"),
+      ("d/a/b", "d/a/", "the folder that held it is gone"),
+      ("d/a/b", "d/a/b", "the folder that held it is gone"),
+      ("d/a/b", "d/a/b -> /here/outside/b", "a folder above it is now a link"),
+      ("d/a", "d/a -> ../outside", "a folder above it is now a link"),
+    )
+    rename(moved, "aside")
+    build([planted])
+    expect run_command("d --undo") == CommandResult {
+      exit_code: 1,
+      stdout: "Put back d/z\n",
+      stderr: "hollow: d/a/b/old stays in batch 1, since {why}\n",
+    }
+
+    expect run_command("d --held").stdout == "1  d/a/b/old\n" and paths_in("outside") == ["b"]
+  })
+}
+
+test "a changed branch that can't be put straight back is held, and can be put back later"
+    with scenarios {
+  with_drive(["d/a/"], () => {
+    slot = "d/.hollow/1/branches/0"
+    result =
+      run_during("d --clear", 120, () => if is_there(slot) { build(["{slot}/thesis", "d/a/"]) })
+    if result.exit_code == 0 { return }
+
+    expect result.exit_code == 1 and not result.stdout.contains("Cleared")
+    expect result.stderr.starts_with("hollow: d/a is held in batch 1, though it now holds thesis, ")
+    rename("d/a", "aside")
+    expect run_command("d --undo").exit_code == 0 and is_there("d/a/thesis")
   })
 }

@@ -1,9 +1,9 @@
-// Words what a survey found, what was cleared, and what's held.
+// Words what a survey found, and what was cleared, is held or was put back.
 import io
 import system { FsError }
 import ./branches { Branch }
 import ./clearing { Clearing, Left }
-import ./restoring { Listing, Skipped }
+import ./restoring { Listing, Restoration, Skipped }
 import ./rules { holding_name }
 import ./staying { Reason }
 import ./survey { Problem }
@@ -75,7 +75,7 @@ pub fn Report.clearing_warnings(self, done: Clearing) -> List<Text> {
       + "since it can't be put back: {words_for(stuck)}"
   })
 
-  if done.unfinished is some(cause) { warnings.push("can't finish with {cause.unquoted()}") }
+  if done.unfinished is some(cause) { warnings.push(unfinished(cause)) }
   warnings
 }
 
@@ -115,6 +115,27 @@ pub fn skipped(top_name: Str, each: Skipped) -> Text {
     :unreadable(reason) => "can't read {batch}: {words_for(reason)}"
   }
 }
+
+pub fn returned(top_name: Str, done: Restoration) -> Text {
+  done.returned.map(path => "Put back {printable(joined(top_name, path))}\n").join("")
+}
+
+pub fn restoring_warnings(top_name: Str, done: Restoration) -> List<Text> {
+  stayed = done.stayed.map(((branch, reason)) => {
+    why = match reason {
+      :exists => "something else is there now"
+      :missing | :not_folder => "the folder that held it is gone"
+      :link => "a folder above it is now a link"
+      else => "it can't be moved: {words_for(reason)}"
+    }
+
+    "{printable(joined(top_name, branch.path))} stays in batch {branch.batch}, since {why}"
+  })
+
+  done.skipped.map(each => skipped(top_name, each)) + stayed + done.unfinished.map(unfinished)
+}
+
+fn unfinished(cause: io.Error) -> Text { "can't sync or tidy up {cause.unquoted()}" }
 
 fn joined(top_name: Str, path: Str) -> Text {
   if path.is_empty() or top_name.ends_with("/") { top_name + path } else { "{top_name}/{path}" }

@@ -1,6 +1,7 @@
 // Finds the held branches, and puts them back.
 import io
-import ./holding { Number, OldPath, Refusal }
+import system { FsError }
+import ./holding { Number, OldPath, Refusal, Slot }
 
 pub data Held { batch: Number, path: OldPath }
 
@@ -8,6 +9,14 @@ pub data Held { batch: Number, path: OldPath }
 pub data Skipped { batch: Number, why: Refusal }
 
 pub data Listing { held: List<Held> = [], skipped: List<Skipped> = [] }
+
+// `unfinished` has each failure to sync the moves, or to remove what they emptied.
+pub data Restoration {
+  returned: List<OldPath> = [],
+  stayed: List<(Held, FsError)> = [],
+  skipped: List<Skipped> = [],
+  unfinished: List<io.Error> = [],
+}
 
 // The newest batch comes first, and each is in the order of its table.
 pub fn list(top: io.Folder) -> Listing {
@@ -25,6 +34,56 @@ pub fn list(top: io.Folder) -> Listing {
   }
 
   listing
+}
+
+// Puts back the newest batch of this user's that holds anything.
+pub fn undo(top: io.Folder) -> Restoration {
+  var done = Restoration {}
+  for number in holding.numbers(top) {
+    done.put_back(top, number, _ => true)
+    if done.has_found_any() { return done }
+  }
+
+  holding.remove_if_empty(top) catch e { done.unfinished.push(e) }
+  done
+}
+
+// Whether there was a branch to put back, or may have been.
+pub fn Restoration.has_found_any(self) -> Bool {
+  not @returned.is_empty() or not @stayed.is_empty() or @skipped.any(is_failure)
+}
+
+pub fn Restoration.is_complete(self) -> Bool {
+  @stayed.is_empty() and @unfinished.is_empty() and not @skipped.any(is_failure)
+}
+
+fn Restoration.put_back(edit self, top: io.Folder, number: Number, is_wanted: fn(Str) -> Bool) {
+  found = holding.open(top, number) catch why {
+    @skipped.push(Skipped { batch: number, why })
+    return
+  }
+
+  // A killed run may have left a batch with no branch.
+  (batch, slots) = found else {
+    holding.tidy(top, number) catch e { @unfinished.push(e) }
+    return
+  }
+
+  var moved = List<Slot>()
+  for slot in slots.filter(each => is_wanted(batch.paths[each])) {
+    path = batch.paths[slot]
+    batch.put_back(top, slot) catch e {
+      @stayed.push((Held { batch: number, path }, e.reason))
+      continue
+    }
+
+    moved.push(slot)
+    @returned.push(path)
+  }
+
+  if not moved.is_empty() {
+    batch.finish(top, moved) catch e { @unfinished.push(e) }
+  }
 }
 
 // Another user's batch is no failure of this user's run.
