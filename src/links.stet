@@ -8,7 +8,7 @@ import ./rules { holding_name }
 import ./tree { Id, Tree, top }
 
 // Linux gives up on a path after following this many links.
-const max_links = 40
+pub const max_links = 40
 
 pub data Link { holder: Id, name: Text, target: Text }
 pub data Identity { device: Int, inode: Int }
@@ -151,6 +151,6 @@ fn Tracer.place_at(self, absolute: Str) -> Place {
   :surveyed(id)
 }
 
-fn parent_of(absolute: Str) -> Str { absolute.cut_last('/').0 }
+pub fn parent_of(absolute: Str) -> Str { absolute.cut_last('/').0 }
 
 expect parent_of("/a/b") == "/a" and parent_of("/a") == "" and parent_of("") == ""

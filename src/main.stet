@@ -12,7 +12,7 @@ import ./report { Report }
 import ./entries
 import ./holding
 import ./layouts
-import ./restoring { Restoration }
+import ./restoring
 import ./rules { Rules }
 import ./survey { Survey }
 import ./tree { Tree }
@@ -25,18 +25,23 @@ data Options {
   clear: Bool,          // move the listed branches into a new batch in FOLDER/.hollow
   held: Bool,           // list the cleared branches that can be put back
   undo: Bool,           // put back the newest batch
+  restore: cli.File?,   // put back each branch that was at this path, below it or around it
   anyway: Bool,         // with --null or --clear, go ahead even if the survey is incomplete
   rules: cli.File?,     // use this list of rules, and not ~/.config/hollow/rules
   default_rules: Bool,  // print the built-in rules, to start your own list from
 }
   where not (null and spared), "--null can't be used with --spared",
     null or clear or not anyway, "--anyway can only be used with --null or --clear",
-    [clear, held, undo, null or spared or default_rules].count(is_given => is_given) <= 1,
-    "--clear, --held and --undo can't be used with each other, --null, --spared or --default-rules"
+    [clear, held, undo, restore is not none, null or spared or default_rules].count(
+      is_given => is_given
+    ) <= 1,
+    "--clear, --held, --undo and --restore can't be used with each other, -0, --spared or --default-rules"
 
 Options is cli.Cli {
-  folder as "FOLDER", null as "-0 --null", rules as "--rules FILE"
+  folder as "FOLDER", null as "-0 --null", restore as "--restore PATH", rules as "--rules FILE"
 }
+
+fn Options.puts_back(self) -> Bool { @undo or @restore is not none }
 
 table Outcome | exit_code: u8 {
   complete    | 0
@@ -52,10 +57,12 @@ fn main() -> u8 {
     result == 2 or result == if surveyed.problems.is_empty() { 0 } else { 1 }
   }
 
-  // Without --clear or --undo, nothing on the drive changes.
-  claim never uses files except [files.read, clear, undo]
-  claim before undo(_, _) {
-    any cli.read<Options>(_, _, _, _, _) returned options { options.undo }
+  // Without --clear, --undo or --restore, nothing on the drive changes.
+  claim never uses files except [files.read, clear, put_back]
+  claim before put_back(_, _, _) {
+    any cli.read<Options>(_, _, _, _, _) returned options {
+      options.undo or options.restore is not none
+    }
   }
 
   claim before clear(_, _, _, _) {
@@ -81,7 +88,7 @@ fn main() -> u8 {
 }
 
 fn run(options: Options) -> Outcome {
-  claim if succeeds and not (options.default_rules or options.held or options.undo) {
+  claim if succeeds and not (options.default_rules or options.held or options.puts_back()) {
     survey.run returned _
   }
 
@@ -104,7 +111,7 @@ fn run(options: Options) -> Outcome {
   path = options.folder?.path() else "."
   top_name = options.folder?.text() else "."
   if options.held { return show_held(path, top_name) }
-  if options.undo { return undo(path, top_name) }
+  if options.puts_back() { return put_back(path, top_name, options.restore?.text()) }
 
   chosen_rules = config.load_rules(options.rules?.path())
   if options.clear { return clear(path, top_name, chosen_rules, options.anyway) }
@@ -157,12 +164,10 @@ fn show_held(path: Path, top_name: Str) -> Outcome {
   if listing.skipped.any(restoring.is_failure) { :incomplete } else { :complete }
 }
 
-fn undo(path: Path, top_name: Str) -> Outcome {
+// With no path that's wanted, this puts back the newest batch.
+fn put_back(path: Path, top_name: Str, wanted: Str?) -> Outcome {
   (top, _lock) = holding.lock(path)
-  show_restoration(top_name, restoring.undo(top))
-}
-
-fn show_restoration(top_name: Str, done: Restoration) -> Outcome {
+  done = if wanted is some(text) { restoring.restore(top, path, text) } else { restoring.undo(top) }
   for warning in report.restoring_warnings(top_name, done) { warn(warning) }
   if not done.has_found_any() {
     warn("there's nothing to put back")

@@ -660,7 +660,7 @@ test "after an incomplete survey, only --anyway clears, and both exit with 1" wi
 test "if .hollow isn't a real folder, nothing moves" with scenarios {
   planted = each("d/.hollow", "d/.hollow -> ../outside", "d/.hollow -> gone")
   with_drive([each("d/a/", "d/a/file"), "outside/", planted], () => {
-    expect run_command(each("d --clear", "d --held", "d --undo"))
+    expect run_command(each("d --clear", "d --held", "d --undo", "d --restore d"))
       == CommandResult { exit_code: 2, stderr: "hollow: d/.hollow: it isn't a folder\n" }
     expect is_there("d/a") and paths_in("outside").is_empty()
   })
@@ -756,7 +756,8 @@ test "a batch whose old paths are damaged or forged is named, and isn't used" wi
 
     stderr = "hollow: can't read d/.hollow/1: its list of old paths is missing or damaged\n"
     before = paths_in(".")
-    expect run_command(each("d --held", "d --undo")) == CommandResult { exit_code: 1, stderr }
+    expect run_command(each("d --held", "d --undo", "d --restore /"))
+      == CommandResult { exit_code: 1, stderr }
     expect paths_in(".") == before
   })
 }
@@ -802,11 +803,10 @@ test "a branch whose place is taken or gone stays held, and the rest go on" with
     )
     rename(moved, "aside")
     build([planted])
-    expect run_command("d --undo") == CommandResult {
-      exit_code: 1,
-      stdout: "Put back d/z\n",
-      stderr: "hollow: d/a/b/old stays in batch 1, since {why}\n",
-    }
+    stderr = "hollow: d/a/b/old stays in batch 1, since {why}\n"
+    expect run_command("d --restore d/a/b/old") == CommandResult { exit_code: 1, stderr }
+    expect run_command("d --undo")
+      == CommandResult { exit_code: 1, stdout: "Put back d/z\n", stderr }
 
     expect run_command("d --held").stdout == "1  d/a/b/old\n" and paths_in("outside") == ["b"]
   })
@@ -824,5 +824,133 @@ test "a changed branch that can't be put straight back is held, and can be put b
     expect result.stderr.starts_with("hollow: d/a is held in batch 1, though it now holds thesis, ")
     rename("d/a", "aside")
     expect run_command("d --undo").exit_code == 0 and is_there("d/a/thesis")
+  })
+}
+
+test "--restore takes any spelling of a path at, in or above a branch" with scenarios {
+  with_drive(["d/a/file", "./alias -> d", "d/short -> a"], () => {
+    clear_in_turn([["d/a/old/x/", "d/older/"], ["d/b/"]])
+    path = each(
+      "d/a/old",
+      "d/a/old/x/never-was",
+      "d/a/",
+      "./d//a/./old/",
+      "/here/d/a",
+      "d/older/../a/old",
+      "../here/alias/a/old",
+      "d/short/old",
+      "d/short/../a",
+    )
+    expect run_command(each("d --restore {path}", "--restore {path} d"))
+      == CommandResult { stdout: "Put back d/a/old\n" }
+    expect run_command("d --held").stdout == "2  d/b\n1  d/older\n"
+  })
+}
+
+test "--restore goes through every batch, newest first, so a branch can return into another"
+    with scenarios {
+  with_drive(["d/a/file", "./alias -> d"], () => {
+    clear_in_turn([["d/a/b/"]])
+    rename("d/a/file", "d/file")
+    clear_in_turn([[]])
+    expect run_command("d --restore " + each("d/a/b", "d", "alias", ".", "/"))
+      == CommandResult { stdout: "Put back d/a\nPut back d/a/b\n" }
+    expect paths_in("d") == ["a", "a/b", "file"]
+  })
+}
+
+test "--restore of a path that names no held branch exits with 2" with scenarios {
+  with_drive(["./loop -> loop"], () => {
+    clear_in_turn([["d/old/"]])
+    expect run_command("d --restore " + each("old", "d/ol", "d/older", "d/.hollow/1", "loop"))
+      == CommandResult { exit_code: 2, stderr: "hollow: there's nothing to put back\n" }
+  })
+}
+
+test "a link at a branch's old path doesn't lead --restore to other branches" with scenarios {
+  with_drive([], () => {
+    clear_in_turn([["d/a/", "d/b/"]])
+    build(["d/a -> ."])
+    result = run_command("d --restore d/a")
+    expect result.exit_code == 1 and result.stdout == "" and not is_there("d/b")
+  })
+}
+
+test "the four options go with no other mode, and only --clear goes with --anyway" with scenarios {
+  with_drive([], () => {
+    clear_in_turn([["d/a/"]])
+    build(["d/b/"])
+    before = paths_in("d")
+    options = ["--clear", "--held", "--undo", "--restore d", "-0", "--spared", "--default-rules"]
+    for at, first in options[..4] {
+      for second in options[at + 1..].map(each => each) + if at > 0 { ["--anyway"] } else { [] } {
+        result = run_command("d {first} {second}")
+        expect result.exit_code == 2 and result.stdout == "" and result.stderr.contains("be used")
+      }
+    }
+
+    expect paths_in("d") == before
+  })
+}
+
+test "a drive is cleared twice, and then put back" with scenarios {
+  entries: List<Str> = [
+    "d/work/a.pdf", "d/old/2009/.DS_Store", "d/old/misc/Thumbs.db", "d/work/temp/.DS_Store",
+    "d/inbox/.keep",
+  ]
+  with_drive(entries, () => {
+    write_file("my.rules", "litter .DS_Store\nkeep .keep\n")
+    first = """
+      clicks  litter  branch
+           3       2  d/old
+           1       1  d/work/temp
+
+      2 hollow branches among 7 folders, with 4 pointless clicks.
+      Cleared 2 branches into batch 1.
+
+      """
+    expect run_command("d --clear") == CommandResult { stdout: first }
+
+    kept = """
+      No hollow branches among 4 folders.
+
+      Spared:
+        d/.hollow: a keep rule covers it
+        d/inbox: it has a keep marker
+
+      """
+    expect run_command("d --spared --rules my.rules") == CommandResult { stdout: kept }
+
+    build(["d/work/temp/.DS_Store", "d/new/.DS_Store"])
+    second = """
+      clicks  litter  branch
+           1       1  d/new
+           1       1  d/work/temp
+
+      2 hollow branches among 6 folders, with 2 pointless clicks.
+      Cleared 2 branches into batch 2.
+
+      """
+    expect run_command("d --clear") == CommandResult { stdout: second }
+    expect run_command("d --held")
+      == CommandResult { stdout: "2  d/new\n2  d/work/temp\n1  d/old\n1  d/work/temp\n" }
+    expect run_command("d --restore d/old/2009") == CommandResult { stdout: "Put back d/old\n" }
+    expect run_command("d --undo")
+      == CommandResult { stdout: "Put back d/new\nPut back d/work/temp\n" }
+    expect run_command("d --undo") == CommandResult {
+      exit_code: 1,
+      stderr: "hollow: d/work/temp stays in batch 1, since something else is there now\n",
+    }
+
+    last = """
+      clicks  litter  branch
+           3       2  d/old
+           1       1  d/new
+           1       1  d/work/temp
+
+      3 hollow branches among 9 folders, with 5 pointless clicks.
+
+      """
+    expect run_command("d") == CommandResult { stdout: last }
   })
 }

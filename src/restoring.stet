@@ -2,6 +2,7 @@
 import io
 import system { FsError }
 import ./holding { Number, OldPath, Refusal, Slot }
+import ./places
 
 pub data Held { batch: Number, path: OldPath }
 
@@ -42,6 +43,25 @@ pub fn undo(top: io.Folder) -> Restoration {
   for number in holding.numbers(top) {
     done.put_back(top, number, _ => true)
     if done.has_found_any() { return done }
+  }
+
+  holding.remove_if_empty(top) catch e { done.unfinished.push(e) }
+  done
+}
+
+// Puts back each branch whose old path is `wanted`, is below it or contains it. `top_path` is the
+// path that `top` was opened by.
+pub fn restore(top: io.Folder, top_path: Path, wanted: Str) -> Restoration {
+  top_place = places.of_folder(top_path)
+  old_places = list(top).held.map(branch => "{top_place}/{branch.path}")
+  readings = places.readings(wanted)
+  chosen = readings.first_where(place => old_places.any(each => places.overlap(each, place)))
+
+  var done = Restoration {}
+  for number in holding.numbers(top) {
+    done.put_back(top, number, path => {
+      chosen is some(place) and places.overlap("{top_place}/{path}", place)
+    })
   }
 
   holding.remove_if_empty(top) catch e { done.unfinished.push(e) }
