@@ -162,6 +162,7 @@ pub fn tidy(top: io.Folder, number: Number) {
 // Another user's .hollow may be denied to this one, even before it's found not to be empty.
 pub fn remove_if_empty(top: io.Folder) {
   _ = top.remove_folder_if_empty(holding_name) catch io.Error { reason: :denied, .. } { false }
+  top.sync()  // A killed run may have removed it without a sync.
 }
 
 // No branch can arrive once branches/ is gone, even from another machine that the lock misses. A

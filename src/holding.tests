@@ -80,3 +80,13 @@ test is_listable {
   "a/../.."     => false
   "a/.hollow/1" => false
 }
+
+// The lock doesn't reach other machines on some network drives.
+test "a batch that another run removes while it's being filled takes no branch" {
+  top = top_of(["d/a/"])
+  batch = create(top, ["a"])
+  tidy(top, "1")
+  _ = create(top, ["b"])
+  expect batch.take_in(top, 0) fails io.Error { reason: :missing, .. }
+  expect top.exists("a")
+}

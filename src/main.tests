@@ -2,7 +2,9 @@
 import io
 import sim
 import system
-import server/scenarios { CommandResult, main_host, run_command, start_command, write_file }
+import server/scenarios {
+  CommandResult, check_concurrent, main_host, run_command, start_command, write_file,
+}
 import ./drives
 
 const held_back: Str =
@@ -952,5 +954,72 @@ test "a drive is cleared twice, and then put back" with scenarios {
 
       """
     expect run_command("d") == CommandResult { stdout: last }
+  })
+}
+
+table Change | arguments: Str {
+  clear      | "d --clear"
+  undo       | "d --undo"
+  restore    | "d --restore d"
+}
+
+// Runs the scene on a drive that has two held branches and two more to clear. Then everything has
+// to come back, with no trace of a batch.
+fn check_nothing_is_lost(scene: fn()) {
+  with_drive(["d/w/file"], () => {
+    clear_in_turn([["d/a/x/Thumbs.db", "d/w/b/Thumbs.db"]])
+    build(["d/c/y/Thumbs.db", "d/w/e/Thumbs.db"])
+    main_host().run_function(() => io.sync_tree(".") catch e { panic("{e}") })
+    scene()
+
+    // A simulation may cut the power after any command, so look at the drive just before each.
+    all = ["d/a", "d/c", "d/w/b", "d/w/e"]
+    away = all.filter(branch => not is_there(branch))
+    held = run_command("d --held")
+    expect held.exit_code == 0
+      and all.filter(branch => held.stdout.contains("  {branch}\n")) == away
+
+    exit_code = if all.all(branch => is_there(branch)) { 2 } else { 0 }
+    expect run_command("d --restore d").exit_code == exit_code
+    expect paths_in("d") == [
+      "a", "a/x", "a/x/Thumbs.db", "c", "c/y", "c/y/Thumbs.db",
+      "w", "w/b", "w/b/Thumbs.db", "w/e", "w/e/Thumbs.db", "w/file",
+    ]
+  })
+}
+
+test "whenever a run is killed, nothing is lost" with scenarios {
+  set_time_limit(120s)
+  check_nothing_is_lost(() => {
+    (change, operations) = each((Change.clear, 220), (Change.undo, 100))
+    operation = each(1..=operations)
+    (_, killed) = sim.pause_at_file_operation(
+      operation,
+      1m,
+      () => run_command(change.arguments),
+      caller => sim.kill(caller),
+    )
+    if operation == operations { expect killed is none }
+  })
+}
+
+test "whatever fails, even the power or the disk, nothing is lost" with scenarios {
+  set_time_limit(120s)
+  check_nothing_is_lost(() => {
+    change = each(Change.all)
+    simulate(() => _ = run_command(change.arguments))
+  })
+}
+
+test "two runs at once act as if one came after the other" with scenarios {
+  set_time_limit(120s)
+  check_nothing_is_lost(() => {
+    (first, second) = each(
+      (Change.clear, Change.clear),
+      (Change.clear, Change.undo),
+      (Change.undo, Change.clear),
+      (Change.restore, Change.undo),
+    )
+    check_concurrent(first.arguments, second.arguments, reads: ["d --held", "d"])
   })
 }
