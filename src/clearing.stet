@@ -1,9 +1,10 @@
 // Moves the listed branches into a new batch, and leaves those that turn out to be needed.
+import file_details
 import io
 import system { FsError }
 import ./branches { Branch }
 import ./holding { Batch, Number, OldPath, Slot }
-import ./links { Tracer }
+import ./links { Identity, Tracer }
 import ./recheck { Obstacle }
 import ./rules { Rules }
 import ./survey { Survey }
@@ -20,6 +21,11 @@ pub data Clearing { batch: Number, count: Size, left: List<Left>, unfinished: io
 
 // Fails only before any branch has moved.
 pub fn run(top: io.Folder, surveyed: Survey, branches: [Branch], rules: Rules) -> Clearing {
+  // FOLDER was opened before the survey, and may have been replaced in between.
+  if Identity.of(file_details.metadata_of(top)) != surveyed.identities[tree.top] {
+    fail top.error("", :changed)
+  }
+
   paths = branches.map(branch => OldPath(surveyed.tree.path(branch.root)))
   var clearer = Clearer {
     top,

@@ -83,3 +83,12 @@ test "whichever call fails, each branch is in its place or in its slot, and the 
 
   expect io.exists("d/a") or not io.exists("d/b")
 }
+
+test "nothing is cleared from a folder that isn't the one that was surveyed" {
+  drives.build(["d/inbox/", "other/.keep", "other/inbox/"])
+  surveyed = survey.run("d", rules.defaults())
+  listed = branches.find(surveyed.tree, rules.defaults()).branches
+  other = io.Folder.open_to_edit("other")
+  expect run(other, surveyed, listed, rules.defaults()) fails io.Error { reason: :changed, .. }
+  expect io.list_names("other") == [".keep", "inbox"]
+}
