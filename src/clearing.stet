@@ -21,6 +21,10 @@ pub data Clearing { batch: Number, count: Size, left: List<Left>, unfinished: io
 
 // Fails only before any branch has moved.
 pub fn run(top: io.Folder, surveyed: Survey, branches: [Branch], rules: Rules) -> Clearing {
+  // A branch only moves once its old path is saved.
+  claim before holding.Batch.take_in(batch, _, _) { holding.save_index(_, batch.paths) returned _ }
+  claim if fails { io.Folder.rename_new never called }
+
   // FOLDER was opened before the survey, and may have been replaced in between.
   if Identity.of(file_details.metadata_of(top)) != surveyed.identities[tree.top] {
     fail top.error("", :changed)
@@ -88,6 +92,13 @@ type Clearer {
 // The look after the move is the one that counts, since nobody else can reach the branch by its
 // path then. The one before keeps a file that's already there from going away even for a moment.
 fn Clearer.clear(edit self, slot: Slot) {
+  claim before holding.Batch.take_in(_, _, _) { recheck.check returned _ }
+  claim if succeeds {
+    holding.Batch.take_in returned _ and Clearer.look never failed
+  }
+
+  claim after holding.Batch.take_in(_, _, _) returned _ { Clearer.look called }
+
   is_cache = @tree.folders[@branches[slot].root].facts.is_cache
   @look(is_cache, () => @top.subfolder(@batch.paths[slot]))
   _ = @moved.add(slot)
@@ -96,6 +107,8 @@ fn Clearer.clear(edit self, slot: Slot) {
 }
 
 fn Clearer.look(self, is_cache: Bool, open: fn() -> io.Folder fails io.Error) {
+  claim if succeeds { recheck.check returned _ }
+
   recheck.check(open(), is_cache, @rules) catch e {
     fail Cause.obstacle(match e {
       Obstacle(obstacle) => obstacle

@@ -95,6 +95,8 @@ fn read_batch(top: io.Folder, number: Number) -> (Batch, List<Slot>)? {
 
 // Makes the next batch, with an empty slot for each path.
 pub fn create(top: io.Folder, paths: [OldPath]) -> Batch {
+  claim if succeeds { result.paths == paths and save_index(_, paths) returned _ }
+
   number = after(numbers(top).first())
   fill(top, number, paths) catch e {
     tidy(top, number) catch _ {}  // The first failure is the one to report.
@@ -112,15 +114,30 @@ fn fill(top: io.Folder, number: Number, paths: [OldPath]) -> Batch {
 
   folder.make_folders(slots_name, mode: 0o700)
   slots = folder.subfolder(slots_name)
-  index = folder.create_new(index_name, replacing: none, mode: 0o600)
+  save_index(folder, paths)
+  Batch { number, paths, slots }
+}
+
+// This saves in place, so that a kill leaves no draft behind. Until it returns, no slot is taken.
+fn save_index(batch: io.Folder, paths: [OldPath]) {
+  claim never uses files except [io.Folder.create_new, io.File.add, io.File.sync, io.Folder.sync]
+  claim if succeeds { io.File.sync returned _ and io.Folder.sync returned _ }
+
+  index = batch.create_new(index_name, replacing: none, mode: 0o600)
   index.add(json.encode(Index { paths }))
   index.sync()
-  folder.sync()
-  Batch { number, paths, slots }
+  batch.sync()
 }
 
 // Whoever may change FOLDER may add a batch of their own, whatever this user's umask is.
 fn make_holding(top: io.Folder) {
+  claim never uses files except [
+    files.read,
+    io.Folder.make_folders,
+    file_details.copy_permissions,
+    file_details.set_metadata,
+  ]
+
   top.make_folders(holding_name)
   made = top.subfolder(holding_name)
 
@@ -168,6 +185,11 @@ pub fn remove_if_empty(top: io.Folder) {
 // No branch can arrive once branches/ is gone, even from another machine that the lock misses. A
 // new batch gets branches/ before its index, so the index has to be seen first here.
 fn remove_index_if_unused(batch: io.Folder) {
+  claim never uses files except [files.read, io.Folder.remove_folder_if_empty, io.Folder.remove]
+  claim before io.Folder.remove(_, name, _) {
+    name == "old-paths.json" and last io.Folder.exists(_, "branches") returned false
+  }
+
   names = batch.list_names()
   if names.any(name => name != index_name and name != slots_name) { return }
 

@@ -41,6 +41,7 @@ Options is cli.Cli {
   folder as "FOLDER", null as "-0 --null", restore as "--restore PATH", rules as "--rules FILE"
 }
 
+fn Options.top_path(self) -> Path { @folder?.path() else "." }
 fn Options.puts_back(self) -> Bool { @undo or @restore is not none }
 
 table Outcome | exit_code: u8 {
@@ -70,6 +71,32 @@ fn main() -> u8 {
   }
 
   claim never uses programs
+
+  // Only FOLDER is opened for changes. Each is made through an open folder, which follows no link.
+  // Nothing is replaced, and all that's removed is an empty folder or a batch's own index.
+  claim never uses files except [
+    files.read,
+    io.Folder.open_to_edit,
+    io.Folder.lock,
+    io.Folder.make_folders,
+    io.Folder.rename_new,
+    io.Folder.remove_folder_if_empty,
+    io.Folder.sync,
+    io.Folder.sync_all,
+    holding.make_holding,
+    holding.save_index,
+    holding.remove_index_if_unused,
+  ]
+
+  claim before io.Folder.open_to_edit(opened) {
+    any cli.read<Options>(_, _, _, _, _) returned options { identical(opened, options.top_path()) }
+  }
+
+  // An incomplete survey is only cleared if the user says so.
+  claim before clearing.run(_, surveyed, _, _) {
+    surveyed.problems.is_empty()
+      or any cli.read<Options>(_, _, _, _, _) returned options { options.anyway }
+  }
 
   options = cli.read<Options>("hollow") catch e { return cli.report(e) }
   outcome = run(options) catch e {
@@ -108,7 +135,7 @@ fn run(options: Options) -> Outcome {
     return :complete
   }
 
-  path = options.folder?.path() else "."
+  path = options.top_path()
   top_name = options.folder?.text() else "."
   if options.held { return show_held(path, top_name) }
   if options.puts_back() { return put_back(path, top_name, options.restore?.text()) }
@@ -134,6 +161,13 @@ fn run(options: Options) -> Outcome {
 }
 
 fn clear(path: Path, top_name: Str, chosen_rules: Rules, anyway: Bool) -> Outcome {
+  // What's handed over to be cleared is just what this run's survey lists.
+  claim before clearing.run(_, given, listed, _) {
+    any examine(_, _) returned examined {
+      identical(given, examined.0) and listed == examined.1.branches
+    }
+  }
+
   (top, _lock) = holding.lock(path)
   (surveyed, findings) = examine(path, chosen_rules)
   report = Report { top_name, tree: surveyed.tree }
@@ -192,12 +226,12 @@ fn examine(path: Path, chosen_rules: Rules) -> (Survey, Findings) {
     }
   }
 
-  // Nor is a folder that a keep rule names.
+  // Nor is a folder that a keep rule names, or a .hollow.
   claim if succeeds {
     (surveyed, findings) = result
     every id, folder in surveyed.tree.folders {
       if is_listed(surveyed.tree, findings.branches, id) {
-        not chosen_rules.keeps_folder(folder.name)
+        not chosen_rules.keeps_folder(folder.name) and folder.name != ".hollow"
       }
     }
   }
