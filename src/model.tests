@@ -15,6 +15,7 @@ table FolderName | text: Str {
   third          | "3"
   cache          | "@eaDir"
   repository     | ".git"
+  holding        | ".hollow"
 }
 
 table LinkName | text: Str {
@@ -54,6 +55,7 @@ const top: Str = "/here/d"
 
 fn parent(path: Str) -> Text { path.cut_last('/').0 }
 fn is_within(path: Str, folder: Str) -> Bool { "{path}/".starts_with("{folder}/") }
+fn is_held(path: Str) -> Bool { "{path}/".contains("/.hollow/") }
 
 // Adds the thing both to the model and to the disk.
 fn Model.place(edit self, placement: Placement) {
@@ -120,7 +122,7 @@ fn Model.has_content(self, folder: Str) -> Bool {
 }
 
 fn Model.is_empty_on_purpose(self, folder: Str) -> Bool {
-  if folder.ends_with("/.git") { return true }
+  if folder.ends_with("/.git") or folder.ends_with("/.hollow") { return true }
   if ["cur", "new", "tmp"].all(name => @folders.has("{folder}/{name}")) { return true }
   if @has_content(folder) { return false }
   if @marked.has(folder) { return true }
@@ -172,7 +174,7 @@ fn Model.hollow_branches(self) -> List<Text> {
   for _ in 0..@links.size {
     for link, _ in @links {
       var budget = 40
-      if needed.any(path => is_within(path, parent(link))) {
+      if not is_held(link) and needed.any(path => is_within(path, parent(link))) {
         _ = @resolve(link, edit needed, edit budget)
       }
     }
@@ -207,6 +209,8 @@ fn check_drive(placements: [Placement]) {
   var model = Model {}
   drives.build(["{top}/"])
   for placement in placements { model.place(placement) }
+  model.with_content.retain(folder => not is_held(folder))
+  model.unreadable.retain(folder => not is_held(folder))
 
   surveyed = survey.run("d", rules.defaults())
   expect Set.of(surveyed.problems.map(problem => "{top}/{problem.path}"))
@@ -223,7 +227,9 @@ fn check_drive(placements: [Placement]) {
   }
 
   for (link, before) in destinations {
-    if io.exists(system.any_path(parent(link))) { expect destination(link) == before }
+    if not is_held(link) and io.exists(system.any_path(parent(link))) {
+      expect destination(link) == before
+    }
   }
 }
 

@@ -79,7 +79,7 @@ def entries_below(folder):
 def draw_drive(rng, top):
     folders = [top]
     for _ in range(rng.randint(5, 40)):
-        name = rng.choice([*"abab", *SERIES, *SERIES, *CACHES, ".git", "Thumbs.db"])
+        name = rng.choice([*"abab", *SERIES, *SERIES, *CACHES, ".git", ".hollow", "Thumbs.db"])
         folders.append(f"{rng.choice([top, *folders[:8], *folders])}/{name}")
         os.makedirs(folders[-1], exist_ok=True)
 
@@ -142,7 +142,7 @@ class Drive:
 
     def __init__(self, top):
         self.top = top
-        paths = entries_below(top)
+        paths = [path for path in entries_below(top) if "/.hollow/" not in path]
         self.folders = [top, *filter(is_folder, paths)]
         files = [path for path in paths if not is_folder(path)]
         self.links = list(filter(os.path.islink, files))
@@ -166,7 +166,7 @@ class Drive:
 
     def purpose(self, folder):
         parent, name = os.path.split(folder)
-        if name == ".git":
+        if name in [".git", ".hollow"]:
             return "keep rule"
 
         held = [entry.lower() + "/" * is_folder(f"{folder}/{entry}") for entry in os.listdir(folder)]
@@ -215,6 +215,9 @@ def removal_loses_only_litter(seed):
     """Returns what the drawn drive put to the test."""
     top = os.path.realpath(f"drive-{seed}")
     draw_drive(random.Random(seed), top)
+    if os.path.isdir(f"{top}/.hollow"):
+        open(f"{top}/.hollow/notes", "w").close()  # An undoing removes one that's empty.
+
     drive, before = Drive(top), snapshot(top)
     expected, precious = drive.ranking(), drive.precious()
     destinations = {link: destination(link) for link in drive.links}
@@ -225,6 +228,14 @@ def removal_loses_only_litter(seed):
     assert snapshot(top) == before, top
     assert branches == [root for _, _, root in expected], top
     assert [(int(clicks), int(litter), root) for clicks, litter, root in rows] == expected, top
+
+    # A clearing takes just the listed branches, and its undoing brings back the very same entries.
+    hollow(top, "--clear")
+    gone = [path for path in before if "/.hollow/" not in f"{path}/" and not os.path.lexists(path)]
+    assert gone == [path for path in before if any(within(path, root) for root in branches)], top
+    if branches:
+        assert hollow(top, "--undo") == "".join(f"Put back {root}\n" for root in branches), top
+        assert all(os.lstat(path).st_ino == before[path][0] for path in gone), top
 
     for branch in branches:
         shutil.rmtree(branch)
