@@ -5,7 +5,8 @@
    .hollow spares anything, but rule 3 says that no surviving link breaks. Rule 3 is kept, so such a
    link is followed. If it can't be followed in there, it ends, and the survey is still complete.
 2. Some drives, such as exFAT and many SMB mounts, can't give a batch to its maker alone. Should
-   `--clear` go ahead there? For now it moves nothing, and exits with 2.
+   `--clear` go ahead there? For now it moves nothing, and exits with 2. The same goes for a drive
+   that gives new folders to another user, as NFS may for root.
 
 ## Rules that must always hold
 1. **Nothing of mine is in a listed branch.** It holds only folders and litter. An empty file is
@@ -74,7 +75,8 @@
 - Other file systems that are mounted in the tree are surveyed too.
 - Branches with equal clicks are in the order of a walk that takes names in byte order.
 - The report shows control characters, backslashes and bytes that aren't UTF-8 as `\xhh`. A
-  warning shows a control character as `\u{h}`.
+  warning about a branch does too, and any other shows a control character as `\u{h}`.
+- The count in `Cleared 10,000 branches` has commas, as the table's summary does.
 - Only the exact name .hollow is special. A survey that starts at or in one counts one folder.
 - A new .hollow gets FOLDER's group and permissions, so that whoever may change FOLDER may clear too.
 - A batch's name is a number from 1 up, of any length, with no leading zero. Anything in .hollow with
@@ -86,12 +88,14 @@
 - A batch that a killed run left with no branch is passed over, and `--undo` and `--restore` remove
   it. A batch or a .hollow with anything else in it is never removed.
 - All four options exit with 2, before any survey, if .hollow isn't a real folder. So does `--clear`
-  if it can't make a batch.
+  if it can't make a batch, or if FOLDER is replaced as it starts.
+- If moves were made but can't be synced, or an emptied batch can't be removed, that's said on
+  standard error, and the exit code is 1.
 - A branch is also left if it has gained a folder that a keep or `keep-with` rule covers, or another
   disk. One that has only gained plain folders or litter is cleared.
 - A left branch's links are those that the survey saw there, and those that it has when it's left.
 - If a branch can't be put straight back, it stays held and is named, but doesn't count as cleared.
-- A run that clears or puts back waits for any other such run on the same FOLDER.
+- A run that clears or puts back locks FOLDER with flock, and waits as long as another holds that.
 - `--restore` follows the links in PATH, but stops at one that stands where a held branch was, or
   above or below there, if PATH then names a held branch.
 - `--held`, `--undo` and `--restore` read no rules, and ignore `--rules`.
