@@ -92,6 +92,10 @@ fn main() -> u8 {
     any cli.read<Options>(_, _, _, _, _) returned options { identical(opened, options.top_path()) }
   }
 
+  // There's no way into a batch but the one that looks at the branch.
+  claim never uses io.Folder.rename_new except [holding.Batch.take_in, holding.Batch.put_back]
+  claim never uses holding.Batch.take_in except [clearing.Clearer.clear]
+
   // An incomplete survey is only cleared if the user says so.
   claim before clearing.run(_, surveyed, _, _) {
     surveyed.problems.is_empty()
