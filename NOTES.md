@@ -1,9 +1,10 @@
 # Notes
 
 ## Open questions
-1. A link outside .hollow may lead through it and back into the tree. The ticket says that nothing in
-   .hollow spares anything, but rule 3 says that no surviving link breaks. Rule 3 is kept, so such a
-   link is followed. If it can't be followed in there, it ends, and the survey is still complete.
+1. A link outside .hollow may lead through it and back into the tree. The ticket says that nothing
+   in .hollow spares anything, but rule 3 says that no surviving link breaks. Rule 3 is kept, so
+   such a link is followed. If it can't be followed in there, it ends, and the survey is still
+   complete.
 2. Some drives, such as exFAT and many SMB mounts, can't give a batch to its maker alone. Should
    `--clear` go ahead there? For now it moves nothing, and exits with 2. The same goes for a drive
    that gives new folders to another user, as NFS may for root.
@@ -18,7 +19,8 @@
 5. **Each hollow branch is listed once, whole.** None lies inside another, none is missed, and the
    one with the most pointless clicks comes first.
 6. **Without `--clear`, `--undo` or `--restore`, nothing on the drive changes.**
-7. **Unless I say `--anyway`, an incomplete survey gives `-0` no path, and `--clear` moves nothing.**
+7. **Unless I say `--anyway`, an incomplete survey gives `-0` no path, and `--clear` moves
+   nothing.**
 8. **Nothing in or below a folder that a `keep-with` rule covers is listed,** nor is any folder
    above it.
 9. **The second order and going round only spare more:** no folder is newly listed because of them.
@@ -78,9 +80,10 @@
   warning about a branch does too, and any other shows a control character as `\u{h}`.
 - The count in `Cleared 10,000 branches` has commas, as the table's summary does.
 - Only the exact name .hollow is special. A survey that starts at or in one counts one folder.
-- A new .hollow gets FOLDER's group and permissions, so that whoever may change FOLDER may clear too.
-- A batch's name is a number from 1 up, of any length, with no leading zero. Anything in .hollow with
-  such a name counts toward the next number, but only a real folder is a batch.
+- A new .hollow gets FOLDER's group and permissions, so that whoever may change FOLDER may clear
+  too.
+- A batch's name is a number from 1 up, of any length, with no leading zero. Anything in .hollow
+  with such a name counts toward the next number, but only a real folder is a batch.
 - Another user's batch is passed over with a note on standard error, even by root, since it may have
   been planted. That doesn't change the exit code, and `--undo` takes my own newest batch.
 - A batch of mine that can't be read is named on standard error, and the exit code is 1. `--undo`

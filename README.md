@@ -70,11 +70,11 @@ old-paths.json lists the old paths, and branches/0 is the first of those branche
 ### Late changes that a clearing can't see
 - **A save through something that was already open.** A program that has a folder or a litter file
   of a branch open, or is working in it, can still write there after the last look. What it saves is
-  in the batch and comes back with the branch, but is lost if you delete the batch. So is a file that
-  arrives just as its branch moves, if the run is killed before it can put the branch back.
-- **A new reason outside the branch.** After the survey, it doesn't see a link that's made or changed
-  elsewhere, a marker or a `keep-with` match in a folder above, or a series that has filled up. It
-  follows new links only in the branches that it leaves, as far as it can read them.
+  in the batch and comes back with the branch, but is lost if you delete the batch. So is a file
+  that arrives just as its branch moves, if the run is killed before it can put the branch back.
+- **A new reason outside the branch.** After the survey, it doesn't see a link that's made or
+  changed elsewhere, a marker or a `keep-with` match in a folder above, or a series that has filled
+  up. It follows new links only in the branches that it leaves, as far as it can read them.
 - **A folder that's moved out of FOLDER while it's open,** such as .hollow during a clearing. The
   branches go where that folder went.
 - **On NFS, an empty folder that appears at an old path just as its branch returns.** That drive
@@ -169,8 +169,8 @@ The proofs stop at these jobs, which are only tested:
 - Finding the links, and the folders that each one needs.
 - Turning a listed branch into its path, what the last looks notice, and leaving or putting straight
   back a branch and all that its links need.
-- Numbering batches and keeping them private, taking turns with other runs, choosing the branches
-  that `--undo` and `--restore` put back, and the exit codes for all that.
+- Numbering batches, setting their permissions and .hollow's, taking turns with other runs, choosing
+  the branches that `--undo` and `--restore` put back, and the exit codes for all that.
 - Counting litter, choosing the reason that `--spared` gives, and printing paths and warnings.
 
 Generated drives are compared with slow models, on a simulated disk (src/model.tests) and a real one
@@ -179,8 +179,8 @@ that only litter is lost. Unreadable parts, mounts, changes during the walk and 
 case are tested only on the simulated disk, and devices only by their kind.
 
 The second also clears each drive and undoes that. On the simulated disk, a clearing and an undoing
-are killed at each file operation, and meet power cuts, failing calls and each other. test/clearing.py
-tries odd names, 10,000 branches, kills, rival runs and planted links on a real one. Other users'
-batches are tested only on the simulated disk.
+are killed at each file operation, and meet power cuts, failing calls and each other.
+test/clearing.py tries odd names, 10,000 branches, kills, rival runs and planted links on a real
+one. Other users' batches are tested only on the simulated disk.
 
 The compiler checks that the program runs no other program.

@@ -1,7 +1,7 @@
 stet 55 sha384:26ddffcae810c9e652173bd82c143449b901fbec22662ef3d37be99e9c436ea6b13803723d2f2c6d0cbd96cded67af8a
 
 // A link may lead anywhere on its way back into the tree. `may edit $1 or .` would refuse a FOLDER
-// that's a link in the current folder, so claims in src/main.stet keep changes inside FOLDER instead.
+// that's a link in the current folder, so claims in src/main.stet keep changes inside FOLDER.
 limits src/main.stet
   may read anything
   may edit anything
