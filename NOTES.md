@@ -1,13 +1,11 @@
 # Notes
 
 ## Open questions
-1. A link outside .hollow may lead through it and back into the tree. The ticket says that nothing
-   in .hollow spares anything, but rule 3 says that no surviving link breaks. Rule 3 is kept, so
-   such a link is followed. If it can't be followed in there, it ends, and the survey is still
-   complete.
-2. Some drives, such as exFAT and many SMB mounts, can't give a batch to its maker alone. Should
-   `--clear` go ahead there? For now it moves nothing, and exits with 2. The same goes for a drive
-   that gives new folders to another user, as NFS may for root.
+1. A small branch that `--min-clicks` leaves out may hold a litter link into a large one. The ticket
+   would list the large one, but the link now survives, and rule 3 says that it mustn't break. Rule
+   3 is kept: the link spares the folders that it needs, as any surviving link does, and the rest of
+   the large branch is listed or left out piece by piece. So a row can appear that's only a part of
+   a row without the option. Would you rather have all of that large branch left alone?
 
 ## Rules that must always hold
 1. **Nothing of mine is in a listed branch.** It holds only folders and litter. An empty file is
@@ -16,8 +14,8 @@
 3. **Removing every listed branch breaks no link** that's left in the surveyed tree.
 4. **A folder that's empty on purpose is spared:** one with a keep marker, or an empty member of an
    otherwise filled series.
-5. **Each hollow branch is listed once, whole.** None lies inside another, none is missed, and the
-   one with the most pointless clicks comes first.
+5. **Each hollow branch is listed once, whole,** unless rule 12 leaves it out. None lies inside
+   another, none is missed, and the one with the most pointless clicks comes first.
 6. **Without `--clear`, `--undo` or `--restore`, nothing on the drive changes.**
 7. **Unless I say `--anyway`, an incomplete survey gives `-0` no path, and `--clear` moves
    nothing.**
@@ -28,6 +26,8 @@
     killed or two run at once, each branch is whole, in its place or held where I can put it back.
 11. **Only listed branches are cleared, and nothing outside FOLDER changes,** whatever someone has
     planted in .hollow.
+12. **With `--min-clicks N`, a branch with fewer than N clicks is never listed or cleared.**
+    `--min-clicks 1` gives the same answers as no option.
 
 ## Other rules
 - The surveyed folder itself is never listed, since its siblings and the links to it aren't
@@ -38,7 +38,11 @@
 - Every file or link in a thumbnail cache is litter, even a document that was saved there. So is any
   file whose name begins with `._`. Neither is looked into.
 - A link is content, even if it dangles, unless a litter rule covers it. A link that's litter goes
-  with its branch, so it spares nothing unless its own folder stays.
+  with its branch, so it spares nothing unless its own folder stays, as one that's left out does.
+- `--spared` names a folder that only a left-out link needs just if it has N clicks or more. A
+  smaller one is left out like any other. The `Left out` line also counts the small pieces of a
+  branch that such a link has split.
+- Leaving a branch out doesn't change the exit code, and `--default-rules` ignores `--min-clicks`.
 - Shortcuts aren't links. Windows .lnk files, Mac aliases and .desktop files are content, and where
   they point isn't read.
 - A folder that's spared by a marker, a keep rule or a series is spared with all its subfolders. One
@@ -78,8 +82,13 @@
 - Branches with equal clicks are in the order of a walk that takes names in byte order.
 - The report shows control characters, backslashes and bytes that aren't UTF-8 as `\xhh`. A
   warning about a branch does too, and any other shows a control character as `\u{h}`.
-- The count in `Cleared 10,000 branches` has commas, as the table's summary does.
+- The counts in `Cleared 10,000 branches` and `Left out 10,000 smaller branches` have commas, as the
+  table's summary does.
 - Only the exact name .hollow is special. A survey that starts at or in one counts one folder.
+- A link outside .hollow that leads through it and back into the tree is followed, and spares what
+  it needs. If it can't be followed in there, it ends, and the survey is still complete.
+- On a drive that can't give a batch to its maker alone, or that gives new folders to another user,
+  as NFS may for root, `--clear` moves nothing and exits with 2.
 - A new .hollow gets FOLDER's group and permissions, so that whoever may change FOLDER may clear
   too.
 - A batch's name is a number from 1 up, of any length, with no leading zero. Anything in .hollow
