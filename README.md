@@ -109,7 +109,8 @@ old-paths.json lists the old paths, and branches/0 is the first of those branche
   repository, and not a folder inside one.
 - A branch on another disk than FOLDER's can't be cleared from there, so clear that disk's own
   folder. A drive that can't keep a folder private, such as exFAT or many SMB mounts, can't be
-  cleared at all.
+  cleared: `--clear` moves nothing, and exits with 2. If it's a network share, run hollow on the
+  file server itself.
 
 ## Your own rules
 Litter, keep rules and the words of a series come from [one list](src/default.rules). To edit it:
