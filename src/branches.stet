@@ -9,7 +9,8 @@ import ./tree { Id, Tree, top }
 // `clicks` is how many folders someone would open to learn that there's nothing in the branch.
 pub data Branch { root: Id, clicks: Int, litter_count: Int }
 
-pub data Findings { branches: List<Branch>, reasons: List<Reason?> }
+// `small_count` is how many branches were left out for offering too few clicks.
+pub data Findings { branches: List<Branch>, small_count: Int, reasons: List<Reason?> }
 
 pub spec fn is_listed(tree: Tree, branches: [Branch], id: Int) -> Bool {
   any branch in branches { tree.is_within(id, branch.root) }
@@ -30,7 +31,7 @@ pub spec fn clicks_in(tree: Tree, root: Int) -> Int {
   range_list(0, tree.folders.size).count(id => is_opened(tree, id, root))
 }
 
-pub fn find(tree: Tree, rules: Rules) -> Findings {
+pub fn find(tree: Tree, rules: Rules, min_clicks: Int = 1) -> Findings {
   // A listed branch has no content, unreadable part, keep marker or mount point, at any depth.
   claim every id, folder in tree.folders {
     if is_listed(tree, result.branches, id) { id != top and not folder.facts.forbid_listing() }
@@ -76,17 +77,24 @@ pub fn find(tree: Tree, rules: Rules) -> Findings {
     first.clicks > second.clicks or (first.clicks == second.clicks and first.root < second.root)
   }
 
-  reasons = staying.reasons(tree, rules)
-  var branches = gather(tree, reasons)
+  measured = measure(tree)
+  is_small = measured.map(branch => branch.clicks < min_clicks)
+  reasons = staying.keep_small(tree, staying.reasons(tree, rules), is_small)
+  var branches = gather(tree, measured, reasons)
   branches.sort_by(branch => -branch.clicks)  // Ties stay in the order of the walk.
   prove every id in 0..reasons.size { is_listed(tree, branches, id) == (reasons[id] is none) } by {
     listed_means_hollow(tree, reasons, branches, id)
   }
 
-  Findings { branches, reasons }
+  small_count = measured.count(branch => {
+    reasons[branch.root] is some(:small)
+      and reasons[tree.folders[branch.root].parent] is not some(:small)
+  })
+
+  Findings { branches, small_count, reasons }
 }
 
-fn gather(tree: Tree, reasons: [Reason?]) -> List<Branch> {
+fn gather(tree: Tree, measured: [Branch], reasons: [Reason?]) -> List<Branch> {
   require reasons.size == tree.folders.size
   claim lists_the_roots(tree, reasons, result)
   claim every branch in result { branch.clicks == clicks_in(tree, branch.root) }
@@ -94,7 +102,7 @@ fn gather(tree: Tree, reasons: [Reason?]) -> List<Branch> {
     every j, b in result { i >= j or a.root < b.root }
   }
 
-  measure(tree).filter(branch => {
+  measured.filter(branch => {
     reasons[branch.root] is none and reasons[tree.folders[branch.root].parent] is not none
   })
 }

@@ -1,7 +1,8 @@
 import ./tree { Facts, Need, top }
 
-fn listed(tree: Tree) -> List<Text> {
-  find(tree, rules.defaults()).branches.map(branch => "{branch.clicks} {tree.path(branch.root)}")
+fn listed(tree: Tree, min_clicks: Int = 1) -> List<Text> {
+  found = find(tree, rules.defaults(), min_clicks)
+  found.branches.map(branch => "{branch.clicks} {tree.path(branch.root)}")
 }
 
 test "the surveyed folder is never listed" { expect listed(Tree()).is_empty() }
@@ -37,6 +38,43 @@ test "a link saves what it needs only if it survives, however long the chain" {
   tree.add_need(middle, Need { link: "x", folder: last })
   tree.add_need(outer, Need { link: "x", folder: first })
   expect listed(tree).join(", ") == if is_filled { "1 a/last/below" } else { "3 a, 1 b, 1 c" }
+}
+
+test "a branch is left out just if it has too few clicks, and counts once" {
+  var tree = Tree()
+  _ = tree.add(top, "a")
+  _ = tree.add(tree.add(tree.add(top, "b"), "x"), "y")
+  _ = tree.add(tree.add(top, "c"), "x")
+  min_clicks = each(1..=4)
+  rows: List<Text> = ["3 b", "2 c", "1 a"]
+  expect listed(tree, min_clicks) == rows[..4 - min_clicks]
+  expect find(tree, rules.defaults(), min_clicks).small_count == min_clicks - 1
+}
+
+test "a link in a small branch saves what it needs, and so does one in a piece that it splits off" {
+  var tree = Tree()
+  last = tree.add(top, "a")
+  _ = tree.add(tree.add(last, "x"), "y")
+  middle = tree.add(top, "b")
+  piece = tree.add(middle, "piece")
+  small = tree.add(top, "c")
+  tree.add_need(piece, Need { link: "x", folder: last })
+  expect listed(tree, 2) == ["3 a", "2 b"]
+
+  tree.add_need(small, Need { link: "x", folder: middle })
+  expect listed(tree) == ["3 a", "2 b", "1 c"] and listed(tree, 2) == ["2 a/x"]
+  expect find(tree, rules.defaults(), 2).small_count == 2
+}
+
+test "links between small branches don't split them" {
+  var tree = Tree()
+  first = tree.add(top, "a")
+  second = tree.add(top, "b")
+  inner = tree.add(second, "x")
+  _ = tree.add(second, "y")
+  tree.add_need(each(first, second, inner), Need { link: "x", folder: each(first, second, inner) })
+  found = find(tree, rules.defaults(), 4)
+  expect found.small_count == 2 and found.reasons[1..].all(reason => reason is some(:small))
 }
 
 type Member = empty | filled | unreadable

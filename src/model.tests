@@ -27,6 +27,8 @@ type Part = down(FolderName) | up | through(LinkName)
 type Parts = List<Part> where 1 <= it.size <= 4
 type Names = List<FolderName> where it.size <= 3
 
+type MinClicks = Int where 2 <= it <= 5
+
 type Mail = without_tmp | whole
 
 type Thing =
@@ -164,8 +166,9 @@ fn Model.resolve(self, link: Str, edit entered: Set<Text>, edit budget: Int) -> 
   at
 }
 
-fn Model.hollow_branches(self) -> List<Text> {
-  var needed = @with_content.union(@unreadable).union(@marked)
+// Returns the hollow branches, if the folders in `left_out` stay too.
+fn Model.roots(self, left_out: Set<Text>) -> List<Text> {
+  var needed = @with_content.union(@unreadable).union(@marked).union(left_out)
   needed.add(top)
   for purposeful in (@folders.keys() + [top]).filter(folder => @is_empty_on_purpose(folder)) {
     needed.extend(@folders.keys().filter(folder => is_within(folder, purposeful)))
@@ -181,7 +184,20 @@ fn Model.hollow_branches(self) -> List<Text> {
   }
 
   hollow = @folders.keys().filter(folder => not needed.any(path => is_within(path, folder)))
-  roots = hollow.filter(folder => not hollow.has(parent(folder)))
+  hollow.filter(folder => not hollow.has(parent(folder)))
+}
+
+// Leaves out the small branches and surveys again, until there are no more.
+fn Model.hollow_branches(self, min_clicks: Int) -> List<Text> {
+  var left_out = Set<Text>(), roots = @roots(left_out)
+  while roots.any(root => @clicks(root) < min_clicks) {
+    for root in roots.filter(root => @clicks(root) < min_clicks) {
+      left_out.extend(@folders.keys().filter(folder => is_within(folder, root)))
+    }
+
+    roots = @roots(left_out)
+  }
+
   roots.sorted_by(root => (-@clicks(root), root[..])).map(root => {
     "{@clicks(root)} {@litter.count(path => is_within(path, root))} {root}"
   })
@@ -205,7 +221,7 @@ fn destination(link: Str) -> Int? {
   found?.inode
 }
 
-fn check_drive(placements: [Placement]) {
+fn check_drive(placements: [Placement], min_clicks: Int = 1) {
   var model = Model {}
   drives.build(["{top}/"])
   for placement in placements { model.place(placement) }
@@ -217,9 +233,9 @@ fn check_drive(placements: [Placement]) {
     == Set.of(model.unreadable.map(folder => "{folder}/desktop.ini"))
 
   tree = surveyed.tree
-  found = branches.find(tree, rules.defaults()).branches
+  found = branches.find(tree, rules.defaults(), min_clicks).branches
   expect found.map(branch => "{branch.clicks} {branch.litter_count} {top}/{tree.path(branch.root)}")
-    == model.hollow_branches()
+    == model.hollow_branches(min_clicks)
 
   destinations = model.links.map((link, _) => (Text(link), destination(link)))
   for branch in found {
@@ -241,6 +257,13 @@ test "a survey matches the model, and removing what it lists breaks no link" (
   check_drive(placements)
 }
 
+test "the same holds if small branches are left out" (
+  placements: List<Placement>,
+  min_clicks: MinClicks,
+) {
+  check_drive(placements, min_clicks)
+}
+
 // Generated links mostly dangle at their first name, so this aims them at folders that exist.
 test "the same holds for every short route through a small drive" {
   parts: List<Part> = [:down(:plain), :down(:first), :up, :through(:litter)]
@@ -255,4 +278,20 @@ test "the same holds for every short route through a small drive" {
       thing: :link(:content, each(false, true), [each(parts), each(parts), each(parts)]),
     },
   ])
+}
+
+test "the same holds wherever litter links join small and large branches" {
+  starts: List<Names> = [[:plain], [:first, :plain], [:second]]
+  ends: List<Names> = [[:first], [:first, :cache], [:second, :plain], [:third]]
+  var placements: List<Placement> = [
+    Placement { names: [:first, :cache, :plain], thing: :nothing },
+    Placement { names: [:second, :plain, :plain], thing: :nothing },
+    Placement { names: [:third, :plain, :plain], thing: :nothing },
+  ]
+  for names in starts {
+    route = Parts(each(ends).map(name => Part.down(name)))
+    placements.push(Placement { names, thing: :link(:litter, true, route) })
+  }
+
+  check_drive(placements, each(2, 3))
 }

@@ -54,7 +54,7 @@ fn Report.explain(self, reason: Reason) -> Text? {
     :in_series => "it belongs to a series that's in use"
     :mount_point => "it's a mount point"
     :linked(holder, link) => "the link {@below_top(@tree.path_in(holder, link))} needs it"
-    :surveyed | :filled | :inside_spared | :above_staying => none
+    :surveyed | :filled | :inside_spared | :above_staying | :small => none
   }
 }
 

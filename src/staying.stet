@@ -16,6 +16,7 @@ pub type Reason =
   | inside_spared
   | linked(holder: Id, link: Text)
   | above_staying
+  | small  // It's in a branch that's left out for offering too few clicks.
 
 // Returns each folder's reason to stay, or none if it's hollow.
 pub fn reasons(tree: Tree, rules: Rules) -> List<Reason?> {
@@ -191,6 +192,34 @@ fn spread(tree: Tree, own: [Reason?]) -> List<Reason?> {
   }
 
   found
+}
+
+// Adds the small branches to the folders that stay. Their links survive with them, and may spare
+// part of a large branch. What's left of that may be small in turn.
+pub fn keep_small(tree: Tree, before: [Reason?], is_small: [Bool]) -> List<Reason?> {
+  require before.size == tree.folders.size, is_small.size == tree.folders.size
+
+  var small_subfolders = List.filled(before.size, List<Id>())
+  var found = copy before, pending = List<Id>()
+  for id, folder in tree.folders {
+    if is_small[id] { small_subfolders[folder.parent].push(id) }
+    if before[id] is not none { pending.push(id) }
+  }
+
+  while pending.pop() is some(id) {
+    support(tree, id, edit found, edit pending)
+    for subfolder in small_subfolders[id] {
+      if found[subfolder] is none {
+        found[subfolder] = :small
+        pending.push(subfolder)
+      }
+    }
+  }
+
+  // A small folder would stay anyway, so it doesn't matter if one of those links got to it first.
+  List.filled_by(found.size, id => {
+    if is_small[id] and before[id] is none and found[id] is not none { :small } else { found[id] }
+  })
 }
 
 // Makes the folders that this one depends on stay, and adds those that are new to `pending`.
