@@ -17,20 +17,25 @@ import ./rules { Rules }
 import ./survey { Survey }
 import ./tree { Tree }
 
+type MinClicks = Int where 1 <= it <= 1_000_000
+
 // Lists the branches of a folder that have nothing inside, with the most pointless clicks first.
 data Options {
-  folder: cli.File?,    // the folder to survey, by default the current one
-  spared: Bool,         // also list the folders that were spared, and why
-  null: Bool,           // print only the exact paths, each ended by a zero byte
-  clear: Bool,          // move the listed branches into a new batch in FOLDER/.hollow
-  held: Bool,           // list the cleared branches that can be put back
-  undo: Bool,           // put back the newest batch
-  restore: cli.File?,   // put back each branch that was at this path, below it or around it
-  anyway: Bool,         // with --null or --clear, go ahead even if the survey is incomplete
-  rules: cli.File?,     // use this list of rules, and not ~/.config/hollow/rules
-  default_rules: Bool,  // print the built-in rules, to start your own list from
+  folder: cli.File?,       // the folder to survey, by default the current one
+  min_clicks: MinClicks?,  // leave out the branches that offer fewer than N clicks
+  spared: Bool,            // also list the folders that were spared, and why
+  null: Bool,              // print only the exact paths, each ended by a zero byte
+  clear: Bool,             // move the listed branches into a new batch in FOLDER/.hollow
+  held: Bool,              // list the cleared branches that can be put back
+  undo: Bool,              // put back the newest batch
+  restore: cli.File?,      // put back each branch that was at this path, below it or around it
+  anyway: Bool,            // with --null or --clear, go ahead even if the survey is incomplete
+  rules: cli.File?,        // use this list of rules, and not ~/.config/hollow/rules
+  default_rules: Bool,     // print the built-in rules, to start your own list from
 }
-  where not (null and spared), "--null can't be used with --spared",
+  where min_clicks is none or not (held or undo or restore is not none),
+    "--min-clicks can't be used with --held, --undo or --restore",
+    not (null and spared), "--null can't be used with --spared",
     null or clear or not anyway, "--anyway can only be used with --null or --clear",
     [clear, held, undo, restore is not none, null or spared or default_rules].count(
       is_given => is_given
@@ -38,7 +43,11 @@ data Options {
     "--clear, --held, --undo and --restore can't be used with each other, -0, --spared or --default-rules"
 
 Options is cli.Cli {
-  folder as "FOLDER", null as "-0 --null", restore as "--restore PATH", rules as "--rules FILE"
+  folder as "FOLDER",
+  min_clicks as "--min-clicks N",
+  null as "-0 --null",
+  restore as "--restore PATH",
+  rules as "--rules FILE"
 }
 
 fn Options.top_path(self) -> Path { @folder?.path() else "." }
@@ -66,7 +75,7 @@ fn main() -> u8 {
     }
   }
 
-  claim before clear(_, _, _, _) {
+  claim before clear(_, _, _, _, _) {
     any cli.read<Options>(_, _, _, _, _) returned options { options.clear }
   }
 
@@ -145,15 +154,18 @@ fn run(options: Options) -> Outcome {
   if options.puts_back() { return put_back(path, top_name, options.restore?.text()) }
 
   chosen_rules = config.load_rules(options.rules?.path())
-  if options.clear { return clear(path, top_name, chosen_rules, options.anyway) }
+  min_clicks = options.min_clicks else 1
+  if options.clear {
+    return clear(path, top_name, chosen_rules, min_clicks, options.anyway)
+  }
 
-  (surveyed, findings) = examine(path, chosen_rules)
+  (surveyed, findings) = examine(path, chosen_rules, min_clicks)
   report = Report { top_name, tree: surveyed.tree }
 
   for problem in surveyed.problems { warn(report.warning(problem)) }
   is_complete = surveyed.problems.is_empty()
   if not options.null {
-    print(report.ranking(findings.branches))
+    print(report.ranking(findings.branches, findings.small_count))
     if options.spared { print(report.spared(findings.reasons)) }
   } else if is_complete or options.anyway {
     print(report.exact_paths(findings.branches))
@@ -164,20 +176,20 @@ fn run(options: Options) -> Outcome {
   if is_complete { :complete } else { :incomplete }
 }
 
-fn clear(path: Path, top_name: Str, chosen_rules: Rules, anyway: Bool) -> Outcome {
+fn clear(path: Path, top_name: Str, chosen_rules: Rules, min_clicks: Int, anyway: Bool) -> Outcome {
   // What's handed over to be cleared is just what this run's survey lists.
   claim before clearing.run(_, given, listed, _) {
-    any examine(_, _) returned examined {
+    any examine(_, _, _) returned examined {
       identical(given, examined.0) and listed == examined.1.branches
     }
   }
 
   (top, _lock) = holding.lock(path)
-  (surveyed, findings) = examine(path, chosen_rules)
+  (surveyed, findings) = examine(path, chosen_rules, min_clicks)
   report = Report { top_name, tree: surveyed.tree }
 
   for problem in surveyed.problems { warn(report.warning(problem)) }
-  print(report.ranking(findings.branches))
+  print(report.ranking(findings.branches, findings.small_count))
   is_complete = surveyed.problems.is_empty()
   if not is_complete and not anyway {
     warn("nothing was cleared, since the survey is incomplete; --anyway clears what's listed")
@@ -216,7 +228,7 @@ fn put_back(path: Path, top_name: Str, wanted: Str?) -> Outcome {
   if done.is_complete() { :complete } else { :incomplete }
 }
 
-fn examine(path: Path, chosen_rules: Rules) -> (Survey, Findings) {
+fn examine(path: Path, chosen_rules: Rules, min_clicks: Int) -> (Survey, Findings) {
   // Nothing of mine is in a listed branch: each entry there but a folder is a file or a link that a
   // litter rule covers, and none is a keep marker.
   claim if succeeds {
@@ -263,11 +275,11 @@ fn examine(path: Path, chosen_rules: Rules) -> (Survey, Findings) {
   // These are the findings for the user's own rules, so all that `branches.find` claims holds of
   // them.
   claim if succeeds {
-    identical(result.1, branches.find(result.0.tree, chosen_rules))
+    identical(result.1, branches.find(result.0.tree, chosen_rules, min_clicks))
   }
 
   surveyed = survey.run(path, chosen_rules)
-  findings = branches.find(surveyed.tree, chosen_rules)
+  findings = branches.find(surveyed.tree, chosen_rules, min_clicks)
   prove every id, folder in surveyed.tree.folders {
     folder.facts.is_cache == entries.is_in_cache(surveyed.tree, id, chosen_rules)
   }

@@ -13,9 +13,11 @@ import ./tree { Id, Tree }
 // are.
 pub data Report { top_name: Str, tree: read Tree }
 
-pub fn Report.ranking(self, branches: [Branch]) -> Text {
+pub fn Report.ranking(self, branches: [Branch], small_count: Int) -> Text {
+  smaller = small_count.with_noun("smaller branch", "smaller branches")
+  left_out = if small_count == 0 { "" } else { "Left out {smaller}.\n" }
   surveyed = @tree.folders.size.with_noun("folder", "folders")
-  if branches.is_empty() { return "No hollow branches among {surveyed}.\n" }
+  if branches.is_empty() { return "No hollow branches among {surveyed}.\n{left_out}" }
 
   var text = row("clicks", "litter", "branch")
   for branch in branches {
@@ -24,7 +26,7 @@ pub fn Report.ranking(self, branches: [Branch]) -> Text {
 
   found = branches.size.with_noun("hollow branch", "hollow branches")
   clicks = branches.sum(branch => branch.clicks).with_noun("pointless click", "pointless clicks")
-  text + "\n{found} among {surveyed}, with {clicks}.\n"
+  text + "\n{found} among {surveyed}, with {clicks}.\n{left_out}"
 }
 
 fn row(clicks: Str, litter: Str, path: Str) -> Text {
