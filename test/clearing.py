@@ -103,6 +103,22 @@ def many_branches_take_seconds():
     assert snapshot("wide") == before
 
 
+def a_long_chain_of_small_pieces_takes_seconds():
+    """Each link splits the next branch, whose small piece has the next link."""
+    os.makedirs("chain/start")
+    os.makedirs("chain/maze/a")
+    os.symlink("../5000", "chain/start/._link")
+    for number in range(5000, 0, -1):
+        os.makedirs(f"chain/{number}/piece")
+        os.symlink(f"../../{number - 1}", f"chain/{number}/piece/._link")
+
+    started = time.monotonic()
+    ending = "Left out 5,001 smaller branches.\nCleared 1 branch into batch 1.\n"
+    assert hollow("chain", "--clear", "--min-clicks=2").endswith(ending)
+    assert time.monotonic() - started < 60
+    assert hollow("chain", "--held") == "1  chain/maze\n"
+
+
 def a_late_file_stays_in_its_place():
     """The table is longer than a pipe, so nothing moves until it has been read."""
     build_wide("late", 10)
@@ -152,6 +168,7 @@ def planted_links_change_nothing_outside():
 any_name_returns_unchanged()
 goes_deeper_than_a_path_can()
 many_branches_take_seconds()
+a_long_chain_of_small_pieces_takes_seconds()
 a_late_file_stays_in_its_place()
 killed_and_rival_runs_lose_nothing()
 planted_links_change_nothing_outside()

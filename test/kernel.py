@@ -15,8 +15,8 @@ def hollow(*arguments):
     return os.fsdecode(subprocess.run(command, stdout=subprocess.PIPE, check=True).stdout)
 
 
-def survey(top):
-    return hollow("-0", top).split("\0")[:-1]
+def survey(top, *options):
+    return hollow("-0", top, *options).split("\0")[:-1]
 
 
 def destination(link):
@@ -26,7 +26,7 @@ def destination(link):
         return error.strerror
 
 
-def removal_breaks_no_link(seed):
+def removal_breaks_no_link(seed, *options):
     """Returns how many branches were removed."""
     rng = random.Random(seed)
     top = os.path.abspath(f"tangle-{seed}")
@@ -42,7 +42,7 @@ def removal_breaks_no_link(seed):
         os.symlink(f"{start}/{os.path.relpath(goal, detour)}{rng.choice(['', '/..'])}", links[-1])
 
     before = {link: destination(link) for link in links}
-    branches = survey(top)
+    branches = survey(top, *options)
     for branch in branches:
         shutil.rmtree(branch)
 
@@ -189,9 +189,12 @@ class Drive:
         skeletons = [path for root in self.on_purpose for path in self.folders_in(root)]
         return [self.top, *self.content, *self.markers, *skeletons]
 
-    def ranking(self):
+    def clicks(self, root):
+        return 1 + sum(not self.is_in_cache(path) for path in self.folders_in(root)[1:])
+
+    def ranking(self, left_out=()):
         """Returns the clicks, the count of litter and the path of each hollow branch."""
-        needed = set(self.precious())
+        needed = {*self.precious(), *(path for root in left_out for path in self.folders_in(root))}
         for _ in self.links:
             for link in self.links:
                 if any(within(path, os.path.dirname(link)) for path in needed):
@@ -201,9 +204,16 @@ class Drive:
         rows = []
         for root in empty:
             if os.path.dirname(root) not in empty:
-                clicks = 1 + sum(not self.is_in_cache(path) for path in self.folders_in(root)[1:])
-                rows.append((clicks, sum(within(path, root) for path in self.litter), root))
+                litter = sum(within(path, root) for path in self.litter)
+                rows.append((self.clicks(root), litter, root))
         return sorted(rows, key=lambda row: -row[0])
+
+    def without_small(self, min_clicks):
+        """Returns the ranking once every small branch stays."""
+        left_out = []
+        while small := [root for clicks, _, root in self.ranking(left_out) if clicks < min_clicks]:
+            left_out += small
+        return self.ranking(left_out)
 
 
 def snapshot(top):
@@ -249,6 +259,42 @@ def removal_loses_only_litter(seed):
         *("removed litter" for path in drive.litter if not os.path.lexists(path)),
         *("pipe or socket in a cache" for path in drive.content if drive.is_in_cache(path)),
     ]
+
+
+def small_branches_stay_with_what_they_need(seed):
+    """Returns whether a link in a small branch spared any part of a large one."""
+    rng, top = random.Random(seed), os.path.realpath(f"small-{seed}")
+    draw_drive(rng, top)
+
+    # Few of those branches are large, so add a corner that has only folders and litter links.
+    folders = [f"{top}/corner"]
+    for _ in range(20):
+        folders.append(f"{rng.choice([folders[0], *folders])}/{rng.choice([*'abcde', '@eaDir'])}")
+        os.makedirs(folders[-1], exist_ok=True)
+    open(f"{top}/corner/file", "w").close()
+    for holder in sorted(set(rng.sample(folders[1:], 6))):
+        os.symlink(rng.choice(folders), f"{holder}/._a")
+
+    drive, min_clicks = Drive(top), rng.randint(2, 4)
+    whole, expected = drive.ranking(), drive.without_small(min_clicks)
+    destinations = {link: destination(link) for link in drive.links}
+    assert hollow(top, "--spared", "--min-clicks=1") == hollow(top, "--spared"), top
+
+    lines = hollow(top, "--clear", f"--min-clicks={min_clicks}").splitlines()
+    rows = [line.split(None, 2) for line in lines if line.startswith(" ")]
+    assert [(int(clicks), int(litter), root) for clicks, litter, root in rows] == expected, top
+
+    gone = [path for path in drive.folders if not os.path.lexists(path)]
+    assert set(gone) == {path for _, _, root in expected for path in drive.folders_in(root)}, top
+    for link in filter(os.path.lexists, drive.links):
+        assert destination(link) == destinations[link], link
+
+    remaining = {path for _, _, root in whole for path in drive.folders_in(root)} - set(gone)
+    small = {path for path in remaining if drive.clicks(path) < min_clicks}
+    count = sum(os.path.dirname(path) not in small for path in small)
+    said = [int(line.split()[2]) for line in lines if line.startswith("Left out ")]
+    assert said == ([count] if count else []), top
+    return expected != [row for row in whole if row[0] >= min_clicks]
 
 
 def follows_as_many_links_as_the_kernel():
@@ -302,6 +348,8 @@ def ranks_a_wide_tree():
 assert sum(removal_breaks_no_link(seed) for seed in range(200)) >= 200
 tried = collections.Counter(case for seed in range(400) for case in removal_loses_only_litter(seed))
 assert len(tried) == 6 and min(tried.values()) >= 20, tried
+assert sum(removal_breaks_no_link(seed, "--min-clicks=2") for seed in range(200, 400)) >= 100
+assert sum(map(small_branches_stay_with_what_they_need, range(200))) >= 20
 follows_as_many_links_as_the_kernel()
 goes_deeper_than_a_path_can()
 follows_names_that_are_not_utf8()
