@@ -31,6 +31,13 @@ pub spec fn clicks_in(tree: Tree, root: Int) -> Int {
   range_list(0, tree.folders.size).count(id => is_opened(tree, id, root))
 }
 
+// Whether each subfolder of a kept folder is kept too, if it offers too few clicks to be a branch.
+pub spec fn keeps_the_small(tree: Tree, kept: [Bool], min_clicks: Int) -> Bool {
+  kept.size == tree.folders.size and every id, folder in tree.folders {
+    if kept[folder.parent] and clicks_in(tree, id) < min_clicks { kept[id] }
+  }
+}
+
 pub fn find(tree: Tree, rules: Rules, min_clicks: Int = 1) -> Findings {
   // A listed branch has no content, unreadable part, keep marker or mount point, at any depth.
   claim every id, folder in tree.folders {
@@ -43,7 +50,7 @@ pub fn find(tree: Tree, rules: Rules, min_clicks: Int = 1) -> Findings {
     if causes.is_on_purpose(tree, id, rules) { not is_listed(tree, result.branches, id) }
   }
 
-  // No link that survives needs any part of a listed branch.
+  // No link that survives, even in a branch that's left out, needs any part of a listed branch.
   claim every id, folder in tree.folders {
     is_listed(tree, result.branches, id)
       or every need in folder.needs { not is_listed(tree, result.branches, need.folder) }
@@ -57,7 +64,8 @@ pub fn find(tree: Tree, rules: Rules, min_clicks: Int = 1) -> Findings {
   // A folder stays only for a cause: every choice of folders that keeps the rules has to keep it.
   // So links that would only need each other spare nothing.
   claim every kept: List<Bool> {
-    if causes.is_enough(tree, kept, rules) {
+    if causes.is_enough(tree, kept, rules)
+        and (min_clicks <= 1 or keeps_the_small(tree, kept, min_clicks)) {
       every id in 0..kept.size { kept[id] or is_listed(tree, result.branches, id) }
     }
   }
@@ -71,6 +79,17 @@ pub fn find(tree: Tree, rules: Rules, min_clicks: Int = 1) -> Findings {
   // A branch offers one click for each folder that someone would open.
   claim every branch in result.branches { branch.clicks == clicks_in(tree, branch.root) }
 
+  // A branch with too few clicks is never listed.
+  claim every branch in result.branches { branch.clicks >= min_clicks }
+
+  // Leaving those out lists no new folder, and changes no reason that a folder already had.
+  claim every id, reason in staying.reasons(tree, rules) {
+    reason is none or result.reasons[id] == reason
+  }
+
+  // A minimum of one click leaves nothing out.
+  claim if min_clicks <= 1 { result.reasons == staying.reasons(tree, rules) }
+
   // The most clicks come first, and ties are in the order of the walk.
   claim every i in 1..result.branches.size {
     (first, second) = (result.branches[i - 1], result.branches[i])
@@ -80,6 +99,15 @@ pub fn find(tree: Tree, rules: Rules, min_clicks: Int = 1) -> Findings {
   measured = measure(tree)
   is_small = measured.map(branch => branch.clicks < min_clicks)
   reasons = staying.keep_small(tree, staying.reasons(tree, rules), is_small)
+  spec plain = staying.reasons(tree, rules)
+  spec plain_kept = plain.map(reason => reason is not none)
+  prove if min_clicks <= 1 { reasons == plain } by {
+    prove staying.is_closed_over_small(tree, plain_kept, is_small)
+    prove staying.covers(plain_kept, plain)
+    prove staying.covers(plain_kept, reasons)
+    prove every id in 0..reasons.size { reasons[id] == plain[id] }
+  }
+
   var branches = gather(tree, measured, reasons)
   branches.sort_by(branch => -branch.clicks)  // Ties stay in the order of the walk.
   prove every id in 0..reasons.size { is_listed(tree, branches, id) == (reasons[id] is none) } by {
@@ -96,6 +124,7 @@ pub fn find(tree: Tree, rules: Rules, min_clicks: Int = 1) -> Findings {
 
 fn gather(tree: Tree, measured: [Branch], reasons: [Reason?]) -> List<Branch> {
   require reasons.size == tree.folders.size
+  proved require is_measured(tree, measured)
   claim lists_the_roots(tree, reasons, result)
   claim every branch in result { branch.clicks == clicks_in(tree, branch.root) }
   claim every i, a in result {
@@ -109,8 +138,8 @@ fn gather(tree: Tree, measured: [Branch], reasons: [Reason?]) -> List<Branch> {
 
 // Returns the branch that begins at each folder, whether it's hollow or not.
 fn measure(tree: Tree) -> List<Branch> {
-  claim result.size == tree.folders.size
-  claim every id, branch in result { branch.root == id and branch.clicks == clicks_in(tree, id) }
+  claim is_measured(tree, result)
+  claim every branch in result { branch.clicks >= 1 }
 
   var branches = List.filled_by(tree.folders.size, root => {
     Branch { root, clicks: 1, litter_count: tree.folders[root].facts.litter_count }
@@ -118,7 +147,7 @@ fn measure(tree: Tree) -> List<Branch> {
 
   for id in reverse 1..branches.size {
     invariant every root, branch in branches {
-      branch.root == root and branch.clicks == clicks_so_far(tree, root, id)
+      branch.root == root and branch.clicks == clicks_so_far(tree, root, id) and branch.clicks >= 1
     }
 
     prove every root in 0..branches.size {
@@ -143,6 +172,11 @@ fn measure(tree: Tree) -> List<Branch> {
   }
 
   branches
+}
+
+spec fn is_measured(tree: Tree, measured: [Branch]) -> Bool {
+  measured.size == tree.folders.size
+    and every id, branch in measured { branch.root == id and branch.clicks == clicks_in(tree, id) }
 }
 
 spec fn is_root(tree: Tree, reasons: [Reason?], id: Int) -> Bool {

@@ -4,7 +4,7 @@ part proofs/main
 import cli
 import io
 import settings
-import ./branches { Findings, is_listed }
+import ./branches { Branch, Findings, is_listed }
 import ./causes
 import ./clearing
 import ./config
@@ -52,6 +52,10 @@ Options is cli.Cli {
 
 fn Options.top_path(self) -> Path { @folder?.path() else "." }
 fn Options.puts_back(self) -> Bool { @undo or @restore is not none }
+
+spec fn Options.admits(self, listed: [Branch]) -> Bool {
+  every branch in listed { branch.clicks >= (@min_clicks else 1) }
+}
 
 table Outcome | exit_code: u8 {
   complete    | 0
@@ -142,6 +146,14 @@ fn run(options: Options) -> Outcome {
   }
 
   claim never uses Stdout except [io.with_stdout]
+
+  // A branch with fewer clicks than the user asked for is never printed or cleared.
+  claim before Report.ranking(_, listed, _) { options.admits(listed) }
+  claim before Report.exact_paths(_, listed) { options.admits(listed) }
+  claim before clearing.run(_, _, listed, _) { options.admits(listed) }
+
+  // Nor is the minimum ever higher than that, or than 1 without the option.
+  claim before examine(_, _, minimum) { minimum == (options.min_clicks else 1) }
 
   if options.default_rules {
     print(rules.default_text())

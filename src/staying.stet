@@ -198,28 +198,105 @@ fn spread(tree: Tree, own: [Reason?]) -> List<Reason?> {
 // part of a large branch. What's left of that may be small in turn.
 pub fn keep_small(tree: Tree, before: [Reason?], is_small: [Bool]) -> List<Reason?> {
   require before.size == tree.folders.size, is_small.size == tree.folders.size
+  claim result.size == before.size
+  claim every id in 0..before.size { before[id] is none or result[id] == before[id] }
+  claim every id in 0..result.size {
+    if result[id] is not none { is_supported(tree, result, id) }
+  }
 
-  var small_subfolders = List.filled(before.size, List<Id>())
+  claim every id, folder in tree.folders {
+    if is_small[id] and result[folder.parent] is not none { result[id] is not none }
+  }
+
+  claim every kept: List<Bool> {
+    if is_closed_over_small(tree, kept, is_small) and covers(kept, before) { covers(kept, result) }
+  }
+
+  small_subfolders = subfolders_where(tree, is_small)
   var found = copy before, pending = List<Id>()
-  for id, folder in tree.folders {
-    if is_small[id] { small_subfolders[folder.parent].push(id) }
-    if before[id] is not none { pending.push(id) }
+  for id, reason in before {
+    invariant every other in 0..id { before[other] is none or pending.has(other) }
+
+    if reason is not none { pending.push(id) }
   }
 
   while pending.pop() is some(id) {
-    support(tree, id, edit found, edit pending)
-    for subfolder in small_subfolders[id] {
-      if found[subfolder] is none {
-        found[subfolder] = :small
-        pending.push(subfolder)
+    invariant found.size == before.size
+    invariant every other in 0..before.size {
+      before[other] is none or found[other] == before[other]
+    }
+
+    invariant every other in 0..before.size {
+      if found[other] is not none { pending.has(other) or is_supported(tree, found, other) }
+    }
+
+    invariant every other, folder in tree.folders {
+      if is_small[other] and found[folder.parent] is not none {
+        pending.has(folder.parent) or found[other] is not none
       }
     }
+
+    invariant every other in pending { other < found.size and found[other] is not none }
+    invariant every kept: List<Bool> {
+      if is_closed_over_small(tree, kept, is_small) and covers(kept, before) { covers(kept, found) }
+    }
+
+    support(tree, id, edit found, edit pending)
+    leave_out(small_subfolders[id], edit found, edit pending)
   }
 
   // A small folder would stay anyway, so it doesn't matter if one of those links got to it first.
   List.filled_by(found.size, id => {
     if is_small[id] and before[id] is none and found[id] is not none { :small } else { found[id] }
   })
+}
+
+pub spec fn is_closed_over_small(tree: Tree, kept: [Bool], is_small: [Bool]) -> Bool {
+  causes.is_closed(tree, kept) and is_small.size == kept.size and every id, folder in tree.folders {
+    if is_small[id] and kept[folder.parent] { kept[id] }
+  }
+}
+
+// Returns, for each folder, its subfolders that are set in `is_chosen`.
+fn subfolders_where(tree: Tree, is_chosen: [Bool]) -> List<List<Id>> {
+  require is_chosen.size == tree.folders.size
+  claim result.size == tree.folders.size
+  claim every id, folder in tree.folders { not is_chosen[id] or result[folder.parent].has(id) }
+  claim every parent, ids in result {
+    every id in ids {
+      id < result.size and is_chosen[id] and tree.folders[id].parent == parent
+    }
+  }
+
+  var subfolders = List.filled(tree.folders.size, List<Id>())
+  for id, folder in tree.folders {
+    if is_chosen[id] { subfolders[folder.parent].push(id) }
+  }
+
+  subfolders
+}
+
+// Makes these small folders stay, and adds those that are new to `pending`.
+fn leave_out(ids: [Id], edit found: List<Reason?>, edit pending: List<Id>) {
+  proved require every id in ids { id < found.size }
+  claim found.size == (old found).size
+  claim every id in 0..found.size {
+    if (old found)[id] is none and ids.has(id) {
+      found[id] is some(:small) and pending.has(id)
+    } else {
+      found[id] == (old found)[id]
+    }
+  }
+
+  claim every id in old pending { pending.has(id) }
+  claim every id in pending { ids.has(id) or (old pending).has(id) }
+
+  for id in ids {
+    if found[id] is none {
+      found[id] = :small
+      pending.push(id)
+    }
+  }
 }
 
 // Makes the folders that this one depends on stay, and adds those that are new to `pending`.
@@ -230,7 +307,7 @@ fn support(tree: Tree, id: Id, edit found: List<Reason?>, edit pending: List<Id>
     if (old found)[other] is none {
       found[other] is none or pending.has(other)
     } else {
-      found[other] is not none
+      found[other] == (old found)[other]
     }
   }
 
