@@ -103,9 +103,6 @@ pub fn find(tree: Tree, rules: Rules, min_clicks: Int = 1) -> Findings {
   spec plain_kept = plain.map(reason => reason is not none)
   prove if min_clicks <= 1 { reasons == plain } by {
     prove staying.is_closed_over_small(tree, plain_kept, is_small)
-    prove staying.covers(plain_kept, plain)
-    prove staying.covers(plain_kept, reasons)
-    prove every id in 0..reasons.size { reasons[id] == plain[id] }
   }
 
   var branches = gather(tree, measured, reasons)

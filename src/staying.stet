@@ -221,7 +221,6 @@ pub fn keep_small(tree: Tree, before: [Reason?], is_small: [Bool]) -> List<Reaso
   }
 
   while pending.pop() is some(id) {
-    invariant found.size == before.size
     invariant every other in 0..before.size {
       before[other] is none or found[other] == before[other]
     }
