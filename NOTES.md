@@ -42,6 +42,7 @@
 - `--spared` names a folder that only a left-out link needs just if it has N clicks or more. A
   smaller one is left out like any other. The `Left out` line also counts the small pieces of a
   branch that such a link has split.
+- If `--min-clicks` is given twice, only the last one is read.
 - Leaving a branch out doesn't change the exit code, and `--default-rules` ignores `--min-clicks`.
 - Shortcuts aren't links. Windows .lnk files, Mac aliases and .desktop files are content, and where
   they point isn't read.

@@ -26,6 +26,17 @@ With out/ on your PATH:
 A branch offers one click for each of its folders, and a whole thumbnail cache counts as one.
 `litter` counts its files. For other programs, `-0` prints only the paths, each ended by a zero byte.
 
+To deal with the mazes first, `--min-clicks N` leaves out each branch that offers fewer than N
+clicks. It isn't in the table, `-0` doesn't print it, and `--clear` doesn't move it. N is from 1 to
+1000000, and the option can't be used with `--held`, `--undo` or `--restore`.
+
+    $ hollow drive --min-clicks 2
+    clicks  litter  branch
+         4       1  drive/old
+
+    1 hollow branch among 11 folders, with 4 pointless clicks.
+    Left out 1 smaller branch.
+
 It exits with 0 after a complete survey, whatever it found, and with 2 if it couldn't make or print
 one. It exits with 1 if some part couldn't be read or some link couldn't be followed, and names each
 on standard error. The listed branches are still hollow then, but a link that it couldn't see or
@@ -85,7 +96,9 @@ old-paths.json lists the old paths, and branches/0 is the first of those branche
 - A folder with a keep marker, such as `.keep`, or that a keep rule names, such as `.git`.
 - A folder that directly holds all that a `keep-with` rule lists, such as a Maildir, with its
   `cur/`, `new/` and `tmp/`, or a bare repository, with its `HEAD`, `objects/` and `refs/`.
-- Every folder that a surviving symbolic link leads into or passes through.
+- Every folder that a surviving symbolic link leads into or passes through. A link in a branch that
+  `--min-clicks` leaves out survives too, so then only the other parts of a large branch that it
+  needs can be listed.
 - The empty members of a series of sibling folders, such as `2027-01`, `Week 9`, `3rd Quarter` or
   `March`, if at least half of the series is filled. If less is, only the next member after the last
   filled one, by each of two orders: the usual one, and one that reads a name from right to left, as
@@ -133,6 +146,8 @@ These are proved of the files that the walk takes note of, for any list of rules
 - After a survey, in any format, the exit code is 0 only if there was no problem to report. Each
   entry that failed to be read, and each link that failed to be followed, is such a problem.
 - If there was a problem, `-0` prints nothing on standard output without `--anyway` (`run`).
+- The table, `-0` and a clearing are never given a branch with fewer clicks than `--min-clicks`. The
+  survey uses just that minimum, or 1 without the option (`run`).
 - A folder is noted as having content or a marker only if the walk met one in it (src/survey.stet).
 
 These are proved given the notes about each folder, and the folders that each link was found to need
@@ -143,9 +158,13 @@ These are proved given the notes about each folder, and the folders that each li
   covers, one with a marker and no content, or an empty member of a series as described above.
 - A member of a series that's spared without the second order and going round is still spared with
   them (src/series.stet).
-- No link outside the listed branches needs any folder inside one.
-- Every other folder is in a listed branch, unless it's the top or lies above one that has to stay.
-  So litter links that only need each other's folders spare nothing.
+- No link outside the listed branches needs any folder inside one, even if it's in a branch that's
+  left out.
+- Every other folder is in a listed branch, unless it's the top, lies above one that has to stay, or
+  is in a branch with too few clicks. So litter links that only need each other's folders spare
+  nothing, unless one of them is left out.
+- A folder that's in a listed branch with `--min-clicks` is in one without it too, and a minimum of
+  1 leaves nothing out.
 - No branch lies inside another or is listed twice.
 - A branch's clicks are the number of its folders, without those inside a cache. The most clicks
   come first, and ties are in the order of the walk.
@@ -172,12 +191,14 @@ The proofs stop at these jobs, which are only tested:
   back a branch and all that its links need.
 - Numbering batches, setting their permissions and .hollow's, taking turns with other runs, choosing
   the branches that `--undo` and `--restore` put back, and the exit codes for all that.
-- Counting litter, choosing the reason that `--spared` gives, and printing paths and warnings.
+- Counting litter and the branches that are left out, choosing the reason that `--spared` gives, and
+  printing paths and warnings.
 
 Generated drives are compared with slow models, on a simulated disk (src/model.tests) and a real one
 (test/kernel.py). Both then remove the listed branches and see that no link breaks, and the second
 that only litter is lost. Unreadable parts, mounts, changes during the walk and disks that ignore
-case are tested only on the simulated disk, and devices only by their kind.
+case are tested only on the simulated disk, and devices only by their kind. Both models also
+try `--min-clicks`, with litter links between small and large branches.
 
 The second also clears each drive and undoes that. On the simulated disk, a clearing and an undoing
 are killed at each file operation, and meet power cuts, failing calls and each other.
