@@ -136,73 +136,68 @@ Litter, keep rules and the words of a series come from [one list](src/default.ru
 Your list replaces the built-in one, so it gets the `keep-with` rules only if you copy them in.
 
 ## What's proved and what's tested
-These are proved of the files that the walk takes note of, for any list of rules (`examine` and
-`main` in src/main.stet):
-- Each entry in a listed branch is a folder, or a file or a link that a litter rule covers. None is
-  a keep marker, a `.hollow` or a folder that a keep rule names.
-- If the entries that the walk met in a folder match a `keep-with` rule, that folder isn't listed,
-  nor is any folder below or above it.
-- No folder in a listed branch holds an entry that the walk failed to read.
-- After a survey, in any format, the exit code is 0 only if there was no problem to report. Each
-  entry that failed to be read, and each link that failed to be followed, is such a problem.
-- If there was a problem, `-0` prints nothing on standard output without `--anyway` (`run`).
-- The table, `-0` and a clearing are never given a branch with fewer clicks than `--min-clicks`. The
-  survey uses just that minimum, or 1 without the option (`run`).
-- A folder is noted as having content or a marker only if the walk met one in it (src/survey.stet).
+The proofs cover what hollow decides from what it saw on the drive, for any list of rules. Reading
+the drive is only tested, as are the other jobs in the last list below.
 
-These are proved given the notes about each folder, and the folders that each link was found to need
-(`find` in src/branches.stet, in the terms of src/causes.stet):
-- No listed branch has content, an unreadable part, a keep marker, a folder that a keep or
-  `keep-with` rule covers or a mount point, at any depth.
-- No folder is listed that's spared whole, or that's inside one. That's a folder that such a rule
-  covers, one with a marker and no content, or an empty member of a series as described above.
-- A member of a series that's spared without the second order and going round is still spared with
-  them (src/series.stet).
-- No link outside the listed branches needs any folder inside one, even if it's in a branch that's
+Proved of what's listed (`examine` in src/main.stet, and `find` in src/branches.stet):
+- A listed branch holds only folders, and files or links that a litter rule covers. It has no keep
+  marker, `.hollow` folder, mount point or part that couldn't be read.
+- A folder that a keep or `keep-with` rule covers isn't listed, nor is any folder below or above it.
+  The same goes for a folder with a marker and no content, and for the members of a series that
+  "What's spared" describes.
+- Reading a series' names from right to left, or going round from `Dec` to `Jan`, only ever spares
+  more (src/series.stet).
+- No link outside the listed branches needs a folder inside one, even a link in a branch that's
   left out.
-- Every other folder is in a listed branch, unless it's the top, lies above one that has to stay, or
-  is in a branch with too few clicks. So litter links that only need each other's folders spare
-  nothing, unless one of them is left out.
-- A folder that's in a listed branch with `--min-clicks` is in one without it too, and a minimum of
-  1 leaves nothing out.
+- No hollow branch is missed. Every other folder is in a listed branch, unless it's FOLDER itself,
+  lies above one that has to stay, or is in a branch with too few clicks. A folder never stays for
+  content or a marker that wasn't seen in it (src/survey.stet).
+- No branch with fewer clicks than `--min-clicks` is listed. The option lists no folder that isn't
+  in a listed branch without it, and a minimum of 1 leaves nothing out.
 - No branch lies inside another or is listed twice.
 - A branch's clicks are the number of its folders, without those inside a cache. The most clicks
-  come first, and ties are in the order of the walk.
+  come first, and ties are in the order that they were found.
 
-These are proved of the calls that the program makes (src/main.stet, src/clearing.stet and
-src/holding.stet):
-- Without `--clear`, `--undo` or `--restore`, it only reads files.
-- It opens only FOLDER for changes, and makes each through an open folder, which follows no link.
-- It renames only in the way that replaces nothing, and writes only to a file that it has just made.
-  It removes only empty folders, and an old-paths.json whose branches/ it has just found to be gone.
-- A clearing is given just the branches that its own survey listed, and after an incomplete survey
-  only with `--anyway`.
-- No branch moves before its batch's list of paths is saved and synced, or before a last look at it
-  has passed. Each move that succeeds is followed by another look.
+Proved of an incomplete survey, which is one that noticed an entry that it couldn't read or a link
+that it couldn't follow (src/main.stet):
+- It never exits with 0.
+- Without `--anyway`, `-0` prints no path and `--clear` moves nothing.
 
-The proofs stop at these jobs, which are only tested:
-- Walking the disk and passing on every entry, knowing which folder holds it, and noticing mount
-  points, changes during the walk and a top that's inside a kept folder.
+Proved of changes to the drive (src/main.stet, src/clearing.stet and src/holding.stet):
+- Without `--clear`, `--undo` or `--restore`, hollow only reads.
+- It opens only FOLDER for changes, and follows no link inside it to make one.
+- It moves things only in the way that replaces nothing, apart from the NFS case above, and writes
+  only to a file that it has just made.
+- It removes only empty folders, and files named old-paths.json.
+- `--clear` starts from just the branches that its own survey listed.
+- A clearing saves and syncs a list of old paths before it moves anything. It takes a look before
+  each move into the batch, moves only if that look passes, and takes another after the move. Only
+  the order of these steps is proved, and not that they act on the right branch or list.
+
+Only tested:
+- Seeing every entry and which folder holds it, and noticing mount points, changes during the survey
+  and a FOLDER that's inside a kept folder.
 - Reading the rules, and whether a pattern matches a name. Each built-in rule has a test.
-- Reading a series' shape and a member's place in each order from a folder's name, and whether it
-  goes round.
-- Finding the links, and the folders that each one needs.
-- Turning a listed branch into its path, what the last looks notice, and leaving or putting straight
-  back a branch and all that its links need.
-- Numbering batches, setting their permissions and .hollow's, taking turns with other runs, choosing
-  the branches that `--undo` and `--restore` put back, and the exit codes for all that.
-- Counting litter and the branches that are left out, choosing the reason that `--spared` gives, and
-  printing paths and warnings.
+- Telling from folders' names which of them form a series, and in what order.
+- Finding the links and the folders that each one needs, and noticing one that can't be followed.
+- That the paths which are printed or moved are those of the listed branches.
+- Looking at the branch that moves, noticing what has changed in it, and then leaving it or putting
+  it straight back, with all that its links need.
+- That a cleared branch can be put back, even after a kill or a power cut. That takes a list of old
+  paths that's right, is on the disk in full, and stays for as long as the batch holds a branch.
+- Numbering batches, telling whose they are, setting their permissions and .hollow's, taking turns
+  with other runs, choosing what `--undo` and `--restore` put back, and the exit codes for all that.
+- Counting litter and the branches that are left out, and wording `--spared` and the warnings.
 
 Generated drives are compared with slow models, on a simulated disk (src/model.tests) and a real one
-(test/kernel.py). Both then remove the listed branches and see that no link breaks, and the second
-that only litter is lost. Unreadable parts, mounts, changes during the walk and disks that ignore
-case are tested only on the simulated disk, and devices only by their kind. Both models also
-try `--min-clicks`, with litter links between small and large branches.
+(test/kernel.py), with and without `--min-clicks`. Both tests then remove the listed branches and
+see that no link breaks. The real one also sees that only litter is lost, and clears each drive and
+undoes that. Unreadable parts, mounts, changes during the survey and disks that ignore case are
+tested only on the simulated disk, and devices only by their kind.
 
-The second also clears each drive and undoes that. On the simulated disk, a clearing and an undoing
-are killed at each file operation, and meet power cuts, failing calls and each other.
-test/clearing.py tries odd names, 10,000 branches, kills, rival runs and planted links on a real
-one. Other users' batches are tested only on the simulated disk.
+On the simulated disk, a clearing and an undoing are killed at each file operation, and meet power
+cuts, failing calls and each other. On a real one, test/clearing.py tries odd names, 10,000
+branches, kills, rival runs and planted links. Other users' batches are tested only on the simulated
+disk.
 
 The compiler checks that the program runs no other program.
