@@ -75,3 +75,72 @@ Each of these was seen, and README.md or NOTES.md allows it. The worst come firs
 - The list was removed after looking for branches/ in the wrong folder.
 - A link that was denied on its way ended with no problem reported.
 - `-0` was given the top in place of each listed branch.
+
+## 2027-01-08, a second look, at 9545fc2
+Two more bugs were found. The code hasn't changed since the review above, so its bug is still open.
+
+### Bug: a subfolder that's listed but can't be looked up is ignored, and its documents are cleared
+A share or a FUSE drive can list a name and then say that there's no such file, as when the name is
+in another character set. `ls -l` shows it as `d?????????`. The review had no such drive, so strace
+gives that answer for the one name, every time that it's asked. Nothing on the disk changes.
+
+    mkdir -p d/clients/Smith d/work; echo x > d/clients/Smith/contract.pdf; touch d/work/a
+    strace -o /dev/null -P Smith -e inject=all:error=ENOENT hollow d --clear
+
+- **Right answer:** d/clients isn't listed, Smith is named on standard error, nothing moves, and the
+  exit code is 1. SPEC.md says that a branch with any unreadable part is never called empty, as do
+  rules 1 and 2. Under the same strace, `find d` and `du d` name Smith and exit with 1.
+- **What it did:** it listed d/clients with 1 click and no litter, printed `Cleared 1 branch into
+  batch 1.` and exited with 0, with no warning. Both last looks passed. The contract is then
+  d/.hollow/1/branches/0/Smith/contract.pdf, and goes when that batch is deleted on the server.
+  `-0` prints d/clients too.
+- Links in such a folder are missed in the same way. With Smith beside a document, and holding a
+  link to an empty `scans`, `--clear` moved `scans` and exited with 0, and the link broke.
+
+### Bug: next month's folder is listed if its number isn't in ASCII digits
+Japanese keyboards type full-width digits like these.
+
+    mkdir -p d/{１月,２月,３月,４月}; touch d/{１月,２月,３月}/a.pdf
+    hollow d --spared
+
+- **Right answer:** d/４月 is spared, as `4月` is beside a filled `1月` to `3月`. The names differ
+  only in numbers, and three of the four are filled. That's rule 4, and neither README.md's limits
+  nor NOTES.md makes an exception for other digits.
+- **What it did:** it listed d/４月 and said `Nothing was spared.` It also lists `٢٠٢٧-٠٢` after a
+  filled `٢٠٢٦-١٢` and `٢٠٢٧-٠١`. A line of `series １月 ２月 ３月 ４月` in the rules is refused.
+
+### For the owner to decide
+Each of these was seen. The worst come first.
+1. **Should a batch be put back in another FOLDER than it came from?** NOTES.md doesn't say. Anyone
+   who may write in d and d/pub can make d/pub/me/.config/autostart, with a `._x.desktop` in it.
+   After my `hollow d/pub --clear`, they can `mv d/pub/.hollow d`. My `hollow d --undo` then put
+   their folder in d/me/.config, below a 0700 folder, and exited with 0. The batch is really mine
+   and still private, so try this too when mending the planted batch above. One user ran it all.
+2. **Should a keep rule that's slightly wrong be accepted in silence?** `keep-with a/ b/ # mail`,
+   `keep "My Scans"/` and `keep inbox`, with no slash, each left the folders listed. After
+   `litter .*` and `keep .keep  # marker`, the marker itself is litter.
+3. **Should a Git submodule that isn't checked out be spared?** In a fresh clone, `--clear` moved
+   the empty vendor/lib, and `git status` then showed the submodule as deleted.
+4. **Should these next folders be spared too?** README.md's limits name none of these forms.
+   - In a young series, a number that looks like a year: `Unit 2010 Jan 2027` is listed after a
+     filled `Unit 2010 Dec 2026`, and `Mon 1900` after `Mon 1800`.
+   - Even when the rest are filled: `InvoicesFeb` after `InvoicesJan`, `May 2027` after `Apr. 2027`,
+     and `2027-01` after `2026-11 Rome` and `2026-12 Oslo`.
+5. **Should `--clear` say so when .hollow can't have FOLDER's group?** NOTES.md says that it gets
+   it. When FOLDER was 0775 in a group that I'm not in, .hollow came out 0755 in my own group, with
+   no warning, so that group can't make a batch there.
+6. **Should a temporary link or subfolder stop a clearing?** Beside a document, one that came and
+   went every 2 ms made a quarter of the surveys incomplete. A temporary file there made none so.
+
+### What else was tried, with no bug found
+- 4,382 runs of `-0`, `--clear` and `--undo` on a real disk, with each file call in turn given EIO,
+  ESTALE, EINTR, EACCES, ENOSPC, SIGINT or SIGKILL by strace. None broke a link outside the listed
+  branches or gave a wrong list with exit code 0, and `--undo` brought everything back.
+- Old kernels and NFS, as strace can mimic them: no openat2, statx, renameat2, ACLs or flock.
+- 400 rounds of four clearings and undoings at once, in a FOLDER and one inside it, with a late save
+  and sometimes a kill. Everything came back.
+- A real mount point (/dev/shm), a lease on a litter file, closed output, a limit of 5 to 64 open
+  files, FOLDER as `link/..` or with a name that isn't UTF-8, and 30 odd rules.
+- Size: 60,000 branches in as many parents clear in 4 s, a series of 100,000 takes 1 s, a chain of
+  30,000 litter links 1 s, and 750 branches along a path of 15,000 bytes clear in 9 s.
+- Not tried: real network drives, bind mounts, a second user and power cuts.
