@@ -1,7 +1,8 @@
 // Builds trees on a test's disk.
 import file_details
 import io
-import system
+import system { OpenFile }
+import unix { FileInfo }
 
 // Makes each entry, and the folders above it: "a/b/" is a folder, "a/b" an empty file, "a/b|" a
 // pipe, and "a/b -> c" a link.
@@ -26,4 +27,30 @@ pub fn give_away(path: Str) { file_details.chown(system.any_path(path), 1000, no
 // Returns the path from the folder to everything below it.
 pub fn paths_in(folder: Str) -> List<Text> {
   io.Folder.open_to_read(system.any_path(folder)).walk(enter: _ => true).map(entry => entry.name)
+}
+
+// Makes the simulated disk act as a share does with a name that it can't spell. An entry that's
+// stored as "a?" is listed as "a", so each lookup of it says that there's no such thing. For "a??",
+// the listing doesn't give its kind either.
+pub data Share {}
+
+pub Share is FileInfo {
+  fn read_folder(self, folder: OpenFile) -> FileInfo.read_folder {
+    answer = FileInfo.read_folder(folder)
+    if answer is :ok(entries) { :ok(entries.map(misspelled)) } else { answer }
+  }
+
+  fn read_names(self, folder: OpenFile, start: Bool) -> FileInfo.read_names {
+    answer = FileInfo.read_names(folder, start)
+    if answer is :ok(entries) { :ok(entries.map(misspelled)) } else { answer }
+  }
+
+  forward stat, stat_of, id_of, open_parent, read_link_in, disk_space, get_attribute
+  forward read_attributes, check_access, has_writer_in, real_path_of, take_cause, forget_causes
+  forward are_new_files_private
+}
+
+fn misspelled(entry: unix.Entry) -> unix.Entry {
+  kind: system.FileKind = if entry.name.ends_with("??") { :unknown } else { entry.kind }
+  unix.Entry { name: entry.name.trim_chars("?"), kind }
 }

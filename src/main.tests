@@ -2,6 +2,7 @@
 import io
 import sim
 import system
+import unix { FileInfo }
 import server/scenarios {
   CommandResult, check_concurrent, main_host, run_command, start_command, write_file,
 }
@@ -10,8 +11,12 @@ import ./drives
 const held_back: Str =
   "hollow: the paths were held back, since the survey is incomplete; --anyway prints them\n"
 
+fn main_on_share() -> u8 {
+  with FileInfo = drives.Share {} { main() }
+}
+
 fn with_drive(entries: [Str], scene: fn()) {
-  scenarios.run(main, autostart: false, settings: ["HOME=/home/ann"], () => {
+  scenarios.run(main_on_share, autostart: false, settings: ["HOME=/home/ann"], () => {
     main_host().run_function(() => drives.build(entries) catch e { panic("{e}") })
     scene()
   })
@@ -656,6 +661,17 @@ test "after an incomplete survey, only --anyway clears, and both exit with 1" wi
     expect run_command("d --clear --anyway")
       == CommandResult { ..surveyed, stdout: "{surveyed.stdout}Cleared 1 branch into batch 1.\n" }
     expect surveyed.exit_code == 1 and not is_there("d/a")
+  })
+}
+
+test "a folder that's listed but can't be looked up is named, and nothing moves" with scenarios {
+  with_drive(["d/clients/Smith?/contract.pdf", "d/old/", "d/work/a"], () => {
+    if each(false, true) { build(["d/clients/letter.pdf"]) }
+    before = paths_in("d")
+    result = run_command("d --clear")
+    expect result.exit_code == 1 and paths_in("d") == before
+    expect result.stderr.lines()[0] == "hollow: can't read d/clients/Smith: no such file or folder"
+    expect run_command("d -0 --anyway").stdout == "d/old\0"
   })
 }
 
