@@ -675,6 +675,20 @@ test "a folder that's listed but can't be looked up is named, and nothing moves"
   })
 }
 
+test "a folder that can't be looked up still counts for a keep-with rule" with scenarios {
+  with_drive(["d/mail/cur{each("?", "??")}/", "d/mail/new/", "d/mail/tmp/", "d/old/"], () => {
+    result = run_command("d -0 --anyway")
+    expect result.exit_code == 1 and result.stdout == "d/old\0"
+  })
+}
+
+test "whenever litter is really deleted beside a document, there's no warning" with scenarios {
+  with_drive(["d/a/Thumbs.db", "d/a/file", "d/old/"], () => {
+    expect run_during("d -0", 60, () => rename("d/a/Thumbs.db", "aside"))
+      == CommandResult { stdout: "d/old\0" }
+  })
+}
+
 test "if .hollow isn't a real folder, nothing moves" with scenarios {
   planted = each("d/.hollow", "d/.hollow -> ../outside", "d/.hollow -> gone")
   with_drive([each("d/a/", "d/a/file"), "outside/", planted], () => {

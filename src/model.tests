@@ -3,6 +3,7 @@
 import file_details
 import io
 import system { FakeDisk }
+import unix { FileInfo }
 import ./branches
 import ./drives
 import ./rules
@@ -36,6 +37,8 @@ type Thing =
   | content
   | litter
   | unreadable
+  | withheld_folder(FolderName, has_kind: Bool)
+  | withheld_litter
   | marker
   | pipe
   | mail(Mail)
@@ -51,6 +54,7 @@ type Model {
   marked: Set<Text> = Set(),
   links: Map<Text, Text> = Map(),
   litter: Set<Text> = Set(),  // This one has the files and links themselves.
+  unseen: Set<Text> = Set(),  // This one has whatever can't be read.
 }
 
 const top: Str = "/here/d"
@@ -64,6 +68,7 @@ fn Model.place(edit self, placement: Placement) {
   var folder = Text(top)
   for name in placement.names {
     folder += "/{name.text}"
+    if @unseen.has(folder) { return }
     @folders.add(folder)
   }
 
@@ -89,6 +94,20 @@ fn Model.place(edit self, placement: Placement) {
       drives.build(["{folder}/desktop.ini"])
       drives.set_mode("{folder}/desktop.ini", 0)
       @unreadable.add(folder)
+      @unseen.add("{folder}/desktop.ini")
+    }
+    :withheld_folder(name, has_kind) => {
+      path = "{folder}/{name.text}"
+      if not @folders.add(path) { return }
+
+      drives.build([path + if has_kind { "?/file" } else { "??/file" }])
+      @unreadable.add(path)
+      @unseen.add(path)
+    }
+    :withheld_litter => {
+      drives.build(["{folder}/._withheld?"])
+      @unreadable.add(folder)
+      @unseen.add("{folder}/._withheld")
     }
     :marker => {
       drives.build(["{folder}/.keep"])
@@ -226,11 +245,12 @@ fn check_drive(placements: [Placement], min_clicks: Int = 1) {
   drives.build(["{top}/"])
   for placement in placements { model.place(placement) }
   model.with_content.retain(folder => not is_held(folder))
-  model.unreadable.retain(folder => not is_held(folder))
+  model.unseen.retain(path => not is_held(parent(path)))
+  model.unreadable.retain(folder => not is_held(folder) or model.unseen.has(folder))
 
-  surveyed = survey.run("d", rules.defaults())
-  expect Set.of(surveyed.problems.map(problem => "{top}/{problem.path}"))
-    == Set.of(model.unreadable.map(folder => "{folder}/desktop.ini"))
+  surveyed = with FileInfo = drives.Share {} { survey.run("d", rules.defaults()) }
+  expect surveyed.problems.map(problem => "{top}/{problem.path}").sorted()
+    == model.unseen.keys().sorted()
 
   tree = surveyed.tree
   found = branches.find(tree, rules.defaults(), min_clicks).branches
@@ -294,4 +314,22 @@ test "the same holds wherever litter links join small and large branches" {
   }
 
   check_drive(placements, each(2, 3))
+}
+
+test "the same holds wherever the drive lists something that it won't look up" {
+  places: List<Names> = [[], [:plain], [:plain, :plain], [:first], [:cache]]
+  names = each(places)
+  beside: Thing = each(:nothing, :content, :marker)
+  withheld: Thing = if each(false, true) {
+    :withheld_folder(each(FolderName.all), each(false, true))
+  } else {
+    :withheld_litter
+  }
+
+  check_drive([
+    Placement { names, thing: beside },
+    Placement { names, thing: withheld },
+    Placement { names: Names(names + [:second]), thing: :nothing },
+    Placement { names: [:second], thing: :nothing },
+  ])
 }

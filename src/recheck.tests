@@ -1,11 +1,14 @@
 import system { FakeDisk }
+import unix { FileInfo }
 import ./drives
 
 with Fs, Disk, FileInfo, FileControl = FakeDisk.new()
 
 fn obstacle(is_cache: Bool = false) -> Obstacle? {
-  check(io.Folder.open_to_read("b"), is_cache, rules.defaults()) catch Obstacle(found) {
-    return found
+  with FileInfo = drives.Share {} {
+    check(io.Folder.open_to_read("b"), is_cache, rules.defaults()) catch Obstacle(found) {
+      return found
+    }
   }
 
   none
@@ -51,6 +54,13 @@ test "so is a part that can't be read" {
   path = each("a", "a/Thumbs.db")
   drives.set_mode("b/{path}", 0)
   expect obstacle() == :unreadable(path, :denied)
+}
+
+test "so is a part that's listed but can't be looked up, wherever it is" {
+  holder = each("", "a/", "a/c/", "@eaDir/")
+  (name, rest) = each(("0", "?/file"), ("z", "??/file"), ("Thumbs.db", "?"), ("Thumbs.db", "??"))
+  drives.build(["b/a/c/", "b/e/", "b/{holder}{name}{rest}"])
+  expect obstacle() == :unreadable(holder + name, :missing)
 }
 
 test "whichever call fails, content isn't passed" {

@@ -85,6 +85,11 @@ test "work in a folder that has content is no cause for a warning" {
   expect walk_during(rules.defaults(), () => io.save("d/a/notes.odt", "")) == (["a/first"], [])
 }
 
+test "nor is a subfolder of it that's really deleted before its turn" {
+  drives.build(["d/a/first/", "d/a/second/", "d/a/thesis.odt"])
+  expect walk_during(rules.defaults(), () => io.remove("d/a/second")) == (["a/first"], [])
+}
+
 test "a link in a subfolder that's renamed beside content isn't missed without a warning" {
   drives.build(["d/a/first/", "d/a/second/link -> ../../scans", "d/a/thesis.odt", "d/scans/"])
   (_, problems) = walk_during(rules.defaults(), () => io.rename("d/a/second", "d/a/renamed"))

@@ -1,0 +1,44 @@
+#!/usr/bin/env python3
+"""Has strace make a real disk answer $PROGRAM as a share may. It runs in an empty folder."""
+import os
+import shutil
+import subprocess
+import sys
+
+os.environ["XDG_CONFIG_HOME"] = os.path.abspath("config")
+
+
+def traced(faults, *arguments):
+    command = ["strace", "-f", "-o", "/dev/null", *faults, os.environ["PROGRAM"], *arguments]
+    return subprocess.run(command, capture_output=True, text=True)
+
+
+def write(path):
+    os.makedirs(os.path.dirname(path), exist_ok=True)
+    open(path, "w").close()
+
+
+def a_folder_that_goes_missing_is_never_cleared():
+    """From some call on, the drive says that Smith doesn't exist, though it still lists it."""
+    for calls in ["all", "%%stat", "openat2"]:
+        write("d/clients/Smith/contract.pdf")
+        result = traced(["-P", "Smith", "-e", f"inject={calls}:error=ENOENT"], "d", "--clear")
+        assert result.returncode == 1 and "can't read d/clients/Smith: " in result.stderr, result
+        assert os.listdir("d") == ["clients"]
+
+        # These start in the survey, in the look before the move or in the one after it.
+        os.remove("d/clients/Smith/contract.pdf")
+        for first in range(1, 4):
+            fault = f"inject={calls}:error=ENOENT:when={first}+"
+            result = traced(["-P", "Smith", "-e", fault], "d", "--clear")
+            assert result.returncode == 1 and "Smith" in result.stderr, (fault, result)
+            assert os.listdir("d") == ["clients"]
+        shutil.rmtree("d")
+
+
+if not shutil.which("strace") or traced([], "--help").returncode != 0:
+    with open(os.environ["SKIP_FILE"], "w") as file:
+        file.write("strace is missing, or may not trace here")
+    sys.exit()
+
+a_folder_that_goes_missing_is_never_cleared()
