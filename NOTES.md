@@ -10,7 +10,8 @@
 ## Rules that must always hold
 1. **Nothing of mine is in a listed branch.** It holds only folders and litter. An empty file is
    content unless a litter rule matches it.
-2. **What couldn't be read is never called empty,** and nor is any branch that it's part of.
+2. **What couldn't be read is never called empty,** and nor is any branch that it's part of. That
+   includes a folder that the drive lists but won't show me.
 3. **Removing every listed branch breaks no link** that's left in the surveyed tree.
 4. **A folder that's empty on purpose is spared:** one with a keep marker, or an empty member of an
    otherwise filled series.
@@ -73,6 +74,9 @@
 - A pipe, a socket or a device is never litter.
 - A thumbnail cache beside real content is a hollow branch of its own.
 - A litter file that can't be opened is an unreadable part.
+- So is a folder or a litter file that the drive says doesn't exist, but still lists, even beside
+  content. Such a folder counts as one, and may be a member of a series. One that's no longer listed
+  was deleted, which is just a change to the folder that held it.
 - A folder with no content of its own that changes while it's walked counts as unreadable. So does
   one that's moved then, or that ends up with a subfolder that the walk never saw. The top does only
   for such a subfolder. Later changes aren't seen, so on a busy drive, look again before removing
@@ -105,7 +109,8 @@
 - If moves were made but can't be synced, or an emptied batch can't be removed, that's said on
   standard error, and the exit code is 1.
 - A branch is also left if it has gained a folder that a keep or `keep-with` rule covers, or another
-  disk. One that has only gained plain folders or litter is cleared.
+  disk. One that has only gained plain folders or litter is cleared, unless a folder arrives during
+  a last look, too late to be looked into.
 - A left branch's links are those that the survey saw there, and those that it has when it's left.
 - If a branch can't be put straight back, it stays held and is named, but doesn't count as cleared.
 - A run that clears or puts back locks FOLDER with flock, and waits as long as another holds that.

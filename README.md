@@ -105,7 +105,8 @@ old-paths.json lists the old paths, and branches/0 is the first of those branche
   `31-01-2027` and `Dec-26` need. Where one listed word is all that counts, the order goes round, so
   if nothing follows a filled `Dec`, the earliest empty month is spared. A member that can't be read
   may be empty or filled, so both are allowed for.
-- A mount point, and anything with a part that can't be read.
+- A mount point, and anything with a part that can't be read. That includes a folder that a share
+  lists, and then says doesn't exist.
 
 ## Limits
 - A young series, which is one that's less than half filled, spares only its next member by each
@@ -175,8 +176,8 @@ Proved of changes to the drive (src/main.stet, src/clearing.stet and src/holding
   the order of these steps is proved, and not that they act on the right branch or list.
 
 Only tested:
-- Seeing every entry and which folder holds it, and noticing mount points, changes during the survey
-  and a FOLDER that's inside a kept folder.
+- Seeing every entry and which folder holds it, and noticing mount points, changes during the survey,
+  a folder that's listed but can't be looked up, and a FOLDER that's inside a kept folder.
 - Reading the rules, and whether a pattern matches a name. Each built-in rule has a test.
 - Telling from folders' names which of them form a series, and in what order.
 - Finding the links and the folders that each one needs, and noticing one that can't be followed.
@@ -193,7 +194,8 @@ Generated drives are compared with slow models, on a simulated disk (src/model.t
 (test/kernel.py), with and without `--min-clicks`. Both tests then remove the listed branches and
 see that no link breaks. The real one also sees that only litter is lost, and clears each drive and
 undoes that. Unreadable parts, mounts, changes during the survey and disks that ignore case are
-tested only on the simulated disk, and devices only by their kind.
+tested only on the simulated disk, and devices only by their kind. No test has a real share:
+test/shares.py has strace give a share's answers, and is skipped without strace.
 
 On the simulated disk, a clearing and an undoing are killed at each file operation, and meet power
 cuts, failing calls and each other. On a real one, test/clearing.py tries odd names, 10,000

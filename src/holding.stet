@@ -72,13 +72,14 @@ pub fn open(top: io.Folder, number: Number) -> (Batch, List<Slot>)? {
 }
 
 fn read_batch(top: io.Folder, number: Number) -> (Batch, List<Slot>)? {
-  found = try file_details.metadata_in(top, path_of(number))
+  found = try look_up(top.subfolder(holding_name), number)
   if found.kind is not :folder { return none }
   if not is_mine(found) { fail Refusal.not_mine }
 
   folder = top.subfolder(path_of(number))
   if not is_mine(file_details.metadata_of(folder)) { fail Refusal.not_mine }  // It was swapped.
 
+  _ = try look_up(folder, slots_name)
   slots = folder.subfolder(slots_name)
   taken = slots.list_names().filter_map(name => slot_named(name)).sorted()
   last = try taken.last()
@@ -91,6 +92,15 @@ fn read_batch(top: io.Folder, number: Number) -> (Batch, List<Slot>)? {
   paths = json.decode_saved<Index>(saved).paths
   if last >= paths.size { fail Refusal.damaged }
   (Batch { number, paths, slots }, taken)
+}
+
+// Returns none only if the name is really gone, and not if a share lists it but won't show it.
+fn look_up(folder: io.Folder, name: Str) -> Metadata? {
+  if file_details.metadata_in(folder, name) is some(found) { return found }
+  if not folder.list_names().has(name) { return none }
+
+  // Another run may have just made it.
+  file_details.metadata_in(folder, name) else fail Refusal.unreadable(:missing)
 }
 
 // Makes the next batch, with an empty slot for each path.

@@ -23,22 +23,23 @@ pub type Tracer {
   tree: read Tree,
   top_folder: read io.Folder,
   top_path: Str,
-  identities: [Identity],
+  identities: [Identity?],
   by_name: Map<(Id, Text), Id> = Map(),
   by_identity: Map<Identity, List<Id>> = Map(),
 }
 
-// `real_path` is the top's absolute path with no links in it, and `identities` has one for each Id.
+// `real_path` is the top's absolute path with no links in it, and `identities` has one for each Id,
+// unless that folder can't be looked up.
 pub fn Tracer.new(
   tree: Tree,
   top_folder: io.Folder,
   real_path: Str,
-  identities: [Identity],
+  identities: [Identity?],
 ) -> Tracer {
   var tracer = Tracer { tree, top_folder, top_path: real_path.trim_suffix("/"), identities }
   for id, folder in tree.folders {
     tracer.by_name[(folder.parent, folder.name)] = id
-    tracer.by_identity.get_or_insert(identities[id], []).push(id)
+    if identities[id] is some(identity) { tracer.by_identity.get_or_insert(identity, []).push(id) }
   }
 
   tracer
@@ -48,7 +49,7 @@ pub fn Tracer.new(
 type Place = surveyed(Id) | elsewhere(Text)
 
 // What a name stands for. A path can't go on past a file or a missing name.
-type Step = folder(Place, Identity) | link(target: Text) | end
+type Step = folder(Place, Identity?) | link(target: Text) | end
 
 // Calls `visit` with each surveyed folder that the link enters, even if it dangles or loops. Fails
 // if the link goes where this user can't look, after visiting the folders up to there. Inside a
@@ -61,7 +62,7 @@ pub fn Tracer.follow(self, link: Link, visit: fn(Id)) {
       :end => return
       :folder(entered, identity) => {
         place = entered
-        if @by_identity.get(identity) is some(ids) {
+        if identity is some(known) and @by_identity.get(known) is some(ids) {
           for id in ids { visit(id) }
         }
       }

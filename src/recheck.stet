@@ -2,9 +2,10 @@
 import file_details
 import file_trees { WalkEntry }
 import io
-import system { FileKind, FsError }
+import system { FileKind, FsError, OpenFile }
 import ./layouts { Entry, Finder }
 import ./links { Link }
+import ./listings { Roll }
 import ./rules { Rules, holding_name }
 import ./tree { Id }
 
@@ -20,8 +21,14 @@ data Level { id: Id, is_cache: Bool }
 pub fn check(branch: io.Folder, is_cache: Bool, rules: Rules) {
   device = file_details.metadata_of(branch).device
   var finder = Finder(rules.layouts), trail: List<Level> = [Level { id: 0, is_cache }], last_id = 0
+  var roll = Roll()
   file_trees.walk_in(branch, entry => {
     if entry.event is :failed(reason) { fail Obstacle.unreadable(path_of(entry), reason) }
+    if entry.event is :leaving(..) and open(entry) is some(folder) {
+      check_all_seen(roll, trail[entry.depth].id, folder.handle, path_of(entry))
+      roll.tick(trail[entry.depth - 1].id, entry.name)
+    }
+
     :found(kind) = entry.event else return :enter
 
     name = name_of(entry)
@@ -40,14 +47,27 @@ pub fn check(branch: io.Folder, is_cache: Bool, rules: Rules) {
       trail.push(Level { id: last_id, is_cache: holder.is_cache or rules.is_cache(name) })
     } else if not is_litter(name, kind, holder.is_cache, rules) {
       fail Obstacle.entry(path_of(entry))
-    } else if kind is :file {
-      _ = file_trees.open_entry(entry) catch e {
-        fail Obstacle.unreadable(path_of(entry), e.reason)
-      }
+    } else if kind is :file and open(entry) is none {
+      roll.doubt(holder.id, entry.name)
     }
 
     :enter
   })
+
+  check_all_seen(roll, 0, branch.handle, "")
+}
+
+fn open(entry: WalkEntry) -> io.File? {
+  file_trees.open_entry(entry) catch e { fail Obstacle.unreadable(path_of(entry), e.reason) }
+}
+
+// Fails with an Obstacle if the folder lists anything that the walk didn't get through.
+fn check_all_seen(roll: Roll, id: Id, folder: OpenFile, path: Str) {
+  missed = roll.missed(id, folder) catch reason { fail Obstacle.unreadable(path, reason) }
+  entry = missed.withheld.first() else missed.unseen.first() else return
+  name = system.decode_file_name(entry.name)
+  reason: FsError = if missed.withheld.is_empty() { :changed } else { :missing }
+  fail Obstacle.unreadable(if path.is_empty() { name } else { "{path}/{name}" }, reason)
 }
 
 // Returns the links that can be found in the branch at `root` now, each as if it were in `root`

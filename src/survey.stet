@@ -2,11 +2,12 @@
 import file_details
 import file_trees { WalkEntry }
 import io
-import system { FileKind, FsError }
+import system { FileKind, FsError, OpenFile }
 import unix { FileInfo, Metadata }
 import ./entries { File }
 import ./layouts { Entry, Finder }
 import ./links { Identity, Link, Tracer }
+import ./listings { Roll }
 import ./rules { Rules, holding_name }
 import ./tree { Facts, Id, Need, Tree, top }
 
@@ -21,7 +22,7 @@ pub data Problem { attempt: Attempt, path: Text, reason: FsError }
 pub data Survey {
   tree: Tree,
   real_path: Text,
-  identities: List<Identity>,
+  identities: List<Identity?>,
   problems: List<Problem>,
   files: ProofOnly<List<File>>,
   met: ProofOnly<List<Entry>>,
@@ -44,6 +45,7 @@ pub fn run(path: Path, rules: Rules) -> Survey {
       == (Walker.visit never failed
         and Walker.note_abandoned never called
         and Walker.recheck_top never failed
+        and Walker.note_withheld never called
         and Tracer.follow never failed)
   }
 
@@ -77,6 +79,8 @@ pub fn run(path: Path, rules: Rules) -> Survey {
     walker.recheck_top(metadata) catch e {
       walker.problems.push(Problem { attempt: :read, path: "", reason: e.reason })
     }
+
+    walker.note_each_withheld()
   }
 
   walker.follow_links(real_path)
@@ -92,15 +96,18 @@ pub fn run(path: Path, rules: Rules) -> Survey {
 }
 
 // `trail` has the latest folder that was found at each depth. `unfinished` has those that the walk
-// has neither left nor failed in.
+// has neither left nor failed in. `withheld` has the entries that are listed but can't be looked
+// up, each with its holder.
 type Walker {
   rules: read Rules,
   top_folder: read io.Folder,
   tree: Tree,
-  identities: List<Identity>,
+  identities: List<Identity?>,
   finder: Finder,
   trail: List<Id> = [top],
   unfinished: Set<Id> = Set(),
+  roll: Roll = Roll(),
+  withheld: List<(Id, unix.Entry)> = [],
   links: List<Link> = [],
   problems: List<Problem> = [],
   files: ProofOnly<List<File>> = proof_only([]),
@@ -113,6 +120,7 @@ type Walker {
   claim entries.notes_only_files(@tree, @files, @rules)
   claim entries.notes_each_failure(@tree, @unread)
   claim every folder in @tree.folders { not folder.facts.is_unreadable or @problems.size > 0 }
+  claim every (holder, _) in @withheld { holder < @tree.folders.size }
   claim every id in @trail { id < @tree.folders.size }
   claim every depth in 1..@trail.size { @tree.folders[@trail[depth]].parent == @trail[depth - 1] }
 
@@ -139,19 +147,21 @@ fn Walker.record(edit self, entry: WalkEntry) {
   }
 
   if entry.event is :found(kind) {
-    @meet(entry, is_folder: kind is :folder)
+    @meet(@holder_of(entry), name_of(entry), is_folder: kind is :folder)
   } else if entry.event is :failed(_) and @folder_of(entry) is none {
     // Its kind isn't known, and a keep-with rule may need either.
-    @meet(entry, is_folder: true)
-    @meet(entry, is_folder: false)
+    @meet(@holder_of(entry), name_of(entry), is_folder: true)
+    @meet(@holder_of(entry), name_of(entry), is_folder: false)
   }
 
+  if entry.event is :found(:folder) | :failed(_) { @roll.tick(@holder_of(entry), entry.name) }
   @visit(entry) catch e { @note_unreadable(entry, e.reason) }
 }
 
-fn Walker.meet(edit self, entry: WalkEntry, is_folder: Bool) {
-  holder = @holder_of(entry)
-  if @finder.add(Entry { holder, name: name_of(entry), is_folder }) {
+fn Walker.meet(edit self, holder: Id, name: Str, is_folder: Bool) {
+  require holder < @tree.folders.size
+
+  if @finder.add(Entry { holder, name, is_folder }) {
     @tree.note(holder, facts => facts.is_kept_by_rule = true)
   }
 }
@@ -188,21 +198,23 @@ fn Walker.folder_of(self, entry: WalkEntry) -> Id? {
 }
 
 fn Walker.add_folder(edit self, entry: WalkEntry) {
-  holder = @holder_of(entry)
-  identity = Identity.of(metadata_when_found(entry))
   name = name_of(entry)
-  facts = Facts {
-    is_kept_by_rule: @rules.keeps_folder(name),
-    is_cache: @tree.folders[holder].facts.is_cache or @rules.is_cache(name),
-    is_mount_point: identity.device != @identities[holder].device,
-  }
-
-  prove not layouts.is_covered(@rules.layouts, @finder.met, @tree.folders.size)
-  id = @tree.add(holder, name, facts)
-  @identities.push(identity)
+  id = @add_to_tree(@holder_of(entry), name, Identity.of(metadata_when_found(entry)))
   @trail.truncate(entry.depth)
   @trail.push(id)
   if name != holding_name { @unfinished.add(id) }  // The walk doesn't enter that one.
+}
+
+fn Walker.add_to_tree(edit self, holder: Id, name: Str, identity: Identity?) -> Id {
+  facts = Facts {
+    is_kept_by_rule: @rules.keeps_folder(name),
+    is_cache: @tree.folders[holder].facts.is_cache or @rules.is_cache(name),
+    is_mount_point: identity is some(own) and own.device != @identities[holder]?.device,
+  }
+
+  prove not layouts.is_covered(@rules.layouts, @finder.met, @tree.folders.size)
+  @identities.push(identity)
+  @tree.add(holder, name, facts)
 }
 
 // Takes a second look at a folder, once all that's in it has been visited. Only one that may be
@@ -211,7 +223,12 @@ fn Walker.recheck(edit self, entry: WalkEntry) {
   id = @trail[entry.depth]
   _ = @unfinished.swap_remove(id)
   opened = file_trees.open_entry(entry) else fail file_trees.error_at(entry, :changed)
-  has_changed = file_details.metadata_of(opened).changed != metadata_when_found(entry).changed
+  has_unseen = @call_roll(id, opened.handle) catch reason {
+    fail file_trees.error_at(entry, reason)
+  }
+
+  has_changed =
+    has_unseen or file_details.metadata_of(opened).changed != metadata_when_found(entry).changed
   if @tree.folders[id].facts.has_content {
     if has_changed { @check_subfolders(id) }
     return
@@ -229,14 +246,29 @@ fn Walker.recheck(edit self, entry: WalkEntry) {
   }
 }
 
-fn Walker.recheck_top(self, before: Metadata) {
-  if file_details.metadata_of(@top_folder).changed != before.changed { @check_subfolders(top) }
+fn Walker.recheck_top(edit self, before: Metadata) {
+  has_unseen = @call_roll(top, @top_folder.handle) catch reason {
+    fail @top_folder.error("", reason)
+  }
+
+  if has_unseen or file_details.metadata_of(@top_folder).changed != before.changed {
+    @check_subfolders(top)
+  }
+}
+
+// Collects what the folder withholds, and returns whether the walk missed anything else in it.
+fn Walker.call_roll(edit self, id: Id, folder: OpenFile) -> Bool {
+  require id < @tree.folders.size
+
+  missed = @roll.missed(id, folder)
+  for entry in missed.withheld { @withheld.push((id, entry)) }
+  not missed.unseen.is_empty()
 }
 
 // Fails if the folder has a subfolder that the walk never saw. It misses one that's renamed after
 // its parent was listed, with all its content and links.
 fn Walker.check_subfolders(self, id: Id) {
-  var seen = Set<Identity>()
+  var seen = Set<Identity?>()
   for inner in id + 1..@tree.folders.size {
     if @tree.folders[inner].parent == id { seen.add(@identities[inner]) }
   }
@@ -263,7 +295,7 @@ fn Walker.add_file(edit self, entry: WalkEntry, kind: FileKind) {
     @tree.note(holder, facts => facts.has_marker = true)
   } else if @is_litter(holder, name, kind) {
     // Litter is opened because even that may be an unreadable part of a branch.
-    if kind is :file { _ = file_trees.open_entry(entry) }
+    if kind is :file and file_trees.open_entry(entry) is none { @roll.doubt(holder, entry.name) }
     @tree.note(holder, facts => facts.litter_count += 1)
   } else {
     @tree.note(holder, facts => facts.has_content = true)
@@ -302,6 +334,25 @@ fn Walker.note_abandoned(edit self, id: Id) {
   @tree.note(id, facts => facts.is_unreadable = true)
   @unread = proof_only(@unread + [id])
   @problems.push(Problem { attempt: :read, path: @tree.path(id), reason: :changed })
+}
+
+fn Walker.note_each_withheld(edit self) {
+  claim @problems.is_empty() == ((old @problems).is_empty() and Walker.note_withheld never called)
+
+  for (holder, entry) in copy @withheld { @note_withheld(holder, entry) }
+}
+
+// What may be a folder joins the tree, since a series or a link may depend on it.
+fn Walker.note_withheld(edit self, holder: Id, entry: unix.Entry) {
+  name = system.decode_file_name(entry.name)
+  may_be_folder = entry.kind is :folder | :unknown
+  if entry.kind is not :folder { @meet(holder, name, is_folder: false) }
+  if may_be_folder { @meet(holder, name, is_folder: true) }
+
+  id = if may_be_folder { @add_to_tree(holder, name, none) } else { holder }
+  @tree.note(id, facts => facts.is_unreadable = true)
+  @unread = proof_only(@unread + [holder, id])
+  @problems.push(Problem { attempt: :read, path: @tree.path_in(holder, name), reason: :missing })
 }
 
 // This comes after the walk, when every folder that a link could need is known.

@@ -46,6 +46,7 @@ fn walk_during(rules: Rules, change: fn() fails io.Error) -> (List<Text>, List<P
   })
 
   walker.note_unfinished()
+  walker.note_each_withheld()
   (listed(walker.tree), walker.problems)
 }
 
@@ -105,7 +106,7 @@ test "the root folder can be surveyed, with its absolute links" {
 test "a link needs each folder that's the same one as it enters, as with a bind mount" {
   drives.build(["d/a/", "d/b/", "d/c/"])
   tree = run("d", rules.defaults()).tree
-  identities = [0, 1, 2, 1].map(inode => Identity { device: 0, inode })
+  identities = [0, 1, 2, 1].map(inode => some(Identity { device: 0, inode }))
   folder = io.Folder.open_to_read("d")
   var needed = List<Text>()
   link = Link { holder: top, name: "link", target: each("a", "c") }

@@ -36,9 +36,21 @@ def a_folder_that_goes_missing_is_never_cleared():
         shutil.rmtree("d")
 
 
+def a_batch_that_goes_missing_is_not_called_empty():
+    os.makedirs("held/old")
+    assert traced([], "held", "--clear").returncode == 0
+    for name in ["1", "branches"]:
+        for option in ["--held", "--undo", "--restore=held"]:
+            result = traced(["-P", name, "-e", "inject=all:error=ENOENT"], "held", option)
+            assert (result.returncode, result.stdout) == (1, ""), result
+            assert "can't read held/.hollow/1: " in result.stderr, result
+    assert traced([], "held", "--undo").stdout == "Put back held/old\n"
+
+
 if not shutil.which("strace") or traced([], "--help").returncode != 0:
     with open(os.environ["SKIP_FILE"], "w") as file:
         file.write("strace is missing, or may not trace here")
     sys.exit()
 
 a_folder_that_goes_missing_is_never_cleared()
+a_batch_that_goes_missing_is_not_called_empty()
