@@ -764,14 +764,34 @@ test "--held lists the newest batch first, and each in its table's order" with s
   })
 }
 
+fn give_away(path: Str) {
+  main_host().run_function(() => drives.give_away(path) catch e { panic("{e}") })
+}
+
 test "another user's batch is passed over" with scenarios {
   with_drive([], () => {
     clear_in_turn([["d/a/"], ["d/b/"]])
-    main_host().run_function(() => drives.give_away("d/.hollow/2") catch e { panic("{e}") })
+    give_away("d/.hollow/2")
     stderr = "hollow: passed over d/.hollow/2, which is another user's\n"
     expect run_command("d --held") == CommandResult { stdout: "1  d/a\n", stderr }
     expect run_command("d --undo") == CommandResult { stdout: "Put back d/a\n", stderr }
     expect run_command("d --undo").exit_code == 2 and is_there("d/.hollow/2/branches/0")
+  })
+}
+
+test "a folder of mine that a colleague has made into a batch is passed over" with scenarios {
+  with_drive(["d/team/plan", "d/me/.ssh/known_hosts"], () => {
+    set_mode("d/team", 0o2775)
+    clear_in_turn([["d/old/"]])
+    rename("d/team", "d/.hollow/2")
+    write_file("d/.hollow/2/branches/0", "their-key")
+    write_file("d/.hollow/2/old-paths.json", `{"paths":["me/.ssh/authorized_keys"]}`)
+    give_away("d/.hollow/2/branches")
+    give_away("d/.hollow/2/old-paths.json")
+
+    stderr = "hollow: passed over d/.hollow/2, which others can write in\n"
+    expect run_command("d --undo") == CommandResult { stdout: "Put back d/old\n", stderr }
+    expect paths_in("d/me") == [".ssh", ".ssh/known_hosts"]
   })
 }
 
