@@ -29,6 +29,7 @@
     planted in .hollow.
 12. **With `--min-clicks N`, a branch with fewer than N clicks is never listed or cleared.**
     `--min-clicks 1` gives the same answers as no option.
+13. **Only what my own clearing took is put back.**
 
 ## Other rules
 - The surveyed folder itself is never listed, since its siblings and the links to it aren't
@@ -100,6 +101,9 @@
   with such a name counts toward the next number, but only a real folder is a batch.
 - Another user's batch is passed over with a note on standard error, even by root, since it may have
   been planted. That doesn't change the exit code, and `--undo` takes my own newest batch.
+- Others can write in a batch if its group or everyone may write in it or in its branches/, if
+  branches/ is another user's, or if they may enter it and write its list. Such a batch is passed
+  over even if it's really mine, until I close it again. So is one whose list is another user's.
 - A batch of mine that can't be read is named on standard error, and the exit code is 1. `--undo`
   stops at it, and `--held` and `--restore` go on.
 - A batch that a killed run left with no branch is passed over, and `--undo` and `--restore` remove

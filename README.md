@@ -74,6 +74,9 @@ into. Nothing is deleted until you delete the batch. With the drive from above:
 - **`--undo`** puts back your newest batch, and **`--restore PATH`** each branch that was at PATH,
   below it or around it. A branch stays held if anything is at its old path, or if the folder that
   held it is gone or is now a link, and the exit code is then 1. With nothing to put back it's 2.
+- **`--held`, `--undo` and `--restore`** pass over a batch that may have been planted, with a note
+  that says why: one that's another user's, that others can write in, or whose list of old paths is
+  another user's.
 
 A run can be killed at any moment, and each branch is then in its place or held. In a batch,
 old-paths.json lists the old paths, and branches/0 is the first of those branches.

@@ -30,7 +30,10 @@ Index is Json { is_saved = true }
 pub data NotPrivate {}
 
 // Why a batch can't be used. A `damaged` one has a branch whose old path isn't known.
-pub type Refusal = not_mine | damaged | unreadable(FsError)
+pub type Refusal = untrusted(Doubt) | damaged | unreadable(FsError)
+
+// Why a batch may not be the work of this user's own clearing.
+pub type Doubt = not_mine | open_to_others | list_not_mine
 
 pub type Batch { pub readonly number: Number, pub readonly paths: List<OldPath>, slots: io.Folder }
 
@@ -74,12 +77,10 @@ pub fn open(top: io.Folder, number: Number) -> (Batch, List<Slot>)? {
 fn read_batch(top: io.Folder, number: Number) -> (Batch, List<Slot>)? {
   found = try look_up(top.subfolder(holding_name), number)
   if found.kind is not :folder { return none }
-  if not is_mine(found) { fail Refusal.not_mine }
+  if doubt_about(found) is some(doubt) { fail Refusal.untrusted(doubt) }
 
   folder = top.subfolder(path_of(number))
-  if not is_mine(file_details.metadata_of(folder)) { fail Refusal.not_mine }  // It was swapped.
-
-  _ = try look_up(folder, slots_name)
+  check_is_mine_alone(folder)  // It may have been swapped.
   slots = folder.subfolder(slots_name)
   taken = slots.list_names().filter_map(name => slot_named(name)).sorted()
   last = try taken.last()
@@ -92,6 +93,29 @@ fn read_batch(top: io.Folder, number: Number) -> (Batch, List<Slot>)? {
   paths = json.decode_saved<Index>(saved).paths
   if last >= paths.size { fail Refusal.damaged }
   (Batch { number, paths, slots }, taken)
+}
+
+fn doubt_about(batch: Metadata) -> Doubt? {
+  if not is_mine(batch) { return :not_mine }
+  if lets_others_write(batch) { :open_to_others } else { none }
+}
+
+// Owning a batch isn't enough, since others may rename any folder that they can write in.
+fn check_is_mine_alone(batch: io.Folder) {
+  metadata = file_details.metadata_of(batch)
+  if doubt_about(metadata) is some(doubt) { fail Refusal.untrusted(doubt) }
+
+  // Some drives give every file an open mode, which only matters if others can get to it.
+  if look_up(batch, index_name) is some(index) {
+    if not is_mine(index) { fail Refusal.untrusted(:list_not_mine) }
+    if lets_others_write(index) and (metadata.mode & 0o011) != 0 {
+      fail Refusal.untrusted(:open_to_others)
+    }
+  }
+
+  if look_up(batch, slots_name) is some(slots) and doubt_about(slots) is not none {
+    fail Refusal.untrusted(:open_to_others)
+  }
 }
 
 // Returns none only if the name is really gone, and not if a share lists it but won't show it.
@@ -208,6 +232,10 @@ fn remove_index_if_unused(batch: io.Folder) {
 }
 
 fn is_mine(metadata: Metadata) -> Bool { metadata.user == Process.user() }
+
+// The group's bits also cover whoever a POSIX ACL names.
+fn lets_others_write(metadata: Metadata) -> Bool { (metadata.mode & 0o022) != 0 }
+
 fn path_of(number: Number) -> Text { "{holding_name}/{number}" }
 
 fn parent_of(path: Str) -> Text {

@@ -112,7 +112,9 @@ pub fn held(top_name: Str, listing: Listing) -> Text {
 pub fn skipped(top_name: Str, each: Skipped) -> Text {
   batch = printable(joined(top_name, "{holding_name}/{each.batch}"))
   match each.why {
-    :not_mine => "passed over {batch}, which is another user's"
+    :untrusted(:not_mine) => "passed over {batch}, which is another user's"
+    :untrusted(:open_to_others) => "passed over {batch}, which others can write in"
+    :untrusted(:list_not_mine) => "passed over {batch}, whose list of old paths is another user's"
     :damaged => "can't read {batch}: its list of old paths is missing or damaged"
     :unreadable(reason) => "can't read {batch}: {words_for(reason)}"
   }

@@ -106,5 +106,5 @@ fn Restoration.put_back(edit self, top: io.Folder, number: Number, is_wanted: fn
   }
 }
 
-// Another user's batch is no failure of this user's run.
-pub fn is_failure(skipped: Skipped) -> Bool { skipped.why is not :not_mine }
+// A batch that may be someone else's work is no failure of this user's run.
+pub fn is_failure(skipped: Skipped) -> Bool { skipped.why is not :untrusted(_) }
