@@ -45,7 +45,13 @@ pub Share is FileInfo {
     if answer is :ok(entries) { :ok(entries.map(misspelled)) } else { answer }
   }
 
-  forward stat, stat_of, id_of, open_parent, read_link_in, disk_space, get_attribute
+  // The simulated disk has no times of creation. One will do, since it never reuses an inode.
+  fn id_of(self, file: OpenFile) -> FileInfo.id_of {
+    answer = FileInfo.id_of(file)
+    if answer is :unsupported { :ok(unix.FileIdentity { mount: 1, created: 1 }) } else { answer }
+  }
+
+  forward stat, stat_of, open_parent, read_link_in, disk_space, get_attribute
   forward read_attributes, check_access, has_writer_in, real_path_of, take_cause, forget_causes
   forward are_new_files_private
 }

@@ -921,6 +921,33 @@ test "a branch whose place is taken or gone stays held, and the rest go on" with
   })
 }
 
+test "a branch isn't put into my private folder by moving .hollow, or by renaming folders"
+    with scenarios {
+  with_drive(["d/me/.config/settings"], () => {
+    is_holding_moved = each(true, false)
+    theirs = if is_holding_moved { "d/pub/me" } else { "d/x" }
+    build(["{theirs}/.config/file", "{theirs}/.config/autostart/._x.desktop"])
+    expect run_command(if is_holding_moved { "d/pub --clear" } else { "d --clear" }).exit_code == 0
+    if is_holding_moved {
+      rename("d/pub/.hollow", "d/.hollow")
+    } else {
+      rename("d/x", "d/y")
+      rename("d/me", "d/x")
+    }
+
+    mine = if is_holding_moved { "d/me" } else { "d/x" }
+    expect run_command(each("d --undo", "d --restore {mine}"))
+      == CommandResult { exit_code: 1, stderr: in_another_folder("{mine}/.config/autostart") }
+    expect paths_in(mine) == [".config", ".config/settings"]
+    expect run_command("d --held").stdout == "1  {mine}/.config/autostart\n"
+  })
+}
+
+fn in_another_folder(branch: Str) -> Text {
+  "hollow: {branch} stays in batch 1, since the folder there now isn't the one that held it; "
+    + "--anyway puts it back without this check\n"
+}
+
 test "a changed branch that can't be put straight back is held, and can be put back later"
     with scenarios {
   with_drive(["d/a/"], () => {
