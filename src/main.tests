@@ -7,6 +7,7 @@ import server/scenarios {
   CommandResult, check_concurrent, main_host, run_command, start_command, write_file,
 }
 import ./drives
+import ./places
 
 const held_back: Str =
   "hollow: the paths were held back, since the survey is incomplete; --anyway prints them\n"
@@ -940,6 +941,89 @@ test "a branch isn't put into my private folder by moving .hollow, or by renamin
       == CommandResult { exit_code: 1, stderr: in_another_folder("{mine}/.config/autostart") }
     expect paths_in(mine) == [".config", ".config/settings"]
     expect run_command("d --held").stdout == "1  {mine}/.config/autostart\n"
+  })
+}
+
+table Spot | path: Str {
+  top      | "d"
+  p        | "d/p"
+  q        | "d/q"
+  pp       | "d/p/p"
+  pq       | "d/p/q"
+  qp       | "d/q/p"
+}
+
+type Shuffle = swap(Spot, Spot) | move_holding(Spot)
+type Shuffles = List<Shuffle> where it.size <= 4
+
+// Returns the folder that has an entry of this name.
+fn holder_of(name: Str) -> Text {
+  path = paths_in(".").first_where(each => each.ends_with("/{name}")) else panic("{name} is lost")
+  path.cut_last('/').0
+}
+
+fn shuffle(step: Shuffle) {
+  match step {
+    :swap(a, b) => if not places.overlap(a.path, b.path) and is_there(a.path) and is_there(b.path) {
+      rename(a.path, "aside")
+      rename(b.path, a.path)
+      rename("aside", b.path)
+    }
+    :move_holding(to) => if is_there(to.path) {
+      rename("{holder_of(".hollow")}/.hollow", "{to.path}/.hollow")
+    }
+  }
+}
+
+// Each folder has a document that's named for it, and a hollow branch with litter of that name.
+test "however folders are shuffled, a branch goes back just if its path leads to its own folder" (
+  cleared: Spot,
+  steps: Shuffles,
+) with scenarios {
+  with_drive([], () => {
+    for spot in Spot.all {
+      build(["{spot.path}/{spot.name}.pdf", "{spot.path}/old/._{spot.name}"])
+    }
+
+    expect run_command("{cleared.path} --clear").exit_code == 0
+    for step in steps { shuffle(step) }
+
+    folder = holder_of(".hollow")
+    taken = Spot.all.filter(spot => spot.path.starts_with(cleared.path))
+    at_home = taken.filter(spot => {
+      holder_of("{spot.name}.pdf") == folder + spot.path.trim_prefix(cleared.path)
+    })
+
+    result = run_command("{folder} --undo")
+    expect result.exit_code == if at_home == taken { 0 } else { 1 }
+    expect result.stderr.lines().size == taken.size - at_home.size
+    for spot in taken {
+      place = holder_of("._{spot.name}")
+      if at_home.has(spot) {
+        expect place == holder_of("{spot.name}.pdf") + "/old"
+      } else {
+        expect place.starts_with("{folder}/.hollow/1/")
+      }
+    }
+  })
+}
+
+// A file that's saved in the branch has the clearing itself try to put it back.
+test "whenever its folder is swapped during a run, a branch never ends up in the other one"
+    with scenarios {
+  set_time_limit(120s)
+  with_drive(["d/me/diary", "d/x/file", "d/x/old/._theirs"], () => {
+    (change, operations) = each((Change.clear, 190), (Change.undo, 90))
+    if change is :undo { clear_in_turn([[]]) }
+    has_late_file = change is :clear and each(false, true)
+    _ = run_during(change.arguments, operations, () => {
+      if has_late_file { build([holder_of("._theirs") + "/late"]) }
+      rename("d/x", "d/y")
+      rename("d/me", "d/x")
+    })
+
+    _ = run_command("d --undo")
+    expect paths_in(holder_of("diary")) == ["diary"]
   })
 }
 

@@ -165,6 +165,18 @@ def planted_links_change_nothing_outside():
         shutil.rmtree("planted")
 
 
+def a_new_folder_is_not_taken_for_the_one_that_it_replaced():
+    """A disk may give it the old one's inode."""
+    write("reused/a/document")
+    os.mkdir("reused/a/old")
+    time.sleep(0.05)  # A disk's clock ticks every few milliseconds.
+    hollow("reused", "--clear")
+    shutil.rmtree("reused/a")
+    os.mkdir("reused/a")
+    assert hollow("reused", "--undo", exit_code=1) == "" and os.listdir("reused/a") == []
+
+
+a_new_folder_is_not_taken_for_the_one_that_it_replaced()
 any_name_returns_unchanged()
 goes_deeper_than_a_path_can()
 many_branches_take_seconds()
