@@ -29,7 +29,8 @@
     planted in .hollow.
 12. **With `--min-clicks N`, a branch with fewer than N clicks is never listed or cleared.**
     `--min-clicks 1` gives the same answers as no option.
-13. **Only what my own clearing took is put back.**
+13. **Only what my own clearing took is put back,** and, unless I say `--anyway`, only into the
+    folder that it came from. Batches from before folders were recorded have no such check.
 
 ## Other rules
 - The surveyed folder itself is never listed, since its siblings and the links to it aren't
@@ -117,6 +118,11 @@
   a last look, too late to be looked into.
 - A left branch's links are those that the survey saw there, and those that it has when it's left.
 - If a branch can't be put straight back, it stays held and is named, but doesn't count as cleared.
+- A clearing leaves a branch whose folder has been replaced since the batch was made, and puts none
+  straight back into such a folder, even with `--anyway`. Within that one run, the inode is enough
+  to go by if the drive has no times of creation.
+- If a branch's old path is taken and its folder is another one too, the warning gives only the
+  first, since `--anyway` wouldn't help.
 - A run that clears or puts back locks FOLDER with flock, and waits as long as another holds that.
 - `--restore` follows the links in PATH, but stops at one that stands where a held branch was, or
   above or below there, if PATH then names a held branch.

@@ -74,12 +74,16 @@ into. Nothing is deleted until you delete the batch. With the drive from above:
 - **`--undo`** puts back your newest batch, and **`--restore PATH`** each branch that was at PATH,
   below it or around it. A branch stays held if anything is at its old path, or if the folder that
   held it is gone or is now a link, and the exit code is then 1. With nothing to put back it's 2.
+- **A branch only goes back into the very folder that it was taken from,** which is known by its
+  inode and its time of creation. You may rename FOLDER, or reach it by another path. But if another
+  folder is there, as after the drive is copied, or if the drive can't tell, the branch stays held
+  and the exit code is 1. Look at `--held`, and then add `--anyway`, which waives just this check.
 - **`--held`, `--undo` and `--restore`** pass over a batch that may have been planted, with a note
   that says why: one that's another user's, that others can write in, or whose list of old paths is
   another user's.
 
 A run can be killed at any moment, and each branch is then in its place or held. In a batch,
-old-paths.json lists the old paths, and branches/0 is the first of those branches.
+old-paths.json lists the old paths and their folders, and branches/0 is the first of those branches.
 
 ### Late changes that a clearing can't see
 - **A save through something that was already open.** A program that has a folder or a litter file
@@ -128,6 +132,10 @@ old-paths.json lists the old paths, and branches/0 is the first of those branche
   folder. A drive that can't keep a folder private, such as exFAT or many SMB mounts, can't be
   cleared: `--clear` moves nothing, and exits with 2. If it's a network share, run hollow on the
   file server itself.
+- On a drive that doesn't say when a folder was created, as many shares don't, or before Linux 5.8,
+  `--undo` and `--restore` always need `--anyway`.
+- A batch that an earlier version made has only the old paths, so it comes back without the check of
+  its folders. Whoever may rename folders on the drive can steer its branches into another one.
 
 ## Your own rules
 Litter, keep rules and the words of a series come from [one list](src/default.rules). To edit it:
@@ -177,6 +185,8 @@ Proved of changes to the drive (src/main.stet, src/clearing.stet and src/holding
 - A clearing saves and syncs a list of old paths before it moves anything. It takes a look before
   each move into the batch, moves only if that look passes, and takes another after the move. Only
   the order of these steps is proved, and not that they act on the right branch or list.
+- Without `--anyway`, `--undo` and `--restore` move a branch only into a folder that has the inode
+  and the time of creation that its batch records for it, unless it's a batch that records none.
 
 Only tested:
 - Seeing every entry and which folder holds it, and noticing mount points, changes during the survey,
@@ -189,7 +199,10 @@ Only tested:
   it straight back, with all that its links need.
 - That a cleared branch can be put back, even after a kill or a power cut. That takes a list of old
   paths that's right, is on the disk in full, and stays for as long as the batch holds a branch.
-- Numbering batches, telling whose they are, setting their permissions and .hollow's, taking turns
+- Reading a folder's inode and time of creation, recording those of the folder that a branch really
+  leaves, and checking them when a clearing puts a branch straight back.
+- Passing over a batch that may have been planted.
+- Numbering batches, setting their permissions and .hollow's, taking turns
   with other runs, choosing what `--undo` and `--restore` put back, and the exit codes for all that.
 - Counting litter and the branches that are left out, and wording `--spared` and the warnings.
 
@@ -202,7 +215,8 @@ test/shares.py has strace give a share's answers, and is skipped without strace.
 
 On the simulated disk, a clearing and an undoing are killed at each file operation, and meet power
 cuts, failing calls and each other. On a real one, test/clearing.py tries odd names, 10,000
-branches, kills, rival runs and planted links. Other users' batches are tested only on the simulated
-disk.
+branches, kills, rival runs and planted links. It also tries a copied drive and a replaced folder.
+Other users' batches, planted ones and folders that are swapped during a run are tested only on the
+simulated disk.
 
 The compiler checks that the program runs no other program.

@@ -22,7 +22,10 @@ pub data Clearing { batch: Number, count: Size, left: List<Left>, unfinished: io
 // Fails only before any branch has moved.
 pub fn run(top: io.Folder, surveyed: Survey, branches: [Branch], rules: Rules) -> Clearing {
   // A branch only moves once its old path is saved.
-  claim before holding.Batch.take_in(batch, _, _) { holding.save_index(_, batch.paths) returned _ }
+  claim before holding.Batch.take_in(batch, _, _) {
+    holding.save_index(_, batch.paths, _) returned _
+  }
+
   claim if fails { io.Folder.rename_new never called }
 
   // FOLDER was opened before the survey, and may have been replaced in between.
@@ -120,7 +123,12 @@ fn Clearer.look(self, is_cache: Bool, open: fn() -> io.Folder fails io.Error) {
 fn Clearer.leave(edit self, slot: Slot, cause: Cause) {
   var stuck: FsError? = none
   if @moved.has(slot) {
-    (if @batch.holds(slot) { @batch.put_back(@top, slot) }) catch e { stuck = e.reason }
+    (if @batch.holds(slot) { @batch.put_back(@top, slot, :no_sign_of_change) }) catch e {
+      stuck = match e {
+        io.Error(failure) => failure.reason
+        holding.WrongFolder(_) => FsError.changed
+      }
+    }
   }
 
   @left[slot] = Left { path: @batch.paths[slot], cause, stuck }

@@ -1,6 +1,7 @@
 // Keeps cleared branches in FOLDER/.hollow. A batch is a private folder there:
 //
-//     .hollow/7/old-paths.json   where each branch came from, in the order of the table
+//     .hollow/7/old-paths.json   the path and the folder that each branch came from, in the
+//                                order of the table
 //     .hollow/7/branches/0       the first of those branches, while it's held
 //
 // The paths are saved before any branch moves, and never change. A branch is held just if its slot
@@ -10,6 +11,7 @@ import io
 import json { Json }
 import system { FsError }
 import unix { Metadata, Process }
+import ./origins { Demand, Likeness, Origin }
 import ./rules { holding_name }
 
 const index_name: Str = "old-paths.json"
@@ -24,10 +26,14 @@ pub type OldPath = Text where is_listable(it)
 // A branch's position in its batch.
 pub type Slot = Size
 
-data Index { paths: List<OldPath> }
+// `origins` has the folder that held each path. It's none in a batch that's older than that field.
+data Index { paths: List<OldPath>, origins: List<Origin?>? = none }
 Index is Json { is_saved = true }
 
 pub data NotPrivate {}
+
+// The folder at a branch's old place can't be shown to be the one that held it.
+pub data WrongFolder { likeness: Likeness }
 
 // Why a batch can't be used. A `damaged` one has a branch whose old path isn't known.
 pub type Refusal = untrusted(Doubt) | damaged | unreadable(FsError)
@@ -35,7 +41,12 @@ pub type Refusal = untrusted(Doubt) | damaged | unreadable(FsError)
 // Why a batch may not be the work of this user's own clearing.
 pub type Doubt = not_mine | open_to_others | list_not_mine
 
-pub type Batch { pub readonly number: Number, pub readonly paths: List<OldPath>, slots: io.Folder }
+pub type Batch {
+  pub readonly number: Number,
+  pub readonly paths: List<OldPath>,
+  origins: List<Origin?>?,
+  slots: io.Folder,
+}
 
 pub fn view(path: Path) -> io.Folder { io.Folder.open_to_read(path) }
 
@@ -90,9 +101,10 @@ fn read_batch(top: io.Folder, number: Number) -> (Batch, List<Slot>)? {
     fail Refusal.damaged
   }
 
-  paths = json.decode_saved<Index>(saved).paths
-  if last >= paths.size { fail Refusal.damaged }
-  (Batch { number, paths, slots }, taken)
+  index = json.decode_saved<Index>(saved)
+  if last >= index.paths.size { fail Refusal.damaged }
+  if index.origins is some(folders) and folders.size != index.paths.size { fail Refusal.damaged }
+  (Batch { number, paths: index.paths, origins: index.origins, slots }, taken)
 }
 
 fn doubt_about(batch: Metadata) -> Doubt? {
@@ -129,7 +141,7 @@ fn look_up(folder: io.Folder, name: Str) -> Metadata? {
 
 // Makes the next batch, with an empty slot for each path.
 pub fn create(top: io.Folder, paths: [OldPath]) -> Batch {
-  claim if succeeds { result.paths == paths and save_index(_, paths) returned _ }
+  claim if succeeds { result.paths == paths and save_index(_, paths, _) returned _ }
 
   number = after(numbers(top).first())
   fill(top, number, paths) catch e {
@@ -148,17 +160,26 @@ fn fill(top: io.Folder, number: Number, paths: [OldPath]) -> Batch {
 
   folder.make_folders(slots_name, mode: 0o700)
   slots = folder.subfolder(slots_name)
-  save_index(folder, paths)
-  Batch { number, paths, slots }
+  folders = origins_of(top, paths)
+  save_index(folder, paths, folders)
+  Batch { number, paths, origins: folders, slots }
+}
+
+// A branch whose folder can't be looked at gets no origin, and then isn't taken in.
+fn origins_of(top: io.Folder, paths: [OldPath]) -> List<Origin?> {
+  var known = Map<Text, Origin?>()
+  paths.map(path => known.get_or_insert_by(parent_of(path), () => {
+    top.with_parent(path, (parent, _) => some(origins.of(parent))) catch _ { none }
+  }))
 }
 
 // This saves in place, so that a kill leaves no draft behind. Until it returns, no slot is taken.
-fn save_index(batch: io.Folder, paths: [OldPath]) {
+fn save_index(batch: io.Folder, paths: [OldPath], folders: [Origin?]) {
   claim never uses files except [io.Folder.create_new, io.File.add, io.File.sync, io.Folder.sync]
   claim if succeeds { io.File.sync returned _ and io.Folder.sync returned _ }
 
   index = batch.create_new(index_name, replacing: none, mode: 0o600)
-  index.add(json.encode(Index { paths }))
+  index.add(json.encode(Index { paths, origins: copy folders }))
   index.sync()
   batch.sync()
 }
@@ -181,12 +202,49 @@ fn make_holding(top: io.Folder) {
   }
 }
 
+// Here and in `put_back`, the folder stays open from the check to the move, so it can't be swapped.
 pub fn Batch.take_in(self, top: io.Folder, slot: Slot) {
-  top.rename_new(@paths[slot], "{slot}", durable: false, into: @slots)
+  top.with_parent(@paths[slot], (parent, name) => {
+    if @mismatch(slot, parent, :no_sign_of_change) is not none { fail parent.error("", :changed) }
+    parent.rename_new(name, "{slot}", durable: false, into: @slots)
+  })
 }
 
-pub fn Batch.put_back(self, top: io.Folder, slot: Slot) {
-  @slots.rename_new("{slot}", @paths[slot], durable: false, into: top)
+pub fn Batch.put_back(self, top: io.Folder, slot: Slot, demand: Demand) {
+  // The folder that gets the branch has the inode and the time of creation that were recorded.
+  claim before io.Folder.rename_new(_, _, _, _, into) {
+    if demand is :certainty and @origins is some(recorded) {
+      any origins.of(checked) returned found {
+        into is some(target)
+          and identical(target, checked)
+          and recorded.get(slot) == some(some(found))
+          and found.created is not none
+      }
+    }
+  }
+
+  top.with_parent(@paths[slot], (parent, name) => {
+    if @mismatch(slot, parent, demand) is some(likeness) {
+      // Waiving the check wouldn't help a branch whose place is taken.
+      if parent.exists(name) { fail parent.error(name, :exists) }
+      fail WrongFolder { likeness }
+    }
+
+    @slots.rename_new("{slot}", name, durable: false, into: parent)
+  })
+}
+
+// Returns none if the folder will do as the one that held the branch.
+fn Batch.mismatch(self, slot: Slot, folder: io.Folder, demand: Demand) -> Likeness? {
+  recorded = @origins else return none
+  if demand is :nothing { return none }
+
+  likeness = origins.compare(recorded[slot], origins.of(folder))
+  if likeness is :same or (likeness is :unsure and demand is :no_sign_of_change) {
+    none
+  } else {
+    likeness
+  }
 }
 
 pub fn Batch.holds(self, slot: Slot) -> Bool { @slots.exists("{slot}") }

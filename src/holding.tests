@@ -33,9 +33,11 @@ test "a branch goes into its slot and comes back, and nothing is left of the bat
   batch.take_in(top, 1)
   tidy(top, "1")
   expect batch.holds(1) and not batch.holds(0) and not top.exists("a/b")
-  expect top.read_text(".hollow/1/old-paths.json") == `{"paths":["c","a/b"]}`
+  inodes = ["", "a"].map(path => top.stat(path)?.inode else panic("it's there"))
+  expect top.read_text(".hollow/1/old-paths.json")
+    == `{"paths":["c","a/b"],"origins":[{"inode":` + "{inodes[0]}},\{\"inode\":{inodes[1]}}]}"
 
-  batch.put_back(top, 1)
+  batch.put_back(top, 1, :no_sign_of_change)
   tidy(top, "1")
   expect top.exists("a/b/Thumbs.db") and top.list_names() == ["a"]
 }

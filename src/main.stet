@@ -12,6 +12,7 @@ import ./report { Report }
 import ./entries
 import ./holding
 import ./layouts
+import ./origins { Demand }
 import ./restoring
 import ./rules { Rules }
 import ./survey { Survey }
@@ -29,14 +30,15 @@ data Options {
   held: Bool,              // list the cleared branches that can be put back
   undo: Bool,              // put back the newest batch
   restore: cli.File?,      // put back each branch that was at this path, below it or around it
-  anyway: Bool,            // with --null or --clear, go ahead even if the survey is incomplete
+  anyway: Bool,            // go on after an incomplete survey, or put back into another folder
   rules: cli.File?,        // use this list of rules, and not ~/.config/hollow/rules
   default_rules: Bool,     // print the built-in rules, to start your own list from
 }
   where min_clicks is none or not (held or undo or restore is not none),
     "--min-clicks can't be used with --held, --undo or --restore",
     not (null and spared), "--null can't be used with --spared",
-    null or clear or not anyway, "--anyway can only be used with --null or --clear",
+    null or clear or undo or restore is not none or not anyway,
+    "--anyway can only be used with --null, --clear, --undo or --restore",
     [clear, held, undo, restore is not none, null or spared or default_rules].count(
       is_given => is_given
     ) <= 1,
@@ -73,7 +75,7 @@ fn main() -> u8 {
 
   // Without --clear, --undo or --restore, nothing on the drive changes.
   claim never uses files except [files.read, clear, put_back]
-  claim before put_back(_, _, _) {
+  claim before put_back(_, _, _, _) {
     any cli.read<Options>(_, _, _, _, _) returned options {
       options.undo or options.restore is not none
     }
@@ -108,6 +110,13 @@ fn main() -> u8 {
   // There's no way into a batch but the one that looks at the branch.
   claim never uses io.Folder.rename_new except [holding.Batch.take_in, holding.Batch.put_back]
   claim never uses holding.Batch.take_in except [clearing.Clearer.clear]
+
+  // Undoing and restoring have to be sure of a branch's folder, unless the user says otherwise.
+  claim before holding.Batch.put_back(_, _, _, demand) {
+    demand is :certainty or any cli.read<Options>(_, _, _, _, _) returned options {
+      if options.puts_back() { options.anyway } else { demand is :no_sign_of_change }
+    }
+  }
 
   // An incomplete survey is only cleared if the user says so.
   claim before clearing.run(_, surveyed, _, _) {
@@ -163,7 +172,9 @@ fn run(options: Options) -> Outcome {
   path = options.top_path()
   top_name = options.folder?.text() else "."
   if options.held { return show_held(path, top_name) }
-  if options.puts_back() { return put_back(path, top_name, options.restore?.text()) }
+  if options.puts_back() {
+    return put_back(path, top_name, options.restore?.text(), options.anyway)
+  }
 
   chosen_rules = config.load_rules(options.rules?.path())
   min_clicks = options.min_clicks else 1
@@ -227,9 +238,15 @@ fn show_held(path: Path, top_name: Str) -> Outcome {
 }
 
 // With no path that's wanted, this puts back the newest batch.
-fn put_back(path: Path, top_name: Str, wanted: Str?) -> Outcome {
+fn put_back(path: Path, top_name: Str, wanted: Str?, anyway: Bool) -> Outcome {
   (top, _lock) = holding.lock(path)
-  done = if wanted is some(text) { restoring.restore(top, path, text) } else { restoring.undo(top) }
+  demand: Demand = if anyway { :nothing } else { :certainty }
+  done = if wanted is some(text) {
+    restoring.restore(top, path, text, demand)
+  } else {
+    restoring.undo(top, demand)
+  }
+
   for warning in report.restoring_warnings(top_name, done) { warn(warning) }
   if not done.has_found_any() {
     warn("there's nothing to put back")

@@ -545,9 +545,9 @@ test "--anyway changes nothing after a complete survey" with scenarios {
   })
 }
 
-test "--anyway is refused without --null or --clear" with scenarios {
+test "--anyway is refused with a plain survey or --held" with scenarios {
   with_drive(["d/a/"], () => {
-    result = run_command(each("d", "d --spared", "--default-rules") + " --anyway")
+    result = run_command(each("d", "d --spared", "d --held", "--default-rules") + " --anyway")
     expect result.exit_code == 2 and result.stdout == ""
     expect result.stderr.contains("--anyway can only be used with --null")
   })
@@ -791,7 +791,8 @@ test "a folder of mine that a colleague has made into a batch is passed over" wi
     give_away("d/.hollow/2/old-paths.json")
 
     stderr = "hollow: passed over d/.hollow/2, which others can write in\n"
-    expect run_command("d --undo") == CommandResult { stdout: "Put back d/old\n", stderr }
+    expect run_command(each("d --undo", "d --restore d") + each("", " --anyway"))
+      == CommandResult { stdout: "Put back d/old\n", stderr }
     expect paths_in("d/me") == [".ssh", ".ssh/known_hosts"]
   })
 }
@@ -857,7 +858,15 @@ test "a batch whose old paths are damaged or forged is named, and isn't used" wi
   with_drive(["outside/"], () => {
     clear_in_turn([["d/a/"]])
     index = "d/.hollow/1/old-paths.json"
-    paths = each(none, "", `[]`, `["../outside/a"]`, `["/here/outside/a"]`, `[".hollow/2"]`)
+    paths = each(
+      none,
+      "",
+      `[]`,
+      `["../outside/a"]`,
+      `["/here/outside/a"]`,
+      `[".hollow/2"]`,
+      `["a"],"origins":[]`,
+    )
     if paths is some(text) {
       write_file(index, "\{\"paths\":{text}}")
     } else {
@@ -914,8 +923,9 @@ test "a branch whose place is taken or gone stays held, and the rest go on" with
     rename(moved, "aside")
     build([planted])
     stderr = "hollow: d/a/b/old stays in batch 1, since {why}\n"
-    expect run_command("d --restore d/a/b/old") == CommandResult { exit_code: 1, stderr }
-    expect run_command("d --undo")
+    anyway = each("", " --anyway")
+    expect run_command("d --restore d/a/b/old{anyway}") == CommandResult { exit_code: 1, stderr }
+    expect run_command("d --undo{anyway}")
       == CommandResult { exit_code: 1, stdout: "Put back d/z\n", stderr }
 
     expect run_command("d --held").stdout == "1  d/a/b/old\n" and paths_in("outside") == ["b"]
@@ -941,6 +951,51 @@ test "a branch isn't put into my private folder by moving .hollow, or by renamin
       == CommandResult { exit_code: 1, stderr: in_another_folder("{mine}/.config/autostart") }
     expect paths_in(mine) == [".config", ".config/settings"]
     expect run_command("d --held").stdout == "1  {mine}/.config/autostart\n"
+  })
+}
+
+test "--anyway puts a branch into another folder, as after a drive is copied" with scenarios {
+  with_drive(["d/a/file"], () => {
+    clear_in_turn([["d/a/old/", "d/z/"]])
+    build(["copy/a/file"])
+    rename("d/.hollow", "copy/.hollow")
+    command = each("copy --undo", "copy --restore copy")
+    stderr = in_another_folder("copy/a/old") + in_another_folder("copy/z")
+    expect run_command(command) == CommandResult { exit_code: 1, stderr }
+    expect run_command("{command} --anyway")
+      == CommandResult { stdout: "Put back copy/a/old\nPut back copy/z\n" }
+    expect paths_in("copy") == ["a", "a/file", "a/old", "z"]
+  })
+}
+
+// Without a Share around it, the simulated disk has no times of creation.
+test "a drive that can't tell its folders apart needs --anyway" with scenarios {
+  scenarios.run(main, autostart: false, () => {
+    clear_in_turn([["d/a/"]])
+    command = each("d --undo", "d --restore d")
+    stderr =
+      "hollow: d/a stays in batch 1, since this drive can't tell whether the folder there is "
+        + "the one that held it; --anyway puts it back without this check\n"
+    expect run_command(command) == CommandResult { exit_code: 1, stderr }
+    expect run_command("{command} --anyway") == CommandResult { stdout: "Put back d/a\n" }
+  })
+}
+
+test "a batch from before folders were recorded comes back without that check" with scenarios {
+  with_drive(["d/.hollow/1/branches/0/Thumbs.db", "d/a/file"], () => {
+    write_file("d/.hollow/1/old-paths.json", `{"paths":["a/old"]}`)
+    expect run_command(each("d --undo", "d --restore d/a"))
+      == CommandResult { stdout: "Put back d/a/old\n" }
+    expect paths_in("d") == ["a", "a/file", "a/old", "a/old/Thumbs.db"]
+  })
+}
+
+test "FOLDER may be reached by another path than it was cleared by" with scenarios {
+  with_drive(["d/a/file", "./alias -> d"], () => {
+    clear_in_turn([["d/a/old/", "d/z/"]])
+    folder = each("alias", "d/a/..", "/here/d")
+    expect run_command("{folder} --undo")
+      == CommandResult { stdout: "Put back {folder}/a/old\nPut back {folder}/z\n" }
   })
 }
 
@@ -1096,14 +1151,14 @@ test "a link at a branch's old path doesn't lead --restore to other branches" wi
   })
 }
 
-test "the four options go with no other mode, and only --clear goes with --anyway" with scenarios {
+test "the four options go with no other mode, and --held doesn't go with --anyway" with scenarios {
   with_drive([], () => {
     clear_in_turn([["d/a/"]])
     build(["d/b/"])
     before = paths_in("d")
     options = ["--clear", "--held", "--undo", "--restore d", "-0", "--spared", "--default-rules"]
     for at, first in options[..4] {
-      for second in options[at + 1..].map(each => each) + if at > 0 { ["--anyway"] } else { [] } {
+      for second in options[at + 1..].map(each => each) + if at == 1 { ["--anyway"] } else { [] } {
         result = run_command("d {first} {second}")
         expect result.exit_code == 2 and result.stdout == "" and result.stderr.contains("be used")
       }

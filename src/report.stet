@@ -125,12 +125,17 @@ pub fn returned(top_name: Str, done: Restoration) -> Text {
 }
 
 pub fn restoring_warnings(top_name: Str, done: Restoration) -> List<Text> {
-  stayed = done.stayed.map(((branch, reason)) => {
-    why = match reason {
-      :exists => "something else is there now"
-      :missing | :not_folder => "the folder that held it is gone"
-      :link => "a folder above it is now a link"
-      else => "it can't be moved: {words_for(reason)}"
+  stayed = done.stayed.map(((branch, hindrance)) => {
+    waiver = "--anyway puts it back without this check"
+    why = match hindrance {
+      :wrong_folder(:unsure) => {
+        "this drive can't tell whether the folder there is the one that held it; {waiver}"
+      }
+      :wrong_folder(_) => "the folder there now isn't the one that held it; {waiver}"
+      :unmovable(:exists) => "something else is there now"
+      :unmovable(:missing | :not_folder) => "the folder that held it is gone"
+      :unmovable(:link) => "a folder above it is now a link"
+      :unmovable(reason) => "it can't be moved: {words_for(reason)}"
     }
 
     "{printable(joined(top_name, branch.path))} stays in batch {branch.batch}, since {why}"

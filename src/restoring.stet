@@ -2,6 +2,7 @@
 import io
 import system { FsError }
 import ./holding { Number, OldPath, Refusal, Slot }
+import ./origins { Demand, Likeness }
 import ./places
 
 pub data Held { batch: Number, path: OldPath }
@@ -11,10 +12,13 @@ pub data Skipped { batch: Number, why: Refusal }
 
 pub data Listing { held: List<Held> = [], skipped: List<Skipped> = [] }
 
+// Why a branch stays held.
+pub type Hindrance = wrong_folder(Likeness) | unmovable(FsError)
+
 // `unfinished` has each failure to sync the moves, or to remove what they emptied.
 pub data Restoration {
   returned: List<OldPath> = [],
-  stayed: List<(Held, FsError)> = [],
+  stayed: List<(Held, Hindrance)> = [],
   skipped: List<Skipped> = [],
   unfinished: List<io.Error> = [],
 }
@@ -38,10 +42,10 @@ pub fn list(top: io.Folder) -> Listing {
 }
 
 // Puts back the newest batch of this user's that holds anything.
-pub fn undo(top: io.Folder) -> Restoration {
+pub fn undo(top: io.Folder, demand: Demand) -> Restoration {
   var done = Restoration {}
   for number in holding.numbers(top) {
-    done.put_back(top, number, _ => true)
+    done.put_back(top, number, demand, _ => true)
     if done.has_found_any() { return done }
   }
 
@@ -51,7 +55,7 @@ pub fn undo(top: io.Folder) -> Restoration {
 
 // Puts back each branch whose old path is `wanted`, is below it or contains it. `top_path` is the
 // path that `top` was opened by.
-pub fn restore(top: io.Folder, top_path: Path, wanted: Str) -> Restoration {
+pub fn restore(top: io.Folder, top_path: Path, wanted: Str, demand: Demand) -> Restoration {
   top_place = places.of_folder(top_path)
   old_places = list(top).held.map(branch => "{top_place}/{branch.path}")
   readings = places.readings(wanted)
@@ -59,7 +63,7 @@ pub fn restore(top: io.Folder, top_path: Path, wanted: Str) -> Restoration {
 
   var done = Restoration {}
   for number in holding.numbers(top) {
-    done.put_back(top, number, path => {
+    done.put_back(top, number, demand, path => {
       chosen is some(place) and places.overlap("{top_place}/{path}", place)
     })
   }
@@ -77,7 +81,13 @@ pub fn Restoration.is_complete(self) -> Bool {
   @stayed.is_empty() and @unfinished.is_empty() and not @skipped.any(is_failure)
 }
 
-fn Restoration.put_back(edit self, top: io.Folder, number: Number, is_wanted: fn(Str) -> Bool) {
+fn Restoration.put_back(
+  edit self,
+  top: io.Folder,
+  number: Number,
+  demand: Demand,
+  is_wanted: fn(Str) -> Bool,
+) {
   found = holding.open(top, number) catch why {
     @skipped.push(Skipped { batch: number, why })
     return
@@ -92,8 +102,13 @@ fn Restoration.put_back(edit self, top: io.Folder, number: Number, is_wanted: fn
   var moved = List<Slot>()
   for slot in slots.filter(each => is_wanted(batch.paths[each])) {
     path = batch.paths[slot]
-    batch.put_back(top, slot) catch e {
-      @stayed.push((Held { batch: number, path }, e.reason))
+    batch.put_back(top, slot, demand) catch e {
+      why: Hindrance = match e {
+        holding.WrongFolder(wrong) => :wrong_folder(wrong.likeness)
+        io.Error(cause) => :unmovable(cause.reason)
+      }
+
+      @stayed.push((Held { batch: number, path }, why))
       continue
     }
 

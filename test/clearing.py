@@ -176,7 +176,17 @@ def a_new_folder_is_not_taken_for_the_one_that_it_replaced():
     assert hollow("reused", "--undo", exit_code=1) == "" and os.listdir("reused/a") == []
 
 
+def a_copied_drive_needs_anyway():
+    write("original/a/document")
+    os.mkdir("original/a/old")
+    hollow("original", "--clear")
+    subprocess.run(["cp", "-a", "original", "copied"], check=True)
+    assert hollow("copied", "--undo", exit_code=1) == ""
+    assert hollow("copied", "--undo", "--anyway") == "Put back copied/a/old\n"
+
+
 a_new_folder_is_not_taken_for_the_one_that_it_replaced()
+a_copied_drive_needs_anyway()
 any_name_returns_unchanged()
 goes_deeper_than_a_path_can()
 many_branches_take_seconds()

@@ -47,6 +47,15 @@ def a_batch_that_goes_missing_is_not_called_empty():
     assert traced([], "held", "--undo").stdout == "Put back held/old\n"
 
 
+def a_drive_with_no_times_of_creation_needs_anyway():
+    os.makedirs("timeless/old")
+    fault = ["-e", "inject=statx:error=ENOSYS"]
+    assert traced(fault, "timeless", "--clear").returncode == 0
+    result = traced(fault, "timeless", "--undo")
+    assert result.returncode == 1 and "can't tell" in result.stderr, result
+    assert traced(fault, "timeless", "--undo", "--anyway").stdout == "Put back timeless/old\n"
+
+
 if not shutil.which("strace") or traced([], "--help").returncode != 0:
     with open(os.environ["SKIP_FILE"], "w") as file:
         file.write("strace is missing, or may not trace here")
@@ -54,3 +63,4 @@ if not shutil.which("strace") or traced([], "--help").returncode != 0:
 
 a_folder_that_goes_missing_is_never_cleared()
 a_batch_that_goes_missing_is_not_called_empty()
+a_drive_with_no_times_of_creation_needs_anyway()
