@@ -1368,6 +1368,45 @@ test "a small folder that's spared for a reason of its own isn't counted as left
   })
 }
 
+test "a resource fork in .AppleDouble is content, unless the user's list says otherwise"
+    with scenarios {
+  entries: List<Str> = [
+    "d/Fonts/Garamond", "d/Fonts/.AppleDouble/Garamond", "d/Fonts/.AppleDouble/.Parent",
+    "d/old/.DS_Store", "d/old/.AppleDouble/.Parent", "d/old/.AppleDouble/.DS_Store",
+    "d/gone/.AppleDouble/Letter",
+  ]
+  with_drive(entries, () => {
+    write_file("my.rules", "litter .DS_Store\nlitter .AppleDouble/\n")
+    built_in = """
+      clicks  litter  branch
+           2       3  d/old
+
+      1 hollow branch among 7 folders, with 2 pointless clicks.
+      Cleared 1 branch into batch 1.
+
+      """
+    expect run_command("d --clear") == CommandResult { stdout: built_in }
+
+    refused = run_command("d --held --anyway")
+    expect refused.exit_code == 2 and refused.stdout == "" and refused.stderr.contains("--anyway")
+    expect run_command("d/Fonts/.. --undo") == CommandResult { stdout: "Put back d/Fonts/../old\n" }
+
+    own = """
+      clicks  litter  branch
+           2       1  d/gone
+           2       3  d/old
+           1       2  d/Fonts/.AppleDouble
+
+      3 hollow branches among 7 folders, with 5 pointless clicks.
+      Cleared 3 branches into batch 1.
+
+      """
+    expect run_command("d --clear --rules my.rules") == CommandResult { stdout: own }
+    expect run_command("d --restore d/Fonts --anyway")
+      == CommandResult { stdout: "Put back d/Fonts/.AppleDouble\n" }
+  })
+}
+
 table Change | arguments: Str {
   clear      | "d --clear"
   undo       | "d --undo"
