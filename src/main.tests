@@ -1407,6 +1407,19 @@ test "a resource fork in .AppleDouble is content, unless the user's list says ot
   })
 }
 
+test "whatever is in an .AppleDouble is judged as it would be in any other folder" with scenarios {
+  below = each("", "sub/", "@eaDir/")
+  entry = each("", "Garamond", ".Parent", ".DS_Store", "._a", ".keep", "link -> gone", "pipe|")
+  with_drive([], () => {
+    build(["d/a/{each(".AppleDouble", ".appledouble")}/{below}{entry}"])
+    before = run_command("d --spared")
+    name = paths_in("d/a")[0]
+    rename("d/a/{name}", "d/a/plain")
+    expect run_command("d --spared")
+      == CommandResult { ..before, stdout: before.stdout.replace(name, "plain") }
+  })
+}
+
 table Change | arguments: Str {
   clear      | "d --clear"
   undo       | "d --undo"

@@ -52,8 +52,9 @@ def removal_breaks_no_link(seed, *options):
 
 
 CACHES = ["@eaDir", ".thumbnails"]
+DOTTED = [".git", ".hollow", ".AppleDouble"]
 SERIES = ["1", "2", "3", "4"]
-LITTER = ["Thumbs.db", ".DS_Store", "._a"]
+LITTER = ["Thumbs.db", ".DS_Store", "._a", ".Parent"]
 MARKERS = [".keep", ".hgkeep"]
 FILES = [*LITTER, *LITTER, *MARKERS, "file", "Thumbs.db.bak", "@eaDir"]
 LAYOUTS = [["cur/", "new/", "tmp/"], ["HEAD", "objects/", "refs/"]]
@@ -79,7 +80,7 @@ def entries_below(folder):
 def draw_drive(rng, top):
     folders = [top]
     for _ in range(rng.randint(5, 40)):
-        name = rng.choice([*"abab", *SERIES, *SERIES, *CACHES, ".git", ".hollow", "Thumbs.db"])
+        name = rng.choice([*"abab", *SERIES, *SERIES, *CACHES, *DOTTED, "Thumbs.db"])
         folders.append(f"{rng.choice([top, *folders[:8], *folders])}/{name}")
         os.makedirs(folders[-1], exist_ok=True)
 
