@@ -40,6 +40,8 @@
   files for content.
 - Every file or link in a thumbnail cache is litter, even a document that was saved there. So is any
   file whose name begins with `._`. Neither is looked into.
+- In the built-in rules `.AppleDouble` is no cache, since it holds resource forks. A file named
+  `.Parent` is litter in any folder.
 - A link is content, even if it dangles, unless a litter rule covers it. A link that's litter goes
   with its branch, so it spares nothing unless its own folder stays, as one that's left out does.
 - `--spared` names a folder that only a left-out link needs just if it has N clicks or more. A

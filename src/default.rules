@@ -15,10 +15,10 @@ litter ._*
 litter .localized
 litter Icon[[:cntrl:]]
 litter .directory
+litter .Parent
 litter .thumbnails/
 litter @eaDir/
 litter .@__thumb/
-litter .AppleDouble/
 
 # keep PATTERN       A file of this name is a keep marker. If its folder has no other content, that
 #                    folder is spared with all that's below it.

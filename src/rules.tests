@@ -45,10 +45,10 @@ fn roles(rules: Rules, name: Str) -> List<Text> {
 // These have a name for each built-in rule.
 const litter_names: List<Text> = [
   "Thumbs.db", "ehthumbs.db", "ehthumbs_vista.db", "desktop.ini", ".DS_Store", "._a.jpg",
-  ".localized", "Icon\r", ".directory",
+  ".localized", "Icon\r", ".directory", ".Parent",
 ]
 
-const cache_names: List<Text> = [".thumbnails", "@eaDir", ".@__thumb", ".AppleDouble"]
+const cache_names: List<Text> = [".thumbnails", "@eaDir", ".@__thumb"]
 
 const marker_names: List<Text> = [
   ".keep", ".keepme", ".keep_sys-apps_baselayout-0", ".gitkeep", ".hgkeep", ".placeholder",
@@ -80,7 +80,7 @@ test "a bare repository is kept too" { expect roles(defaults(), "project.git") =
 test "there are no other built-in litter rules" {
   expect default_text().lines().filter_map(line => line.trim().strip_prefix("litter")).join(",")
     == " Thumbs.db, ehthumbs.db, ehthumbs_vista.db, desktop.ini, .DS_Store, ._*, .localized,"
-      + " Icon[[:cntrl:]], .directory, .thumbnails/, @eaDir/, .@__thumb/, .AppleDouble/"
+      + " Icon[[:cntrl:]], .directory, .Parent, .thumbnails/, @eaDir/, .@__thumb/"
 }
 
 test "there are no other built-in keep rules" {
