@@ -248,6 +248,62 @@ test "a later month that can't be read doesn't get next month listed" with scena
   })
 }
 
+test "next month's folder is spared in full-width digits too" with scenarios {
+  with_drive(["d/１月/a.pdf", "d/２月/a.pdf", "d/３月/a.pdf", "d/４月/.DS_Store"], () => {
+    stdout = """
+      No hollow branches among 5 folders.
+
+      Spared:
+        d/４月: it belongs to a series that's in use
+
+      """
+    expect run_command("d --spared") == CommandResult { stdout }
+  })
+}
+
+test "digits of two scripts make one series, and other numerals don't" with scenarios {
+  entries: List<Str> = [
+    "d/９月/a.pdf", "d/三月/a.pdf", "d/10月/.DS_Store", "d/11月/.DS_Store", "d/１２月/.DS_Store",
+    "d/四月/.DS_Store",
+  ]
+  with_drive(entries, () => {
+    stdout = """
+      clicks  litter  branch
+           1       1  d/11月
+           1       1  d/四月
+           1       1  d/１２月
+
+      3 hollow branches among 7 folders, with 3 pointless clicks.
+
+      Spared:
+        d/10月: it belongs to a series that's in use
+
+      """
+    expect run_command("d --spared") == CommandResult { stdout }
+  })
+}
+
+test "a year may be in any script" with scenarios {
+  entries: List<Str> = [
+    "d/12-31-٢٠٢٦/a.pdf", "d/01-31-٢٠٢٧/.DS_Store", "d/02-01-2027/.DS_Store",
+    "d/03-01-２０２７/.DS_Store",
+  ]
+  with_drive(entries, () => {
+    stdout = """
+      clicks  litter  branch
+           1       1  d/03-01-２０２７
+
+      1 hollow branch among 5 folders, with 1 pointless click.
+
+      Spared:
+        d/01-31-٢٠٢٧: it belongs to a series that's in use
+        d/02-01-2027: it belongs to a series that's in use
+
+      """
+    expect run_command("d --spared") == CommandResult { stdout }
+  })
+}
+
 test "a mount point is spared, and surveyed" with scenarios {
   with_drive(["d/media/usb/old/"], () => {
     main_host().edit_disk(disk => disk.mount("d/media/usb"))
