@@ -266,6 +266,60 @@ test "a number may be of any length" {
   expect awaited(huge, "0,1{huge},2{huge}") == "1{huge}"
 }
 
+// Returns the code of each script's zero. Unicode puts its other digits in order after that.
+fn zeros() -> List<Int> {
+  ranges = unicode.category_ranges("Nd") else panic("Nd is a category")
+  var found = List<Int>()
+  for range in ranges.chunks(2) {
+    for zero in range[0]..range[1] by 10 { found.push(zero) }
+  }
+
+  found
+}
+
+// Writes each digit in the script whose zero is next in turn.
+fn respelled(name: Str, scripts: [Int]) -> Text {
+  var text = ""
+  for at, char in name.char_list() {
+    code = if char.is_digit() { scripts[at % scripts.size] + Int(char) - 48 } else { Int(char) }
+    text.push_char(Char.of(u32(code)) else panic("it's a character"))
+  }
+
+  text
+}
+
+test "a name is read the same in the digits of every script, or of a mix" {
+  list = rules.defaults()
+  names = [
+    "4月",
+    "0123456789",
+    "007",
+    "12-31-2026",
+    "1999 Dec",
+    "20270108 1930",
+    "202701 2015",
+    "100-1",
+    "0100-1",
+    "3rd Quarter",
+    "2nds",
+    "Fri 8 Jan 27",
+    "v1.2\u{301}x",
+  ]
+  expect zeros().size >= 70
+  for zero in zeros() {
+    for scripts in [[zero, zero], [zero, 48], [0x660, zero]] {
+      for name in names {
+        spelled = respelled(name, scripts)
+        expect (spelled, read_label(spelled, list)) == (spelled, read_label(name, list))
+      }
+    }
+  }
+}
+
+test "other numerals don't count" {
+  expect read_label(each("四", "〇", "Ⅳ", "ⅳ", "④", "⁴", "₄", "¼", "፬"), rules.defaults()) is none
+}
+
 test "a series with nothing in it is hollow" { expect awaited("work", "1,2,3") == "" }
 
 test "names that differ in anything else aren't a series" {
