@@ -31,6 +31,7 @@
     `--min-clicks 1` gives the same answers as no option.
 13. **Only what my own clearing took is put back,** and, unless I say `--anyway`, only into the
     folder that it came from. Batches from before folders were recorded have no such check.
+14. **The script of a name's digits never changes which folders a series spares.**
 
 ## Other rules
 - The surveyed folder itself is never listed, since its siblings and the links to it aren't

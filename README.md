@@ -111,7 +111,8 @@ old-paths.json lists the old paths and their folders, and branches/0 is the firs
   filled one, by each of two orders: the usual one, and one that reads a name from right to left, as
   `31-01-2027` and `Dec-26` need. Where one listed word is all that counts, the order goes round, so
   if nothing follows a filled `Dec`, the earliest empty month is spared. A member that can't be read
-  may be empty or filled, so both are allowed for.
+  may be empty or filled, so both are allowed for. The decimal digits of any script count, so `９月`
+  and `10月` are in one series, but other numerals, such as `四` and `Ⅳ`, don't.
 - A mount point, and anything with a part that can't be read. That includes a folder that a share
   lists, and then says doesn't exist.
 

@@ -377,10 +377,12 @@ fn kind_of(char: Char) -> CharKind {
   if char.is_digit() { :digit } else if unicode.is_letter(char) { :letter } else { :other }
 }
 
-// Splits a name into runs of digits, of letters and of anything else, in lower case.
+// Splits a name into runs of digits, of letters and of anything else, in lower case. The digits of
+// every script become ASCII ones.
 fn tokens(name: Str) -> List<Text> {
   var found = List<Text>(), previous: CharKind? = none
-  for char in unicode.name_key(name).chars {
+  for written in unicode.name_key(name).chars {
+    char = if unicode.digit_value(written) is some(digit) { Char('0' + u8(digit)) } else { written }
     kind = if previous == :letter and continues_word(char) {
       CharKind.letter
     } else {
