@@ -68,12 +68,13 @@ test "a link that's new since the survey keeps what it needs, by any route" {
 
 test "whichever call fails, each branch is in its place or in its slot, and the result says which" {
   drives.build(["d/a/Thumbs.db", "d/b/Thumbs.db", "d/b/._link -> ../a"])
-  failing = each(0..150)
+  failing = each(0..=200)
   done = clear_after(() => { Fs.failing_calls = [failing] }) catch _ {
     expect io.exists("d/a/Thumbs.db") and io.exists("d/b/Thumbs.db")
     return
   }
 
+  if failing == 200 { expect not Fs.failing_calls.is_empty() }  // So no call was left out.
   Fs.failing_calls = []
   for slot, name in ["a", "b"] {
     is_left = done.left.any(left => left.path == name and left.stuck is none)

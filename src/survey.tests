@@ -116,8 +116,10 @@ test "a link needs each folder that's the same one as it enters, as with a bind 
 
 test "whichever call fails, no content is listed, and a wrong answer comes with a warning" {
   drives.build(["d/a/b/file", "d/c/e/Thumbs.db", "d/f/link -> ../g", "d/g/"])
-  Fs.failing_calls = [each(0..100)]
+  failing = each(0..=150)
+  Fs.failing_calls = [failing]
   surveyed = run("d", rules.defaults()) catch _ { return }
+  if failing == 150 { expect not Fs.failing_calls.is_empty() }  // So no call was left out.
   found = listed(surveyed.tree)
   expect found.all(path => path == "c" or path == "c/e" or path == "g")
   expect found == ["c"] or not surveyed.problems.is_empty()
@@ -125,8 +127,10 @@ test "whichever call fails, no content is listed, and a wrong answer comes with 
 
 test "whichever call fails, no part of a mailbox or a repository is listed" {
   drives.build(["d/a/cur/", "d/a/new/", "d/a/tmp/", "d/b/HEAD", "d/b/objects/", "d/b/refs/tags/"])
-  Fs.failing_calls = [each(0..100)]
+  failing = each(0..=150)
+  Fs.failing_calls = [failing]
   surveyed = run("d", rules.defaults()) catch _ { return }
+  if failing == 150 { expect not Fs.failing_calls.is_empty() }  // So no call was left out.
   expect listed(surveyed.tree) == []
 }
 
