@@ -91,7 +91,7 @@ fn read_batch(top: io.Folder, number: Number) -> (Batch, List<Slot>)? {
   if doubt_about(found) is some(doubt) { fail Refusal.untrusted(doubt) }
 
   folder = top.subfolder(path_of(number))
-  check_is_mine_alone(folder)  // It may have been swapped.
+  check_is_mine_alone(folder)
   slots = folder.subfolder(slots_name)
   taken = slots.list_names().filter_map(name => slot_named(name)).sorted()
   last = try taken.last()
@@ -114,7 +114,7 @@ fn doubt_about(batch: Metadata) -> Doubt? {
 
 // Owning a batch isn't enough, since others may rename any folder that they can write in.
 fn check_is_mine_alone(batch: io.Folder) {
-  metadata = file_details.metadata_of(batch)
+  metadata = file_details.metadata_of(batch)  // It may have been swapped as it was opened.
   if doubt_about(metadata) is some(doubt) { fail Refusal.untrusted(doubt) }
 
   // Some drives give every file an open mode, which only matters if others can get to it.
@@ -205,7 +205,7 @@ fn make_holding(top: io.Folder) {
 // Here and in `put_back`, the folder stays open from the check to the move, so it can't be swapped.
 pub fn Batch.take_in(self, top: io.Folder, slot: Slot) {
   top.with_parent(@paths[slot], (parent, name) => {
-    if @mismatch(slot, parent, :no_sign_of_change) is not none { fail parent.error("", :changed) }
+    if @likeness(slot, parent) is :different { fail parent.error("", :changed) }
     parent.rename_new(name, "{slot}", durable: false, into: @slots)
   })
 }
@@ -223,8 +223,13 @@ pub fn Batch.put_back(self, top: io.Folder, slot: Slot, demand: Demand) {
     }
   }
 
+  if @origins is none or demand is :nothing {
+    return @slots.rename_new("{slot}", @paths[slot], durable: false, into: top)
+  }
+
   top.with_parent(@paths[slot], (parent, name) => {
-    if @mismatch(slot, parent, demand) is some(likeness) {
+    likeness = @likeness(slot, parent)
+    if likeness is :different or (likeness is :unsure and demand is :certainty) {
       // Waiving the check wouldn't help a branch whose place is taken.
       if parent.exists(name) { fail parent.error(name, :exists) }
       fail WrongFolder { likeness }
@@ -234,17 +239,10 @@ pub fn Batch.put_back(self, top: io.Folder, slot: Slot, demand: Demand) {
   })
 }
 
-// Returns none if the folder will do as the one that held the branch.
-fn Batch.mismatch(self, slot: Slot, folder: io.Folder, demand: Demand) -> Likeness? {
-  recorded = @origins else return none
-  if demand is :nothing { return none }
-
-  likeness = origins.compare(recorded[slot], origins.of(folder))
-  if likeness is :same or (likeness is :unsure and demand is :no_sign_of_change) {
-    none
-  } else {
-    likeness
-  }
+// Compares the folder with the one that held the branch.
+fn Batch.likeness(self, slot: Slot, folder: io.Folder) -> Likeness {
+  recorded = @origins else return :unsure
+  origins.compare(recorded[slot], origins.of(folder))
 }
 
 pub fn Batch.holds(self, slot: Slot) -> Bool { @slots.exists("{slot}") }

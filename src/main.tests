@@ -1024,6 +1024,20 @@ test "--anyway puts a branch into another folder, as after a drive is copied" wi
   })
 }
 
+test "--anyway puts a branch into a folder that I may write in but not open" with scenarios {
+  with_drive(["d/a/file"], () => {
+    clear_in_turn([["d/a/old/"]])
+    set_mode("d/a", 0o300)
+    stderr = "hollow: d/a/old stays in batch 1, since it can't be moved: access is denied\n"
+    expect run_command("d --undo") == CommandResult { exit_code: 1, stderr }
+    expect run_command("d --undo --anyway") == CommandResult {
+      exit_code: 1,
+      stdout: "Put back d/a/old\n",
+      stderr: "hollow: can't sync or tidy up d/a: access is denied\n",
+    }
+  })
+}
+
 // Without a Share around it, the simulated disk has no times of creation.
 test "a drive that can't tell its folders apart needs --anyway" with scenarios {
   scenarios.run(main, autostart: false, () => {
