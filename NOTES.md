@@ -1,11 +1,9 @@
 # Notes
 
 ## Open questions
-1. A small branch that `--min-clicks` leaves out may hold a litter link into a large one. The ticket
-   would list the large one, but the link now survives, and rule 3 says that it mustn't break. Rule
-   3 is kept: the link spares the folders that it needs, as any surviving link does, and the rest of
-   the large branch is listed or left out piece by piece. So a row can appear that's only a part of
-   a row without the option. Would you rather have all of that large branch left alone?
+1. Many shares don't say when a folder was created, and an inode alone may have been used again.
+   That is taken for "the drive can't tell", so there every `--undo` and `--restore` needs
+   `--anyway`. Would you rather have a matching inode be enough on such a drive?
 
 ## Rules that must always hold
 1. **Nothing of mine is in a listed branch.** It holds only folders and litter. An empty file is
@@ -45,6 +43,8 @@
   `.Parent` is litter in any folder.
 - A link is content, even if it dangles, unless a litter rule covers it. A link that's litter goes
   with its branch, so it spares nothing unless its own folder stays, as one that's left out does.
+- If a left-out branch's link needs a part of a large branch, the rest of that is listed or left out
+  piece by piece. So a row can appear that's only a part of a row without `--min-clicks`.
 - `--spared` names a folder that only a left-out link needs just if it has N clicks or more. A
   smaller one is left out like any other. The `Left out` line also counts the small pieces of a
   branch that such a link has split.
@@ -86,6 +86,12 @@
   one that's moved then, or that ends up with a subfolder that the walk never saw. The top does only
   for such a subfolder. Later changes aren't seen, so on a busy drive, look again before removing
   anything.
+- A subfolder or a link that comes and goes beside content during a survey can make it incomplete.
+  A folder that moves from a part with content that's yet to be walked into one that has been walked
+  isn't noticed, and nor are its links.
+- Quotes, or a `#` after a pattern, are a part of the pattern. A rule that matches nothing gets no
+  warning.
+- The empty folder of a Git submodule that isn't checked out is listed like any other.
 - An accented letter matches whether it's stored as one character or two, but only in its own case.
 - A broken link on the way to ~/.config/hollow/rules stops the survey, as an unreadable list does.
 - Other file systems that are mounted in the tree are surveyed too.
@@ -100,7 +106,8 @@
 - On a drive that can't give a batch to its maker alone, or that gives new folders to another user,
   as NFS may for root, `--clear` moves nothing and exits with 2.
 - A new .hollow gets FOLDER's group and permissions, so that whoever may change FOLDER may clear
-  too.
+  too. If I'm not in that group, it may keep my own group and the usual permissions, with no
+  warning.
 - A batch's name is a number from 1 up, of any length, with no leading zero. Anything in .hollow
   with such a name counts toward the next number, but only a real folder is a batch.
 - Another user's batch is passed over with a note on standard error, even by root, since it may have

@@ -123,7 +123,11 @@ old-paths.json lists the old paths and their folders, and branches/0 is the firs
   - the month, the day and a two-digit year, once the series spans two years, as in `12-31-26`
   - the day first, with a time or a weekday after the date, as in `31-01-2027 0900`
   - digits that run together and don't begin with the year, as in `31012027`
-  - no year, across New Year, as in `31 Dec`, `12` or `Week 52`, since numbers never go round.
+  - no year, across New Year, as in `31 Dec`, `12` or `Week 52`, since numbers never go round
+  - a school year, as in `01 Sep` to `10 Jun` or `2026-27 Sep` to `2026-27 Jun`
+  - another number that looks like a year, as in `Unit 2010 Jan 2027` or `Mon 1900`.
+- Names that differ in anything but numbers and whole listed words aren't a series, such as
+  `InvoicesJan` and `InvoicesFeb`, or `2026-11 Rome` and `2026-12 Oslo`.
 - Anything that's saved in a thumbnail cache, such as `@eaDir`, is litter, even a document. Only a
   keep rule or marker saves it.
 - Little above the surveyed folder counts: just a folder's name that a keep rule matches. Markers,
@@ -137,6 +141,7 @@ old-paths.json lists the old paths and their folders, and branches/0 is the firs
   `--undo` and `--restore` always need `--anyway`.
 - A batch that an earlier version made has only the old paths, so it comes back without the check of
   its folders. Whoever may rename folders on the drive can steer its branches into another one.
+  An earlier version can't read this one's batches.
 
 ## Your own rules
 Litter, keep rules and the words of a series come from [one list](src/default.rules). To edit it:
@@ -187,11 +192,11 @@ Proved of changes to the drive (src/main.stet, src/clearing.stet and src/holding
   each move into the batch, moves only if that look passes, and takes another after the move. Only
   the order of these steps is proved, and not that they act on the right branch or list.
 - Without `--anyway`, `--undo` and `--restore` move a branch only into a folder that has the inode
-  and the time of creation that its batch records for it, unless it's a batch that records none.
+  and the time of creation that were read from its batch, unless none were, as with an older batch.
 
 Only tested:
-- Seeing every entry and which folder holds it, and noticing mount points, changes during the survey,
-  a folder that's listed but can't be looked up, and a FOLDER that's inside a kept folder.
+- Seeing every entry and which folder holds it, and noticing mount points, changes during the
+  survey, a folder that's listed but can't be looked up, and a FOLDER that's inside a kept folder.
 - Reading the rules, and whether a pattern matches a name. Each built-in rule has a test.
 - Telling from folders' names which of them form a series, and in what order.
 - Finding the links and the folders that each one needs, and noticing one that can't be followed.
@@ -201,7 +206,7 @@ Only tested:
 - That a cleared branch can be put back, even after a kill or a power cut. That takes a list of old
   paths that's right, is on the disk in full, and stays for as long as the batch holds a branch.
 - Reading a folder's inode and time of creation, recording those of the folder that a branch really
-  leaves, and checking them when a clearing puts a branch straight back.
+  leaves, reading them back, and checking them when a clearing puts a branch straight back.
 - Passing over a batch that may have been planted.
 - Numbering batches, setting their permissions and .hollow's, taking turns
   with other runs, choosing what `--undo` and `--restore` put back, and the exit codes for all that.

@@ -1,4 +1,6 @@
 # Reviews
+The three bugs below have been mended, and the owner has settled each question. NOTES.md and
+README.md say what holds now.
 
 ## 2027-01-08, at 5bf187e
 One bug was found.
