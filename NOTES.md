@@ -1,10 +1,5 @@
 # Notes
 
-## Open questions
-1. Many shares don't say when a folder was created, and an inode alone may have been used again.
-   That is taken for "the drive can't tell", so there every `--undo` and `--restore` needs
-   `--anyway`. Would you rather have a matching inode be enough on such a drive?
-
 ## Rules that must always hold
 1. **Nothing of mine is in a listed branch.** It holds only folders and litter. An empty file is
    content unless a litter rule matches it.
@@ -28,7 +23,8 @@
 12. **With `--min-clicks N`, a branch with fewer than N clicks is never listed or cleared.**
     `--min-clicks 1` gives the same answers as no option.
 13. **Only what my own clearing took is put back,** and, unless I say `--anyway`, only into the
-    folder that it came from. Batches from before folders were recorded have no such check.
+    folder that it came from. An inode alone isn't enough to tell, so a drive with no times of
+    creation needs `--anyway`. Batches from before folders were recorded have no such check.
 14. **The script of a name's digits never changes which folders a series spares.**
 
 ## Other rules
