@@ -1,4 +1,4 @@
-// Builds trees on a test's disk.
+// Builds trees on a test's disk, and makes that disk act as real ones do.
 import file_details
 import io
 import system { OpenFile }
@@ -32,9 +32,9 @@ pub fn paths_in(folder: Str) -> List<Text> {
 // Makes the simulated disk act as a share does with a name that it can't spell. An entry that's
 // stored as "a?" is listed as "a", so each lookup of it says that there's no such thing. For "a??",
 // the listing doesn't give its kind either.
-pub data Share {}
+pub data WithheldNames {}
 
-pub Share is FileInfo {
+pub WithheldNames is FileInfo {
   fn read_folder(self, folder: OpenFile) -> FileInfo.read_folder {
     answer = FileInfo.read_folder(folder)
     if answer is :ok(entries) { :ok(entries.map(misspelled)) } else { answer }
@@ -45,7 +45,20 @@ pub Share is FileInfo {
     if answer is :ok(entries) { :ok(entries.map(misspelled)) } else { answer }
   }
 
-  // The simulated disk has no times of creation. One will do, since it never reuses an inode.
+  forward stat, stat_of, open_parent, read_link_in, disk_space, get_attribute
+  forward read_attributes, check_access, has_writer_in, real_path_of, take_cause, forget_causes
+  forward are_new_files_private, id_of
+}
+
+fn misspelled(entry: unix.Entry) -> unix.Entry {
+  kind: system.FileKind = if entry.name.ends_with("??") { :unknown } else { entry.kind }
+  unix.Entry { name: entry.name.trim_chars("?"), kind }
+}
+
+// The simulated disk has no times of creation. One will do, since it never reuses an inode.
+pub data CreationTimes {}
+
+pub CreationTimes is FileInfo {
   fn id_of(self, file: OpenFile) -> FileInfo.id_of {
     answer = FileInfo.id_of(file)
     if answer is :unsupported { :ok(unix.FileIdentity { mount: 1, created: 1 }) } else { answer }
@@ -53,10 +66,5 @@ pub Share is FileInfo {
 
   forward stat, stat_of, open_parent, read_link_in, disk_space, get_attribute
   forward read_attributes, check_access, has_writer_in, real_path_of, take_cause, forget_causes
-  forward are_new_files_private
-}
-
-fn misspelled(entry: unix.Entry) -> unix.Entry {
-  kind: system.FileKind = if entry.name.ends_with("??") { :unknown } else { entry.kind }
-  unix.Entry { name: entry.name.trim_chars("?"), kind }
+  forward are_new_files_private, read_folder, read_names
 }

@@ -12,15 +12,31 @@ import ./places
 const held_back: Str =
   "hollow: the paths were held back, since the survey is incomplete; --anyway prints them\n"
 
-fn main_on_share() -> u8 {
-  with FileInfo = drives.Share {} { main() }
+// Runs the scene on an ordinary disk that has these entries, which are as `drives.build` takes
+// them.
+fn with_drive(entries: [Str], scene: fn()) { with_machine(main_with_times, entries, scene) }
+
+// The same, on a drive that doesn't say when a folder was created.
+fn with_timeless_drive(entries: [Str], scene: fn()) { with_machine(main, entries, scene) }
+
+// The same, on a drive that lists an entry "a?" as "a", and then won't look it up.
+fn with_withholding_drive(entries: [Str], scene: fn()) {
+  with_machine(main_with_withheld_names, entries, scene)
 }
 
-fn with_drive(entries: [Str], scene: fn()) {
-  scenarios.run(main_on_share, autostart: false, settings: ["HOME=/home/ann"], () => {
-    main_host().run_function(() => drives.build(entries) catch e { panic("{e}") })
+fn with_machine(program: concurrent fn() -> u8, entries: [Str], scene: fn()) {
+  scenarios.run(program, autostart: false, settings: ["HOME=/home/ann"], () => {
+    build(entries)
     scene()
   })
+}
+
+fn main_with_times() -> u8 {
+  with FileInfo = drives.CreationTimes {} { main() }
+}
+
+fn main_with_withheld_names() -> u8 {
+  with FileInfo = drives.WithheldNames {} { main_with_times() }
 }
 
 fn set_mode(path: Str, mode: Int) {
@@ -722,7 +738,7 @@ test "after an incomplete survey, only --anyway clears, and both exit with 1" wi
 }
 
 test "a folder that's listed but can't be looked up is named, and nothing moves" with scenarios {
-  with_drive(["d/clients/Smith?/contract.pdf", "d/old/", "d/work/a"], () => {
+  with_withholding_drive(["d/clients/Smith?/contract.pdf", "d/old/", "d/work/a"], () => {
     if each(false, true) { build(["d/clients/letter.pdf"]) }
     before = paths_in("d")
     result = run_command("d --clear")
@@ -733,7 +749,8 @@ test "a folder that's listed but can't be looked up is named, and nothing moves"
 }
 
 test "a folder that can't be looked up still counts for a keep-with rule" with scenarios {
-  with_drive(["d/mail/cur{each("?", "??")}/", "d/mail/new/", "d/mail/tmp/", "d/old/"], () => {
+  withheld = "d/mail/cur{each("?", "??")}/"
+  with_withholding_drive([withheld, "d/mail/new/", "d/mail/tmp/", "d/old/"], () => {
     result = run_command("d -0 --anyway")
     expect result.exit_code == 1 and result.stdout == "d/old\0"
   })
@@ -1038,9 +1055,8 @@ test "--anyway puts a branch into a folder that I may write in but not open" wit
   })
 }
 
-// Without a Share around it, the simulated disk has no times of creation.
 test "a drive that can't tell its folders apart needs --anyway" with scenarios {
-  scenarios.run(main, autostart: false, () => {
+  with_timeless_drive([], () => {
     clear_in_turn([["d/a/"]])
     command = each("d --undo", "d --restore d")
     stderr =

@@ -248,7 +248,10 @@ fn check_drive(placements: [Placement], min_clicks: Int = 1) {
   model.unseen.retain(path => not is_held(parent(path)))
   model.unreadable.retain(folder => not is_held(folder) or model.unseen.has(folder))
 
-  surveyed = with FileInfo = drives.Share {} { survey.run("d", rules.defaults()) }
+  surveyed = with FileInfo = drives.CreationTimes {} {
+    with FileInfo = drives.WithheldNames {} { survey.run("d", rules.defaults()) }
+  }
+
   expect surveyed.problems.map(problem => "{top}/{problem.path}").sorted()
     == model.unseen.keys().sorted()
 

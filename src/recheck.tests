@@ -5,7 +5,7 @@ import ./drives
 with Fs, Disk, FileInfo, FileControl = FakeDisk.new()
 
 fn obstacle(is_cache: Bool = false) -> Obstacle? {
-  with FileInfo = drives.Share {} {
+  with FileInfo = drives.WithheldNames {} {
     check(io.Folder.open_to_read("b"), is_cache, rules.defaults()) catch Obstacle(found) {
       return found
     }
