@@ -39,15 +39,22 @@ fn main_with_withheld_names() -> u8 {
   with FileInfo = drives.WithheldNames {} { main_with_times() }
 }
 
-fn set_mode(path: Str, mode: Int) {
-  main_host().run_function(() => drives.set_mode(path, mode) catch e { panic("{e}") })
+// Runs `action` on the machine's disk, where it mustn't fail.
+fn on_disk<R>(action: fn() -> R fails io.Error) -> R {
+  main_host().run_function(() => action() catch e { panic("{e}") })
 }
 
+fn build(entries: [Str]) { on_disk(() => drives.build(entries)) }
+fn set_mode(path: Str, mode: Int) { on_disk(() => drives.set_mode(path, mode)) }
+fn give_away(path: Str) { on_disk(() => drives.give_away(path)) }
+fn is_there(path: Str) -> Bool { on_disk(() => io.exists(system.any_path(path))) }
+
 fn rename(from: Str, to: Str) {
-  main_host().run_function(() => io.rename(system.any_path(from), system.any_path(to)) catch e {
-    panic("{e}")
-  })
+  on_disk(() => io.rename(system.any_path(from), system.any_path(to)))
 }
+
+// Returns the path of everything below the folder.
+fn paths_in(folder: Str) -> List<Text> { on_disk(() => drives.paths_in(folder)) }
 
 // Returns the paths in the ranking of a survey that has no problems.
 fn listed(arguments: Str) -> List<Text> {
@@ -60,6 +67,40 @@ fn spared(arguments: Str) -> List<Text> {
   stdout = run_command("{arguments} --spared").stdout
   (_, some(section)) = stdout.cut_text("\nSpared:\n") else return []
   section.lines().map(line => Text(line.trim()))
+}
+
+// Clears each group of new entries into a batch of its own.
+fn clear_in_turn(groups: [List<Str>]) {
+  for entries in groups {
+    build(entries)
+    expect run_command("d --clear").exit_code == 0
+  }
+}
+
+// The commands that change the drive.
+table Change | arguments: Str {
+  clear      | "d --clear"
+  undo       | "d --undo"
+  restore    | "d --restore d"
+}
+
+// Has someone else make a change just before one of the command's file operations, and tries each.
+// `operations` has to be more than the command makes.
+fn run_during(arguments: Str, operations: Int, change: concurrent fn()) -> CommandResult {
+  run_paused(arguments, operations, _ => change())
+}
+
+// Kills the command just before one of its file operations, and tries each.
+fn run_and_kill(arguments: Str, operations: Int) {
+  _ = run_paused(arguments, operations, caller => _ = sim.kill(caller))
+}
+
+fn run_paused(arguments: Str, operations: Int, meanwhile: concurrent fn(Int)) -> CommandResult {
+  operation = each(1..=operations)
+  (result, paused) =
+    sim.pause_at_file_operation(operation, 1m, () => run_command(arguments), meanwhile)
+  if operation == operations { expect paused is none }  // So no moment was left out.
+  result
 }
 
 test "hollow branches are ranked, and an empty file is content" with scenarios {
@@ -423,15 +464,7 @@ test "whenever a subfolder is renamed, a pipe doesn't get what depends on it" wi
   new_name = each("0", "3")  // The second takes the place of a folder that may have been walked.
   entries: List<Text> = ["{beside}", "3/", "4/link -> ../scans", "5/", "scans/"]
   with_drive(entries.map(entry => "{holder}/{entry}").map(entry => entry[..]), () => {
-    operation = each(1..=90)
-    (result, renamed) = sim.pause_at_file_operation(
-      operation,
-      1m,
-      () => run_command("d -0"),
-      _ => rename("{holder}/4", "{holder}/{new_name}"),
-    )
-
-    if operation == 90 { expect renamed is none }  // So no moment was left out.
+    result = run_during("d -0", 90, () => rename("{holder}/4", "{holder}/{new_name}"))
     expect result.exit_code <= 1 and not result.stdout.contains("scans")
   })
 }
@@ -439,15 +472,8 @@ test "whenever a subfolder is renamed, a pipe doesn't get what depends on it" wi
 // Once the folder is moved back, its name is that of content again.
 test "whenever a folder with content is moved aside, it isn't listed" with scenarios {
   with_drive(["d/a/b/c/thesis.odt", "d/e/"], () => {
-    operation = each(1..=60)
     folder = each("d/a", "d/a/b", "d/a/b/c")
-    (result, moved) = sim.pause_at_file_operation(
-      operation,
-      1m,
-      () => run_command("d -0 --anyway"),
-      _ => rename(folder, "aside"),
-    )
-    if operation == 60 { expect moved is none }
+    result = run_during("d -0 --anyway", 60, () => rename(folder, "aside"))
 
     // What's above the folder is truly hollow if the walk came too late to meet it.
     expect result.exit_code <= 1
@@ -458,14 +484,7 @@ test "whenever a folder with content is moved aside, it isn't listed" with scena
 // The shell does that in `hollow | tee report`.
 test "a file that's saved in the top during the survey is no cause for a warning" with scenarios {
   with_drive(["d/a/"], () => {
-    operation = each(1..=30)
-    (result, saved) = sim.pause_at_file_operation(
-      operation,
-      1m,
-      () => run_command("d -0"),
-      _ => write_file("d/report", ""),
-    )
-    if operation == 30 { expect saved is none }
+    result = run_during("d -0", 30, () => write_file("d/report", ""))
     expect result == CommandResult { stdout: "d/a\0" }
   })
 }
@@ -522,7 +541,7 @@ test "wherever a link is on the way to the list, the defaults apply only if ther
       stderr: "hollow: can't look for your rules, since the link {link} is broken\n",
     }
 
-    main_host().run_function(() => io.remove("/share") catch e { panic("{e}") })
+    on_disk(() => io.remove("/share"))
     if rest != "" {
       write_file("/share/ann/other", "")
       expect listed("d") == ["d/a", "d/inbox"]
@@ -689,19 +708,6 @@ test "a link that leads through a .hollow and out again still spares its folder"
   })
 }
 
-fn build(entries: [Str]) {
-  main_host().run_function(() => drives.build(entries) catch e { panic("{e}") })
-}
-
-// Returns the path of everything below the folder.
-fn paths_in(folder: Str) -> List<Text> {
-  main_host().run_function(() => drives.paths_in(folder) catch e { panic("{e}") })
-}
-
-fn is_there(path: Str) -> Bool {
-  main_host().run_function(() => io.exists(system.any_path(path)) catch e { panic("{e}") })
-}
-
 test "--clear prints the table, and moves each branch whole into the next batch" with scenarios {
   with_drive(["d/a/b/Thumbs.db", "d/c/@eaDir/small.jpg", "d/c/file"], () => {
     stdout = run_command("d").stdout + "Cleared 2 branches into batch 1.\n"
@@ -794,15 +800,6 @@ test "FOLDER may be a link to anywhere, or be left out" with scenarios {
   })
 }
 
-// Has someone else make a change just before one of the command's file operations, and tries each.
-fn run_during(arguments: Str, operations: Int, change: concurrent fn()) -> CommandResult {
-  operation = each(1..=operations)
-  (result, changed) =
-    sim.pause_at_file_operation(operation, 1m, () => run_command(arguments), _ => change())
-  if operation == operations { expect changed is none }  // So no moment was left out.
-  result
-}
-
 test "whenever a file is saved in a branch, it stays there with what its neighbor links to"
     with scenarios {
   with_drive(["d/a/", "d/b/._link -> ../a", "d/c/"], () => {
@@ -819,14 +816,6 @@ test "whenever a file is saved in a branch, it stays there with what its neighbo
   })
 }
 
-// Clears each group of new entries into a batch of its own.
-fn clear_in_turn(groups: [List<Str>]) {
-  for entries in groups {
-    build(entries)
-    expect run_command("d --clear").exit_code == 0
-  }
-}
-
 test "--held lists the newest batch first, and each in its table's order" with scenarios {
   with_drive(["d/file"], () => {
     expect run_command("d --held") == CommandResult { stdout: "Nothing is held.\n" }
@@ -836,10 +825,6 @@ test "--held lists the newest batch first, and each in its table's order" with s
     expect run_command(each("d", "d/") + " --held")
       == CommandResult { stdout: "10  d/z\n9  d/z\n9  d/a\\x0ab\n" }
   })
-}
-
-fn give_away(path: Str) {
-  main_host().run_function(() => drives.give_away(path) catch e { panic("{e}") })
 }
 
 test "another user's batch is passed over" with scenarios {
@@ -1506,19 +1491,13 @@ test "whatever is in an .AppleDouble is judged as it would be in any other folde
   })
 }
 
-table Change | arguments: Str {
-  clear      | "d --clear"
-  undo       | "d --undo"
-  restore    | "d --restore d"
-}
-
 // Runs the scene on a drive that has two held branches and two more to clear. Then everything has
 // to come back, with no trace of a batch.
 fn check_nothing_is_lost(scene: fn()) {
   with_drive(["d/w/file"], () => {
     clear_in_turn([["d/a/x/Thumbs.db", "d/w/b/Thumbs.db"]])
     build(["d/c/y/Thumbs.db", "d/w/e/Thumbs.db"])
-    main_host().run_function(() => io.sync_tree(".") catch e { panic("{e}") })
+    on_disk(() => io.sync_tree("."))
     scene()
 
     // A simulation may cut the power after any command, so look at the drive just before each.
@@ -1541,14 +1520,7 @@ test "whenever a run is killed, nothing is lost" with scenarios {
   set_time_limit(120s)
   check_nothing_is_lost(() => {
     (change, operations) = each((Change.clear, 220), (Change.undo, 100))
-    operation = each(1..=operations)
-    (_, killed) = sim.pause_at_file_operation(
-      operation,
-      1m,
-      () => run_command(change.arguments),
-      caller => sim.kill(caller),
-    )
-    if operation == operations { expect killed is none }
+    run_and_kill(change.arguments, operations)
   })
 }
 
