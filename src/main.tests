@@ -1,4 +1,4 @@
-// These tests run the real main on a simulated machine.
+// Runs the real main on a simulated machine, for the tests in end_to_end/.
 import io
 import sim
 import system
@@ -14,13 +14,13 @@ const held_back: Str =
 
 // Runs the scene on an ordinary disk that has these entries, which are as `drives.build` takes
 // them.
-fn with_drive(entries: [Str], scene: fn()) { with_machine(main_with_times, entries, scene) }
+pub fn with_drive(entries: [Str], scene: fn()) { with_machine(main_with_times, entries, scene) }
 
 // The same, on a drive that doesn't say when a folder was created.
 fn with_timeless_drive(entries: [Str], scene: fn()) { with_machine(main, entries, scene) }
 
 // The same, on a drive that lists an entry "a?" as "a", and then won't look it up.
-fn with_withholding_drive(entries: [Str], scene: fn()) {
+pub fn with_withholding_drive(entries: [Str], scene: fn()) {
   with_machine(main_with_withheld_names, entries, scene)
 }
 
@@ -44,26 +44,26 @@ fn on_disk<R>(action: fn() -> R fails io.Error) -> R {
   main_host().run_function(() => action() catch e { panic("{e}") })
 }
 
-fn build(entries: [Str]) { on_disk(() => drives.build(entries)) }
-fn set_mode(path: Str, mode: Int) { on_disk(() => drives.set_mode(path, mode)) }
+pub fn build(entries: [Str]) { on_disk(() => drives.build(entries)) }
+pub fn set_mode(path: Str, mode: Int) { on_disk(() => drives.set_mode(path, mode)) }
 fn give_away(path: Str) { on_disk(() => drives.give_away(path)) }
 fn is_there(path: Str) -> Bool { on_disk(() => io.exists(system.any_path(path))) }
 
-fn rename(from: Str, to: Str) {
+pub fn rename(from: Str, to: Str) {
   on_disk(() => io.rename(system.any_path(from), system.any_path(to)))
 }
 
 // Returns the path of everything below the folder.
-fn paths_in(folder: Str) -> List<Text> { on_disk(() => drives.paths_in(folder)) }
+pub fn paths_in(folder: Str) -> List<Text> { on_disk(() => drives.paths_in(folder)) }
 
 // Returns the paths in the ranking of a survey that has no problems.
-fn listed(arguments: Str) -> List<Text> {
+pub fn listed(arguments: Str) -> List<Text> {
   result = run_command(arguments)
   expect result.exit_code == 0 and result.stderr == ""
   result.stdout.lines().filter(line => line.starts_with(" ")).map(line => Text(line[16..]))
 }
 
-fn spared(arguments: Str) -> List<Text> {
+pub fn spared(arguments: Str) -> List<Text> {
   stdout = run_command("{arguments} --spared").stdout
   (_, some(section)) = stdout.cut_text("\nSpared:\n") else return []
   section.lines().map(line => Text(line.trim()))
@@ -103,24 +103,6 @@ fn run_paused(arguments: Str, operations: Int, meanwhile: concurrent fn(Int)) ->
   result
 }
 
-test "hollow branches are ranked, and an empty file is content" with scenarios {
-  with_drive(
-    ["d/a/", "d/old/x/y/", "d/old/z/Thumbs.db", "d/work/empty.txt", "d/work/misc/"],
-    () => {
-      stdout = """
-        clicks  litter  branch
-             4       1  d/old
-             1       0  d/a
-             1       0  d/work/misc
-
-        3 hollow branches among 8 folders, with 6 pointless clicks.
-
-        """
-      expect run_command(each("d", "d/")) == CommandResult { stdout }
-    },
-  )
-}
-
 test "an unreadable folder is reported, and the survey goes on" with scenarios {
   with_drive(["d/a/locked/", "d/b/"], () => {
     set_mode("d/a/locked", 0)
@@ -129,23 +111,6 @@ test "an unreadable folder is reported, and the survey goes on" with scenarios {
     expect result.stderr == "hollow: can't read d/a/locked: access is denied\n"
     expect result.stdout.contains("d/b\n") and not result.stdout.contains("d/a")
   })
-}
-
-test "all that's in a cache is litter, and it's one click" with scenarios {
-  with_drive(["d/trip/@eaDir/a.jpg/small.jpg", "d/trip/@eaDir/b.jpg/small.jpg"], () => {
-    expect run_command("d").stdout.lines()[1] == "     2       2  d/trip"
-  })
-}
-
-test "a pipe is content, even with a litter name or inside a cache" with scenarios {
-  pipe = each("d/a/Thumbs.db|", "d/a/@eaDir/pipe|", "d/a/@eaDir/b/Thumbs.db|")
-  with_drive([pipe, "d/c/"], () => { expect listed("d") == ["d/c"] })
-}
-
-test "a folder with a litter file's name, or a file with a cache's, hides no content"
-    with scenarios {
-  file = each("d/a/Thumbs.db/file", "d/a/@eaDir", "d/a/.git", "d/a/.keep/file")
-  with_drive([file, "d/a/b/"], () => { expect listed("d") == ["d/a/b"] })
 }
 
 test "litter that can't be read saves its branch" with scenarios {
@@ -167,117 +132,6 @@ test "a file in a cache that can't be read saves its branch too" with scenarios 
       exit_code: 1,
       stderr: "hollow: can't read d/a/@eaDir/small.jpg: access is denied\n",
     }
-  })
-}
-
-test "a marker spares its folder's skeleton, and not the folders beside it" with scenarios {
-  with_drive(["d/a/template/.keep", "d/a/template/docs/", "d/a/other/"], () => {
-    expect listed("d") == ["d/a/other"]
-    expect spared("d") == ["d/a/template: it has a keep marker"]
-  })
-}
-
-test "a marker that's left in a filled folder hides nothing" with scenarios {
-  with_drive(["d/a/.gitkeep", "d/a/b/file", "d/a/old/"], () => {
-    expect listed("d") == ["d/a/old"]
-    expect run_command("d --spared").stdout.ends_with("\nNothing was spared.\n")
-  })
-}
-
-test "litter that can't be read doesn't cost a marked folder its skeleton" with scenarios {
-  with_drive(["d/template/.keep", "d/template/Thumbs.db", "d/template/docs/"], () => {
-    set_mode("d/template/Thumbs.db", 0)
-    result = run_command("d -0 --anyway")
-    expect result.exit_code == 1 and result.stdout == ""
-    expect spared("d") == ["d/template: it has a keep marker"]
-  })
-}
-
-test "a repository's empty folders are spared, wherever the survey starts" with scenarios {
-  with_drive(["d/.git/HEAD", "d/.git/refs/tags/"], () => {
-    expect listed(each("d", "d/.git", "d/.git/refs")).is_empty()
-    expect spared("d") == ["d/.git: a keep rule covers it"]
-  })
-}
-
-test "a mailbox and a bare repository are known by what they hold" with scenarios {
-  entries: List<Str> = [
-    "d/Maildir/cur/a.pdf", "d/Maildir/new/.DS_Store", "d/Maildir/tmp/.DS_Store",
-    "d/notes/a.pdf", "d/notes/new/.DS_Store", "d/notes/tmp/.DS_Store",
-    "d/repo/HEAD", "d/repo/branches/.DS_Store", "d/repo/objects/pack/.DS_Store",
-    "d/repo/refs/heads/.DS_Store",
-  ]
-  with_drive(entries, () => {
-    stdout = """
-      clicks  litter  branch
-           1       1  d/notes/new
-           1       1  d/notes/tmp
-
-      2 hollow branches among 14 folders, with 2 pointless clicks.
-
-      Spared:
-        d/Maildir: a keep rule covers it
-        d/repo: a keep rule covers it
-
-      """
-    expect run_command("d --spared") == CommandResult { stdout }
-  })
-}
-
-test "a keep-with rule needs a match of the right kind for every pattern" with scenarios {
-  entries: List<Str> = [
-    "d/a/Inbox/.DS_Store", "d/a/night.job", "d/a/spare/.DS_Store",
-    "d/b/inbox/.DS_Store", "d/b/x.job/.DS_Store",
-    "d/c/day.job", "d/c/inbox", "d/c/out/.DS_Store",
-  ]
-  with_drive(entries, () => {
-    write_file("my.rules", "litter .DS_Store\nkeep-with *.job inbox/\n")
-    stdout = """
-      clicks  litter  branch
-           3       2  d/b
-           1       1  d/c/out
-
-      2 hollow branches among 9 folders, with 4 pointless clicks.
-
-      Spared:
-        d/a: a keep rule covers it
-
-      """
-    expect run_command("d --spared --rules my.rules") == CommandResult { stdout }
-  })
-}
-
-test "a keep-with rule covers the surveyed folder, but none above it" with scenarios {
-  with_drive(["d/cur/", "d/new/", "d/tmp/old/", "d/other/"], () => {
-    expect listed("d").is_empty() and spared("d") == ["d: a keep rule covers it"]
-    expect listed("d/tmp") == ["d/tmp/old"]
-  })
-}
-
-test "a keep-with rule takes litter, a marker, a pipe or a link to a folder for a file"
-    with scenarios {
-  part = each("d/a/b/Thumbs.db", "d/a/b/.keep", "d/a/b/x.y|", "d/a/b/x.y -> in")
-  with_drive([part, "d/a/b/in/", "d/a/b/out/", "d/a/c/"], () => {
-    write_file("rules", "litter Thumbs.db\nkeep .keep\nkeep-with *.*  in/\t?n/")
-    expect listed("d --rules rules") == ["d/a/c"]
-    expect spared("d --rules rules") == ["d/a/b: a keep rule covers it"]
-  })
-}
-
-test "a part that can't be read still counts for a keep-with rule" with scenarios {
-  with_drive(["d/a/Thumbs.db", "d/a/in/", "d/a/out/", "d/b/HEAD/", "d/b/in/"], () => {
-    write_file("rules", "litter Thumbs.db\nkeep-with Thumbs.db in/\nkeep-with HEAD in/")
-    set_mode(each("d/a/Thumbs.db", "d/a/in"), 0)
-    set_mode("d/b/HEAD", 0)  // It's still known to be a folder.
-    result = run_command("d -0 --anyway --rules rules")
-    expect result.exit_code == 1 and result.stdout == "d/b/in\0"
-  })
-}
-
-test "a keep rule wins over a litter rule" with scenarios {
-  with_drive(["d/a/KEEP", "d/b/inbox/", "d/c/file"], () => {
-    write_file("rules", "litter *\nlitter */\nkeep keep\nkeep inbox/")
-    expect listed("d --rules rules") == ["d/c"]
   })
 }
 
@@ -358,14 +212,6 @@ test "a year may be in any script" with scenarios {
 
       """
     expect run_command("d --spared") == CommandResult { stdout }
-  })
-}
-
-test "a mount point is spared, and surveyed" with scenarios {
-  with_drive(["d/media/usb/old/"], () => {
-    main_host().edit_disk(disk => disk.mount("d/media/usb"))
-    expect listed("d") == ["d/media/usb/old"]
-    expect spared("d") == ["d/media/usb: it's a mount point"]
   })
 }
 
@@ -569,29 +415,6 @@ test "a list that's wrong or can't be read stops the survey" with scenarios {
   })
 }
 
-test "--null prints the exact paths in rank, and nothing else" with scenarios {
-  with_drive(["d/a\nb/", "d/c/e/"], () => {
-    expect run_command("d -0") == CommandResult { stdout: "d/c\0d/a\nb\0" }
-    expect run_command("d/c/e -0") == CommandResult {}
-    expect run_command("d -0 --spared").exit_code == 2
-  })
-}
-
-// A script that's given "d/work" for "d/work " would remove the wrong folder.
-test "spaces around a name count, in what's matched and in what's printed" with scenarios {
-  with_drive(["d/work/Thumbs.db ", "d/work /", "d/ work/"], () => {
-    expect run_command("d -0") == CommandResult { stdout: "d/ work\0d/work \0" }
-  })
-}
-
-test "a name can't forge a line of the spared folders, or of the warnings" with scenarios {
-  with_drive(["d/a\nb/", "d/x\ny -> a\nb", "d/c\nd/"], () => {
-    set_mode("d/c\nd", 0)
-    expect spared("d") == [`d/a\x0ab: the link d/x\x0ay needs it`]
-    expect run_command("d").stderr.lines() == [`hollow: can't read d/c\u{a}d: access is denied`]
-  })
-}
-
 test "in every format, a part that can't be read or followed exits with 1" with scenarios {
   with_drive(["d/a/Thumbs.db", "d/b/", "d/link -> ../outside/x", "outside/x/"], () => {
     (path, mode, warning) = each(
@@ -662,52 +485,6 @@ test "a survey that can't start prints nothing, and exits with 2" with scenarios
   })
 }
 
-test "a reader that goes away ends the tool with 141" with scenarios {
-  with_drive(["d/a/"], () => {
-    process = start_command("d")
-    process.close_output()
-    expect process.wait_for_exit(1m) == 141
-  })
-}
-
-test "any .hollow is kept and counts as one folder, whatever the rules say" with scenarios {
-  with_drive(["d/.hollow/1/a/", "d/a/.hollow/1/a/", "d/a/b/", "d/c/.Hollow/"], () => {
-    write_file("rules", each("", "litter */\nlitter *"))
-    expect listed("d --rules rules").sorted() == ["d/a/b", "d/c"]
-    expect run_command("d").stdout.contains(" among 7 folders")
-    expect spared("d --rules rules")
-      == ["d/.hollow: a keep rule covers it", "d/a/.hollow: a keep rule covers it"]
-  })
-}
-
-test "nothing in a .hollow is content, or spares anything" with scenarios {
-  with_drive(["d/1/.hollow/file", "d/1/.hollow/link -> ../../a", "d/2/", "d/a/"], () => {
-    expect listed("d") == ["d/2", "d/a"]
-  })
-}
-
-test "nothing in a .hollow makes a survey incomplete" with scenarios {
-  with_drive(["d/.hollow/1/a/", "d/a/", "d/link -> .hollow/1/a"], () => {
-    set_mode(each("d/.hollow", "d/.hollow/1"), 0)
-    expect listed("d") == ["d/a"]
-  })
-}
-
-test "a survey that starts at or in a .hollow looks no further" with scenarios {
-  with_drive(["d/.hollow/1/a/"], () => {
-    set_mode("d/.hollow/1/a", 0)
-    expect run_command(each("d/.hollow", "d/.hollow/1"))
-      == CommandResult { stdout: "No hollow branches among 1 folder.\n" }
-  })
-}
-
-test "a link that leads through a .hollow and out again still spares its folder" with scenarios {
-  link = "d/link -> " + each(".hollow/../a", ".hollow/1/../../a", ".hollow/1/back")
-  with_drive(["d/.hollow/1/back -> ../../a", "d/a/", "d/b/", link], () => {
-    expect listed("d") == ["d/b"]
-  })
-}
-
 test "--clear prints the table, and moves each branch whole into the next batch" with scenarios {
   with_drive(["d/a/b/Thumbs.db", "d/c/@eaDir/small.jpg", "d/c/file"], () => {
     stdout = run_command("d").stdout + "Cleared 2 branches into batch 1.\n"
@@ -751,14 +528,6 @@ test "a folder that's listed but can't be looked up is named, and nothing moves"
     expect result.exit_code == 1 and paths_in("d") == before
     expect result.stderr.lines()[0] == "hollow: can't read d/clients/Smith: no such file or folder"
     expect run_command("d -0 --anyway").stdout == "d/old\0"
-  })
-}
-
-test "a folder that can't be looked up still counts for a keep-with rule" with scenarios {
-  withheld = "d/mail/cur{each("?", "??")}/"
-  with_withholding_drive([withheld, "d/mail/new/", "d/mail/tmp/", "d/old/"], () => {
-    result = run_command("d -0 --anyway")
-    expect result.exit_code == 1 and result.stdout == "d/old\0"
   })
 }
 
@@ -1436,58 +1205,6 @@ test "a small folder that's spared for a reason of its own isn't counted as left
   with_drive(["d/link -> scans", "d/scans/", "d/temp/"], () => {
     expect run_command("d --min-clicks 2").stdout.ends_with("\nLeft out 1 smaller branch.\n")
     expect spared("d --min-clicks 2") == ["d/scans: the link d/link needs it"]
-  })
-}
-
-test "a resource fork in .AppleDouble is content, unless the user's list says otherwise"
-    with scenarios {
-  entries: List<Str> = [
-    "d/Fonts/Garamond", "d/Fonts/.AppleDouble/Garamond", "d/Fonts/.AppleDouble/.Parent",
-    "d/old/.DS_Store", "d/old/.AppleDouble/.Parent", "d/old/.AppleDouble/.DS_Store",
-    "d/gone/.AppleDouble/Letter",
-  ]
-  with_drive(entries, () => {
-    write_file("my.rules", "litter .DS_Store\nlitter .AppleDouble/\n")
-    built_in = """
-      clicks  litter  branch
-           2       3  d/old
-
-      1 hollow branch among 7 folders, with 2 pointless clicks.
-      Cleared 1 branch into batch 1.
-
-      """
-    expect run_command("d --clear") == CommandResult { stdout: built_in }
-
-    refused = run_command("d --held --anyway")
-    expect refused.exit_code == 2 and refused.stdout == "" and refused.stderr.contains("--anyway")
-    expect run_command("d/Fonts/.. --undo") == CommandResult { stdout: "Put back d/Fonts/../old\n" }
-
-    own = """
-      clicks  litter  branch
-           2       1  d/gone
-           2       3  d/old
-           1       2  d/Fonts/.AppleDouble
-
-      3 hollow branches among 7 folders, with 5 pointless clicks.
-      Cleared 3 branches into batch 1.
-
-      """
-    expect run_command("d --clear --rules my.rules") == CommandResult { stdout: own }
-    expect run_command("d --restore d/Fonts --anyway")
-      == CommandResult { stdout: "Put back d/Fonts/.AppleDouble\n" }
-  })
-}
-
-test "whatever is in an .AppleDouble is judged as it would be in any other folder" with scenarios {
-  below = each("", "sub/", "@eaDir/")
-  entry = each("", "Garamond", ".Parent", ".DS_Store", "._a", ".keep", "link -> gone", "pipe|")
-  with_drive([], () => {
-    build(["d/a/{each(".AppleDouble", ".appledouble")}/{below}{entry}"])
-    before = run_command("d --spared")
-    name = paths_in("d/a")[0]
-    rename("d/a/{name}", "d/a/plain")
-    expect run_command("d --spared")
-      == CommandResult { ..before, stdout: before.stdout.replace(name, "plain") }
   })
 }
 
