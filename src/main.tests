@@ -40,7 +40,7 @@ fn main_with_withheld_names() -> u8 {
 }
 
 // Runs `action` on the machine's disk, where it mustn't fail.
-fn on_disk<R>(action: fn() -> R fails io.Error) -> R {
+pub fn on_disk<R>(action: fn() -> R fails io.Error) -> R {
   main_host().run_function(() => action() catch e { panic("{e}") })
 }
 
@@ -135,173 +135,10 @@ test "a file in a cache that can't be read saves its branch too" with scenarios 
   })
 }
 
-test "next year's folder is spared with its months" with scenarios {
-  with_drive(["d/2026/12/bill.pdf", "d/2027/01/", "d/2027/02/.DS_Store", "d/drafts/1/"], () => {
-    expect listed("d") == ["d/drafts"]
-    expect spared("d") == ["d/2027: it belongs to a series that's in use"]
-  })
-}
-
-test "litter that can't be read doesn't cost next year's folder its months" with scenarios {
-  with_drive(["d/2026/12/bill.pdf", "d/2027/01/", "d/2027/Thumbs.db"], () => {
-    set_mode("d/2027/Thumbs.db", 0)
-    result = run_command("d -0 --anyway")
-    expect result.exit_code == 1 and result.stdout == ""
-    expect spared("d") == ["d/2027: it belongs to a series that's in use"]
-  })
-}
-
-test "a later month that can't be read doesn't get next month listed" with scenarios {
-  with_drive(["d/Jan/bill.pdf", "d/Feb/", "d/Mar/", "d/Apr/", "d/May/", "d/Jun/"], () => {
-    set_mode("d/Apr", 0)
-    result = run_command("d -0 --anyway")
-    expect result.exit_code == 1 and result.stdout == "d/Jun\0d/Mar\0"
-  })
-}
-
-test "next month's folder is spared in full-width digits too" with scenarios {
-  with_drive(["d/１月/a.pdf", "d/２月/a.pdf", "d/３月/a.pdf", "d/４月/.DS_Store"], () => {
-    stdout = """
-      No hollow branches among 5 folders.
-
-      Spared:
-        d/４月: it belongs to a series that's in use
-
-      """
-    expect run_command("d --spared") == CommandResult { stdout }
-  })
-}
-
-test "digits of two scripts make one series, and other numerals don't" with scenarios {
-  entries: List<Str> = [
-    "d/９月/a.pdf", "d/三月/a.pdf", "d/10月/.DS_Store", "d/11月/.DS_Store", "d/１２月/.DS_Store",
-    "d/四月/.DS_Store",
-  ]
-  with_drive(entries, () => {
-    stdout = """
-      clicks  litter  branch
-           1       1  d/11月
-           1       1  d/四月
-           1       1  d/１２月
-
-      3 hollow branches among 7 folders, with 3 pointless clicks.
-
-      Spared:
-        d/10月: it belongs to a series that's in use
-
-      """
-    expect run_command("d --spared") == CommandResult { stdout }
-  })
-}
-
-test "a year may be in any script" with scenarios {
-  entries: List<Str> = [
-    "d/12-31-٢٠٢٦/a.pdf", "d/01-31-٢٠٢٧/.DS_Store", "d/02-01-2027/.DS_Store",
-    "d/03-01-２０２７/.DS_Store",
-  ]
-  with_drive(entries, () => {
-    stdout = """
-      clicks  litter  branch
-           1       1  d/03-01-２０２７
-
-      1 hollow branch among 5 folders, with 1 pointless click.
-
-      Spared:
-        d/01-31-٢٠٢٧: it belongs to a series that's in use
-        d/02-01-2027: it belongs to a series that's in use
-
-      """
-    expect run_command("d --spared") == CommandResult { stdout }
-  })
-}
-
-test "a link spares the folder that it leads into, by any route" with scenarios {
-  target = each(
-    "../old",
-    "/here/d//old/",
-    "/../here/d/old",
-    "../../d/old",
-    "../old/Thumbs.db",
-    "../old/not-yet.log",
-    "../old/../work/file",
-    "../../outside/back",
-    "../../outside/back/../work",
-  )
-  link = "d/work/link -> {target}"
-  entries: List<Str> = [
-    "d/old/Thumbs.db",
-    "d/other/",
-    "d/work/file",
-    "outside/back -> ../d/old",
-    link,
-  ]
-  with_drive(entries, () => {
-    expect listed("d") == ["d/other"]
-    expect spared("d") == ["d/old: the link d/work/link needs it"]
-  })
-}
-
 test "the surveyed folder may be named by a link" with scenarios {
   with_drive(["d/a/", "d/b/", "d/link -> /here/d/a", "./alias -> d"], () => {
     expect listed("alias") == ["alias/b"]
   })
-}
-
-test "a link is content even if it dangles or loops" with scenarios {
-  with_drive(["d/a/link -> gone/../../c", "d/b/x -> y", "d/b/y -> x", "d/c/"], () => {
-    expect listed("d") == ["d/c"]
-  })
-}
-
-test "a link that's litter counts only if it would survive" with scenarios {
-  with_drive(["d/a/.thumbnails/link -> ../../b", "d/b/", "d/c/Thumbs.db -> ../e", "d/e/"], () => {
-    expect listed("d") == ["d/a", "d/b", "d/c", "d/e"]
-    write_file("d/c/file", "")
-    expect listed("d") == ["d/a", "d/b"]
-  })
-}
-
-test "a link may spell a folder in another case, where the disk allows that" with scenarios {
-  with_drive(["d/Old/Inner/", "d/link -> old/INNER"], () => {
-    expect listed("d") == ["d/Old"]
-    main_host().edit_disk(disk => disk.ignores_case = true)
-    expect listed("d").is_empty()
-  })
-}
-
-test "a link is followed through a folder that can be entered but not listed" with scenarios {
-  with_drive(["d/a/", "d/hidden/on -> ../a", "d/link -> hidden/on"], () => {
-    set_mode("d/hidden", 0o111)
-    expect run_command("d") == CommandResult {
-      exit_code: 1,
-      stdout: "No hollow branches among 3 folders.\n",
-      stderr: "hollow: can't read d/hidden: access is denied\n",
-    }
-  })
-}
-
-test "a link that can't be followed to its end is reported, and spares what it passed"
-    with scenarios {
-  with_drive(["d/a/", "locked/x/", "d/link -> a/../../locked/x"], () => {
-    set_mode("locked", 0)
-    expect run_command("d") == CommandResult {
-      exit_code: 1,
-      stdout: "No hollow branches among 2 folders.\n",
-      stderr: "hollow: can't follow d/link: access is denied\n",
-    }
-  })
-}
-
-test "a link that can't be followed doesn't stop the later ones" with scenarios {
-  with_drive(["d/a/", "locked/x/", "d/first -> ../locked/x", "d/second -> a"], () => {
-    set_mode("locked", 0)
-    expect run_command("d -0 --anyway")
-      == CommandResult { exit_code: 1, stderr: "hollow: can't follow d/first: access is denied\n" }
-  })
-}
-
-test "a link ends at a file, and spares nothing after it" with scenarios {
-  with_drive(["d/a/", "d/file", "d/link -> file/../a"], () => { expect listed("d") == ["d/a"] })
 }
 
 test "whenever a subfolder is renamed, a pipe doesn't get what depends on it" with scenarios {
@@ -332,86 +169,6 @@ test "a file that's saved in the top during the survey is no cause for a warning
   with_drive(["d/a/"], () => {
     result = run_during("d -0", 30, () => write_file("d/report", ""))
     expect result == CommandResult { stdout: "d/a\0" }
-  })
-}
-
-test "the user's list replaces the defaults, and a named list replaces that" with scenarios {
-  with_drive(["d/a/Thumbs.db", "d/b/x.tmp", "d/c/x.bak"], () => {
-    write_file("/home/ann/.config/hollow/rules", "litter *.tmp")
-    write_file("named", "litter *.bak")
-    write_file("defaults", run_command("--default-rules").stdout)
-    expect listed("d") == ["d/b"]
-    expect listed("d --rules named") == ["d/c"]
-    expect listed("d --rules defaults") == ["d/a"]
-  })
-}
-
-test "the user's own words make a series" with scenarios {
-  with_drive(["d/Januar/bill.pdf", "d/Februar/"], () => {
-    write_file("german", "series Januar Februar")
-    expect listed("d") == ["d/Februar"]
-    expect listed("d --rules german").is_empty()
-  })
-}
-
-// The defaults would lack the user's keep rules.
-test "a list of the user's that isn't a text file stops the survey" with scenarios {
-  with_drive(["d/a/"], () => {
-    path = "/home/ann/.config/hollow/rules"
-    write_file(path + each("", "/inner"), [0xff])
-    result = run_command("d -0")
-    expect result.exit_code == 2 and result.stdout == ""
-    expect result.stderr.starts_with("hollow: {path}: ")
-  })
-}
-
-test "a list of the user's that's behind a broken link stops the survey" with scenarios {
-  with_drive(["d/inbox/", "/home/ann/.config/hollow/rules -> /share/rules"], () => {
-    result = run_command("d -0")
-    expect result.exit_code == 2 and result.stdout == ""
-  })
-}
-
-test "wherever a link is on the way to the list, the defaults apply only if there's surely none"
-    with scenarios {
-  (link, rest) = each(
-    ("/home/ann", "/.config/hollow/rules"),
-    ("/home/ann/.config", "/hollow/rules"),
-    ("/home/ann/.config/hollow", "/rules"),
-    ("/home/ann/.config/hollow/rules", ""),
-  )
-  with_drive(["d/a/", "d/inbox/", "{link} -> /share/ann"], () => {
-    if each(false, true) { write_file("/share", "") }
-    expect run_command("d -0") == CommandResult {
-      exit_code: 2,
-      stderr: "hollow: can't look for your rules, since the link {link} is broken\n",
-    }
-
-    on_disk(() => io.remove("/share"))
-    if rest != "" {
-      write_file("/share/ann/other", "")
-      expect listed("d") == ["d/a", "d/inbox"]
-    }
-
-    write_file("/share/ann{rest}", "keep inbox/")
-    expect listed("d") == ["d/a"]
-  })
-}
-
-test "an account whose home isn't a folder gets the defaults" with scenarios {
-  with_drive(["d/a/Thumbs.db", "/home/ann"], () => { expect listed("d") == ["d/a"] })
-}
-
-test "a list that's wrong or can't be read stops the survey" with scenarios {
-  with_drive(["d/a/", "/home/ann/.config/hollow/rules"], () => {
-    set_mode("/home/ann/.config/hollow/rules", 0)
-    write_file("wrong", "litter a\nlitter")
-    (arguments, message) = each(
-      ("d --rules wrong", "wrong:2: the pattern is missing"),
-      ("d --rules gone", "gone: no such file or folder"),
-      ("d", "/home/ann/.config/hollow/rules: access is denied"),
-    )
-    expect run_command(arguments) == CommandResult { exit_code: 2, stderr: "hollow: {message}\n" }
   })
 }
 
