@@ -9,9 +9,6 @@ import server/scenarios {
 import ./drives
 import ./places
 
-const held_back: Str =
-  "hollow: the paths were held back, since the survey is incomplete; --anyway prints them\n"
-
 // Runs the scene on an ordinary disk that has these entries, which are as `drives.build` takes
 // them.
 pub fn with_drive(entries: [Str], scene: fn()) { with_machine(main_with_times, entries, scene) }
@@ -47,7 +44,7 @@ pub fn on_disk<R>(action: fn() -> R fails io.Error) -> R {
 pub fn build(entries: [Str]) { on_disk(() => drives.build(entries)) }
 pub fn set_mode(path: Str, mode: Int) { on_disk(() => drives.set_mode(path, mode)) }
 fn give_away(path: Str) { on_disk(() => drives.give_away(path)) }
-fn is_there(path: Str) -> Bool { on_disk(() => io.exists(system.any_path(path))) }
+pub fn is_there(path: Str) -> Bool { on_disk(() => io.exists(system.any_path(path))) }
 
 pub fn rename(from: Str, to: Str) {
   on_disk(() => io.rename(system.any_path(from), system.any_path(to)))
@@ -70,7 +67,7 @@ pub fn spared(arguments: Str) -> List<Text> {
 }
 
 // Clears each group of new entries into a batch of its own.
-fn clear_in_turn(groups: [List<Str>]) {
+pub fn clear_in_turn(groups: [List<Str>]) {
   for entries in groups {
     build(entries)
     expect run_command("d --clear").exit_code == 0
@@ -86,7 +83,7 @@ table Change | arguments: Str {
 
 // Has someone else make a change just before one of the command's file operations, and tries each.
 // `operations` has to be more than the command makes.
-fn run_during(arguments: Str, operations: Int, change: concurrent fn()) -> CommandResult {
+pub fn run_during(arguments: Str, operations: Int, change: concurrent fn()) -> CommandResult {
   run_paused(arguments, operations, _ => change())
 }
 
@@ -101,145 +98,6 @@ fn run_paused(arguments: Str, operations: Int, meanwhile: concurrent fn(Int)) ->
     sim.pause_at_file_operation(operation, 1m, () => run_command(arguments), meanwhile)
   if operation == operations { expect paused is none }  // So no moment was left out.
   result
-}
-
-test "an unreadable folder is reported, and the survey goes on" with scenarios {
-  with_drive(["d/a/locked/", "d/b/"], () => {
-    set_mode("d/a/locked", 0)
-    result = run_command("d")
-    expect result.exit_code == 1
-    expect result.stderr == "hollow: can't read d/a/locked: access is denied\n"
-    expect result.stdout.contains("d/b\n") and not result.stdout.contains("d/a")
-  })
-}
-
-test "litter that can't be read saves its branch" with scenarios {
-  with_drive(["d/a/Thumbs.db"], () => {
-    (path, mode) = each(("d/a/Thumbs.db", 0), ("d/a", 0o444))
-    set_mode(path, mode)
-    expect run_command("d") == CommandResult {
-      exit_code: 1,
-      stdout: "No hollow branches among 2 folders.\n",
-      stderr: "hollow: can't read d/a/Thumbs.db: access is denied\n",
-    }
-  })
-}
-
-test "a file in a cache that can't be read saves its branch too" with scenarios {
-  with_drive(["d/a/@eaDir/small.jpg"], () => {
-    set_mode("d/a/@eaDir/small.jpg", 0)
-    expect run_command("d -0 --anyway") == CommandResult {
-      exit_code: 1,
-      stderr: "hollow: can't read d/a/@eaDir/small.jpg: access is denied\n",
-    }
-  })
-}
-
-test "the surveyed folder may be named by a link" with scenarios {
-  with_drive(["d/a/", "d/b/", "d/link -> /here/d/a", "./alias -> d"], () => {
-    expect listed("alias") == ["alias/b"]
-  })
-}
-
-test "whenever a subfolder is renamed, a pipe doesn't get what depends on it" with scenarios {
-  holder = each("d", "d/a")
-  beside = each("Thumbs.db", "thesis.odt")
-  new_name = each("0", "3")  // The second takes the place of a folder that may have been walked.
-  entries: List<Text> = ["{beside}", "3/", "4/link -> ../scans", "5/", "scans/"]
-  with_drive(entries.map(entry => "{holder}/{entry}").map(entry => entry[..]), () => {
-    result = run_during("d -0", 90, () => rename("{holder}/4", "{holder}/{new_name}"))
-    expect result.exit_code <= 1 and not result.stdout.contains("scans")
-  })
-}
-
-// Once the folder is moved back, its name is that of content again.
-test "whenever a folder with content is moved aside, it isn't listed" with scenarios {
-  with_drive(["d/a/b/c/thesis.odt", "d/e/"], () => {
-    folder = each("d/a", "d/a/b", "d/a/b/c")
-    result = run_during("d -0 --anyway", 60, () => rename(folder, "aside"))
-
-    // What's above the folder is truly hollow if the walk came too late to meet it.
-    expect result.exit_code <= 1
-      and not result.stdout.split('\0').any(path => path.starts_with(folder))
-  })
-}
-
-// The shell does that in `hollow | tee report`.
-test "a file that's saved in the top during the survey is no cause for a warning" with scenarios {
-  with_drive(["d/a/"], () => {
-    result = run_during("d -0", 30, () => write_file("d/report", ""))
-    expect result == CommandResult { stdout: "d/a\0" }
-  })
-}
-
-test "in every format, a part that can't be read or followed exits with 1" with scenarios {
-  with_drive(["d/a/Thumbs.db", "d/b/", "d/link -> ../outside/x", "outside/x/"], () => {
-    (path, mode, warning) = each(
-      ("d/a", 0, "can't read d/a"),
-      ("d/a", 0o444, "can't read d/a/Thumbs.db"),
-      ("d/a/Thumbs.db", 0, "can't read d/a/Thumbs.db"),
-      ("outside", 0, "can't follow d/link"),
-    )
-    set_mode(path, mode)
-    stdout = if path == "outside" { "d/a\0d/b\0" } else { "d/b\0" }
-    stderr = "hollow: {warning}: access is denied\n"
-    null = each("d -0", "d --null")
-    expect run_command(null) == CommandResult { exit_code: 1, stderr: stderr + held_back }
-    expect run_command("{null} --anyway") == CommandResult { exit_code: 1, stdout, stderr }
-
-    report = run_command(each("d", "d --spared"))
-    expect report.exit_code == 1 and report.stderr == stderr
-  })
-}
-
-test "each problem is named, even if nothing is listed" with scenarios {
-  with_drive(["d/a/", "d/b/"], () => {
-    set_mode("d/a", 0)
-    set_mode("d/b", 0)
-    stderr = "hollow: can't read d/a: access is denied\nhollow: can't read d/b: access is denied\n"
-    expect run_command("d -0") == CommandResult { exit_code: 1, stderr: stderr + held_back }
-  })
-}
-
-// `hollow d -0 | xargs -0 rm -r` ignores the exit code.
-test "a pipe doesn't get a folder that a link in an unreadable one needs" with scenarios {
-  with_drive(["d/private/latest -> ../scans", "d/scans/"], () => {
-    set_mode("d/private", 0)
-    result = run_command("d -0")
-    expect result.exit_code == 1 and result.stdout == ""
-  })
-}
-
-test "--anyway changes nothing after a complete survey" with scenarios {
-  with_drive(["d/work/a.pdf", "d/old/2009/.DS_Store", "d/temp/.DS_Store"], () => {
-    expect run_command(each("d -0", "d -0 --anyway")) == CommandResult { stdout: "d/old\0d/temp\0" }
-  })
-}
-
-test "--anyway is refused with a plain survey or --held" with scenarios {
-  with_drive(["d/a/"], () => {
-    result = run_command(each("d", "d --spared", "d --held", "--default-rules") + " --anyway")
-    expect result.exit_code == 2 and result.stdout == ""
-    expect result.stderr.contains("--anyway can only be used with --null")
-  })
-}
-
-test "with no folder, the current one is surveyed" with scenarios {
-  // The simulated machine always has a folder named data.
-  with_drive(["d/a/", "data/file"], () => { expect listed("") == ["./d"] })
-}
-
-test "a survey that can't start prints nothing, and exits with 2" with scenarios {
-  with_drive(["d/file", "d/locked/"], () => {
-    set_mode("d/locked", 0)
-    (path, reason) = each(
-      ("x", "no such file or folder"),
-      ("d/file", "it isn't a folder"),
-      ("d/locked", "access is denied"),
-    )
-    expect run_command(path + each("", " -0"))
-      == CommandResult { exit_code: 2, stderr: "hollow: {path}: {reason}\n" }
-  })
 }
 
 test "--clear prints the table, and moves each branch whole into the next batch" with scenarios {
@@ -259,39 +117,6 @@ test "with nothing to clear, there's no batch" with scenarios {
     expect run_command("d --clear")
       == CommandResult { stdout: "No hollow branches among 1 folder.\n" }
     expect paths_in("d") == ["file"]
-  })
-}
-
-test "after an incomplete survey, only --anyway clears, and both exit with 1" with scenarios {
-  with_drive(["d/a/", "d/locked/"], () => {
-    set_mode("d/locked", 0)
-    surveyed = run_command("d")
-    refusal = "nothing was cleared, since the survey is incomplete; --anyway clears what's listed"
-    expect run_command("d --clear")
-      == CommandResult { ..surveyed, stderr: "{surveyed.stderr}hollow: {refusal}\n" }
-    expect is_there("d/a") and not is_there("d/.hollow")
-
-    expect run_command("d --clear --anyway")
-      == CommandResult { ..surveyed, stdout: "{surveyed.stdout}Cleared 1 branch into batch 1.\n" }
-    expect surveyed.exit_code == 1 and not is_there("d/a")
-  })
-}
-
-test "a folder that's listed but can't be looked up is named, and nothing moves" with scenarios {
-  with_withholding_drive(["d/clients/Smith?/contract.pdf", "d/old/", "d/work/a"], () => {
-    if each(false, true) { build(["d/clients/letter.pdf"]) }
-    before = paths_in("d")
-    result = run_command("d --clear")
-    expect result.exit_code == 1 and paths_in("d") == before
-    expect result.stderr.lines()[0] == "hollow: can't read d/clients/Smith: no such file or folder"
-    expect run_command("d -0 --anyway").stdout == "d/old\0"
-  })
-}
-
-test "whenever litter is really deleted beside a document, there's no warning" with scenarios {
-  with_drive(["d/a/Thumbs.db", "d/a/file", "d/old/"], () => {
-    expect run_during("d -0", 60, () => rename("d/a/Thumbs.db", "aside"))
-      == CommandResult { stdout: "d/old\0" }
   })
 }
 
@@ -316,13 +141,6 @@ test "a branch on another disk is left, and if that's all there's no batch" with
     build(["d/z/"])
     again = run_command("d --clear")
     expect again.exit_code == 1 and again.stdout.ends_with("Cleared 1 branch into batch 1.\n")
-  })
-}
-
-test "FOLDER may be a link to anywhere, or be left out" with scenarios {
-  with_drive(["/share/a/", "./alias -> /share", "b/", "data/file"], () => {
-    expect run_command("alias --clear").exit_code == 0 and not is_there("/share/a")
-    expect run_command("--clear").exit_code == 0 and not is_there("b")
   })
 }
 
@@ -748,23 +566,6 @@ test "a link at a branch's old path doesn't lead --restore to other branches" wi
   })
 }
 
-test "the four options go with no other mode, and --held doesn't go with --anyway" with scenarios {
-  with_drive([], () => {
-    clear_in_turn([["d/a/"]])
-    build(["d/b/"])
-    before = paths_in("d")
-    options = ["--clear", "--held", "--undo", "--restore d", "-0", "--spared", "--default-rules"]
-    for at, first in options[..4] {
-      for second in options[at + 1..].map(each => each) + if at == 1 { ["--anyway"] } else { [] } {
-        result = run_command("d {first} {second}")
-        expect result.exit_code == 2 and result.stdout == "" and result.stderr.contains("be used")
-      }
-    }
-
-    expect paths_in("d") == before
-  })
-}
-
 test "a drive is cleared twice, and then put back" with scenarios {
   entries: List<Str> = [
     "d/work/a.pdf", "d/old/2009/.DS_Store", "d/old/misc/Thumbs.db", "d/work/temp/.DS_Store",
@@ -824,144 +625,6 @@ test "a drive is cleared twice, and then put back" with scenarios {
 
       """
     expect run_command("d") == CommandResult { stdout: last }
-  })
-}
-
-test "--min-clicks leaves the small branches out of the table, the paths and a clearing"
-    with scenarios {
-  entries: List<Str> = [
-    "d/work/a.pdf", "d/old/2009/.DS_Store", "d/old/misc/Thumbs.db", "d/work/drafts/first/.DS_Store",
-    "d/temp/.DS_Store", "d/work/@eaDir/a.pdf/small/thumb.jpg", "d/inbox/.keep",
-  ]
-  with_drive(entries, () => {
-    two = """
-      clicks  litter  branch
-           3       2  d/old
-           2       1  d/work/drafts
-
-      2 hollow branches among 12 folders, with 5 pointless clicks.
-      Left out 2 smaller branches.
-
-      """
-    expect run_command("d --min-clicks 2") == CommandResult { stdout: two }
-
-    all = """
-      clicks  litter  branch
-           3       2  d/old
-           2       1  d/work/drafts
-           1       1  d/temp
-           1       1  d/work/@eaDir
-
-      4 hollow branches among 12 folders, with 7 pointless clicks.
-
-      """
-    expect run_command("d --min-clicks 1") == CommandResult { stdout: all }
-
-    no_rows = """
-      No hollow branches among 12 folders.
-      Left out 4 smaller branches.
-
-      Spared:
-        d/inbox: it has a keep marker
-
-      """
-    expect run_command("d --min-clicks 4 --spared") == CommandResult { stdout: no_rows }
-    expect run_command("d -0 --min-clicks 2") == CommandResult { stdout: "d/old\0d/work/drafts\0" }
-    expect_min_clicks_refused("d --clear --min-clicks 0")
-
-    cleared = """
-      clicks  litter  branch
-           3       2  d/old
-
-      1 hollow branch among 12 folders, with 3 pointless clicks.
-      Left out 3 smaller branches.
-      Cleared 1 branch into batch 1.
-
-      """
-    expect run_command("d --clear --min-clicks 3") == CommandResult { stdout: cleared }
-    expect_min_clicks_refused("d --undo --min-clicks 2")
-
-    rest = """
-      clicks  litter  branch
-           2       1  d/work/drafts
-           1       1  d/temp
-           1       1  d/work/@eaDir
-
-      3 hollow branches among 10 folders, with 4 pointless clicks.
-
-      """
-    expect run_command("d") == CommandResult { stdout: rest }
-  })
-}
-
-fn expect_min_clicks_refused(arguments: Str) {
-  before = paths_in("d")
-  result = run_command(arguments)
-  expect result.exit_code == 2 and result.stdout == "" and paths_in("d") == before
-  expect result.stderr.lines()[0].contains("--min-clicks")
-}
-
-test "--min-clicks takes only a whole number from 1 to 1000000" with scenarios {
-  with_drive(["d/a/b/"], () => {
-    value =
-      each("", "0", "-1", "1000001", "99999999999999999999", "1.5", "2.0", "1e3", "0x2", "two")
-    expect_min_clicks_refused(each("d", "d --clear") + " --min-clicks" + each(" ", "=") + value)
-  })
-}
-
-test "--min-clicks is refused with --held, --undo and --restore, even if it's 1" with scenarios {
-  with_drive([], () => {
-    clear_in_turn([["d/a/b/"]])
-    mode = each("--held", "--undo", "--restore d")
-    expect_min_clicks_refused("d {mode} --min-clicks {each(1, 2)}")
-  })
-}
-
-test "if every branch is left out, there's no batch" with scenarios {
-  with_drive(["d/a/b/"], () => {
-    stdout = "No hollow branches among 3 folders.\nLeft out 1 smaller branch.\n"
-    expect run_command("d --clear --min-clicks {each(3, 1_000_000)}") == CommandResult { stdout }
-    expect paths_in("d") == ["a", "a/b"]
-  })
-}
-
-test "an incomplete survey is still held back with --min-clicks" with scenarios {
-  with_drive(["d/a/b/", "d/c/", "d/locked/"], () => {
-    set_mode("d/locked", 0)
-    stderr = "hollow: can't read d/locked: access is denied\n"
-    expect run_command("d -0 --min-clicks 2")
-      == CommandResult { exit_code: 1, stderr: stderr + held_back }
-    expect run_command("d --clear --min-clicks 2").exit_code == 1 and is_there("d/a")
-    expect run_command("d --clear --anyway --min-clicks 2").exit_code == 1
-    expect is_there("d/c") and not is_there("d/a")
-  })
-}
-
-test "a link in a branch that's left out survives, so what it needs isn't cleared" with scenarios {
-  link = each("d/small/._link -> ../maze/goal", "d/small/@eaDir/link -> ../../maze/goal")
-  with_drive(["d/maze/goal/", "d/maze/rest/a/b/", "d/small/@eaDir/", link], () => {
-    expect listed("d") == ["d/maze", "d/small"]
-    ranking = """
-      clicks  litter  branch
-           3       0  d/maze/rest
-
-      1 hollow branch among 8 folders, with 3 pointless clicks.
-      Left out 2 smaller branches.
-
-      """
-    expect spared("d --min-clicks 3") == ["d/maze: the link {link.cut(' ').0} needs it"]
-    expect run_command("d -0 --min-clicks 3") == CommandResult { stdout: "d/maze/rest\0" }
-    expect run_command("d --clear --min-clicks 3")
-      == CommandResult { stdout: "{ranking}Cleared 1 branch into batch 1.\n" }
-    expect paths_in("d/maze") == ["goal"]
-  })
-}
-
-test "a small folder that's spared for a reason of its own isn't counted as left out"
-    with scenarios {
-  with_drive(["d/link -> scans", "d/scans/", "d/temp/"], () => {
-    expect run_command("d --min-clicks 2").stdout.ends_with("\nLeft out 1 smaller branch.\n")
-    expect spared("d --min-clicks 2") == ["d/scans: the link d/link needs it"]
   })
 }
 
