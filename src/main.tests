@@ -75,10 +75,10 @@ pub fn clear_in_turn(groups: [List<Str>]) {
 }
 
 // The commands that change the drive.
-table Change | arguments: Str {
-  clear      | "d --clear"
-  undo       | "d --undo"
-  restore    | "d --restore d"
+pub table Change | arguments: Str {
+  clear          | "d --clear"
+  undo           | "d --undo"
+  restore        | "d --restore d"
 }
 
 // Has someone else make a change just before one of the command's file operations, and tries each.
@@ -88,7 +88,7 @@ pub fn run_during(arguments: Str, operations: Int, change: concurrent fn()) -> C
 }
 
 // Kills the command just before one of its file operations, and tries each.
-fn run_and_kill(arguments: Str, operations: Int) {
+pub fn run_and_kill(arguments: Str, operations: Int) {
   _ = run_paused(arguments, operations, caller => _ = sim.kill(caller))
 }
 
@@ -98,77 +98,6 @@ fn run_paused(arguments: Str, operations: Int, meanwhile: concurrent fn(Int)) ->
     sim.pause_at_file_operation(operation, 1m, () => run_command(arguments), meanwhile)
   if operation == operations { expect paused is none }  // So no moment was left out.
   result
-}
-
-test "--clear prints the table, and moves each branch whole into the next batch" with scenarios {
-  with_drive(["d/a/b/Thumbs.db", "d/c/@eaDir/small.jpg", "d/c/file"], () => {
-    stdout = run_command("d").stdout + "Cleared 2 branches into batch 1.\n"
-    expect run_command("d --clear") == CommandResult { stdout }
-    expect paths_in("d").filter(path => not path.starts_with(".hollow")) == ["c", "c/file"]
-    expect paths_in("d/.hollow/1/branches") == ["0", "0/b", "0/b/Thumbs.db", "1", "1/small.jpg"]
-
-    build(["d/a/"])
-    expect run_command("d --clear").stdout.ends_with(".\nCleared 1 branch into batch 2.\n")
-  })
-}
-
-test "with nothing to clear, there's no batch" with scenarios {
-  with_drive(["d/file"], () => {
-    expect run_command("d --clear")
-      == CommandResult { stdout: "No hollow branches among 1 folder.\n" }
-    expect paths_in("d") == ["file"]
-  })
-}
-
-test "if .hollow isn't a real folder, nothing moves" with scenarios {
-  planted = each("d/.hollow", "d/.hollow -> ../outside", "d/.hollow -> gone")
-  with_drive([each("d/a/", "d/a/file"), "outside/", planted], () => {
-    expect run_command(each("d --clear", "d --held", "d --undo", "d --restore d"))
-      == CommandResult { exit_code: 2, stderr: "hollow: d/.hollow: it isn't a folder\n" }
-    expect is_there("d/a") and paths_in("outside").is_empty()
-  })
-}
-
-test "a branch on another disk is left, and if that's all there's no batch" with scenarios {
-  with_drive(["d/usb/old/"], () => {
-    main_host().edit_disk(disk => disk.mount("d/usb"))
-    stdout = run_command("d").stdout
-    result = run_command("d --clear")
-    expect result.exit_code == 1 and result.stdout == stdout
-    expect result.stderr.starts_with("hollow: left d/usb/old in place, since it can't be moved: ")
-    expect paths_in("d") == ["usb", "usb/old"]
-
-    build(["d/z/"])
-    again = run_command("d --clear")
-    expect again.exit_code == 1 and again.stdout.ends_with("Cleared 1 branch into batch 1.\n")
-  })
-}
-
-test "whenever a file is saved in a branch, it stays there with what its neighbor links to"
-    with scenarios {
-  with_drive(["d/a/", "d/b/._link -> ../a", "d/c/"], () => {
-    result = run_during("d --clear", 170, () => if is_there("d/b") { build(["d/b/thesis"]) })
-    expect not paths_in("d").any(path => path.starts_with(".hollow") and path.ends_with("thesis"))
-    expect is_there("d/a") == is_there("d/b/thesis")
-    if result.stdout.contains("  d/b\n") and is_there("d/b") {
-      expect result.exit_code == 1 and not is_there("d/c")
-      expect result.stderr.lines() == [
-        "hollow: left d/a in place, since the link d/b/._link needs it",
-        "hollow: left d/b in place, since it now holds thesis",
-      ]
-    }
-  })
-}
-
-test "--held lists the newest batch first, and each in its table's order" with scenarios {
-  with_drive(["d/file"], () => {
-    expect run_command("d --held") == CommandResult { stdout: "Nothing is held.\n" }
-    build(["d/.hollow/8"])
-    clear_in_turn([["d/a\nb/", "d/z/y/"], ["d/z/"]])
-    write_file("/home/ann/.config/hollow/rules", "no rule")
-    expect run_command(each("d", "d/") + " --held")
-      == CommandResult { stdout: "10  d/z\n9  d/z\n9  d/a\\x0ab\n" }
-  })
 }
 
 test "another user's batch is passed over" with scenarios {
@@ -291,46 +220,6 @@ test "a link that's planted as a batch isn't followed" with scenarios {
     before = paths_in(".")
     expect run_command("d --held") == CommandResult { stdout: "Nothing is held.\n" }
     expect run_command("d --undo").exit_code == 2 and paths_in(".") == before
-  })
-}
-
-test "--undo puts back a batch at a time, even after FOLDER is renamed, and leaves no trace"
-    with scenarios {
-  with_drive(["d/work/file"], () => {
-    clear_in_turn([["d/a/", "d/work/b/c/Thumbs.db"], ["d/e\nf/"]])
-    rename("d", "new")
-    expect run_command("new --undo") == CommandResult { stdout: "Put back new/e\\x0af\n" }
-    expect not is_there("new/.hollow/2")
-    expect run_command("new --undo")
-      == CommandResult { stdout: "Put back new/work/b\nPut back new/a\n" }
-    expect paths_in("new")
-      == ["a", "e\nf", "work", "work/b", "work/b/c", "work/b/c/Thumbs.db", "work/file"]
-    expect run_command("new --undo")
-      == CommandResult { exit_code: 2, stderr: "hollow: there's nothing to put back\n" }
-  })
-}
-
-test "a branch whose place is taken or gone stays held, and the rest go on" with scenarios {
-  with_drive(["d/a/b/file", "outside/b/"], () => {
-    clear_in_turn([["d/a/b/old/", "d/z/"]])
-    (moved, planted, why) = each(
-      ("d/a/b", "d/a/b/old/", "something else is there now"),
-      ("d/a/b", "d/a/b/old", "something else is there now"),
-      ("d/a/b", "d/a/b/old -> gone", "something else is there now"),
-      ("d/a/b", "d/a/", "the folder that held it is gone"),
-      ("d/a/b", "d/a/b", "the folder that held it is gone"),
-      ("d/a/b", "d/a/b -> /here/outside/b", "a folder above it is now a link"),
-      ("d/a", "d/a -> ../outside", "a folder above it is now a link"),
-    )
-    rename(moved, "aside")
-    build([planted])
-    stderr = "hollow: d/a/b/old stays in batch 1, since {why}\n"
-    anyway = each("", " --anyway")
-    expect run_command("d --restore d/a/b/old{anyway}") == CommandResult { exit_code: 1, stderr }
-    expect run_command("d --undo{anyway}")
-      == CommandResult { exit_code: 1, stdout: "Put back d/z\n", stderr }
-
-    expect run_command("d --held").stdout == "1  d/a/b/old\n" and paths_in("outside") == ["b"]
   })
 }
 
@@ -500,184 +389,4 @@ test "whenever its folder is swapped during a run, a branch never ends up in the
 fn in_another_folder(branch: Str) -> Text {
   "hollow: {branch} stays in batch 1, since the folder there now isn't the one that held it; "
     + "--anyway puts it back without this check\n"
-}
-
-test "a changed branch that can't be put straight back is held, and can be put back later"
-    with scenarios {
-  with_drive(["d/a/"], () => {
-    slot = "d/.hollow/1/branches/0"
-    result =
-      run_during("d --clear", 120, () => if is_there(slot) { build(["{slot}/thesis", "d/a/"]) })
-    if result.exit_code == 0 { return }
-
-    expect result.exit_code == 1 and not result.stdout.contains("Cleared")
-    expect result.stderr.starts_with("hollow: d/a is held in batch 1, though it now holds thesis, ")
-    rename("d/a", "aside")
-    expect run_command("d --undo").exit_code == 0 and is_there("d/a/thesis")
-  })
-}
-
-test "--restore takes any spelling of a path at, in or above a branch" with scenarios {
-  with_drive(["d/a/file", "./alias -> d", "d/short -> a"], () => {
-    clear_in_turn([["d/a/old/x/", "d/older/"], ["d/b/"]])
-    path = each(
-      "d/a/old",
-      "d/a/old/x/never-was",
-      "d/a/",
-      "./d//a/./old/",
-      "/here/d/a",
-      "d/older/../a/old",
-      "../here/alias/a/old",
-      "d/short/old",
-      "d/short/../a",
-    )
-    expect run_command(each("d --restore {path}", "--restore {path} d"))
-      == CommandResult { stdout: "Put back d/a/old\n" }
-    expect run_command("d --held").stdout == "2  d/b\n1  d/older\n"
-  })
-}
-
-test "--restore goes through every batch, newest first, so a branch can return into another"
-    with scenarios {
-  with_drive(["d/a/file", "./alias -> d"], () => {
-    clear_in_turn([["d/a/b/"]])
-    rename("d/a/file", "d/file")
-    clear_in_turn([[]])
-    expect run_command("d --restore " + each("d/a/b", "d", "alias", ".", "/"))
-      == CommandResult { stdout: "Put back d/a\nPut back d/a/b\n" }
-    expect paths_in("d") == ["a", "a/b", "file"]
-  })
-}
-
-test "--restore of a path that names no held branch exits with 2" with scenarios {
-  with_drive(["./loop -> loop"], () => {
-    clear_in_turn([["d/old/"]])
-    expect run_command("d --restore " + each("old", "d/ol", "d/older", "d/.hollow/1", "loop"))
-      == CommandResult { exit_code: 2, stderr: "hollow: there's nothing to put back\n" }
-  })
-}
-
-test "a link at a branch's old path doesn't lead --restore to other branches" with scenarios {
-  with_drive([], () => {
-    clear_in_turn([["d/a/", "d/b/"]])
-    build(["d/a -> ."])
-    result = run_command("d --restore d/a")
-    expect result.exit_code == 1 and result.stdout == "" and not is_there("d/b")
-  })
-}
-
-test "a drive is cleared twice, and then put back" with scenarios {
-  entries: List<Str> = [
-    "d/work/a.pdf", "d/old/2009/.DS_Store", "d/old/misc/Thumbs.db", "d/work/temp/.DS_Store",
-    "d/inbox/.keep",
-  ]
-  with_drive(entries, () => {
-    write_file("my.rules", "litter .DS_Store\nkeep .keep\n")
-    first = """
-      clicks  litter  branch
-           3       2  d/old
-           1       1  d/work/temp
-
-      2 hollow branches among 7 folders, with 4 pointless clicks.
-      Cleared 2 branches into batch 1.
-
-      """
-    expect run_command("d --clear") == CommandResult { stdout: first }
-
-    kept = """
-      No hollow branches among 4 folders.
-
-      Spared:
-        d/.hollow: a keep rule covers it
-        d/inbox: it has a keep marker
-
-      """
-    expect run_command("d --spared --rules my.rules") == CommandResult { stdout: kept }
-
-    build(["d/work/temp/.DS_Store", "d/new/.DS_Store"])
-    second = """
-      clicks  litter  branch
-           1       1  d/new
-           1       1  d/work/temp
-
-      2 hollow branches among 6 folders, with 2 pointless clicks.
-      Cleared 2 branches into batch 2.
-
-      """
-    expect run_command("d --clear") == CommandResult { stdout: second }
-    expect run_command("d --held")
-      == CommandResult { stdout: "2  d/new\n2  d/work/temp\n1  d/old\n1  d/work/temp\n" }
-    expect run_command("d --restore d/old/2009") == CommandResult { stdout: "Put back d/old\n" }
-    expect run_command("d --undo")
-      == CommandResult { stdout: "Put back d/new\nPut back d/work/temp\n" }
-    expect run_command("d --undo") == CommandResult {
-      exit_code: 1,
-      stderr: "hollow: d/work/temp stays in batch 1, since something else is there now\n",
-    }
-
-    last = """
-      clicks  litter  branch
-           3       2  d/old
-           1       1  d/new
-           1       1  d/work/temp
-
-      3 hollow branches among 9 folders, with 5 pointless clicks.
-
-      """
-    expect run_command("d") == CommandResult { stdout: last }
-  })
-}
-
-// Runs the scene on a drive that has two held branches and two more to clear. Then everything has
-// to come back, with no trace of a batch.
-fn check_nothing_is_lost(scene: fn()) {
-  with_drive(["d/w/file"], () => {
-    clear_in_turn([["d/a/x/Thumbs.db", "d/w/b/Thumbs.db"]])
-    build(["d/c/y/Thumbs.db", "d/w/e/Thumbs.db"])
-    on_disk(() => io.sync_tree("."))
-    scene()
-
-    // A simulation may cut the power after any command, so look at the drive just before each.
-    all = ["d/a", "d/c", "d/w/b", "d/w/e"]
-    away = all.filter(branch => not is_there(branch))
-    held = run_command("d --held")
-    expect held.exit_code == 0
-      and all.filter(branch => held.stdout.contains("  {branch}\n")) == away
-
-    exit_code = if all.all(branch => is_there(branch)) { 2 } else { 0 }
-    expect run_command("d --restore d").exit_code == exit_code
-    expect paths_in("d") == [
-      "a", "a/x", "a/x/Thumbs.db", "c", "c/y", "c/y/Thumbs.db",
-      "w", "w/b", "w/b/Thumbs.db", "w/e", "w/e/Thumbs.db", "w/file",
-    ]
-  })
-}
-
-test "whenever a run is killed, nothing is lost" with scenarios {
-  set_time_limit(120s)
-  check_nothing_is_lost(() => {
-    (change, operations) = each((Change.clear, 220), (Change.undo, 100))
-    run_and_kill(change.arguments, operations)
-  })
-}
-
-test "whatever fails, even the power or the disk, nothing is lost" with scenarios {
-  set_time_limit(120s)
-  check_nothing_is_lost(() => {
-    change = each(Change.all)
-    simulate(() => _ = run_command(change.arguments))
-  })
-}
-
-test "two runs at once act as if one came after the other" with scenarios {
-  set_time_limit(120s)
-  check_nothing_is_lost(() => {
-    (first, second) = each(
-      (Change.clear, Change.clear),
-      (Change.clear, Change.undo),
-      (Change.undo, Change.clear),
-      (Change.restore, Change.undo),
-    )
-    check_concurrent(first.arguments, second.arguments, reads: ["d --held", "d"])
-  })
 }
