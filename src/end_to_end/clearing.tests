@@ -14,6 +14,22 @@ test "--clear prints the table, and moves each branch whole into the next batch"
   })
 }
 
+test "a file in .hollow takes up a number, but holds nothing to put back" with scenarios {
+  with_drive(["d/.hollow/9", "d/old/.DS_Store", "d/work/a.pdf"], () => {
+    stdout = """
+      clicks  litter  branch
+           1       1  d/old
+
+      1 hollow branch among 4 folders, with 1 pointless click.
+      Cleared 1 branch into batch 10.
+
+      """
+    expect run_command("d --clear") == CommandResult { stdout }
+    expect run_command("d --restore d/work")
+      == CommandResult { exit_code: 2, stderr: "hollow: there's nothing to put back\n" }
+  })
+}
+
 test "with nothing to clear, there's no batch" with scenarios {
   with_drive(["d/file"], () => {
     expect run_command("d --clear")
@@ -24,7 +40,7 @@ test "with nothing to clear, there's no batch" with scenarios {
 
 test "if .hollow isn't a real folder, nothing moves" with scenarios {
   planted = each("d/.hollow", "d/.hollow -> ../outside", "d/.hollow -> gone")
-  with_drive([each("d/a/", "d/a/file"), "outside/", planted], () => {
+  with_drive([each("d/a/", "d/a/.DS_Store", "d/a/file"), "outside/", planted], () => {
     expect run_command(each("d --clear", "d --held", "d --undo", "d --restore d"))
       == CommandResult { exit_code: 2, stderr: "hollow: d/.hollow: it isn't a folder\n" }
     expect is_there("d/a") and paths_in("outside").is_empty()

@@ -32,6 +32,30 @@ test "a repository's empty folders are spared, wherever the survey starts" with 
   })
 }
 
+test "--spared names each marked or kept folder, even a cache" with scenarios {
+  entries: List<Str> = [
+    "d/template/.keep", "d/template/docs/.DS_Store",
+    "d/code/.gitkeep", "d/code/main.c", "d/code/old/.DS_Store", "d/code/.svn/tmp/.DS_Store",
+    "d/pics/@eaDir/.keep", "d/pics/@eaDir/a.jpg/small.jpg", "d/pics/misc/.DS_Store",
+  ]
+  with_drive(entries, () => {
+    stdout = """
+      clicks  litter  branch
+           1       1  d/code/old
+           1       1  d/pics/misc
+
+      2 hollow branches among 11 folders, with 2 pointless clicks.
+
+      Spared:
+        d/code/.svn: a keep rule covers it
+        d/pics/@eaDir: it has a keep marker
+        d/template: it has a keep marker
+
+      """
+    expect run_command("d --spared") == CommandResult { stdout }
+  })
+}
+
 test "a keep rule wins over a litter rule" with scenarios {
   with_drive(["d/a/KEEP", "d/b/inbox/", "d/c/file"], () => {
     write_file("rules", "litter *\nlitter */\nkeep keep\nkeep inbox/")

@@ -20,6 +20,29 @@ test "hollow branches are ranked, and an empty file is content" with scenarios {
   )
 }
 
+test "litter is known in any case, and ties are in byte order" with scenarios {
+  entries: List<Str> = [
+    "d/Zoo/.DS_Store", "d/apple/._note", "d/blank/empty.txt", "d/deep/a/b/Thumbs.db",
+    "d/deep/a/DESKTOP.INI",
+  ]
+  with_drive(entries, () => {
+    for path in ["d/apple/._note", "d/deep/a/b/Thumbs.db", "d/deep/a/DESKTOP.INI"] {
+      write_file(path, "bytes")
+    }
+
+    stdout = """
+      clicks  litter  branch
+           3       2  d/deep
+           1       1  d/Zoo
+           1       1  d/apple
+
+      3 hollow branches among 7 folders, with 5 pointless clicks.
+
+      """
+    expect run_command("d/") == CommandResult { stdout }
+  })
+}
+
 test "all that's in a cache is litter, and it's one click" with scenarios {
   with_drive(["d/trip/@eaDir/a.jpg/small.jpg", "d/trip/@eaDir/b.jpg/small.jpg"], () => {
     expect run_command("d").stdout.lines()[1] == "     2       2  d/trip"
@@ -101,6 +124,23 @@ test "--null prints the exact paths in rank, and nothing else" with scenarios {
 test "spaces around a name count, in what's matched and in what's printed" with scenarios {
   with_drive(["d/work/Thumbs.db ", "d/work /", "d/ work/"], () => {
     expect run_command("d -0") == CommandResult { stdout: "d/ work\0d/work \0" }
+  })
+}
+
+test "the table escapes a backslash and a tab, but not an accent" with scenarios {
+  with_drive(["d/a\\b/.DS_Store", "d/tab\there/.DS_Store", "d/Café/.DS_Store"], () => {
+    stdout = """
+      clicks  litter  branch
+           1       1  d/Café
+           1       1  d/a\\x5cb
+           1       1  d/tab\\x09here
+
+      3 hollow branches among 4 folders, with 3 pointless clicks.
+
+      Nothing was spared.
+
+      """
+    expect run_command("d --spared") == CommandResult { stdout }
   })
 }
 

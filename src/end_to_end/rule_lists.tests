@@ -1,7 +1,7 @@
 // Which list of rules is used, and what happens if it can't be.
 import io
 import server/scenarios { CommandResult, run_command, write_file }
-import ../main { listed, on_disk, set_mode, with_drive }
+import ../main { listed, on_disk, paths_in, set_mode, with_drive }
 
 test "the user's list replaces the defaults, and a named list replaces that" with scenarios {
   with_drive(["d/a/Thumbs.db", "d/b/x.tmp", "d/c/x.bak"], () => {
@@ -72,5 +72,14 @@ test "wherever a link is on the way to the list, the defaults apply only if ther
 
     write_file("/share/ann{rest}", "keep inbox/")
     expect listed("d") == ["d/a"]
+  })
+}
+
+test "a list that's wrong stops a clearing before anything moves" with scenarios {
+  with_drive(["d/old/a.tmp"], () => {
+    write_file("bad.rules", "litter *.tmp\nkeep a/b\n")
+    stderr = "hollow: bad.rules:2: a pattern matches one name, and not a path\n"
+    expect run_command("d --clear --rules bad.rules") == CommandResult { exit_code: 2, stderr }
+    expect paths_in("d") == ["old", "old/a.tmp"]
   })
 }

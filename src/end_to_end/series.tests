@@ -89,3 +89,24 @@ test "the user's own words make a series" with scenarios {
     expect listed("d --rules german").is_empty()
   })
 }
+
+test "a young series in the user's own words spares only its next member" with scenarios {
+  entries: List<Str> = [
+    "d/Januar/a.pdf", "d/Februar/a.tmp", "d/März/a.tmp", "d/April/a.tmp", "d/old/.DS_Store",
+  ]
+  with_drive(entries, () => {
+    write_file("my.rules", "litter *.tmp\nseries Januar Februar März April\n")
+    stdout = """
+      clicks  litter  branch
+           1       1  d/April
+           1       1  d/März
+
+      2 hollow branches among 6 folders, with 2 pointless clicks.
+
+      Spared:
+        d/Februar: it belongs to a series that's in use
+
+      """
+    expect run_command("d --spared --rules my.rules") == CommandResult { stdout }
+  })
+}
