@@ -7,28 +7,7 @@ import stat
 import subprocess
 import time
 
-os.environ["XDG_CONFIG_HOME"] = os.path.abspath("config")
-
-
-def start(*arguments):
-    command = [os.environ["PROGRAM"], *arguments]
-    return subprocess.Popen(command, stdout=subprocess.PIPE, stderr=subprocess.PIPE)
-
-
-def finish(process, exit_code=0):
-    output, errors = process.communicate()
-    assert process.returncode == exit_code, (process.args, process.returncode, errors)
-    return os.fsdecode(output)
-
-
-def hollow(*arguments, exit_code=0):
-    return finish(start(*arguments), exit_code)
-
-
-def write(path, text=""):
-    os.makedirs(os.path.dirname(path), exist_ok=True)
-    with open(path, "w") as file:
-        file.write(text)
+from support import deep_tree, finish, hollow, start, write
 
 
 def snapshot(top):
@@ -68,21 +47,14 @@ def any_name_returns_unchanged():
 
 
 def goes_deeper_than_a_path_can():
-    origin, depth = os.getcwd(), 1000
-    for _ in range(depth):
-        os.mkdir("deeper")
-        os.chdir("deeper")
-    write("./document")
-    os.mkdir("hollow")
-    os.chdir(origin)
+    def fill():
+        write("./document")
+        os.mkdir("hollow")
 
-    path = "deeper/" * depth + "hollow"
-    try:
-        for undoing in [["--undo"], ["--restore", path]]:
+    with deep_tree(fill) as bottom:
+        for undoing in [["--undo"], ["--restore", f"{bottom}/hollow"]]:
             assert hollow("deeper", "--clear").endswith("Cleared 1 branch into batch 1.\n")
-            assert hollow("deeper", *undoing) == f"Put back {path}\n"
-    finally:
-        subprocess.run(["rm", "-r", "deeper"], check=True)
+            assert hollow("deeper", *undoing) == f"Put back {bottom}/hollow\n"
 
 
 def build_wide(top, count):
@@ -129,7 +101,8 @@ def a_late_file_stays_in_its_place():
     process.stdout.read(1)
     write("late/0/j/thesis")
     os.symlink("../a", "late/0/j/link")
-    assert finish(process, exit_code=1).endswith("Cleared 1,008 branches into batch 1.\n")
+    output, _ = finish(process, exit_code=1)
+    assert output.endswith("Cleared 1,008 branches into batch 1.\n")
     assert sorted(os.listdir("late/0")) == ["a", "document", "j"]
 
 

@@ -5,14 +5,8 @@ import os
 import random
 import shutil
 import stat
-import subprocess
 
-os.environ["XDG_CONFIG_HOME"] = os.path.abspath("config")
-
-
-def hollow(*arguments):
-    command = [os.environ["PROGRAM"], *arguments]
-    return os.fsdecode(subprocess.run(command, stdout=subprocess.PIPE, check=True).stdout)
+from support import deep_tree, hollow, write
 
 
 def survey(top, *options):
@@ -100,7 +94,7 @@ def draw_drive(rng, top):
             elif rng.random() < 0.3:
                 os.symlink(".", path)
             else:
-                open(path, "w").close()
+                write(path)
 
     targets = list(folders)
     for _ in range(rng.randint(0, 20)):
@@ -117,8 +111,7 @@ def draw_drive(rng, top):
         elif kind == "special":
             os.mknod(path, 0o644 | rng.choice([stat.S_IFIFO, stat.S_IFSOCK]))
         else:
-            with open(path, "w") as file:
-                file.write("words" if kind == "text" else "")
+            write(path, "words" if kind == "text" else "")
         targets.append(path)
 
 
@@ -227,7 +220,7 @@ def removal_loses_only_litter(seed):
     top = os.path.realpath(f"drive-{seed}")
     draw_drive(random.Random(seed), top)
     if os.path.isdir(f"{top}/.hollow"):
-        open(f"{top}/.hollow/notes", "w").close()  # An undoing removes one that's empty.
+        write(f"{top}/.hollow/notes")  # An undoing removes one that's empty.
 
     drive, before = Drive(top), snapshot(top)
     expected, precious = drive.ranking(), drive.precious()
@@ -272,7 +265,7 @@ def small_branches_stay_with_what_they_need(seed):
     for _ in range(20):
         folders.append(f"{rng.choice([folders[0], *folders])}/{rng.choice([*'abcde', '@eaDir'])}")
         os.makedirs(folders[-1], exist_ok=True)
-    open(f"{top}/corner/file", "w").close()
+    write(f"{top}/corner/file")
     for holder in sorted(set(rng.sample(folders[1:], 6))):
         os.symlink(rng.choice(folders), f"{holder}/._a")
 
@@ -311,23 +304,15 @@ def follows_as_many_links_as_the_kernel():
 
 
 def goes_deeper_than_a_path_can():
-    start, depth = os.getcwd(), 1000
-    for _ in range(depth):
-        os.mkdir("deeper")
-        os.chdir("deeper")
+    def fill():
+        for name in ["needed", "hollow", "passed", "reached"]:
+            os.mkdir(name)
+        os.symlink("needed/file", "link")
+        os.symlink("../reached", "passed/._onward")
+        os.symlink("passed/._onward", "chain")
 
-    os.mkdir("needed")
-    os.mkdir("hollow")
-    os.mkdir("passed")
-    os.mkdir("reached")
-    os.symlink("needed/file", "link")
-    os.symlink("../reached", "passed/._onward")
-    os.symlink("passed/._onward", "chain")
-    os.chdir(start)
-    try:
-        assert survey("deeper") == ["deeper/" * depth + "hollow"]
-    finally:
-        subprocess.run(["rm", "-r", "deeper"], check=True)
+    with deep_tree(fill) as bottom:
+        assert survey("deeper") == [f"{bottom}/hollow"]
 
 
 def follows_names_that_are_not_utf8():
