@@ -12,6 +12,7 @@ import json { Json }
 import system { FsError }
 import unix { Metadata, Process }
 import ./origins { Demand, Likeness, Origin }
+import ./pathnames { parent_of }
 import ./rules { holding_name }
 
 const index_name: Str = "old-paths.json"
@@ -250,7 +251,7 @@ pub fn Batch.open_branch(self, slot: Slot) -> io.Folder { @slots.subfolder("{slo
 
 // Makes the moves of these branches durable, in either direction, and then tidies up.
 pub fn Batch.finish(self, top: io.Folder, moved: [Slot]) {
-  top.sync_all(Set.of(moved.map(slot => parent_of(@paths[slot]))).keys())
+  top.sync_all(Set.of(moved.map(slot => Text(parent_of(@paths[slot])))).keys())
   @slots.sync()
   tidy(top, @number)
 }
@@ -293,11 +294,6 @@ fn is_mine(metadata: Metadata) -> Bool { metadata.user == Process.user() }
 fn lets_others_write(metadata: Metadata) -> Bool { (metadata.mode & 0o022) != 0 }
 
 fn path_of(number: Number) -> Text { "{holding_name}/{number}" }
-
-fn parent_of(path: Str) -> Text {
-  (parent, name) = path.cut_last('/')
-  if name is none { "" } else { parent }
-}
 
 fn is_number(name: Str) -> Bool {
   not name.is_empty() and not name.starts_with("0") and name.bytes.all(byte => byte.is_digit())

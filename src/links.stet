@@ -4,11 +4,9 @@ import file_details
 import io
 import system
 import unix { Metadata }
+import ./pathnames { max_links, names_in, parent_of }
 import ./rules { holding_name }
 import ./tree { Id, Tree, top }
-
-// Linux gives up on a path after following this many links.
-pub const max_links = 40
 
 pub data Link { holder: Id, name: Text, target: Text }
 pub data Identity { device: Int, inode: Int }
@@ -70,9 +68,7 @@ pub fn Tracer.follow(self, link: Link, visit: fn(Id)) {
         if links_followed == max_links { return }
         links_followed += 1
         if target.starts_with("/") { place = @place_at("") }
-        for name in reverse target.split('/').list() {
-          if name != "" and name != "." { names_left.push(name) }
-        }
+        for name in reverse names_in(target) { names_left.push(name) }
       }
     }
 
@@ -151,7 +147,3 @@ fn Tracer.place_at(self, absolute: Str) -> Place {
 
   :surveyed(id)
 }
-
-pub fn parent_of(absolute: Str) -> Str { absolute.cut_last('/').0 }
-
-expect parent_of("/a/b") == "/a" and parent_of("/a") == "" and parent_of("") == ""

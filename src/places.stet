@@ -3,7 +3,7 @@
 import file_details
 import io
 import system
-import ./links { max_links, parent_of }
+import ./pathnames { max_links, names_in, parent_of }
 
 pub fn of_folder(path: Path) -> Text { io.real_path(path).trim_suffix("/") }
 
@@ -12,7 +12,8 @@ pub fn of_folder(path: Path) -> Text { io.real_path(path).trim_suffix("/") }
 // was.
 pub fn readings(path: Str) -> List<Text> {
   var at = if path.starts_with("/") { "" } else { of_folder(".") }
-  var names_left = names_in(path).reversed(), found = List<Text>(), links_followed = 0
+  var names_left = List<Text>(), found = List<Text>(), links_followed = 0
+  for name in reverse names_in(path) { names_left.push(name) }
   while names_left.pop() is some(name) {
     at = if name == ".." { parent_of(at) } else { "{at}/{name}" }
     target = link_target(at) else continue
@@ -21,7 +22,7 @@ pub fn readings(path: Str) -> List<Text> {
 
     links_followed += 1
     at = if target.starts_with("/") { "" } else { parent_of(at) }
-    names_left.append(names_in(target).reversed())
+    for inner in reverse names_in(target) { names_left.push(inner) }
   }
 
   found + [at]
@@ -29,10 +30,6 @@ pub fn readings(path: Str) -> List<Text> {
 
 // Whether the two are the same place, or one is below the other.
 pub fn overlap(a: Str, b: Str) -> Bool { "{a}/".starts_with("{b}/") or "{b}/".starts_with("{a}/") }
-
-fn names_in(path: Str) -> List<Text> {
-  path.split('/').filter(name => name != "" and name != ".").map(name => Text(name))
-}
 
 // What's too deep or too private to look at is taken as it's written.
 fn link_target(place: Str) -> Text? {
