@@ -1,8 +1,7 @@
 // Recognizes the folders that a keep-with rule covers, from the entries that they hold.
+import ./entries { Entry }
 import ./rules { Layout, Part }
 import ./tree { Id }
-
-pub data Entry { holder: Id, name: Text, is_folder: Bool }
 
 // Whether the folder directly holds a match for every pattern of some rule.
 pub spec fn is_covered(layouts: [Layout], met: [Entry], id: Int) -> Bool {

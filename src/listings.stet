@@ -1,11 +1,11 @@
 // Finds what a walk has passed over in silence. A share may list a name and then say that there's
 // no such thing, which a walk takes for a deletion. But what was deleted is no longer listed.
 import system { OpenFile }
-import unix { Entry, FileInfo }
+import unix { FileInfo }
 import ./tree { Id }
 
 // `withheld` entries can't be looked up. `unseen` ones can be now, and may just be new.
-pub data Missed { withheld: List<Entry> = [], unseen: List<Entry> = [] }
+pub data Missed { withheld: List<unix.Entry> = [], unseen: List<unix.Entry> = [] }
 
 // Each name comes with the folder that holds it.
 pub type Roll { ticked: Set<(Id, List<u8>)> = Set(), unopened: Set<(Id, List<u8>)> = Set() }
@@ -40,18 +40,18 @@ pub fn Roll.missed(self, id: Id, folder: OpenFile) -> Missed {
   missed
 }
 
-fn Roll.is_open_question(self, id: Id, entry: Entry) -> Bool {
+fn Roll.is_open_question(self, id: Id, entry: unix.Entry) -> Bool {
   (entry.kind is :folder | :unknown and not @ticked.has((id, entry.name)))
     or @is_in_doubt(id, entry)
 }
 
-fn Roll.is_in_doubt(self, id: Id, entry: Entry) -> Bool {
+fn Roll.is_in_doubt(self, id: Id, entry: unix.Entry) -> Bool {
   not @unopened.is_empty() and @unopened.has((id, entry.name))
 }
 
 // Returns the wanted entries, in byte order.
-fn list(folder: OpenFile, is_wanted: fn(Entry) -> Bool) -> List<Entry> {
-  var found = List<Entry>(), is_first = true
+fn list(folder: OpenFile, is_wanted: fn(unix.Entry) -> Bool) -> List<unix.Entry> {
+  var found = List<unix.Entry>(), is_first = true
   loop {
     match FileInfo.read_names(folder, is_first) {
       :ok([]) => return found.sorted_by(entry => entry.name[..])

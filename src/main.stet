@@ -8,11 +8,11 @@ import ./branches { Branch, Findings, is_listed }
 import ./causes
 import ./clearing
 import ./config
-import ./report { Report }
-import ./entries
 import ./holding
 import ./layouts
+import ./meanings
 import ./origins { Demand }
+import ./report { Report }
 import ./restoring
 import ./rules { Rules }
 import ./survey { Survey }
@@ -265,7 +265,7 @@ fn examine(path: Path, chosen_rules: Rules, min_clicks: Int) -> (Survey, Finding
     every file in surveyed.files {
       if is_listed(surveyed.tree, findings.branches, file.holder) {
         is_covered = chosen_rules.is_litter(file.name)
-          or entries.is_in_cache(surveyed.tree, file.holder, chosen_rules)
+          or meanings.is_in_cache(surveyed.tree, file.holder, chosen_rules)
         is_covered and (file.kind is :file | :link) and not chosen_rules.is_marker(file.name)
       }
     }
@@ -310,7 +310,7 @@ fn examine(path: Path, chosen_rules: Rules, min_clicks: Int) -> (Survey, Finding
   surveyed = survey.run(path, chosen_rules)
   findings = branches.find(surveyed.tree, chosen_rules, min_clicks)
   prove every id, folder in surveyed.tree.folders {
-    folder.facts.is_cache == entries.is_in_cache(surveyed.tree, id, chosen_rules)
+    folder.facts.is_cache == meanings.is_in_cache(surveyed.tree, id, chosen_rules)
   }
 
   prove every kept, folder in surveyed.tree.folders {

@@ -2,8 +2,9 @@
 import file_details
 import file_trees { WalkEntry }
 import io
-import system { FileKind, FsError, OpenFile }
-import ./layouts { Entry, Finder }
+import system { FsError, OpenFile }
+import ./entries { Entry, name_of, path_of }
+import ./layouts { Finder }
 import ./links { Link }
 import ./listings { Roll }
 import ./rules { Rules, holding_name }
@@ -45,7 +46,7 @@ pub fn check(branch: io.Folder, is_cache: Bool, rules: Rules) {
 
       last_id += 1
       trail.push(Level { id: last_id, is_cache: holder.is_cache or rules.is_cache(name) })
-    } else if not is_litter(name, kind, holder.is_cache, rules) {
+    } else if entries.role_of(name, kind, holder.is_cache, rules) is not :litter {
       fail Obstacle.entry(path_of(entry))
     } else if kind is :file and open(entry) is none {
       roll.doubt(holder.id, entry.name)
@@ -87,10 +88,3 @@ pub fn links_in(branch: io.Folder, root: Id) -> List<Link> {
 
   found
 }
-
-fn is_litter(name: Str, kind: FileKind, is_cached: Bool, rules: Rules) -> Bool {
-  (kind is :file | :link) and (is_cached or rules.is_litter(name)) and not rules.is_marker(name)
-}
-
-fn name_of(entry: WalkEntry) -> Text { system.decode_file_name(entry.name) }
-fn path_of(entry: WalkEntry) -> Text { system.decode_file_name(entry.relative_path) }

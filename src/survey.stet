@@ -4,10 +4,11 @@ import file_trees { WalkEntry }
 import io
 import system { FileKind, FsError, OpenFile }
 import unix { FileInfo, Metadata }
-import ./entries { File }
-import ./layouts { Entry, Finder }
+import ./entries { Entry, name_of, path_of }
+import ./layouts { Finder }
 import ./links { Identity, Link, Tracer }
 import ./listings { Roll }
+import ./meanings { File }
 import ./rules { Rules, holding_name }
 import ./tree { Facts, Id, Need, Tree, top }
 
@@ -32,12 +33,12 @@ pub data Survey {
 // Fails only if the top itself can't be read.
 pub fn run(path: Path, rules: Rules) -> Survey {
   claim if succeeds {
-    entries.has_true_folder_notes(result.tree, result.met, rules)
+    meanings.has_true_folder_notes(result.tree, result.met, rules)
   }
 
-  claim if succeeds { entries.notes_each_file(result.tree, result.files, rules) }
-  claim if succeeds { entries.notes_only_files(result.tree, result.files, rules) }
-  claim if succeeds { entries.notes_each_failure(result.tree, result.unread) }
+  claim if succeeds { meanings.notes_each_file(result.tree, result.files, rules) }
+  claim if succeeds { meanings.notes_only_files(result.tree, result.files, rules) }
+  claim if succeeds { meanings.notes_each_failure(result.tree, result.unread) }
 
   // There's a problem to report just if something couldn't be read or followed.
   claim if succeeds {
@@ -115,10 +116,10 @@ type Walker {
 }
   claim identical(@finder.layouts, @rules.layouts)
   claim every entry in @finder.met { entry.holder < @tree.folders.size }
-  claim entries.has_true_folder_notes(@tree, @finder.met, @rules)
-  claim entries.notes_each_file(@tree, @files, @rules)
-  claim entries.notes_only_files(@tree, @files, @rules)
-  claim entries.notes_each_failure(@tree, @unread)
+  claim meanings.has_true_folder_notes(@tree, @finder.met, @rules)
+  claim meanings.notes_each_file(@tree, @files, @rules)
+  claim meanings.notes_only_files(@tree, @files, @rules)
+  claim meanings.notes_each_failure(@tree, @unread)
   claim every folder in @tree.folders { not folder.facts.is_unreadable or @problems.size > 0 }
   claim every (holder, _) in @withheld { holder < @tree.folders.size }
   claim every id in @trail { id < @tree.folders.size }
@@ -291,22 +292,17 @@ fn Walker.add_file(edit self, entry: WalkEntry, kind: FileKind) {
     @links.push(Link { holder, name, target })
   }
 
-  if @rules.is_marker(name) {
-    @tree.note(holder, facts => facts.has_marker = true)
-  } else if @is_litter(holder, name, kind) {
-    // Litter is opened because even that may be an unreadable part of a branch.
-    if kind is :file and file_trees.open_entry(entry) is none { @roll.doubt(holder, entry.name) }
-    @tree.note(holder, facts => facts.litter_count += 1)
-  } else {
-    @tree.note(holder, facts => facts.has_content = true)
+  match entries.role_of(name, kind, @tree.folders[holder].facts.is_cache, @rules) {
+    :marker => @tree.note(holder, facts => facts.has_marker = true)
+    :content => @tree.note(holder, facts => facts.has_content = true)
+    :litter => {
+      // Litter is opened because even that may be an unreadable part of a branch.
+      if kind is :file and file_trees.open_entry(entry) is none { @roll.doubt(holder, entry.name) }
+      @tree.note(holder, facts => facts.litter_count += 1)
+    }
   }
 
   @files = proof_only(@files + [File { holder, name, kind }])
-}
-
-// A pipe, a socket or a device is never litter.
-fn Walker.is_litter(self, holder: Id, name: Str, kind: FileKind) -> Bool {
-  (kind is :file | :link) and (@tree.folders[holder].facts.is_cache or @rules.is_litter(name))
 }
 
 // Marks the entry itself if it's a folder of the tree, and otherwise the folder that holds it.
@@ -316,11 +312,7 @@ fn Walker.note_unreadable(edit self, entry: WalkEntry, reason: FsError) {
   if id != holder { _ = @unfinished.swap_remove(id) }
   @tree.note(id, facts => facts.is_unreadable = true)
   @unread = proof_only(@unread + [holder, id])
-  @problems.push(Problem {
-    attempt: :read,
-    path: system.decode_file_name(entry.relative_path),
-    reason,
-  })
+  @problems.push(Problem { attempt: :read, path: path_of(entry), reason })
 }
 
 // The walk gives up without a word on a folder that's moved away before it's opened or reopened.
@@ -379,5 +371,3 @@ fn Walker.follow_links(edit self, real_path: Str) {
 fn metadata_when_found(folder: WalkEntry) -> Metadata {
   file_trees.metadata_of(folder) else panic("a walk keeps each folder's metadata")
 }
-
-fn name_of(entry: WalkEntry) -> Text { system.decode_file_name(entry.name) }

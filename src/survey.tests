@@ -19,16 +19,6 @@ test "a bind mount of the same disk is spared" {
   expect listed(run("d", rules.defaults()).tree) == ["b"]
 }
 
-test "only a file or a link can be litter, whatever its name and wherever it is" {
-  defaults = rules.defaults()
-  top_folder = io.Folder.open_to_read(".")
-  finder = Finder(defaults.layouts)
-  var walker = Walker { rules: defaults, top_folder, tree: Tree(), identities: [], finder }
-  cache = walker.tree.add(top, "@eaDir", Facts { is_cache: true })
-  (holder, name) = each((top, "Thumbs.db"), (cache, "Thumbs.db"), (cache, "other"))
-  expect FileKind.all.filter(kind => walker.is_litter(holder, name, kind)) == [:file, :link]
-}
-
 // Walks d, and has someone else make a change just as the walk finds the entry named `first`.
 fn walk_during(rules: Rules, change: fn() fails io.Error) -> (List<Text>, List<Problem>) {
   folder = io.Folder.open_to_read("d")
