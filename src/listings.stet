@@ -7,23 +7,32 @@ import ./tree { Id }
 // `withheld` entries can't be looked up. `unseen` ones can be now, and may just be new.
 pub data Missed { withheld: List<unix.Entry> = [], unseen: List<unix.Entry> = [] }
 
-// Each name comes with the folder that holds it.
-pub type Roll { ticked: Set<(Id, List<u8>)> = Set(), unopened: Set<(Id, List<u8>)> = Set() }
+// What a walk has visited, as far as it takes to tell what it missed. Each name comes with the
+// folder that holds it.
+pub type Visited {
+  subfolders: Set<(Id, List<u8>)> = Set(),
+  missing_files: Set<(Id, List<u8>)> = Set(),
+}
 
-pub fn Roll.new() -> Roll { Roll {} }
+pub fn Visited.new() -> Visited { Visited {} }
 
-// Says that a subfolder has been dealt with, or an entry that may be one.
-pub fn Roll.tick(edit self, holder: Id, name: [u8]) { @ticked.add((holder, copy name)) }
+// Notes a subfolder that has been dealt with, or an entry that may be one.
+pub fn Visited.note_subfolder(edit self, holder: Id, name: [u8]) {
+  @subfolders.add((holder, copy name))
+}
 
-// Says that a file was missing when it was to be opened.
-pub fn Roll.doubt(edit self, holder: Id, name: [u8]) { @unopened.add((holder, copy name)) }
+// Notes a file that was missing when it was to be opened.
+pub fn Visited.note_missing_file(edit self, holder: Id, name: [u8]) {
+  @missing_files.add((holder, copy name))
+}
 
-// Lists a walked folder again, for the subfolders that aren't ticked and the files in doubt.
-pub fn Roll.missed(self, id: Id, folder: OpenFile) -> Missed {
+// Lists a walked folder again, for the subfolders that weren't visited and the files that were
+// missing.
+pub fn Visited.find_missed(self, id: Id, folder: OpenFile) -> Missed {
   var missed = Missed {}
-  for entry in list(folder, entry => @is_open_question(id, entry)) {
+  for entry in list(folder, entry => @may_have_missed(id, entry)) {
     match FileInfo.stat(folder.entry(entry.name), false) {
-      :ok(found) => if found.kind is :folder or @is_in_doubt(id, entry) {
+      :ok(found) => if found.kind is :folder or @was_missing(id, entry) {
         missed.unseen.push(entry)
       }
       :failed(:missing) => missed.withheld.push(entry)
@@ -40,13 +49,13 @@ pub fn Roll.missed(self, id: Id, folder: OpenFile) -> Missed {
   missed
 }
 
-fn Roll.is_open_question(self, id: Id, entry: unix.Entry) -> Bool {
-  (entry.kind is :folder | :unknown and not @ticked.has((id, entry.name)))
-    or @is_in_doubt(id, entry)
+fn Visited.may_have_missed(self, id: Id, entry: unix.Entry) -> Bool {
+  (entry.kind is :folder | :unknown and not @subfolders.has((id, entry.name)))
+    or @was_missing(id, entry)
 }
 
-fn Roll.is_in_doubt(self, id: Id, entry: unix.Entry) -> Bool {
-  not @unopened.is_empty() and @unopened.has((id, entry.name))
+fn Visited.was_missing(self, id: Id, entry: unix.Entry) -> Bool {
+  not @missing_files.is_empty() and @missing_files.has((id, entry.name))
 }
 
 // Returns the wanted entries, in byte order.

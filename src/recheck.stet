@@ -6,7 +6,7 @@ import system { FsError, OpenFile }
 import ./entries { Entry, name_of, path_of }
 import ./layouts { Finder }
 import ./links { Link }
-import ./listings { Roll }
+import ./listings { Visited }
 import ./rules { Rules, holding_name }
 import ./tree { Id }
 
@@ -22,12 +22,12 @@ data Level { id: Id, is_cache: Bool }
 pub fn check(branch: io.Folder, is_cache: Bool, rules: Rules) {
   device = file_details.metadata_of(branch).device
   var finder = Finder(rules.layouts), trail: List<Level> = [Level { id: 0, is_cache }], last_id = 0
-  var roll = Roll()
+  var visited = Visited()
   file_trees.walk_in(branch, entry => {
     if entry.event is :failed(reason) { fail Obstacle.unreadable(path_of(entry), reason) }
     if entry.event is :leaving(..) and open(entry) is some(folder) {
-      check_all_seen(roll, trail[entry.depth].id, folder.handle, path_of(entry))
-      roll.tick(trail[entry.depth - 1].id, entry.name)
+      check_all_seen(visited, trail[entry.depth].id, folder.handle, path_of(entry))
+      visited.note_subfolder(trail[entry.depth - 1].id, entry.name)
     }
 
     :found(kind) = entry.event else return :enter
@@ -49,13 +49,13 @@ pub fn check(branch: io.Folder, is_cache: Bool, rules: Rules) {
     } else if entries.role_of(name, kind, holder.is_cache, rules) is not :litter {
       fail Obstacle.entry(path_of(entry))
     } else if kind is :file and open(entry) is none {
-      roll.doubt(holder.id, entry.name)
+      visited.note_missing_file(holder.id, entry.name)
     }
 
     :enter
   })
 
-  check_all_seen(roll, 0, branch.handle, "")
+  check_all_seen(visited, 0, branch.handle, "")
 }
 
 fn open(entry: WalkEntry) -> io.File? {
@@ -63,8 +63,8 @@ fn open(entry: WalkEntry) -> io.File? {
 }
 
 // Fails with an Obstacle if the folder lists anything that the walk didn't get through.
-fn check_all_seen(roll: Roll, id: Id, folder: OpenFile, path: Str) {
-  missed = roll.missed(id, folder) catch reason { fail Obstacle.unreadable(path, reason) }
+fn check_all_seen(visited: Visited, id: Id, folder: OpenFile, path: Str) {
+  missed = visited.find_missed(id, folder) catch reason { fail Obstacle.unreadable(path, reason) }
   entry = missed.withheld.first() else missed.unseen.first() else return
   name = system.decode_file_name(entry.name)
   reason: FsError = if missed.withheld.is_empty() { :changed } else { :missing }

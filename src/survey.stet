@@ -7,7 +7,7 @@ import unix { FileInfo, Metadata }
 import ./entries { Entry, name_of, path_of }
 import ./layouts { Finder }
 import ./links { Identity, Link, Tracer }
-import ./listings { Roll }
+import ./listings { Visited }
 import ./meanings { File }
 import ./rules { Rules, holding_name }
 import ./tree { Facts, Id, Need, Tree, top }
@@ -107,7 +107,7 @@ type Walker {
   finder: Finder,
   trail: List<Id> = [top],
   unfinished: Set<Id> = Set(),
-  roll: Roll = Roll(),
+  visited: Visited = Visited(),
   withheld: List<(Id, unix.Entry)> = [],
   links: List<Link> = [],
   problems: List<Problem> = [],
@@ -155,7 +155,10 @@ fn Walker.record(edit self, entry: WalkEntry) {
     @meet(@holder_of(entry), name_of(entry), is_folder: false)
   }
 
-  if entry.event is :found(:folder) | :failed(_) { @roll.tick(@holder_of(entry), entry.name) }
+  if entry.event is :found(:folder) | :failed(_) {
+    @visited.note_subfolder(@holder_of(entry), entry.name)
+  }
+
   @visit(entry) catch e { @note_unreadable(entry, e.reason) }
 }
 
@@ -224,7 +227,7 @@ fn Walker.recheck(edit self, entry: WalkEntry) {
   id = @trail[entry.depth]
   _ = @unfinished.swap_remove(id)
   opened = file_trees.open_entry(entry) else fail file_trees.error_at(entry, :changed)
-  has_unseen = @call_roll(id, opened.handle) catch reason {
+  has_unseen = @list_again(id, opened.handle) catch reason {
     fail file_trees.error_at(entry, reason)
   }
 
@@ -248,7 +251,7 @@ fn Walker.recheck(edit self, entry: WalkEntry) {
 }
 
 fn Walker.recheck_top(edit self, before: Metadata) {
-  has_unseen = @call_roll(top, @top_folder.handle) catch reason {
+  has_unseen = @list_again(top, @top_folder.handle) catch reason {
     fail @top_folder.error("", reason)
   }
 
@@ -258,10 +261,10 @@ fn Walker.recheck_top(edit self, before: Metadata) {
 }
 
 // Collects what the folder withholds, and returns whether the walk missed anything else in it.
-fn Walker.call_roll(edit self, id: Id, folder: OpenFile) -> Bool {
+fn Walker.list_again(edit self, id: Id, folder: OpenFile) -> Bool {
   require id < @tree.folders.size
 
-  missed = @roll.missed(id, folder)
+  missed = @visited.find_missed(id, folder)
   for entry in missed.withheld { @withheld.push((id, entry)) }
   not missed.unseen.is_empty()
 }
@@ -297,7 +300,10 @@ fn Walker.add_file(edit self, entry: WalkEntry, kind: FileKind) {
     :content => @tree.note(holder, facts => facts.has_content = true)
     :litter => {
       // Litter is opened because even that may be an unreadable part of a branch.
-      if kind is :file and file_trees.open_entry(entry) is none { @roll.doubt(holder, entry.name) }
+      if kind is :file and file_trees.open_entry(entry) is none {
+        @visited.note_missing_file(holder, entry.name)
+      }
+
       @tree.note(holder, facts => facts.litter_count += 1)
     }
   }
