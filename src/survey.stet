@@ -5,9 +5,9 @@ import io
 import system { FileKind, FsError, OpenFile }
 import unix { FileInfo, Metadata }
 import ./entries { Entry, name_of, path_of }
+import ./gaps { Gaps, Withheld }
 import ./layouts { Finder }
 import ./links { Identity, Link, Tracer }
-import ./listings { Visited }
 import ./meanings { File }
 import ./rules { Rules, holding_name }
 import ./tree { Facts, Id, Need, Tree, top }
@@ -17,9 +17,8 @@ pub type Attempt = read | follow
 // Something that the survey couldn't do. `path` is relative to the top.
 pub data Problem { attempt: Attempt, path: Text, reason: FsError }
 
-// `unread` has each folder that couldn't be read, or that holds an entry that couldn't. `met` has
-// every entry, whether it could be read or not. `real_path` and `identities` are as a Tracer takes
-// them.
+// `unread` has each folder that couldn't be read in full, and its parent. `met` has every entry,
+// whether it could be read or not. `real_path` and `identities` are as a Tracer takes them.
 pub data Survey {
   tree: Tree,
   real_path: Text,
@@ -45,7 +44,7 @@ pub fn run(path: Path, rules: Rules) -> Survey {
     result.problems.is_empty()
       == (Walker.visit never failed
         and Walker.note_abandoned never called
-        and Walker.recheck_top never failed
+        and Walker.leave_top never failed
         and Walker.note_withheld never called
         and Tracer.follow never failed)
   }
@@ -76,11 +75,12 @@ pub fn run(path: Path, rules: Rules) -> Survey {
     })
 
     prove walker.problems.is_empty() == (Walker.visit never failed)
-    walker.note_unfinished()
-    walker.recheck_top(metadata) catch e {
-      walker.problems.push(Problem { attempt: :read, path: "", reason: e.reason })
-    }
-
+    walker.note_each_abandoned()
+    walker.leave_top(metadata) catch e { walker.note_unreadable(top, "", e.reason) }
+    prove walker.problems.is_empty()
+      == (Walker.visit never failed
+        and Walker.note_abandoned never called
+        and Walker.leave_top never failed)
     walker.note_each_withheld()
   }
 
@@ -96,9 +96,7 @@ pub fn run(path: Path, rules: Rules) -> Survey {
   }
 }
 
-// `trail` has the latest folder that was found at each depth. `unfinished` has those that the walk
-// has neither left nor failed in. `withheld` has the entries that are listed but can't be looked
-// up, each with its holder.
+// `trail` has the latest folder that was found at each depth.
 type Walker {
   rules: read Rules,
   top_folder: read io.Folder,
@@ -106,9 +104,7 @@ type Walker {
   identities: List<Identity?>,
   finder: Finder,
   trail: List<Id> = [top],
-  unfinished: Set<Id> = Set(),
-  visited: Visited = Visited(),
-  withheld: List<(Id, unix.Entry)> = [],
+  gaps: Gaps = Gaps(),
   links: List<Link> = [],
   problems: List<Problem> = [],
   files: ProofOnly<List<File>> = proof_only([]),
@@ -121,7 +117,7 @@ type Walker {
   claim meanings.notes_only_files(@tree, @files, @rules)
   claim meanings.notes_each_failure(@tree, @unread)
   claim every folder in @tree.folders { not folder.facts.is_unreadable or @problems.size > 0 }
-  claim every (holder, _) in @withheld { holder < @tree.folders.size }
+  claim every entry in @gaps.withheld { entry.holder < @tree.folders.size }
   claim every id in @trail { id < @tree.folders.size }
   claim every depth in 1..@trail.size { @tree.folders[@trail[depth]].parent == @trail[depth - 1] }
 
@@ -156,10 +152,10 @@ fn Walker.record(edit self, entry: WalkEntry) {
   }
 
   if entry.event is :found(:folder) | :failed(_) {
-    @visited.note_subfolder(@holder_of(entry), entry.name)
+    @gaps.visited.note_subfolder(@holder_of(entry), entry.name)
   }
 
-  @visit(entry) catch e { @note_unreadable(entry, e.reason) }
+  @visit(entry) catch e { @note_failure(entry, e.reason) }
 }
 
 fn Walker.meet(edit self, holder: Id, name: Str, is_folder: Bool) {
@@ -188,7 +184,7 @@ fn Walker.visit(edit self, entry: WalkEntry) {
   match entry.event {
     :found(:folder) => @add_folder(entry)
     :found(kind) => @add_file(entry, kind)
-    :leaving(..) => @recheck(entry)
+    :leaving(..) => @leave_folder(entry)
     :failed(reason) => fail file_trees.error_at(entry, reason)
   }
 }
@@ -206,7 +202,7 @@ fn Walker.add_folder(edit self, entry: WalkEntry) {
   id = @add_to_tree(@holder_of(entry), name, Identity.of(metadata_when_found(entry)))
   @trail.truncate(entry.depth)
   @trail.push(id)
-  if name != holding_name { @unfinished.add(id) }  // The walk doesn't enter that one.
+  if name != holding_name { @gaps.note_started(id) }  // The walk doesn't enter that one.
 }
 
 fn Walker.add_to_tree(edit self, holder: Id, name: Str, identity: Identity?) -> Id {
@@ -221,68 +217,44 @@ fn Walker.add_to_tree(edit self, holder: Id, name: Str, identity: Identity?) -> 
   @tree.add(holder, name, facts)
 }
 
-// Takes a second look at a folder, once all that's in it has been visited. Only one that may be
-// hollow has to be quite unchanged, since people go on working in the others.
-fn Walker.recheck(edit self, entry: WalkEntry) {
+fn Walker.leave_folder(edit self, entry: WalkEntry) {
   id = @trail[entry.depth]
-  _ = @unfinished.swap_remove(id)
+  @gaps.note_finished(id)
   opened = file_trees.open_entry(entry) else fail file_trees.error_at(entry, :changed)
-  has_unseen = @list_again(id, opened.handle) catch reason {
-    fail file_trees.error_at(entry, reason)
-  }
 
-  has_changed =
-    has_unseen or file_details.metadata_of(opened).changed != metadata_when_found(entry).changed
-  if @tree.folders[id].facts.has_content {
-    if has_changed { @check_subfolders(id) }
-    return
-  }
-
-  if has_changed { fail file_trees.error_at(entry, :changed) }
-
-  // A bind mount may have the same device as its parent.
-  match (FileInfo.id_of(opened.handle), FileInfo.id_of(entry.folder)) {
-    (:ok(own), :ok(above)) if own.mount != above.mount => {
-      @tree.note(id, facts => facts.is_mount_point = true)
-    }
-    (:failed(reason), _) | (_, :failed(reason)) => fail file_trees.error_at(entry, reason)
-    else => {}
+  has_content = @tree.folders[id].facts.has_content
+  @check_changes(id, opened.handle, metadata_when_found(entry), may_be_listed: not has_content)
+  if not has_content and is_mounted(entry, opened.handle) {
+    @tree.note(id, facts => facts.is_mount_point = true)
   }
 }
 
-fn Walker.recheck_top(edit self, before: Metadata) {
-  has_unseen = @list_again(top, @top_folder.handle) catch reason {
-    fail @top_folder.error("", reason)
-  }
+// The walk itself has no event for this.
+fn Walker.leave_top(edit self, before: Metadata) {
+  claim @problems == old @problems
 
-  if has_unseen or file_details.metadata_of(@top_folder).changed != before.changed {
-    @check_subfolders(top)
-  }
+  @check_changes(top, @top_folder.handle, before, may_be_listed: false)
 }
 
-// Collects what the folder withholds, and returns whether the walk missed anything else in it.
-fn Walker.list_again(edit self, id: Id, folder: OpenFile) -> Bool {
+// Fails if a walked folder has changed in a way that matters. One that may be listed has to be
+// quite unchanged. People go on working in the others, where only a renamed subfolder can hide
+// anything.
+fn Walker.check_changes(
+  edit self,
+  id: Id,
+  folder: OpenFile,
+  before: Metadata,
+  may_be_listed: Bool,
+) {
   require id < @tree.folders.size
 
-  missed = @visited.find_missed(id, folder)
-  for entry in missed.withheld { @withheld.push((id, entry)) }
-  not missed.unseen.is_empty()
-}
-
-// Fails if the folder has a subfolder that the walk never saw. It misses one that's renamed after
-// its parent was listed, with all its content and links.
-fn Walker.check_subfolders(self, id: Id) {
-  var seen = Set<Identity?>()
-  for inner in id + 1..@tree.folders.size {
-    if @tree.folders[inner].parent == id { seen.add(@identities[inner]) }
+  has_unseen = @gaps.list_again(id, folder) catch reason {
+    fail @top_folder.error(@tree.path(id), reason)
   }
 
-  path = @tree.path(id)
-  for entry in @top_folder.list(path) {
-    identity = Identity { device: entry.stat.device, inode: entry.stat.inode }
-    if entry.stat.kind is :folder and not seen.has(identity) {
-      fail @top_folder.error(path, :changed)
-    }
+  if not has_unseen and file_details.metadata_of(folder).changed == before.changed { return }
+  if may_be_listed or gaps.has_renamed_subfolder(@top_folder, @tree, @identities, id) {
+    fail @top_folder.error(@tree.path(id), :changed)
   }
 }
 
@@ -301,7 +273,7 @@ fn Walker.add_file(edit self, entry: WalkEntry, kind: FileKind) {
     :litter => {
       // Litter is opened because even that may be an unreadable part of a branch.
       if kind is :file and file_trees.open_entry(entry) is none {
-        @visited.note_missing_file(holder, entry.name)
+        @gaps.visited.note_missing_file(holder, entry.name)
       }
 
       @tree.note(holder, facts => facts.litter_count += 1)
@@ -311,46 +283,47 @@ fn Walker.add_file(edit self, entry: WalkEntry, kind: FileKind) {
   @files = proof_only(@files + [File { holder, name, kind }])
 }
 
-// Marks the entry itself if it's a folder of the tree, and otherwise the folder that holds it.
-fn Walker.note_unreadable(edit self, entry: WalkEntry, reason: FsError) {
+// The unreadable part is the entry itself if it's a folder of the tree, and otherwise its holder.
+fn Walker.note_failure(edit self, entry: WalkEntry, reason: FsError) {
   holder = @holder_of(entry)
-  id = @folder_of(entry) else holder
-  if id != holder { _ = @unfinished.swap_remove(id) }
-  @tree.note(id, facts => facts.is_unreadable = true)
-  @unread = proof_only(@unread + [holder, id])
-  @problems.push(Problem { attempt: :read, path: path_of(entry), reason })
+  folder = @folder_of(entry)
+  prove if folder is some(id) { @tree.folders[id].parent == holder }
+  if folder is some(id) { @gaps.note_finished(id) }
+  @note_unreadable(folder else holder, path_of(entry), reason)
 }
 
-// The walk gives up without a word on a folder that's moved away before it's opened or reopened.
-fn Walker.note_unfinished(edit self) {
+fn Walker.note_each_abandoned(edit self) {
   claim @problems.is_empty() == ((old @problems).is_empty() and Walker.note_abandoned never called)
 
-  for id in @unfinished.keys().sorted() { @note_abandoned(id) }
+  for id in @gaps.abandoned() { @note_abandoned(id) }
 }
 
-fn Walker.note_abandoned(edit self, id: Id) {
-  @tree.note(id, facts => facts.is_unreadable = true)
-  @unread = proof_only(@unread + [id])
-  @problems.push(Problem { attempt: :read, path: @tree.path(id), reason: :changed })
-}
+fn Walker.note_abandoned(edit self, id: Id) { @note_unreadable(id, @tree.path(id), :changed) }
 
 fn Walker.note_each_withheld(edit self) {
   claim @problems.is_empty() == ((old @problems).is_empty() and Walker.note_withheld never called)
 
-  for (holder, entry) in copy @withheld { @note_withheld(holder, entry) }
+  for entry in copy @gaps.withheld { @note_withheld(entry) }
 }
 
 // What may be a folder joins the tree, since a series or a link may depend on it.
-fn Walker.note_withheld(edit self, holder: Id, entry: unix.Entry) {
-  name = system.decode_file_name(entry.name)
-  may_be_folder = entry.kind is :folder | :unknown
-  if entry.kind is not :folder { @meet(holder, name, is_folder: false) }
+fn Walker.note_withheld(edit self, entry: Withheld) {
+  Withheld { holder, name, kind } = entry
+  may_be_folder = kind is :folder | :unknown
+  if kind is not :folder { @meet(holder, name, is_folder: false) }
   if may_be_folder { @meet(holder, name, is_folder: true) }
 
   id = if may_be_folder { @add_to_tree(holder, name, none) } else { holder }
+  @note_unreadable(id, @tree.path_in(holder, name), :missing)
+}
+
+// Keeps the folder from being called empty, and reports `path`, which is that folder or is in it.
+fn Walker.note_unreadable(edit self, id: Id, path: Str, reason: FsError) {
+  claim @unread == old @unread + [(old @tree).folders[id].parent, id]
+
   @tree.note(id, facts => facts.is_unreadable = true)
-  @unread = proof_only(@unread + [holder, id])
-  @problems.push(Problem { attempt: :read, path: @tree.path_in(holder, name), reason: :missing })
+  @unread = proof_only(@unread + [@tree.folders[id].parent, id])
+  @problems.push(Problem { attempt: :read, path, reason })
 }
 
 // This comes after the walk, when every folder that a link could need is known.
@@ -372,6 +345,15 @@ fn Walker.follow_links(edit self, real_path: Str) {
   }
 
   for (holder, folder), link in first_links { @tree.add_need(holder, Need { link, folder }) }
+}
+
+// This also finds a bind mount, which may have the same device as its parent.
+fn is_mounted(entry: WalkEntry, folder: OpenFile) -> Bool {
+  match (FileInfo.id_of(folder), FileInfo.id_of(entry.folder)) {
+    (:ok(own), :ok(above)) => own.mount != above.mount
+    (:failed(reason), _) | (_, :failed(reason)) => fail file_trees.error_at(entry, reason)
+    else => false
+  }
 }
 
 fn metadata_when_found(folder: WalkEntry) -> Metadata {

@@ -35,7 +35,7 @@ fn walk_during(rules: Rules, change: fn() fails io.Error) -> (List<Text>, List<P
     :enter
   })
 
-  walker.note_unfinished()
+  walker.note_each_abandoned()
   walker.note_each_withheld()
   (listed(walker.tree), walker.problems)
 }
