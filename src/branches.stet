@@ -98,7 +98,7 @@ pub fn find(tree: Tree, rules: Rules, min_clicks: Int = 1) -> Findings {
 
   measured = measure(tree)
   is_small = measured.map(branch => branch.clicks < min_clicks)
-  reasons = staying.keep_small(tree, staying.reasons(tree, rules), is_small)
+  reasons = staying.spread(tree, staying.reasons(tree, rules), is_small)
   spec plain = staying.reasons(tree, rules)
   spec plain_kept = plain.map(reason => reason is not none)
   prove if min_clicks <= 1 { reasons == plain } by {

@@ -44,7 +44,7 @@ pub fn reasons(tree: Tree, rules: Rules) -> List<Reason?> {
     enough_covers_own(tree, kept, own, rules)
   }
 
-  spread(tree, own)
+  spread(tree, own, is_small: List.filled(own.size, false))
 }
 
 // Whether each folder that has a reason is kept.
@@ -154,49 +154,11 @@ fn at_any_depth(tree: Tree, take own: List<Bool>) -> List<Bool> {
   own
 }
 
-// Gives a reason to every folder that a staying folder depends on. A link that's litter only counts
-// once its own folder has to stay, so sparing one folder can spare a chain of others.
-fn spread(tree: Tree, own: [Reason?]) -> List<Reason?> {
-  require own.size == tree.folders.size
-  claim result.size == own.size
-  claim every id in 0..own.size {
-    if own[id] is not none { result[id] is not none }
-  }
-
-  claim every id in 0..result.size {
-    if result[id] is not none { is_supported(tree, result, id) }
-  }
-
-  claim every kept: List<Bool> {
-    if causes.is_closed(tree, kept) and covers(kept, own) { covers(kept, result) }
-  }
-
-  var found = copy own, pending = List<Id>()
-  for id, reason in own {
-    if reason is not none { pending.push(id) }
-  }
-
-  while pending.pop() is some(id) {
-    invariant every other in 0..own.size {
-      if found[other] is not none { pending.has(other) or is_supported(tree, found, other) }
-    }
-
-    invariant every other in pending { other < found.size and found[other] is not none }
-
-    // A folder only gets a reason from one that already has to stay, so none is spared needlessly.
-    invariant every kept: List<Bool> {
-      if causes.is_closed(tree, kept) and covers(kept, own) { covers(kept, found) }
-    }
-
-    support(tree, id, edit found, edit pending)
-  }
-
-  found
-}
-
-// Adds the small branches to the folders that stay. Their links survive with them, and may spare
-// part of a large branch. What's left of that may be small in turn.
-pub fn keep_small(tree: Tree, before: [Reason?], is_small: [Bool]) -> List<Reason?> {
+// Gives a reason to every folder that a staying folder depends on, and to each of its subfolders
+// that `is_small`. A link that's litter only counts once its own folder has to stay, so sparing one
+// folder can spare a chain of others. A small branch's link may even spare part of a large branch,
+// and what's left of that may be small in turn.
+pub fn spread(tree: Tree, before: [Reason?], is_small: [Bool]) -> List<Reason?> {
   require before.size == tree.folders.size, is_small.size == tree.folders.size
   claim result.size == before.size
   claim every id in 0..before.size { before[id] is none or result[id] == before[id] }
@@ -236,18 +198,22 @@ pub fn keep_small(tree: Tree, before: [Reason?], is_small: [Bool]) -> List<Reaso
     }
 
     invariant every other in pending { other < found.size and found[other] is not none }
+
+    // A folder only gets a reason from one that already has to stay, so none is spared needlessly.
     invariant every kept: List<Bool> {
       if is_closed_over_small(tree, kept, is_small) and covers(kept, before) { covers(kept, found) }
     }
 
     support(tree, id, edit found, edit pending)
-    leave_out(small_subfolders[id], edit found, edit pending)
+    keep_small(small_subfolders[id], edit found, edit pending)
   }
 
   // A small folder would stay anyway, so it doesn't matter if one of those links got to it first.
-  List.filled_by(found.size, id => {
-    if is_small[id] and before[id] is none and found[id] is not none { :small } else { found[id] }
-  })
+  for id in 0..found.size {
+    if is_small[id] and before[id] is none and found[id] is not none { found[id] = :small }
+  }
+
+  found
 }
 
 pub spec fn is_closed_over_small(tree: Tree, kept: [Bool], is_small: [Bool]) -> Bool {
@@ -276,7 +242,7 @@ fn subfolders_where(tree: Tree, is_chosen: [Bool]) -> List<List<Id>> {
 }
 
 // Makes these small folders stay, and adds those that are new to `pending`.
-fn leave_out(ids: [Id], edit found: List<Reason?>, edit pending: List<Id>) {
+fn keep_small(ids: [Id], edit found: List<Reason?>, edit pending: List<Id>) {
   proved require every id in ids { id < found.size }
   claim found.size == (old found).size
   claim every id in 0..found.size {
