@@ -3,8 +3,9 @@ import file_details
 import io
 import system { FsError }
 import ./branches { Branch }
-import ./holding { Batch, Number, OldPath, Slot }
+import ./holding { Batch, OldPath, Slot }
 import ./links { Identity, Tracer }
+import ./numbering { Number }
 import ./recheck { Obstacle }
 import ./rules { Rules }
 import ./survey { Survey }

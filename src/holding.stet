@@ -10,16 +10,14 @@ import file_details
 import io
 import json { Json }
 import system { FsError }
-import unix { Metadata, Process }
+import ./numbering { Number }
 import ./origins { Demand, Likeness, Origin }
 import ./pathnames { parent_of }
 import ./rules { holding_name }
+import ./trust { Doubt }
 
-const index_name: Str = "old-paths.json"
-const slots_name: Str = "branches"
-
-// A batch's name. It stays in digits, since anyone may have planted one that no Int can hold.
-pub type Number = Text where is_number(it)
+pub const index_name: Str = "old-paths.json"
+pub const slots_name: Str = "branches"
 
 // A path below FOLDER that a survey could list.
 pub type OldPath = Text where is_listable(it)
@@ -38,9 +36,6 @@ pub data WrongFolder { likeness: Likeness }
 
 // Why a batch can't be used. A `damaged` one has a branch whose old path isn't known.
 pub type Refusal = untrusted(Doubt) | damaged | unreadable(FsError)
-
-// Why a batch may not be the work of this user's own clearing.
-pub type Doubt = not_mine | open_to_others | list_not_mine
 
 pub type Batch {
   pub readonly number: Number,
@@ -68,10 +63,7 @@ pub fn exists(top: io.Folder) -> Bool {
 
 // Returns the numbers that are taken, with the highest first.
 pub fn numbers(top: io.Folder) -> List<Number> {
-  if not exists(top) { return [] }
-
-  taken = top.list_names(holding_name).filter_map(name => Number.of(name))
-  taken.sorted_by(number => (number.size, number[..])).reversed()
+  if exists(top) { numbering.among(top.list_names(holding_name)) } else { [] }
 }
 
 // Returns the batch and its taken slots, in order, or none if it holds no branch.
@@ -81,18 +73,15 @@ pub fn open(top: io.Folder, number: Number) -> (Batch, List<Slot>)? {
       io.Error { reason: :missing, .. } => none
       io.Error(cause) => fail Refusal.unreadable(cause.reason)
       json.Error(_) => fail Refusal.damaged
+      Doubt(doubt) => fail Refusal.untrusted(doubt)
+      trust.PartWithheld(_) => fail Refusal.unreadable(:missing)
       Refusal(why) => fail why
     }
   }
 }
 
 fn read_batch(top: io.Folder, number: Number) -> (Batch, List<Slot>)? {
-  found = try look_up(top.subfolder(holding_name), number)
-  if found.kind is not :folder { return none }
-  if doubt_about(found) is some(doubt) { fail Refusal.untrusted(doubt) }
-
-  folder = top.subfolder(path_of(number))
-  check_is_mine_alone(folder)
+  folder = try trust.open_batch(top, number)
   slots = folder.subfolder(slots_name)
   taken = slots.list_names().filter_map(name => slot_named(name)).sorted()
   last = try taken.last()
@@ -108,43 +97,11 @@ fn read_batch(top: io.Folder, number: Number) -> (Batch, List<Slot>)? {
   (Batch { number, paths: index.paths, origins: index.origins, slots }, taken)
 }
 
-fn doubt_about(batch: Metadata) -> Doubt? {
-  if not is_mine(batch) { return :not_mine }
-  if lets_others_write(batch) { :open_to_others } else { none }
-}
-
-// Owning a batch isn't enough, since others may rename any folder that they can write in.
-fn check_is_mine_alone(batch: io.Folder) {
-  metadata = file_details.metadata_of(batch)  // It may have been swapped as it was opened.
-  if doubt_about(metadata) is some(doubt) { fail Refusal.untrusted(doubt) }
-
-  // Some drives give every file an open mode, which only matters if others can get to it.
-  if look_up(batch, index_name) is some(index) {
-    if not is_mine(index) { fail Refusal.untrusted(:list_not_mine) }
-    if lets_others_write(index) and (metadata.mode & 0o011) != 0 {
-      fail Refusal.untrusted(:open_to_others)
-    }
-  }
-
-  if look_up(batch, slots_name) is some(slots) and doubt_about(slots) is not none {
-    fail Refusal.untrusted(:open_to_others)
-  }
-}
-
-// Returns none only if the name is really gone, and not if a share lists it but won't show it.
-fn look_up(folder: io.Folder, name: Str) -> Metadata? {
-  if file_details.metadata_in(folder, name) is some(found) { return found }
-  if not folder.list_names().has(name) { return none }
-
-  // Another run may have just made it.
-  file_details.metadata_in(folder, name) else fail Refusal.unreadable(:missing)
-}
-
 // Makes the next batch, with an empty slot for each path.
 pub fn create(top: io.Folder, paths: [OldPath]) -> Batch {
   claim if succeeds { result.paths == paths and save_index(_, paths, _) returned _ }
 
-  number = after(numbers(top).first())
+  number = numbering.after(numbers(top).first())
   fill(top, number, paths) catch e {
     tidy(top, number) catch _ {}  // The first failure is the one to report.
     fail e
@@ -156,8 +113,7 @@ fn fill(top: io.Folder, number: Number, paths: [OldPath]) -> Batch {
 
   top.make_folders(path_of(number), mode: 0o700)
   folder = top.subfolder(path_of(number))
-  metadata = file_details.metadata_of(folder)
-  if not is_mine(metadata) or (metadata.mode & 0o077) != 0 { fail NotPrivate {} }
+  if not trust.is_private(file_details.metadata_of(folder)) { fail NotPrivate {} }
 
   folder.make_folders(slots_name, mode: 0o700)
   slots = folder.subfolder(slots_name)
@@ -259,7 +215,7 @@ pub fn Batch.finish(self, top: io.Folder, moved: [Slot]) {
 // Removes the batch if it's mine and is emptied, and then .hollow if that's empty.
 pub fn tidy(top: io.Folder, number: Number) {
   found = file_details.metadata_in(top, path_of(number))
-  if found is some(metadata) and metadata.kind is :folder and is_mine(metadata) {
+  if found is some(metadata) and metadata.kind is :folder and trust.is_mine(metadata) {
     remove_index_if_unused(top.subfolder(path_of(number)))
     _ = top.remove_folder_if_empty(path_of(number))
   }
@@ -288,27 +244,12 @@ fn remove_index_if_unused(batch: io.Folder) {
   if names.has(index_name) and not batch.exists(slots_name) { batch.remove(index_name) }
 }
 
-fn is_mine(metadata: Metadata) -> Bool { metadata.user == Process.user() }
-
-// The group's bits also cover whoever a POSIX ACL names.
-fn lets_others_write(metadata: Metadata) -> Bool { (metadata.mode & 0o022) != 0 }
-
-fn path_of(number: Number) -> Text { "{holding_name}/{number}" }
-
-fn is_number(name: Str) -> Bool {
-  not name.is_empty() and not name.starts_with("0") and name.bytes.all(byte => byte.is_digit())
-}
+pub fn path_of(number: Number) -> Text { "{holding_name}/{number}" }
 
 fn slot_named(name: Str) -> Slot? {
-  if name == "0" or is_number(name) { Size.of(try name.to_int()) } else { none }
+  if name == "0" or numbering.is_number(name) { Size.of(try name.to_int()) } else { none }
 }
 
 fn is_listable(path: Str) -> Bool {
   path.split('/').all(name => name != "" and name != "." and name != ".." and name != holding_name)
-}
-
-fn after(highest: Number?) -> Number {
-  digits = highest else return "1"
-  at = digits.bytes.find_last_where(digit => digit != '9') else return "1" + "0".repeat(digits.size)
-  "{digits[..at]}{Char(digits[at] + 1)}" + "0".repeat(digits.size - at - 1)
 }

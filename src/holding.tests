@@ -11,10 +11,6 @@ fn top_of(entries: [Str]) -> io.Folder {
 
 fn mode_of(top: io.Folder, path: Str) -> Int? { file_details.metadata_in(top, path)?.mode }
 
-test "each number is followed by the next" (number: u32) {
-  expect after(Number.of("{number}")) == "{Int(number) + 1}"
-}
-
 test "a new batch comes after the highest number, whatever has that name" {
   (planted, expected) = each(
     ("d/.hollow/notes", "10"),

@@ -1,7 +1,8 @@
 // Finds the held branches, and puts them back.
 import io
 import system { FsError }
-import ./holding { Number, OldPath, Refusal, Slot }
+import ./holding { OldPath, Refusal, Slot }
+import ./numbering { Number }
 import ./origins { Demand, Likeness }
 import ./places
 
