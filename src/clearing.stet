@@ -3,9 +3,10 @@ import file_details
 import io
 import system { FsError }
 import ./branches { Branch }
-import ./holding { Batch, OldPath, Slot }
+import ./holding { Batch, Slot }
 import ./links { Identity, Tracer }
 import ./numbering { Number }
+import ./old_paths { OldPath }
 import ./recheck { Obstacle }
 import ./rules { Rules }
 import ./survey { Survey }
@@ -24,7 +25,7 @@ pub data Clearing { batch: Number, count: Size, left: List<Left>, unfinished: io
 pub fn run(top: io.Folder, surveyed: Survey, branches: [Branch], rules: Rules) -> Clearing {
   // A branch only moves once its old path is saved.
   claim before holding.Batch.take_in(batch, _, _) {
-    holding.save_index(_, batch.paths, _) returned _
+    old_paths.Index.save(batch.index, _) returned _
   }
 
   claim if fails { io.Folder.rename_new never called }
@@ -104,7 +105,7 @@ fn Clearer.clear(edit self, slot: Slot) {
   claim after holding.Batch.take_in(_, _, _) returned _ { Clearer.look called }
 
   is_cache = @tree.folders[@branches[slot].root].facts.is_cache
-  @look(is_cache, () => @top.subfolder(@batch.paths[slot]))
+  @look(is_cache, () => @top.subfolder(@batch.old_path(slot)))
   _ = @moved.add(slot)
   @batch.take_in(@top, slot) catch e { fail Cause.unmovable(e.reason) }
   @look(is_cache, () => @batch.open_branch(slot))
@@ -132,7 +133,7 @@ fn Clearer.leave(edit self, slot: Slot, cause: Cause) {
     }
   }
 
-  @left[slot] = Left { path: @batch.paths[slot], cause, stuck }
+  @left[slot] = Left { path: @batch.old_path(slot), cause, stuck }
   @untraced.push(slot)
 }
 
@@ -144,7 +145,7 @@ fn Clearer.leave_needs_of(edit self, slot: Slot, tracer: Tracer) {
   }
 
   root = @branches[slot].root
-  present = recheck.links_in(@top.subfolder(@batch.paths[slot]), root) catch _ { return }
+  present = recheck.links_in(@top.subfolder(@batch.old_path(slot)), root) catch _ { return }
   for link in present {
     tracer.follow(link, needed => @leave_needed(needed, root, link.name)) catch _ {}
   }

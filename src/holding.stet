@@ -8,10 +8,10 @@
 // in branches/ is taken. So one rename clears it or puts it back, and a kill needs no repair.
 import file_details
 import io
-import json { Json }
 import system { FsError }
 import ./numbering { Number }
-import ./origins { Demand, Likeness, Origin }
+import ./old_paths { Damaged, Index, OldPath }
+import ./origins { Demand, Likeness }
 import ./pathnames { parent_of }
 import ./rules { holding_name }
 import ./trust { Doubt }
@@ -19,15 +19,8 @@ import ./trust { Doubt }
 pub const index_name: Str = "old-paths.json"
 pub const slots_name: Str = "branches"
 
-// A path below FOLDER that a survey could list.
-pub type OldPath = Text where is_listable(it)
-
 // A branch's position in its batch.
 pub type Slot = Size
-
-// `origins` has the folder that held each path. It's none in a batch that's older than that field.
-data Index { paths: List<OldPath>, origins: List<Origin?>? = none }
-Index is Json { is_saved = true }
 
 pub data NotPrivate {}
 
@@ -37,12 +30,7 @@ pub data WrongFolder { likeness: Likeness }
 // Why a batch can't be used. A `damaged` one has a branch whose old path isn't known.
 pub type Refusal = untrusted(Doubt) | damaged | unreadable(FsError)
 
-pub type Batch {
-  pub readonly number: Number,
-  pub readonly paths: List<OldPath>,
-  origins: List<Origin?>?,
-  slots: io.Folder,
-}
+pub type Batch { pub readonly number: Number, pub readonly index: Index, slots: io.Folder }
 
 pub fn view(path: Path) -> io.Folder { io.Folder.open_to_read(path) }
 
@@ -72,10 +60,9 @@ pub fn open(top: io.Folder, number: Number) -> (Batch, List<Slot>)? {
     match e {
       io.Error { reason: :missing, .. } => none
       io.Error(cause) => fail Refusal.unreadable(cause.reason)
-      json.Error(_) => fail Refusal.damaged
+      Damaged(_) => fail Refusal.damaged
       Doubt(doubt) => fail Refusal.untrusted(doubt)
       trust.PartWithheld(_) => fail Refusal.unreadable(:missing)
-      Refusal(why) => fail why
     }
   }
 }
@@ -85,21 +72,21 @@ fn read_batch(top: io.Folder, number: Number) -> (Batch, List<Slot>)? {
   slots = folder.subfolder(slots_name)
   taken = slots.list_names().filter_map(name => slot_named(name)).sorted()
   last = try taken.last()
-  saved = folder.read(index_name) catch io.Error { reason: :missing, .. } {
+  index = old_paths.load(folder) else {
     // Another run may have just emptied the batch.
     if not slots.exists("{last}") { return none }
-    fail Refusal.damaged
+    fail Damaged {}
   }
 
-  index = json.decode_saved<Index>(saved)
-  if last >= index.paths.size { fail Refusal.damaged }
-  if index.origins is some(folders) and folders.size != index.paths.size { fail Refusal.damaged }
-  (Batch { number, paths: index.paths, origins: index.origins, slots }, taken)
+  if last >= index.paths.size { fail Damaged {} }
+  (Batch { number, index, slots }, taken)
 }
 
 // Makes the next batch, with an empty slot for each path.
 pub fn create(top: io.Folder, paths: [OldPath]) -> Batch {
-  claim if succeeds { result.paths == paths and save_index(_, paths, _) returned _ }
+  claim if succeeds {
+    result.index.paths == paths and Index.save(result.index, _) returned _
+  }
 
   number = numbering.after(numbers(top).first())
   fill(top, number, paths) catch e {
@@ -117,28 +104,9 @@ fn fill(top: io.Folder, number: Number, paths: [OldPath]) -> Batch {
 
   folder.make_folders(slots_name, mode: 0o700)
   slots = folder.subfolder(slots_name)
-  folders = origins_of(top, paths)
-  save_index(folder, paths, folders)
-  Batch { number, paths, origins: folders, slots }
-}
-
-// A branch whose folder can't be looked at gets no origin, and then isn't taken in.
-fn origins_of(top: io.Folder, paths: [OldPath]) -> List<Origin?> {
-  var known = Map<Text, Origin?>()
-  paths.map(path => known.get_or_insert_by(parent_of(path), () => {
-    top.with_parent(path, (parent, _) => some(origins.of(parent))) catch _ { none }
-  }))
-}
-
-// This saves in place, so that a kill leaves no draft behind. Until it returns, no slot is taken.
-fn save_index(batch: io.Folder, paths: [OldPath], folders: [Origin?]) {
-  claim never uses files except [io.Folder.create_new, io.File.add, io.File.sync, io.Folder.sync]
-  claim if succeeds { io.File.sync returned _ and io.Folder.sync returned _ }
-
-  index = batch.create_new(index_name, replacing: none, mode: 0o600)
-  index.add(json.encode(Index { paths, origins: copy folders }))
-  index.sync()
-  batch.sync()
+  index = Index.of(top, paths)
+  index.save(folder)
+  Batch { number, index, slots }
 }
 
 // Whoever may change FOLDER may add a batch of their own, whatever this user's umask is.
@@ -159,9 +127,11 @@ fn make_holding(top: io.Folder) {
   }
 }
 
+pub fn Batch.old_path(self, slot: Slot) -> read OldPath { @index.paths[slot] }
+
 // Here and in `put_back`, the folder stays open from the check to the move, so it can't be swapped.
 pub fn Batch.take_in(self, top: io.Folder, slot: Slot) {
-  top.with_parent(@paths[slot], (parent, name) => {
+  top.with_parent(@old_path(slot), (parent, name) => {
     if @likeness(slot, parent) is :different { fail parent.error("", :changed) }
     parent.rename_new(name, "{slot}", durable: false, into: @slots)
   })
@@ -170,7 +140,7 @@ pub fn Batch.take_in(self, top: io.Folder, slot: Slot) {
 pub fn Batch.put_back(self, top: io.Folder, slot: Slot, demand: Demand) {
   // The folder that gets the branch has the inode and the time of creation that were recorded.
   claim before io.Folder.rename_new(_, _, _, _, into) {
-    if demand is :certainty and @origins is some(recorded) {
+    if demand is :certainty and @index.origins is some(recorded) {
       any origins.of(checked) returned found {
         into is some(target)
           and identical(target, checked)
@@ -180,11 +150,11 @@ pub fn Batch.put_back(self, top: io.Folder, slot: Slot, demand: Demand) {
     }
   }
 
-  if @origins is none or demand is :nothing {
-    return @slots.rename_new("{slot}", @paths[slot], durable: false, into: top)
+  if @index.origins is none or demand is :nothing {
+    return @slots.rename_new("{slot}", @old_path(slot), durable: false, into: top)
   }
 
-  top.with_parent(@paths[slot], (parent, name) => {
+  top.with_parent(@old_path(slot), (parent, name) => {
     likeness = @likeness(slot, parent)
     if likeness is :different or (likeness is :unsure and demand is :certainty) {
       // Waiving the check wouldn't help a branch whose place is taken.
@@ -198,7 +168,7 @@ pub fn Batch.put_back(self, top: io.Folder, slot: Slot, demand: Demand) {
 
 // Compares the folder with the one that held the branch.
 fn Batch.likeness(self, slot: Slot, folder: io.Folder) -> Likeness {
-  recorded = @origins else return :unsure
+  recorded = @index.origins else return :unsure
   origins.compare(recorded[slot], origins.of(folder))
 }
 
@@ -207,7 +177,7 @@ pub fn Batch.open_branch(self, slot: Slot) -> io.Folder { @slots.subfolder("{slo
 
 // Makes the moves of these branches durable, in either direction, and then tidies up.
 pub fn Batch.finish(self, top: io.Folder, moved: [Slot]) {
-  top.sync_all(Set.of(moved.map(slot => Text(parent_of(@paths[slot])))).keys())
+  top.sync_all(Set.of(moved.map(slot => Text(parent_of(@old_path(slot))))).keys())
   @slots.sync()
   tidy(top, @number)
 }
@@ -248,8 +218,4 @@ pub fn path_of(number: Number) -> Text { "{holding_name}/{number}" }
 
 fn slot_named(name: Str) -> Slot? {
   if name == "0" or numbering.is_number(name) { Size.of(try name.to_int()) } else { none }
-}
-
-fn is_listable(path: Str) -> Bool {
-  path.split('/').all(name => name != "" and name != "." and name != ".." and name != holding_name)
 }

@@ -68,17 +68,6 @@ test "a batch with anything else in it isn't removed" {
   expect top.exists(".hollow/1/old-paths.json") and top.exists(".hollow/1/branches")
 }
 
-test is_listable {
-  "a"           => true
-  "a/.b/..c"    => true
-  ""            => false
-  "/a"          => false
-  "a/"          => false
-  "a/./b"       => false
-  "a/../.."     => false
-  "a/.hollow/1" => false
-}
-
 // The lock doesn't reach other machines on some network drives.
 test "a batch that another run removes while it's being filled takes no branch" {
   top = top_of(["d/a/"])

@@ -11,6 +11,7 @@ import ./config
 import ./holding
 import ./layouts
 import ./meanings
+import ./old_paths
 import ./origins { Demand }
 import ./report { Report }
 import ./restoring
@@ -99,7 +100,7 @@ fn main() -> u8 {
     io.Folder.sync,
     io.Folder.sync_all,
     holding.make_holding,
-    holding.save_index,
+    old_paths.Index.save,
     holding.remove_index_if_unused,
   ]
 

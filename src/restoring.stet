@@ -1,8 +1,9 @@
 // Finds the held branches, and puts them back.
 import io
 import system { FsError }
-import ./holding { OldPath, Refusal, Slot }
+import ./holding { Refusal, Slot }
 import ./numbering { Number }
+import ./old_paths { OldPath }
 import ./origins { Demand, Likeness }
 import ./places
 
@@ -35,7 +36,7 @@ pub fn list(top: io.Folder) -> Listing {
 
     (batch, slots) = found else continue
     for slot in slots {
-      listing.held.push(Held { batch: number, path: batch.paths[slot] })
+      listing.held.push(Held { batch: number, path: batch.old_path(slot) })
     }
   }
 
@@ -101,8 +102,8 @@ fn Restoration.put_back(
   }
 
   var moved = List<Slot>()
-  for slot in slots.filter(each => is_wanted(batch.paths[each])) {
-    path = batch.paths[slot]
+  for slot in slots.filter(each => is_wanted(batch.old_path(each))) {
+    path = batch.old_path(slot)
     batch.put_back(top, slot, demand) catch e {
       why: Hindrance = match e {
         holding.WrongFolder(wrong) => :wrong_folder(wrong.likeness)
