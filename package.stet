@@ -5,4 +5,4 @@ stet 55 sha384:26ddffcae810c9e652173bd82c143449b901fbec22662ef3d37be99e9c436ea6b
 limits src/main.stet
   may read anything
   may edit anything
-  only src/clearing, src/config, src/gaps, src/holding, src/links, src/listings, src/old_paths, src/origins, src/places, src/recheck, src/restoring, src/survey, src/trust may use files
+  only src/batches, src/clearing, src/config, src/gaps, src/holding, src/links, src/listings, src/old_paths, src/origins, src/places, src/recheck, src/restoring, src/survey, src/tidying, src/trust may use files

@@ -2,8 +2,8 @@
 import file_details
 import io
 import system { FsError }
+import ./batches { Batch, Slot }
 import ./branches { Branch }
-import ./holding { Batch, Slot }
 import ./links { Identity, Tracer }
 import ./numbering { Number }
 import ./old_paths { OldPath }
@@ -24,7 +24,7 @@ pub data Clearing { batch: Number, count: Size, left: List<Left>, unfinished: io
 // Fails only before any branch has moved.
 pub fn run(top: io.Folder, surveyed: Survey, branches: [Branch], rules: Rules) -> Clearing {
   // A branch only moves once its old path is saved.
-  claim before holding.Batch.take_in(batch, _, _) {
+  claim before batches.Batch.take_in(batch, _, _) {
     old_paths.Index.save(batch.index, _) returned _
   }
 
@@ -42,7 +42,7 @@ pub fn run(top: io.Folder, surveyed: Survey, branches: [Branch], rules: Rules) -
     branches,
     rules,
     members: Members.of(surveyed.tree, branches),
-    batch: holding.create(top, paths),
+    batch: batches.create(top, paths),
   }
 
   tracer = Tracer(surveyed.tree, top, surveyed.real_path, surveyed.identities)
@@ -97,12 +97,12 @@ type Clearer {
 // The look after the move is the one that counts, since nobody else can reach the branch by its
 // path then. The one before keeps a file that's already there from going away even for a moment.
 fn Clearer.clear(edit self, slot: Slot) {
-  claim before holding.Batch.take_in(_, _, _) { recheck.check returned _ }
+  claim before batches.Batch.take_in(_, _, _) { recheck.check returned _ }
   claim if succeeds {
-    holding.Batch.take_in returned _ and Clearer.look never failed
+    batches.Batch.take_in returned _ and Clearer.look never failed
   }
 
-  claim after holding.Batch.take_in(_, _, _) returned _ { Clearer.look called }
+  claim after batches.Batch.take_in(_, _, _) returned _ { Clearer.look called }
 
   is_cache = @tree.folders[@branches[slot].root].facts.is_cache
   @look(is_cache, () => @top.subfolder(@batch.old_path(slot)))
@@ -128,7 +128,7 @@ fn Clearer.leave(edit self, slot: Slot, cause: Cause) {
     (if @batch.holds(slot) { @batch.put_back(@top, slot, :no_sign_of_change) }) catch e {
       stuck = match e {
         io.Error(failure) => failure.reason
-        holding.WrongFolder(_) => FsError.changed
+        batches.WrongFolder(_) => FsError.changed
       }
     }
   }

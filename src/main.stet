@@ -4,6 +4,7 @@ part proofs/main
 import cli
 import io
 import settings
+import ./batches
 import ./branches { Branch, Findings, is_listed }
 import ./causes
 import ./clearing
@@ -17,6 +18,7 @@ import ./report { Report }
 import ./restoring
 import ./rules { Rules }
 import ./survey { Survey }
+import ./tidying
 import ./tree { Tree }
 
 type MinClicks = Int where 1 <= it <= 1_000_000
@@ -99,9 +101,9 @@ fn main() -> u8 {
     io.Folder.remove_folder_if_empty,
     io.Folder.sync,
     io.Folder.sync_all,
-    holding.make_holding,
+    holding.make,
     old_paths.Index.save,
-    holding.remove_index_if_unused,
+    tidying.remove_index_if_unused,
   ]
 
   claim before io.Folder.open_to_edit(opened) {
@@ -109,11 +111,11 @@ fn main() -> u8 {
   }
 
   // There's no way into a batch but the one that looks at the branch.
-  claim never uses io.Folder.rename_new except [holding.Batch.take_in, holding.Batch.put_back]
-  claim never uses holding.Batch.take_in except [clearing.Clearer.clear]
+  claim never uses io.Folder.rename_new except [batches.Batch.take_in, batches.Batch.put_back]
+  claim never uses batches.Batch.take_in except [clearing.Clearer.clear]
 
   // Undoing and restoring have to be sure of a branch's folder, unless the user says otherwise.
-  claim before holding.Batch.put_back(_, _, _, demand) {
+  claim before batches.Batch.put_back(_, _, _, demand) {
     demand is :certainty or any cli.read<Options>(_, _, _, _, _) returned options {
       if options.puts_back() { options.anyway } else { demand is :no_sign_of_change }
     }
@@ -132,7 +134,7 @@ fn main() -> u8 {
       settings.Invalid(cause) => "{cause}"
       config.BrokenLink(link) => "can't look for your rules, since the link {link.path} is broken"
       config.InvalidList(list) => "{list.path}:{list.rule.line_number}: {list.rule.message}"
-      holding.NotPrivate(_) => "nothing was cleared, since this drive can't keep a batch private"
+      batches.NotPrivate(_) => "nothing was cleared, since this drive can't keep a batch private"
     })
 
     Outcome.failed

@@ -1,11 +1,13 @@
 // Finds the held branches, and puts them back.
 import io
 import system { FsError }
-import ./holding { Refusal, Slot }
+import ./batches { Refusal, Slot }
+import ./holding
 import ./numbering { Number }
 import ./old_paths { OldPath }
 import ./origins { Demand, Likeness }
 import ./places
+import ./tidying
 
 pub data Held { batch: Number, path: OldPath }
 
@@ -29,7 +31,7 @@ pub data Restoration {
 pub fn list(top: io.Folder) -> Listing {
   var listing = Listing {}
   for number in holding.numbers(top) {
-    found = holding.open(top, number) catch why {
+    found = batches.open(top, number) catch why {
       listing.skipped.push(Skipped { batch: number, why })
       continue
     }
@@ -51,7 +53,7 @@ pub fn undo(top: io.Folder, demand: Demand) -> Restoration {
     if done.has_found_any() { return done }
   }
 
-  holding.remove_if_empty(top) catch e { done.unfinished.push(e) }
+  tidying.remove_holding_if_empty(top) catch e { done.unfinished.push(e) }
   done
 }
 
@@ -70,7 +72,7 @@ pub fn restore(top: io.Folder, top_path: Path, wanted: Str, demand: Demand) -> R
     })
   }
 
-  holding.remove_if_empty(top) catch e { done.unfinished.push(e) }
+  tidying.remove_holding_if_empty(top) catch e { done.unfinished.push(e) }
   done
 }
 
@@ -90,14 +92,14 @@ fn Restoration.put_back(
   demand: Demand,
   is_wanted: fn(Str) -> Bool,
 ) {
-  found = holding.open(top, number) catch why {
+  found = batches.open(top, number) catch why {
     @skipped.push(Skipped { batch: number, why })
     return
   }
 
   // A killed run may have left a batch with no branch.
   (batch, slots) = found else {
-    holding.tidy(top, number) catch e { @unfinished.push(e) }
+    tidying.tidy(top, number) catch e { @unfinished.push(e) }
     return
   }
 
@@ -106,7 +108,7 @@ fn Restoration.put_back(
     path = batch.old_path(slot)
     batch.put_back(top, slot, demand) catch e {
       why: Hindrance = match e {
-        holding.WrongFolder(wrong) => :wrong_folder(wrong.likeness)
+        batches.WrongFolder(wrong) => :wrong_folder(wrong.likeness)
         io.Error(cause) => :unmovable(cause.reason)
       }
 
