@@ -1,12 +1,11 @@
-// Makes and opens batches, and moves branches in and out of them. src/holding.stet shows the
-// layout.
+// Makes and opens batches, and moves branches in and out. src/holding.stet shows their layout.
 import file_details
 import io
 import system { FsError }
 import ./holding { slots_name }
 import ./numbering { Number }
 import ./old_paths { Damaged, Index, OldPath }
-import ./origins { Demand, Likeness }
+import ./origins { Mismatch }
 import ./pathnames { parent_of }
 import ./tidying
 import ./trust { Doubt }
@@ -15,9 +14,6 @@ import ./trust { Doubt }
 pub type Slot = Size
 
 pub data NotPrivate {}
-
-// The folder at a branch's old place can't be shown to be the one that held it.
-pub data WrongFolder { likeness: Likeness }
 
 // Why a batch can't be used. A `damaged` one has a branch whose old path isn't known.
 pub type Refusal = untrusted(Doubt) | damaged | unreadable(FsError)
@@ -81,47 +77,58 @@ fn fill(top: io.Folder, number: Number, paths: [OldPath]) -> Batch {
 
 pub fn Batch.old_path(self, slot: Slot) -> read OldPath { @index.paths[slot] }
 
-// Here and in `put_back`, the folder stays open from the check to the move, so it can't be swapped.
+// In each of the three moves below, the folder stays open from the check to the move, so it can't
+// be swapped. A clearing recorded that folder a moment ago, so it goes on if the drive can't tell.
 pub fn Batch.take_in(self, top: io.Folder, slot: Slot) {
   top.with_parent(@old_path(slot), (parent, name) => {
-    if @likeness(slot, parent) is :different { fail parent.error("", :changed) }
+    if @mismatch(slot, parent) is some(:another_folder) { fail parent.error("", :changed) }
     parent.rename_new(name, "{slot}", durable: false, into: @slots)
   })
 }
 
-pub fn Batch.put_back(self, top: io.Folder, slot: Slot, demand: Demand) {
-  // The folder that gets the branch has the inode and the time of creation that were recorded.
-  claim before io.Folder.rename_new(_, _, _, _, into) {
-    if demand is :certainty and @index.origins is some(recorded) {
-      any origins.of(checked) returned found {
-        into is some(target)
-          and identical(target, checked)
-          and recorded.get(slot) == some(some(found))
-          and found.created is not none
-      }
-    }
-  }
-
-  if @index.origins is none or demand is :nothing {
-    return @slots.rename_new("{slot}", @old_path(slot), durable: false, into: top)
-  }
-
+// Takes back a move of the clearing that's still running.
+pub fn Batch.put_straight_back(self, top: io.Folder, slot: Slot) {
   top.with_parent(@old_path(slot), (parent, name) => {
-    likeness = @likeness(slot, parent)
-    if likeness is :different or (likeness is :unsure and demand is :certainty) {
-      // Waiving the check wouldn't help a branch whose place is taken.
-      if parent.exists(name) { fail parent.error(name, :exists) }
-      fail WrongFolder { likeness }
+    if @mismatch(slot, parent) is some(:another_folder) {
+      fail parent.error(name, if parent.exists(name) { :exists } else { :changed })
     }
 
     @slots.rename_new("{slot}", name, durable: false, into: parent)
   })
 }
 
-// Compares the folder with the one that held the branch.
-fn Batch.likeness(self, slot: Slot, folder: io.Folder) -> Likeness {
-  recorded = @index.origins else return :unsure
-  origins.compare(recorded[slot], origins.of(folder))
+// Fails with a Mismatch unless the folder is surely the right one, or `anyway` waives that check.
+pub fn Batch.put_back(self, top: io.Folder, slot: Slot, anyway: Bool) {
+  // The folder that gets the branch has the inode and the time of creation that were recorded.
+  claim before io.Folder.rename_new(_, _, _, _, into) {
+    anyway
+      or Index.record_of(@index, slot) returned :older_batch
+      or any origins.of(checked) returned found {
+        into is some(target)
+          and identical(target, checked)
+          and Index.record_of(@index, slot) returned :known(found)
+          and found.created is not none
+      }
+  }
+
+  // With no check to make, the folder isn't opened, since it may be writable but not readable.
+  if anyway or @index.record_of(slot) is :older_batch {
+    return @slots.rename_new("{slot}", @old_path(slot), durable: false, into: top)
+  }
+
+  top.with_parent(@old_path(slot), (parent, name) => {
+    if @mismatch(slot, parent) is some(mismatch) {
+      // Waiving the check wouldn't help a branch whose place is taken.
+      if parent.exists(name) { fail parent.error(name, :exists) }
+      fail mismatch
+    }
+
+    @slots.rename_new("{slot}", name, durable: false, into: parent)
+  })
+}
+
+fn Batch.mismatch(self, slot: Slot, folder: io.Folder) -> Mismatch? {
+  origins.mismatch(@index.record_of(slot), origins.of(folder))
 }
 
 pub fn Batch.holds(self, slot: Slot) -> Bool { @slots.exists("{slot}") }

@@ -34,7 +34,7 @@ test "a branch goes into its slot and comes back, and nothing is left of the bat
   expect top.read_text(".hollow/1/old-paths.json")
     == `{"paths":["c","a/b"],"origins":[{"inode":` + "{inodes[0]}},\{\"inode\":{inodes[1]}}]}"
 
-  batch.put_back(top, 1, :no_sign_of_change)
+  batch.put_straight_back(top, 1)
   tidy(top, "1")
   expect top.exists("a/b/Thumbs.db") and top.list_names() == ["a"]
 }

@@ -125,12 +125,7 @@ fn Clearer.look(self, is_cache: Bool, open: fn() -> io.Folder fails io.Error) {
 fn Clearer.leave(edit self, slot: Slot, cause: Cause) {
   var stuck: FsError? = none
   if @moved.has(slot) {
-    (if @batch.holds(slot) { @batch.put_back(@top, slot, :no_sign_of_change) }) catch e {
-      stuck = match e {
-        io.Error(failure) => failure.reason
-        batches.WrongFolder(_) => FsError.changed
-      }
-    }
+    (if @batch.holds(slot) { @batch.put_straight_back(@top, slot) }) catch e { stuck = e.reason }
   }
 
   @left[slot] = Left { path: @batch.old_path(slot), cause, stuck }

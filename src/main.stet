@@ -13,7 +13,6 @@ import ./holding
 import ./layouts
 import ./meanings
 import ./old_paths
-import ./origins { Demand }
 import ./report { Report }
 import ./restoring
 import ./rules { Rules }
@@ -111,15 +110,22 @@ fn main() -> u8 {
   }
 
   // There's no way into a batch but the one that looks at the branch.
-  claim never uses io.Folder.rename_new except [batches.Batch.take_in, batches.Batch.put_back]
+  claim never uses io.Folder.rename_new except [
+    batches.Batch.take_in,
+    batches.Batch.put_back,
+    batches.Batch.put_straight_back,
+  ]
+
   claim never uses batches.Batch.take_in except [clearing.Clearer.clear]
 
   // Undoing and restoring have to be sure of a branch's folder, unless the user says otherwise.
-  claim before batches.Batch.put_back(_, _, _, demand) {
-    demand is :certainty or any cli.read<Options>(_, _, _, _, _) returned options {
-      if options.puts_back() { options.anyway } else { demand is :no_sign_of_change }
+  claim before batches.Batch.put_back(_, _, _, anyway) {
+    not anyway or any cli.read<Options>(_, _, _, _, _) returned options {
+      options.puts_back() and options.anyway
     }
   }
+
+  claim never uses batches.Batch.put_straight_back except [clearing.run]
 
   // An incomplete survey is only cleared if the user says so.
   claim before clearing.run(_, surveyed, _, _) {
@@ -243,11 +249,10 @@ fn show_held(path: Path, top_name: Str) -> Outcome {
 // With no path that's wanted, this puts back the newest batch.
 fn put_back(path: Path, top_name: Str, wanted: Str?, anyway: Bool) -> Outcome {
   (top, _lock) = holding.lock(path)
-  demand: Demand = if anyway { :nothing } else { :certainty }
   done = if wanted is some(text) {
-    restoring.restore(top, path, text, demand)
+    restoring.restore(top, path, text, anyway)
   } else {
-    restoring.undo(top, demand)
+    restoring.undo(top, anyway)
   }
 
   for warning in report.restoring_warnings(top_name, done) { warn(warning) }

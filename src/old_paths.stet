@@ -2,15 +2,15 @@
 import io
 import json { Json }
 import ./holding { index_name }
-import ./origins { Origin }
+import ./origins { Origin, Record }
 import ./pathnames { parent_of }
 import ./rules { holding_name }
 
 // A path below FOLDER that a survey could list.
 pub type OldPath = Text where is_listable(it)
 
-// `origins` has the folder that held each path. It's none in a batch that's older than that field.
-pub data Index { paths: List<OldPath>, origins: List<Origin?>? = none }
+// `origins` has the folder that held each path, as it's saved. `record_of` says what that means.
+pub type Index { pub readonly paths: List<OldPath>, origins: List<Origin?>? = none }
 Index is Json { is_saved = true }
 
 pub data Damaged {}
@@ -23,6 +23,17 @@ pub fn Index.of(top: io.Folder, paths: [OldPath]) -> Index {
   }))
 
   Index { paths, origins: folders }
+}
+
+// Returns what's known of the folder that held the path at this position.
+pub fn Index.record_of(self, at: Size) -> Record {
+  claim (result is :older_batch) == (@origins is none)
+  claim if result is :known(origin) {
+    @origins is some(saved) and saved.get(at) == some(some(origin))
+  }
+
+  folders = @origins else return :older_batch
+  :known(folders[at] else return :unreadable)
 }
 
 // This saves in place, so that a kill leaves no draft behind.

@@ -7,10 +7,14 @@ import unix { FileInfo }
 // is left out, since its number may change whenever the drive is mounted.
 pub data Origin { inode: Int, created: Int? }
 
-pub type Likeness = same | unsure | different
+// What a batch knows of the folder that held a branch.
+pub type Record =
+  | known(Origin)
+  | unreadable   // It couldn't be looked at as the batch was made, so no folder matches.
+  | older_batch  // The batch is from before folders were recorded, so there's nothing to check.
 
-// How sure to be of a folder. A run that saw it a moment ago needs only `no_sign_of_change`.
-pub type Demand = certainty | no_sign_of_change | nothing
+// Why a folder can't be shown to be the one that held a branch.
+pub type Mismatch = another_folder | cannot_tell
 
 pub fn of(folder: io.Folder) -> Origin {
   created = match FileInfo.id_of(folder.handle) {
@@ -22,12 +26,28 @@ pub fn of(folder: io.Folder) -> Origin {
   Origin { inode: file_details.metadata_of(folder).inode, created }
 }
 
-// `recorded` is none if the folder couldn't be looked at then.
-pub fn compare(recorded: Origin?, found: Origin) -> Likeness {
-  claim (result is :same) == (recorded == found and found.created is not none)
+// Returns none if the folder that was found passes the check.
+pub fn mismatch(record: Record, found: Origin) -> Mismatch? {
+  claim (result is none)
+    == (record is :older_batch or (record == :known(found) and found.created is not none))
 
-  before = recorded else return :different
-  if before.inode != found.inode { return :different }
-  if before.created is none or found.created is none { return :unsure }
-  if before.created == found.created { :same } else { :different }
+  match record {
+    :older_batch => none
+    :unreadable => :another_folder
+    :known(before) if before.inode != found.inode => :another_folder
+    :known(before) if before.created is none or found.created is none => :cannot_tell
+    :known(before) => if before.created == found.created { none } else { :another_folder }
+  }
+}
+
+test "a folder passes just if its inode and its time of creation are those that were recorded" {
+  timed = Origin { inode: 1, created: 5 }
+  timeless = Origin { inode: 1, created: none }
+  expect mismatch(:known(timed), timed) is none
+  expect mismatch(:known(timed), Origin { inode: 1, created: 6 }) == :another_folder
+  expect mismatch(:known(timeless), Origin { inode: 2, created: none }) == :another_folder
+  expect mismatch(:known(timeless), timed) == :cannot_tell
+  expect mismatch(:known(timed), timeless) == :cannot_tell
+  expect mismatch(:unreadable, timed) == :another_folder
+  expect mismatch(:older_batch, timeless) is none
 }

@@ -128,10 +128,12 @@ pub fn restoring_warnings(top_name: Str, done: Restoration) -> List<Text> {
   stayed = done.stayed.map(((branch, hindrance)) => {
     waiver = "--anyway puts it back without this check"
     why = match hindrance {
-      :wrong_folder(:unsure) => {
+      :wrong_folder(:cannot_tell) => {
         "this drive can't tell whether the folder there is the one that held it; {waiver}"
       }
-      :wrong_folder(_) => "the folder there now isn't the one that held it; {waiver}"
+      :wrong_folder(:another_folder) => {
+        "the folder there now isn't the one that held it; {waiver}"
+      }
       :unmovable(:exists) => "something else is there now"
       :unmovable(:missing | :not_folder) => "the folder that held it is gone"
       :unmovable(:link) => "a folder above it is now a link"

@@ -5,7 +5,7 @@ import ./batches { Refusal, Slot }
 import ./holding
 import ./numbering { Number }
 import ./old_paths { OldPath }
-import ./origins { Demand, Likeness }
+import ./origins { Mismatch }
 import ./places
 import ./tidying
 
@@ -17,7 +17,7 @@ pub data Skipped { batch: Number, why: Refusal }
 pub data Listing { held: List<Held> = [], skipped: List<Skipped> = [] }
 
 // Why a branch stays held.
-pub type Hindrance = wrong_folder(Likeness) | unmovable(FsError)
+pub type Hindrance = wrong_folder(Mismatch) | unmovable(FsError)
 
 // `unfinished` has each failure to sync the moves, or to remove what they emptied.
 pub data Restoration {
@@ -46,10 +46,10 @@ pub fn list(top: io.Folder) -> Listing {
 }
 
 // Puts back the newest batch of this user's that holds anything.
-pub fn undo(top: io.Folder, demand: Demand) -> Restoration {
+pub fn undo(top: io.Folder, anyway: Bool) -> Restoration {
   var done = Restoration {}
   for number in holding.numbers(top) {
-    done.put_back(top, number, demand, _ => true)
+    done.put_back(top, number, anyway, _ => true)
     if done.has_found_any() { return done }
   }
 
@@ -59,7 +59,7 @@ pub fn undo(top: io.Folder, demand: Demand) -> Restoration {
 
 // Puts back each branch whose old path is `wanted`, is below it or contains it. `top_path` is the
 // path that `top` was opened by.
-pub fn restore(top: io.Folder, top_path: Path, wanted: Str, demand: Demand) -> Restoration {
+pub fn restore(top: io.Folder, top_path: Path, wanted: Str, anyway: Bool) -> Restoration {
   top_place = places.of_folder(top_path)
   old_places = list(top).held.map(branch => "{top_place}/{branch.path}")
   readings = places.readings(wanted)
@@ -67,7 +67,7 @@ pub fn restore(top: io.Folder, top_path: Path, wanted: Str, demand: Demand) -> R
 
   var done = Restoration {}
   for number in holding.numbers(top) {
-    done.put_back(top, number, demand, path => {
+    done.put_back(top, number, anyway, path => {
       chosen is some(place) and places.overlap("{top_place}/{path}", place)
     })
   }
@@ -89,7 +89,7 @@ fn Restoration.put_back(
   edit self,
   top: io.Folder,
   number: Number,
-  demand: Demand,
+  anyway: Bool,
   is_wanted: fn(Str) -> Bool,
 ) {
   found = batches.open(top, number) catch why {
@@ -106,9 +106,9 @@ fn Restoration.put_back(
   var moved = List<Slot>()
   for slot in slots.filter(each => is_wanted(batch.old_path(each))) {
     path = batch.old_path(slot)
-    batch.put_back(top, slot, demand) catch e {
+    batch.put_back(top, slot, anyway) catch e {
       why: Hindrance = match e {
-        batches.WrongFolder(wrong) => :wrong_folder(wrong.likeness)
+        Mismatch(mismatch) => :wrong_folder(mismatch)
         io.Error(cause) => :unmovable(cause.reason)
       }
 
