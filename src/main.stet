@@ -166,8 +166,8 @@ fn run(options: Options) -> Outcome {
   claim never uses Stdout except [io.with_stdout]
 
   // A branch with fewer clicks than the user asked for is never printed or cleared.
-  claim before Report.ranking(_, listed, _) { options.admits(listed) }
-  claim before Report.exact_paths(_, listed) { options.admits(listed) }
+  claim before Report.ranking(_, _, listed, _) { options.admits(listed) }
+  claim before Report.exact_paths(_, _, listed) { options.admits(listed) }
   claim before clearing.run(_, _, listed, _) { options.admits(listed) }
 
   // Nor is the minimum ever higher than that, or than 1 without the option.
@@ -192,15 +192,15 @@ fn run(options: Options) -> Outcome {
   }
 
   (surveyed, findings) = examine(path, chosen_rules, min_clicks)
-  report = Report { top_name, tree: surveyed.tree }
+  report = Report { top_name }
 
   for problem in surveyed.problems { warn(report.warning(problem)) }
   is_complete = surveyed.problems.is_empty()
   if not options.null {
-    print(report.ranking(findings.branches, findings.small_count))
-    if options.spared { print(report.spared(findings.reasons)) }
+    print(report.ranking(surveyed.tree, findings.branches, findings.small_count))
+    if options.spared { print(report.spared(surveyed.tree, findings.reasons)) }
   } else if is_complete or options.anyway {
-    print(report.exact_paths(findings.branches))
+    print(report.exact_paths(surveyed.tree, findings.branches))
   } else {
     warn("the paths were held back, since the survey is incomplete; --anyway prints them")
   }
@@ -218,10 +218,10 @@ fn clear(path: Path, top_name: Str, chosen_rules: Rules, min_clicks: Int, anyway
 
   (top, _lock) = holding.lock(path)
   (surveyed, findings) = examine(path, chosen_rules, min_clicks)
-  report = Report { top_name, tree: surveyed.tree }
+  report = Report { top_name }
 
   for problem in surveyed.problems { warn(report.warning(problem)) }
-  print(report.ranking(findings.branches, findings.small_count))
+  print(report.ranking(surveyed.tree, findings.branches, findings.small_count))
   is_complete = surveyed.problems.is_empty()
   if not is_complete and not anyway {
     warn("nothing was cleared, since the survey is incomplete; --anyway clears what's listed")
@@ -240,9 +240,10 @@ fn clear(path: Path, top_name: Str, chosen_rules: Rules, min_clicks: Int, anyway
 }
 
 fn show_held(path: Path, top_name: Str) -> Outcome {
+  report = Report { top_name }
   listing = restoring.list(holding.view(path))
-  for skipped in listing.skipped { warn(report.skipped(top_name, skipped)) }
-  print(report.held(top_name, listing))
+  for skipped in listing.skipped { warn(report.skipped(skipped)) }
+  print(report.held(listing))
   if listing.skipped.any(restoring.is_failure) { :incomplete } else { :complete }
 }
 
@@ -255,13 +256,14 @@ fn put_back(path: Path, top_name: Str, wanted: Str?, anyway: Bool) -> Outcome {
     restoring.undo(top, anyway)
   }
 
-  for warning in report.restoring_warnings(top_name, done) { warn(warning) }
+  report = Report { top_name }
+  for warning in report.restoring_warnings(done) { warn(warning) }
   if not done.has_found_any() {
     warn("there's nothing to put back")
     return :failed
   }
 
-  print(report.returned(top_name, done))
+  print(report.returned(done))
   if done.is_complete() { :complete } else { :incomplete }
 }
 

@@ -3,25 +3,25 @@ import io
 import system { FsError }
 import ./branches { Branch }
 import ./clearing { Clearing, Left }
+import ./holding
 import ./restoring { Listing, Restoration, Skipped }
-import ./rules { holding_name }
 import ./staying { Reason }
 import ./survey { Problem }
-import ./tree { Id, Tree }
+import ./tree { Tree }
 
 // `top_name` is the surveyed folder as the user wrote it, so that each path works from where they
 // are.
-pub data Report { top_name: Str, tree: read Tree }
+pub data Report { top_name: Text }
 
-pub fn Report.ranking(self, branches: [Branch], small_count: Int) -> Text {
+pub fn Report.ranking(self, tree: Tree, branches: [Branch], small_count: Int) -> Text {
   smaller = small_count.with_noun("smaller branch", "smaller branches")
   left_out = if small_count == 0 { "" } else { "Left out {smaller}.\n" }
-  surveyed = @tree.folders.size.with_noun("folder", "folders")
+  surveyed = tree.folders.size.with_noun("folder", "folders")
   if branches.is_empty() { return "No hollow branches among {surveyed}.\n{left_out}" }
 
   var text = row("clicks", "litter", "branch")
   for branch in branches {
-    text += row("{branch.clicks}", "{branch.litter_count}", printable(@path(branch.root)))
+    text += row("{branch.clicks}", "{branch.litter_count}", @shown(tree.path(branch.root)))
   }
 
   found = branches.size.with_noun("hollow branch", "hollow branches")
@@ -33,29 +33,29 @@ fn row(clicks: Str, litter: Str, path: Str) -> Text {
   "{clicks.pad_start(6)}  {litter.pad_start(6)}  {path}\n"
 }
 
-pub fn Report.exact_paths(self, branches: [Branch]) -> List<u8> {
-  branches.flat_map(branch => system.raw_name_bytes(@path(branch.root)) + [0])
+pub fn Report.exact_paths(self, tree: Tree, branches: [Branch]) -> List<u8> {
+  branches.flat_map(branch => system.raw_name_bytes(@below_top(tree.path(branch.root))) + [0])
 }
 
 // Lists the folders that something depends on, in the order of the walk.
-pub fn Report.spared(self, reasons: [Reason?]) -> Text {
+pub fn Report.spared(self, tree: Tree, reasons: [Reason?]) -> Text {
   var lines = ""
   for id, reason in reasons {
-    why = @explain(reason else continue) else continue
-    lines += "  {printable(@path(id))}: {printable(why)}\n"
+    why = @explain(tree, reason else continue) else continue
+    lines += "  {@shown(tree.path(id))}: {printable(why)}\n"
   }
 
   if lines.is_empty() { "\nNothing was spared.\n" } else { "\nSpared:\n{lines}" }
 }
 
 // Returns none for a reason that's obvious, or that follows from another folder's.
-fn Report.explain(self, reason: Reason) -> Text? {
+fn Report.explain(self, tree: Tree, reason: Reason) -> Text? {
   match reason {
     :keep_rule => "a keep rule covers it"
     :keep_marker => "it has a keep marker"
     :in_series => "it belongs to a series that's in use"
     :mount_point => "it's a mount point"
-    :linked(holder, link) => "the link {@below_top(@tree.path_in(holder, link))} needs it"
+    :linked(holder, link) => "the link {@below_top(tree.path_in(holder, link))} needs it"
     :surveyed | :filled | :inside_spared | :above_staying | :small => none
   }
 }
@@ -71,7 +71,7 @@ pub fn Report.cleared(self, done: Clearing) -> Text {
 
 pub fn Report.clearing_warnings(self, done: Clearing) -> List<Text> {
   var warnings = done.left.map(left => {
-    branch = printable(@below_top(left.path))
+    branch = @shown(left.path)
     stuck = left.stuck else return "left {branch} in place, since {@cause(left)}"
     "{branch} is held in batch {done.batch}, though {@cause(left)}, "
       + "since it can't be put back: {words_for(stuck)}"
@@ -88,29 +88,20 @@ fn Report.cause(self, left: Left) -> Text {
     :obstacle(:unreadable(path, reason)) => {
       "{printable(path)} in it can't be read: {words_for(reason)}"
     }
-    :needed(link) => "the link {printable(@below_top(link))} needs it"
+    :needed(link) => "the link {@shown(link)} needs it"
     :unmovable(reason) => "it can't be moved: {words_for(reason)}"
   }
 }
 
-// io only words a reason together with a path.
-fn words_for(reason: FsError) -> Text {
-  io.Error { path: "x", reason }.unquoted().trim_prefix("x: ")
-}
-
-fn Report.path(self, id: Id) -> Text { @below_top(@tree.path(id)) }
-
-fn Report.below_top(self, path: Str) -> Text { joined(@top_name, path) }
-
-pub fn held(top_name: Str, listing: Listing) -> Text {
+pub fn Report.held(self, listing: Listing) -> Text {
   is_known = not listing.skipped.any(restoring.is_failure)
   if listing.held.is_empty() and is_known { return "Nothing is held.\n" }
 
-  listing.held.map(each => "{each.batch}  {printable(joined(top_name, each.path))}\n").join("")
+  listing.held.map(each => "{each.batch}  {@shown(each.path)}\n").join("")
 }
 
-pub fn skipped(top_name: Str, each: Skipped) -> Text {
-  batch = printable(joined(top_name, "{holding_name}/{each.batch}"))
+pub fn Report.skipped(self, each: Skipped) -> Text {
+  batch = @shown(holding.path_of(each.batch))
   match each.why {
     :untrusted(:not_mine) => "passed over {batch}, which is another user's"
     :untrusted(:open_to_others) => "passed over {batch}, which others can write in"
@@ -120,11 +111,11 @@ pub fn skipped(top_name: Str, each: Skipped) -> Text {
   }
 }
 
-pub fn returned(top_name: Str, done: Restoration) -> Text {
-  done.returned.map(path => "Put back {printable(joined(top_name, path))}\n").join("")
+pub fn Report.returned(self, done: Restoration) -> Text {
+  done.returned.map(path => "Put back {@shown(path)}\n").join("")
 }
 
-pub fn restoring_warnings(top_name: Str, done: Restoration) -> List<Text> {
+pub fn Report.restoring_warnings(self, done: Restoration) -> List<Text> {
   stayed = done.stayed.map(((branch, hindrance)) => {
     waiver = "--anyway puts it back without this check"
     why = match hindrance {
@@ -140,16 +131,24 @@ pub fn restoring_warnings(top_name: Str, done: Restoration) -> List<Text> {
       :unmovable(reason) => "it can't be moved: {words_for(reason)}"
     }
 
-    "{printable(joined(top_name, branch.path))} stays in batch {branch.batch}, since {why}"
+    "{@shown(branch.path)} stays in batch {branch.batch}, since {why}"
   })
 
-  done.skipped.map(each => skipped(top_name, each)) + stayed + done.unfinished.map(unfinished)
+  done.skipped.map(each => @skipped(each)) + stayed + done.unfinished.map(unfinished)
 }
 
 fn unfinished(cause: io.Error) -> Text { "can't sync or tidy up {cause.unquoted()}" }
 
-fn joined(top_name: Str, path: Str) -> Text {
-  if path.is_empty() or top_name.ends_with("/") { top_name + path } else { "{top_name}/{path}" }
+// io only words a reason together with a path.
+fn words_for(reason: FsError) -> Text {
+  io.Error { path: "x", reason }.unquoted().trim_prefix("x: ")
+}
+
+// Returns a path from the top as the user is to read it.
+fn Report.shown(self, path: Str) -> Text { printable(@below_top(path)) }
+
+fn Report.below_top(self, path: Str) -> Text {
+  if path.is_empty() or @top_name.ends_with("/") { @top_name + path } else { "{@top_name}/{path}" }
 }
 
 // Anyone can name a folder on a shared drive, so a name mustn't be able to forge a line of the
