@@ -1,4 +1,4 @@
-// hollow [OPTIONS] FOLDER
+// hollow [OPTIONS] [FOLDER]
 part proofs/main
 
 import cli
@@ -55,6 +55,8 @@ Options is cli.Cli {
 }
 
 fn Options.top_path(self) -> Path { @folder?.path() else "." }
+fn Options.report(self) -> Report { Report { top_name: @folder?.text() else "." } }
+fn Options.load_rules(self) -> Rules { config.load_rules(@rules?.path()) }
 fn Options.puts_back(self) -> Bool { @undo or @restore is not none }
 
 spec fn Options.admits(self, listed: [Branch]) -> Bool {
@@ -67,6 +69,10 @@ table Outcome | exit_code: u8 {
   failed      | 2
 }
 
+fn Outcome.of(is_complete: Bool) -> Outcome {
+  if is_complete { :complete } else { :incomplete }
+}
+
 fn main() -> u8 {
   // In any format, the exit code tells a script whether the survey was complete.
   claim survey.run never failed or result == 2
@@ -77,13 +83,13 @@ fn main() -> u8 {
 
   // Without --clear, --undo or --restore, nothing on the drive changes.
   claim never uses files except [files.read, clear, put_back]
-  claim before put_back(_, _, _, _) {
+  claim before put_back(_) {
     any cli.read<Options>(_, _, _, _, _) returned options {
       options.undo or options.restore is not none
     }
   }
 
-  claim before clear(_, _, _, _, _) {
+  claim before clear(_) {
     any cli.read<Options>(_, _, _, _, _) returned options { options.clear }
   }
 
@@ -149,6 +155,7 @@ fn main() -> u8 {
   outcome.exit_code
 }
 
+// Chooses the mode.
 fn run(options: Options) -> Outcome {
   claim if succeeds and not (options.default_rules or options.held or options.puts_back()) {
     survey.run returned _
@@ -174,41 +181,29 @@ fn run(options: Options) -> Outcome {
   claim before examine(_, _, minimum) { minimum == (options.min_clicks else 1) }
 
   if options.default_rules {
-    print(rules.default_text())
-    return :complete
-  }
-
-  path = options.top_path()
-  top_name = options.folder?.text() else "."
-  if options.held { return show_held(path, top_name) }
-  if options.puts_back() {
-    return put_back(path, top_name, options.restore?.text(), options.anyway)
-  }
-
-  chosen_rules = config.load_rules(options.rules?.path())
-  min_clicks = options.min_clicks else 1
-  if options.clear {
-    return clear(path, top_name, chosen_rules, min_clicks, options.anyway)
-  }
-
-  (surveyed, findings) = examine(path, chosen_rules, min_clicks)
-  report = Report { top_name }
-
-  for problem in surveyed.problems { warn(report.warning(problem)) }
-  is_complete = surveyed.problems.is_empty()
-  if not options.null {
-    print(report.ranking(surveyed.tree, findings.branches, findings.small_count))
-    if options.spared { print(report.spared(surveyed.tree, findings.reasons)) }
-  } else if is_complete or options.anyway {
-    print(report.exact_paths(surveyed.tree, findings.branches))
+    show_default_rules()
+  } else if options.held {
+    show_held(options)
+  } else if options.puts_back() {
+    put_back(options)
+  } else if options.clear {
+    clear(options)
   } else {
-    warn("the paths were held back, since the survey is incomplete; --anyway prints them")
+    show_branches(options)
   }
-
-  if is_complete { :complete } else { :incomplete }
 }
 
-fn clear(path: Path, top_name: Str, chosen_rules: Rules, min_clicks: Int, anyway: Bool) -> Outcome {
+fn show_default_rules() -> Outcome {
+  print(rules.default_text())
+  :complete
+}
+
+fn show_branches(options: Options) -> Outcome {
+  (surveyed, _) = survey_and_print(options, options.load_rules())
+  Outcome.of(surveyed.is_complete())
+}
+
+fn clear(options: Options) -> Outcome {
   // What's handed over to be cleared is just what this run's survey lists.
   claim before clearing.run(_, given, listed, _) {
     any examine(_, _, _) returned examined {
@@ -216,47 +211,43 @@ fn clear(path: Path, top_name: Str, chosen_rules: Rules, min_clicks: Int, anyway
     }
   }
 
-  (top, _lock) = holding.lock(path)
-  (surveyed, findings) = examine(path, chosen_rules, min_clicks)
-  report = Report { top_name }
-
-  for problem in surveyed.problems { warn(report.warning(problem)) }
-  print(report.ranking(surveyed.tree, findings.branches, findings.small_count))
-  is_complete = surveyed.problems.is_empty()
-  if not is_complete and not anyway {
+  chosen_rules = options.load_rules()
+  (top, _lock) = holding.lock(options.top_path())
+  (surveyed, findings) = survey_and_print(options, chosen_rules)
+  if not surveyed.is_complete() and not options.anyway {
     warn("nothing was cleared, since the survey is incomplete; --anyway clears what's listed")
     return :incomplete
   }
 
-  if findings.branches.is_empty() {
-    return if is_complete { :complete } else { :incomplete }
-  }
+  if findings.branches.is_empty() { return Outcome.of(surveyed.is_complete()) }
 
   done = clearing.run(top, surveyed, findings.branches, chosen_rules)
+  report = options.report()
   warnings = report.clearing_warnings(done)
   for warning in warnings { warn(warning) }
   if done.count > 0 { print(report.cleared(done)) }
-  if is_complete and warnings.is_empty() { :complete } else { :incomplete }
+  Outcome.of(surveyed.is_complete() and warnings.is_empty())
 }
 
-fn show_held(path: Path, top_name: Str) -> Outcome {
-  report = Report { top_name }
-  listing = restoring.list(holding.view(path))
+fn show_held(options: Options) -> Outcome {
+  listing = restoring.list(holding.view(options.top_path()))
+  report = options.report()
   for skipped in listing.skipped { warn(report.skipped(skipped)) }
   print(report.held(listing))
-  if listing.skipped.any(restoring.is_failure) { :incomplete } else { :complete }
+  Outcome.of(listing.is_complete())
 }
 
-// With no path that's wanted, this puts back the newest batch.
-fn put_back(path: Path, top_name: Str, wanted: Str?, anyway: Bool) -> Outcome {
+// Carries out --undo or --restore.
+fn put_back(options: Options) -> Outcome {
+  path = options.top_path()
   (top, _lock) = holding.lock(path)
-  done = if wanted is some(text) {
-    restoring.restore(top, path, text, anyway)
+  done = if options.restore is some(wanted) {
+    restoring.restore(top, path, wanted.text(), options.anyway)
   } else {
-    restoring.undo(top, anyway)
+    restoring.undo(top, options.anyway)
   }
 
-  report = Report { top_name }
+  report = options.report()
   for warning in report.restoring_warnings(done) { warn(warning) }
   if not done.has_found_any() {
     warn("there's nothing to put back")
@@ -264,7 +255,24 @@ fn put_back(path: Path, top_name: Str, wanted: Str?, anyway: Bool) -> Outcome {
   }
 
   print(report.returned(done))
-  if done.is_complete() { :complete } else { :incomplete }
+  Outcome.of(done.is_complete())
+}
+
+// Surveys FOLDER, names each problem, and prints the findings in the format that was asked for.
+fn survey_and_print(options: Options, chosen_rules: Rules) -> (Survey, Findings) {
+  (surveyed, findings) = examine(options.top_path(), chosen_rules, options.min_clicks else 1)
+  report = options.report()
+  for problem in surveyed.problems { warn(report.warning(problem)) }
+  if not options.null {
+    print(report.ranking(surveyed.tree, findings.branches, findings.small_count))
+    if options.spared { print(report.spared(surveyed.tree, findings.reasons)) }
+  } else if surveyed.is_complete() or options.anyway {
+    print(report.exact_paths(surveyed.tree, findings.branches))
+  } else {
+    warn("the paths were held back, since the survey is incomplete; --anyway prints them")
+  }
+
+  (surveyed, findings)
 }
 
 fn examine(path: Path, chosen_rules: Rules, min_clicks: Int) -> (Survey, Findings) {

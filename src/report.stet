@@ -94,8 +94,7 @@ fn Report.cause(self, left: Left) -> Text {
 }
 
 pub fn Report.held(self, listing: Listing) -> Text {
-  is_known = not listing.skipped.any(restoring.is_failure)
-  if listing.held.is_empty() and is_known { return "Nothing is held.\n" }
+  if listing.held.is_empty() and listing.is_complete() { return "Nothing is held.\n" }
 
   listing.held.map(each => "{each.batch}  {@shown(each.path)}\n").join("")
 }

@@ -76,6 +76,8 @@ pub fn restore(top: io.Folder, top_path: Path, wanted: Str, anyway: Bool) -> Res
   done
 }
 
+pub fn Listing.is_complete(self) -> Bool { not @skipped.any(is_failure) }
+
 // Whether there was a branch to put back, or may have been.
 pub fn Restoration.has_found_any(self) -> Bool {
   not @returned.is_empty() or not @stayed.is_empty() or @skipped.any(is_failure)
@@ -126,4 +128,4 @@ fn Restoration.put_back(
 }
 
 // A batch that may be someone else's work is no failure of this user's run.
-pub fn is_failure(skipped: Skipped) -> Bool { skipped.why is not :untrusted(_) }
+fn is_failure(skipped: Skipped) -> Bool { skipped.why is not :untrusted(_) }

@@ -29,6 +29,8 @@ pub data Survey {
   unread: ProofOnly<List<Id>>,
 }
 
+pub fn Survey.is_complete(self) -> Bool { @problems.is_empty() }
+
 // Fails only if the top itself can't be read.
 pub fn run(path: Path, rules: Rules) -> Survey {
   claim if succeeds {
