@@ -132,6 +132,9 @@ fn main() -> u8 {
   }
 
   claim never uses batches.Batch.put_straight_back except [clearing.run]
+  claim before batches.Batch.put_straight_back(_, _, _) {
+    any cli.read<Options>(_, _, _, _, _) returned options { not options.puts_back() }
+  }
 
   // An incomplete survey is only cleared if the user says so.
   claim before clearing.run(_, surveyed, _, _) {
