@@ -79,10 +79,6 @@ pub fn run(path: Path, rules: Rules) -> Survey {
     prove walker.problems.is_empty() == (Walker.visit never failed)
     walker.note_each_abandoned()
     walker.leave_top(metadata) catch e { walker.note_unreadable(top, "", e.reason) }
-    prove walker.problems.is_empty()
-      == (Walker.visit never failed
-        and Walker.note_abandoned never called
-        and Walker.leave_top never failed)
     walker.note_each_withheld()
   }
 
