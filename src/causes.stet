@@ -1,4 +1,4 @@
-// Says when a folder has cause to stay, as SPEC.md and NOTES.md do, for claims to use.
+// Says when a folder has cause to stay, as SPEC.md, README.md and NOTES.md do, for claims to use.
 import ./rules { Rules }
 import ./series { Fill }
 import ./tree { Tree, top }

@@ -132,7 +132,7 @@ def folders_entered(link):
 
 
 class Drive:
-    """What SPEC.md and NOTES.md say of a drawn drive, worked out slowly from the disk."""
+    """What SPEC.md, README.md and NOTES.md say of a drawn drive, read slowly from the disk."""
 
     def __init__(self, top):
         self.top = top
